@@ -1,0 +1,33 @@
+// Small values for the tests of several modules.
+import time { Date }
+import ./documents { Classification, Name, StoredText, Version }
+import ./instants { Instant }
+import ./licenses { Entitlement, Grant }
+
+pub fn day(number: Int) -> Instant { Instant { seconds: number * 86_400 } }
+
+pub fn new_year(year: time.Year) -> Date { Date { year, month: 1, day: 1 } }
+
+pub fn version(
+  court: Name,
+  subjects: List<Name> = ["tax"],
+  year: time.Year = 2000,
+  released: Int = 0,
+  wording: u8 = 0,
+) -> Version {
+  Version {
+    classification: Classification { court, subjects, decided: new_year(year) },
+    released: day(released),
+    text: StoredText { file: 0, offset: 0, size: 1, digest: [wording; 32] },
+  }
+}
+
+pub fn everything() -> Grant {
+  Grant { courts: :unlimited(:all), subjects: :unlimited(:all) }
+}
+
+pub fn courts(names: List<Name>) -> Grant { Grant { ..everything(), courts: :only(names) } }
+
+pub fn on_day(number: Int, grants: List<Grant>) -> Entitlement {
+  Entitlement { grants, cutoff: day(number) }
+}
