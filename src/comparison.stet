@@ -1,0 +1,121 @@
+// Compares what a customer was entitled to at their last confirmed delivery with what they're
+// entitled to now. Edits, new classifications, a new license and delays that have run out all go
+// through this one comparison, so there's no separate rule for how they combine.
+import ./documents { Name, Revision, Version }
+import ./licenses { Entitlement }
+
+// The two ends of the comparison. Entries of the history before the position `since` had been
+// written at the earlier end, and the rest are new.
+pub data Span { then: Entitlement, since: Size, now: Entitlement }
+
+pub type Action = add(Version) | replace(held: Version, due: Version) | remove(Version)
+pub data Change { id: Name, action: Action }
+
+// What the customer has of one document, and what they should have.
+pub data Difference { held: Version?, due: Version? }
+
+pub fn Difference.action(self) -> Action? {
+  // Whatever is sent is what's due, and nothing is sent that the customer already has.
+  claim match result {
+    some(:add(due)) => @held is none and @due == due
+    some(:replace(held, due)) => @held == held and @due == due and not held.reads_like(due)
+    some(:remove(held)) => @held == held and @due is none
+    none => if @held is some(held) {
+      @due is some(due) and held.reads_like(due)
+    } else {
+      @due is none
+    }
+  }
+
+  match (@held, @due) {
+    (none, none) => none
+    (none, some(due)) => :add(due)
+    (some(held), none) => :remove(held)
+    (some(held), some(due)) => if held.reads_like(due) { none } else { :replace(held, due) }
+  }
+}
+
+// A version in a new entry matters if either end allows it. One in an old entry matters only if
+// the ends disagree about it, since otherwise the last delivery has already dealt with it.
+pub fn Span.concerns(self, version: Version?, is_new: Bool) -> Bool {
+  present = version else return false
+  was_allowed = @then.allows(present)
+  is_allowed = @now.allows(present)
+  if is_new { was_allowed or is_allowed } else { was_allowed != is_allowed }
+}
+
+pub fn Span.needs(self, position: Int, revision: Revision) -> Bool {
+  @concerns(revision.before, position >= @since) or @concerns(revision.after, position >= @since)
+}
+
+// Returns a document's difference after one more revision that the span needs. None means that the
+// customer needs nothing for it.
+fn Span.advance(self, known: Difference?, position: Int, revision: Revision) -> Difference? {
+  due = @now.view(revision.after)
+  if position >= @since {
+    held = if known is some(difference) { difference.held } else { @then.view(revision.before) }
+    Difference { held, due }
+  } else if @concerns(revision.after, is_new: false) {
+    Difference { held: @then.view(revision.after), due }
+  } else {
+    none
+  }
+}
+
+pub type Comparison {
+  pub readonly span: Span,
+  pub readonly differences: Map<Name, Difference> = Map(),
+}
+  // Whatever it has been given to read, nothing is due that the license doesn't allow now.
+  claim every _, difference in @differences {
+    if difference.due is some(due) { @span.now.allows(due) }
+  }
+
+pub fn Comparison.new(take span: Span) -> Comparison { Comparison { span } }
+
+// Takes in the history's revisions, oldest first.
+pub fn Comparison.take_in(edit self, position: Int, revision: Revision) {
+  // So it makes no difference whether a revision that isn't needed is read or skipped.
+  claim if not (old @span).needs(position, revision) { identical(self, old self) }
+
+  if not @span.needs(position, revision) { return }
+  if @span.advance(@differences.get(revision.id), position, revision) is some(difference) {
+    @differences[revision.id] = difference
+  } else {
+    _ = @differences.swap_remove(revision.id)
+  }
+}
+
+// The version whose text has to be sent, if any.
+pub fn Action.due(self) -> Version? {
+  match self {
+    :add(due) | :replace(_, due) => due
+    :remove(_) => none
+  }
+}
+
+pub spec fn are_licensed(changes: [Change], entitlement: Entitlement) -> Bool {
+  every change in changes {
+    if change.action.due() is some(due) { entitlement.allows(due) }
+  }
+}
+
+// Returns the changes, in order of id.
+pub fn Comparison.changes(self) -> List<Change> {
+  claim are_licensed(result, @span.now)
+  claim every change in result {
+    @differences.get(change.id) is some(difference) and difference.action() == change.action
+  }
+
+  claim every id, difference in @differences {
+    if difference.action() is some(action) { result.has(Change { id, action }) }
+  }
+
+  var changes = List<Change>()
+  for id, difference in @differences {
+    if difference.action() is some(action) { changes.push(Change { id, action }) }
+  }
+
+  changes.sort_by(change => change.id[..])
+  changes
+}
