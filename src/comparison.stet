@@ -1,6 +1,8 @@
 // Compares what a customer was entitled to at their last confirmed delivery with what they're
 // entitled to now. Edits, new classifications, a new license and delays that have run out all go
 // through this one comparison, so there's no separate rule for how they combine.
+part exactness
+
 import ./documents { Name, Revision, Version }
 import ./licenses { Entitlement }
 
