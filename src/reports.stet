@@ -1,0 +1,39 @@
+// What `log` prints, which is kept apart from how the history is stored.
+import format { Flat }
+import json { Json }
+import ./documents { Classification, Name, Revision }
+import ./history { Entry, License }
+import ./instants { Instant }
+
+pub data LoggedEntry is Json { position: Size, at: Instant, event: Flat<LoggedEvent> }
+
+pub type LoggedEvent =
+  | published(LoggedVersion)
+  | revised(LoggedVersion)
+  | withdrawn(LoggedWithdrawal)
+  | licensed(License)
+
+pub LoggedEvent is Json { tag = :member("event") }
+
+pub data LoggedVersion { id: Name, classification: Flat<Classification>, size: Size }
+pub data LoggedWithdrawal { id: Name }
+
+pub fn logged(position: Size, entry: Entry) -> LoggedEntry {
+  event: LoggedEvent = match entry.event {
+    :revised(revision) => logged_revision(revision)
+    :licensed(license) => :licensed(license)
+  }
+
+  LoggedEntry { position, at: entry.at, event: Flat(event) }
+}
+
+fn logged_revision(revision: Revision) -> LoggedEvent {
+  after = revision.after else return :withdrawn(LoggedWithdrawal { id: revision.id })
+  version = LoggedVersion {
+    id: revision.id,
+    classification: Flat(after.classification),
+    size: after.text.size,
+  }
+
+  if revision.before is none { :published(version) } else { :revised(version) }
+}

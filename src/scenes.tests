@@ -1,0 +1,36 @@
+// Helpers for tests that run the whole program on a simulated machine. Its store is in "s".
+import server/scenarios { CommandResult, read_file_bytes, run_command, write_file }
+
+// Runs a command that has to succeed, and returns what it prints.
+pub fn output_of(arguments: Str, input: Str = "") -> Text {
+  outcome = run_command(arguments, input: input)
+  expect (outcome.exit_code, outcome.stderr) == (0, "")
+  outcome.stdout
+}
+
+pub fn perform(arguments: Str) { _ = output_of(arguments) }
+
+pub fn append(date: Str, lines: [Text]) {
+  _ = output_of("append s - --at {date}", lines.join("\n"))
+}
+
+pub fn refusal(reason: Str) -> CommandResult {
+  CommandResult { exit_code: 1, stderr: "deliveries: {reason}\n" }
+}
+
+pub fn damage(file: Str, reason: Str) -> CommandResult {
+  CommandResult { exit_code: 3, stderr: "deliveries: {file} is damaged: {reason}\n" }
+}
+
+// Changes one bit in the middle of a file.
+pub fn corrupt(path: Str) {
+  var contents = read_file_bytes(path) else panic("the test names a file that exists")
+  contents[contents.size / 2] ^= 1
+  write_file(path, contents)
+}
+
+// A license for every subject in one court.
+pub fn license(customer: Str, court: Str, delay_days: Int = 0) -> Text {
+  grant = "\{\"courts\":[\"{court}\"],\"subjects\":\"all\",\"delay_days\":{delay_days}}"
+  "\{\"op\":\"license\",\"customer\":\"{customer}\",\"grants\":[{grant}]}"
+}

@@ -1,0 +1,135 @@
+// Keeps the history in a folder, as a series of segments.
+//
+// Only the file `head` is ever replaced, and replacing it is what commits a command. Every other
+// file is made durable first, and never changes once a head refers to it. So a reader needs no
+// lock, and a crash needs no recovery: a file that was never committed is overwritten by the next
+// command that uses its number.
+import bytes { Bytes }
+import file_trees
+import io
+import sha256 { sha256 }
+import ./documents { Digest }
+import ./history { Entry, Ledger }
+import ./problems { Damaged, Refused }
+import ./summaries { Summary }
+
+pub type SegmentSize = Int where it >= 1
+
+data Segment { entries: List<Entry> = [] }
+data ClosedSegment { summary: Summary, digest: Digest }
+
+data Head {
+  segment_size: SegmentSize,
+  closed: List<ClosedSegment> = [],
+  open: Segment = Segment {},  // gets a file of its own once it's full
+  ledger: Ledger,
+}
+
+Segment is Bytes { is_saved = true }
+Head is Bytes { is_saved = true }
+
+const digest_size = 32
+
+pub type Store { pub readonly folder: Path, head: Head }
+
+pub fn create(folder: Path, segment_size: SegmentSize) {
+  io.make_folders(folder)
+  _lock = io.lock("{folder}/")
+  if not io.list_names(folder).all(name => file_trees.is_unfinished(name)) {
+    fail Refused { reason: "{folder} isn't empty" }
+  }
+
+  save_head(folder, Head { segment_size, ledger: Ledger() })
+}
+
+// Opens the store as it was at its last commit.
+pub fn open(folder: Path) -> Store {
+  path: Path = "{folder}/head"
+  saved = io.read(path) catch io.Error { reason: :missing, .. } { fail no_store(folder) }
+
+  // The run that wrote this head may have died before it was durable. A power cut mustn't undo
+  // what we go on to report, or one package's number could come to stand for two.
+  io.sync(folder)
+
+  digest = saved.first_items(digest_size)
+  Store { folder, head: decode_checked<Head>(path, saved[digest.size..], digest) }
+}
+
+// Commits all that `work` does to the store, or none of it if it fails. Other changes wait.
+pub fn change<T: Owned, E>(folder: Path, work: fn(edit Store) -> T fails E) -> T {
+  _lock = io.lock("{folder}/") catch io.Error { reason: :missing, .. } { fail no_store(folder) }
+  var store = open(folder)
+  size_before = store.ledger().size
+  outcome = work(edit store)
+  if store.ledger().size > size_before { save_head(folder, store.head) }
+  outcome
+}
+
+fn no_store(folder: Path) -> Refused { Refused { reason: "there's no store in {folder}" } }
+
+fn save_head(folder: Path, head: Head) {
+  encoded = bytes.encode(head)
+  io.save("{folder}/head", concat([sha256(encoded), encoded]))
+}
+
+fn decode_checked<T: Bytes<bytes.Anywhere> + Owned>(path: Path, encoded: [u8], digest: [u8]) -> T {
+  if sha256(encoded)[..] != digest {
+    fail Damaged { file: "{path}", reason: "its checksum is wrong" }
+  }
+
+  bytes.try_decode<T>(encoded) else fail Damaged { file: "{path}", reason: "its format is unknown" }
+}
+
+pub fn Store.ledger(self) -> read Ledger { @head.ledger }
+
+// The last segment is the open one.
+pub fn Store.segment_count(self) -> Size { @head.closed.size + 1 }
+
+fn Store.segment_path(self, number: Size) -> Path { "{@folder}/segments/{number.zero_pad(8)}" }
+
+// Passes on each of a segment's entries, with its position in the history.
+pub fn Store.read_segment<E>(self, number: Size, visit: fn(Size, Entry) fails E) {
+  start = number * @head.segment_size
+  if number == @head.closed.size {
+    for offset, entry in @head.open.entries { visit(start + offset, entry) }
+  } else {
+    path = @segment_path(number)
+    segment = decode_checked<Segment>(path, io.read(path), @head.closed[number].digest)
+    for offset, entry in segment.entries { visit(start + offset, entry) }
+  }
+}
+
+pub fn Store.read_history<E>(self, visit: fn(Size, Entry) fails E) {
+  for number in 0..@segment_count() { @read_segment(number, visit) }
+}
+
+pub fn Store.append(edit self, take entry: Entry) {
+  @head.ledger.record(entry)
+  @head.open.entries.push(entry)
+  if @head.open.entries.size == @head.segment_size { @close_segment() }
+}
+
+fn Store.close_segment(edit self) {
+  encoded = bytes.encode(@head.open)
+  io.make_folders("{@folder}/segments")
+  io.save(@segment_path(@head.closed.size), encoded)
+  @head.closed.push(ClosedSegment {
+    summary: summarize(@head.open.entries),
+    digest: sha256(encoded),
+  })
+
+  @head.open.entries.clear()
+}
+
+fn summarize(entries: [Entry]) -> Summary {
+  claim every entry in entries {
+    if entry.event is :revised(revision) { result.covers(revision) }
+  }
+
+  var summary = Summary {}
+  for entry in entries {
+    if entry.event is :revised(revision) { summary.add(revision) }
+  }
+
+  summary
+}
