@@ -16,6 +16,7 @@ pub data Account { grants: List<Grant> = [] }
 pub type Ledger {
   pub readonly size: Size = 0,  // the number of entries, and so the position of the next
   pub readonly latest: Instant? = none,
+  pub readonly text_files: Size = 0,
   pub readonly accounts: Map<Name, Account> = Map(),
 }
 
@@ -37,7 +38,9 @@ pub fn Ledger.record(edit self, entry: Entry) {
 
   @check_time(entry.at)
   match entry.event {
-    :revised(_) => {}
+    :revised(revision) => if revision.after is some(version) {
+      @text_files = max(@text_files, version.text.file + 1)
+    }
     :licensed(license) =>
       @accounts.get_or_insert(license.customer, Account {}).grants = license.grants
   }

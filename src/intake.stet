@@ -1,29 +1,42 @@
 // Turns the publisher's instructions, one JSON object to a line, into entries of the history.
+import format { Flat }
 import io
 import json { Json }
-import ./history { Entry, License }
+import ./catalog { Catalog }
+import ./documents { Classification, Name, Revision, Version }
+import ./history { Entry, Event, License }
 import ./instants { Instant }
 import ./problems { Refused }
 import ./store { Store }
+import ./texts { TextFile }
 
-type Instruction = | license(License)
+type Instruction = publish(Publish) | classify(Classify) | withdraw(Withdraw) | license(License)
+
+data Publish { id: Name, classification: Flat<Classification>, text: Text }
+data Classify { id: Name, classification: Flat<Classification> }
+data Withdraw { id: Name }
 
 Instruction is Json { tag = :member("op") }
 
 pub data Tally is Json { appended: Size = 0, unchanged: Size = 0 }
 
+type Batch { at: Instant, catalog: Catalog, text_file: TextFile }
+
 pub fn append(edit store: Store, take input: io.Reader, at: Instant) -> Tally {
   store.ledger().check_time(at)
+  number = store.ledger().text_files
+  var batch = Batch { at, catalog: Catalog.open(store), text_file: TextFile { number } }
   var tally = Tally {}, line_number = 0
-  input.each_line(line => {
-    line_number += 1
-    if line.trim().is_empty() { return }
-    :license(license) = parse(line)
-    if store.ledger().accounts.get(license.customer)?.grants == license.grants {
-      tally.unchanged += 1
-    } else {
-      store.append(Entry { at, event: :licensed(license) })
-      tally.appended += 1
+  texts.save_with(copy store.folder, number, add_text => {
+    while input.read_line() is some(line) {
+      line_number += 1
+      if line.trim().is_empty() { continue }
+      if batch.event_for(store, parse(line), add_text) is some(event) {
+        store.append(Entry { at, event })
+        tally.appended += 1
+      } else {
+        tally.unchanged += 1
+      }
     }
   }) catch Refused(refusal) {
     fail Refused { reason: "line {line_number}: {refusal.reason}" }
@@ -38,4 +51,55 @@ fn parse(line: [u8]) -> Instruction {
     // The decoder sees one line at a time, so its own line number would mislead.
     fail Refused { reason: "{e}".replace_first("line 1: ", "") }
   }
+}
+
+// Returns none if the instruction would change nothing.
+fn Batch.event_for(
+  edit self,
+  store: Store,
+  instruction: Instruction,
+  add_text: fn([u8]) fails io.Error,
+) -> Event? {
+  match instruction {
+    :publish(document) => {
+      before = @catalog.current(store, document.id)
+      after = Version {
+        classification: tidied(document.classification.value),
+        released: before?.released else @at,
+        text: @text_file.store(document.text, before?.text, add_text),
+      }
+
+      @revise(Revision { id: document.id, before, after })
+    }
+    :classify(document) => {
+      before = @existing(store, document.id)
+      after = Version { ..before, classification: tidied(document.classification.value) }
+      @revise(Revision { id: document.id, before, after })
+    }
+    :withdraw(document) => {
+      before = @existing(store, document.id)
+      @revise(Revision { id: document.id, before, after: none })
+    }
+    :license(license) => {
+      if store.ledger().accounts.get(license.customer)?.grants == license.grants { return none }
+      :licensed(license)
+    }
+  }
+}
+
+fn Batch.existing(edit self, store: Store, id: Name) -> Version {
+  @catalog.current(store, id) else fail Refused { reason: "there's no document {json.quote(id)}" }
+}
+
+fn Batch.revise(edit self, take revision: Revision) -> Event? {
+  if revision.before == revision.after { return none }
+  @catalog.note(revision)
+  :revised(revision)
+}
+
+// The same subjects in another order aren't a change that anyone should be sent.
+fn tidied(take classification: Classification) -> Classification {
+  classification.subjects.sort()
+  classification.subjects.dedup()
+  classification
 }

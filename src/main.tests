@@ -1,6 +1,8 @@
 // These tests run the real main on a simulated machine, whose clock starts on 2027-03-01.
 import server/scenarios { run_command }
-import ./scenes { append, corrupt, damage, license, output_of, perform, refusal }
+import ./scenes {
+  append, classify, corrupt, damage, license, output_of, perform, publish, refusal, withdraw,
+}
 
 // The segments are tiny, so that a few entries fill several.
 fn with_store(scene: fn()) {
@@ -61,5 +63,70 @@ test "a damaged head or segment is reported" with scenarios {
     append("2026-01-01", [license("ann", "high"), license("bo", "low")])
     corrupt(file)
     expect run_command("log s") == damage(file, "its checksum is wrong")
+  })
+}
+
+test "a document is published, corrected, classified, withdrawn and published again"
+    with scenarios {
+  lines = [
+    publish("a", "high", "one"),
+    publish("a", "high", "three"),
+    classify("a", "low"),
+    withdraw("a"),
+    publish("a", "high", ""),
+  ]
+  batch_size = each(1, 5)
+  with_store(() => {
+    for batch in lines.chunks(batch_size) { append("2026-01-01", batch) }
+    log = output_of("log s")
+      .replace(`"at":"2026-01-01T00:00:00Z",`, "")
+      .replace(`"subjects":["tax"],"decided":"2020-05-01",`, "")
+    expect log.lines() == [
+      `{"event":"published","position":0,"id":"a","court":"high","size":3}`,
+      `{"event":"revised","position":1,"id":"a","court":"high","size":5}`,
+      `{"event":"revised","position":2,"id":"a","court":"low","size":5}`,
+      `{"event":"withdrawn","position":3,"id":"a"}`,
+      `{"event":"published","position":4,"id":"a","court":"high","size":0}`,
+    ]
+  })
+}
+
+test "an instruction that changes nothing isn't recorded" with scenarios {
+  with_store(() => {
+    append("2026-01-01", [
+      publish("a", "high", "one").replace(`"tax"`, `"tax","land"`),
+      publish("b", "low", "two"),
+    ])
+    again = [
+      publish("a", "high", "one").replace(`"tax"`, `"land","tax","land"`),
+      classify("b", "low"),
+    ]
+    expect output_of("append s -", again.join("\n")) == `{"appended":0,"unchanged":2}` + "\n"
+  })
+}
+
+test "only a document in the collection can be classified or withdrawn" with scenarios {
+  id = each("gone", "unknown")
+  with_store(() => {
+    append("2026-01-01", [publish("gone", "high", "one"), withdraw("gone")])
+    for line in [classify(id, "low"), withdraw(id)] {
+      expect run_command("append s -", line) == refusal("line 1: there's no document \"{id}\"")
+    }
+  })
+}
+
+test "a malformed document is refused" with scenarios {
+  good = publish("a", "high", "one")
+  with_store(() => {
+    for (right, wrong) in [
+      (`"a"`, `""`),
+      ("05-01", "02-30"),
+      (`"text"`, `"title":"x","text"`),
+      ("}", ""),
+    ] {
+      expect run_command("append s -", good.replace(right, wrong)).exit_code == 1
+    }
+
+    expect output_of("log s") == ""
   })
 }

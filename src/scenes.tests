@@ -1,4 +1,5 @@
 // Helpers for tests that run the whole program on a simulated machine. Its store is in "s".
+import json
 import server/scenarios { CommandResult, read_file_bytes, run_command, write_file }
 
 // Runs a command that has to succeed, and returns what it prints.
@@ -34,3 +35,15 @@ pub fn license(customer: Str, court: Str, delay_days: Int = 0) -> Text {
   grant = "\{\"courts\":[\"{court}\"],\"subjects\":\"all\",\"delay_days\":{delay_days}}"
   "\{\"op\":\"license\",\"customer\":\"{customer}\",\"grants\":[{grant}]}"
 }
+
+fn tax_case(id: Str, court: Str) -> Text {
+  "\"id\":{json.quote(id)},\"court\":\"{court}\",\"subjects\":[\"tax\"],\"decided\":\"2020-05-01\""
+}
+
+pub fn publish(id: Str, court: Str, text: Str) -> Text {
+  "\{\"op\":\"publish\",{tax_case(id, court)},\"text\":{json.quote(text)}}"
+}
+
+pub fn classify(id: Str, court: Str) -> Text { "\{\"op\":\"classify\",{tax_case(id, court)}}" }
+
+pub fn withdraw(id: Str) -> Text { "\{\"op\":\"withdraw\",\"id\":{json.quote(id)}}" }

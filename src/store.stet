@@ -8,7 +8,8 @@ import bytes { Bytes }
 import file_trees
 import io
 import sha256 { sha256 }
-import ./documents { Digest }
+import xxh
+import ./documents { Digest, Name }
 import ./history { Entry, Ledger }
 import ./problems { Damaged, Refused }
 import ./summaries { Summary }
@@ -16,7 +17,8 @@ import ./summaries { Summary }
 pub type SegmentSize = Int where it >= 1
 
 data Segment { entries: List<Entry> = [] }
-data ClosedSegment { summary: Summary, digest: Digest }
+data Index { id_hashes: List<u64> }
+data ClosedSegment { summary: Summary, digest: Digest, index_digest: Digest }
 
 data Head {
   segment_size: SegmentSize,
@@ -26,6 +28,7 @@ data Head {
 }
 
 Segment is Bytes { is_saved = true }
+Index is Bytes { is_saved = true }
 Head is Bytes { is_saved = true }
 
 const digest_size = 32
@@ -72,6 +75,12 @@ fn save_head(folder: Path, head: Head) {
   io.save("{folder}/head", concat([sha256(encoded), encoded]))
 }
 
+fn save_encoded<T: Bytes<bytes.Anywhere>>(path: Path, value: T) -> Digest {
+  encoded = bytes.encode(value)
+  io.save(path, encoded)
+  sha256(encoded)
+}
+
 fn decode_checked<T: Bytes<bytes.Anywhere> + Owned>(path: Path, encoded: [u8], digest: [u8]) -> T {
   if sha256(encoded)[..] != digest {
     fail Damaged { file: "{path}", reason: "its checksum is wrong" }
@@ -86,6 +95,16 @@ pub fn Store.ledger(self) -> read Ledger { @head.ledger }
 pub fn Store.segment_count(self) -> Size { @head.closed.size + 1 }
 
 fn Store.segment_path(self, number: Size) -> Path { "{@folder}/segments/{number.zero_pad(8)}" }
+
+fn Store.index_path(self, number: Size) -> Path { "{@folder}/segments/{number.zero_pad(8)}.index" }
+
+pub fn hash_id(id: Name) -> u64 { xxh.xxh64(id) }
+
+// The hashes of the ids of the documents that a closed segment revises.
+pub fn Store.id_hashes(self, number: Size) -> List<u64> {
+  path = @index_path(number)
+  decode_checked<Index>(path, io.read(path), @head.closed[number].index_digest).id_hashes
+}
 
 // Passes on each of a segment's entries, with its position in the history.
 pub fn Store.read_segment<E>(self, number: Size, visit: fn(Size, Entry) fails E) {
@@ -110,15 +129,21 @@ pub fn Store.append(edit self, take entry: Entry) {
 }
 
 fn Store.close_segment(edit self) {
-  encoded = bytes.encode(@head.open)
+  number = @head.closed.size
   io.make_folders("{@folder}/segments")
-  io.save(@segment_path(@head.closed.size), encoded)
-  @head.closed.push(ClosedSegment {
-    summary: summarize(@head.open.entries),
-    digest: sha256(encoded),
-  })
-
+  digest = save_encoded(@segment_path(number), @head.open)
+  index_digest = save_encoded(@index_path(number), index_of(@head.open.entries))
+  @head.closed.push(ClosedSegment { summary: summarize(@head.open.entries), digest, index_digest })
   @head.open.entries.clear()
+}
+
+fn index_of(entries: [Entry]) -> Index {
+  var id_hashes = List<u64>()
+  for entry in entries {
+    if entry.event is :revised(revision) { id_hashes.push(hash_id(revision.id)) }
+  }
+
+  Index { id_hashes }
 }
 
 fn summarize(entries: [Entry]) -> Summary {
