@@ -1,0 +1,56 @@
+import system { FakeDisk }
+import ./samples { version }
+
+with Fs, Disk, FileInfo, FileControl = FakeDisk.new()
+
+fn label(id: Name, size: Size) -> Label {
+  Label { id, classification: Flat(version("high").classification), size }
+}
+
+fn save_records(records: [(Record, List<u8>)]) -> Seal {
+  save(
+    "p",
+    add => for (record, text) in records {
+      write_line(record, add)
+      if record is not :remove(_) { write_text(text, add) }
+    },
+  )
+}
+
+fn read_records() -> List<(Record, List<u8>)> {
+  var reader = Reader.open("p"), records = List<(Record, List<u8>)>()
+  while reader.read_record() is some(record) { records.push(record) }
+  records
+}
+
+test "records read back, and take up the size that was worked out" (suffix: Text, text: List<u8>) {
+  records: List<(Record, List<u8>)> = [
+    (:add(label("a{suffix}", text.size)), text),
+    (:remove(Removal { id: "b\n\"{suffix}" }), []),
+    (:replace(label("c", seal_line_size)), copy seal_line("0".repeat(64)).bytes),
+  ]
+  expect save_records(records) == Reader.open("p").seal
+  expect read_records() == records
+  expect io.read("p").size == records.sum(((record, _)) => record.size()) + seal_line_size
+}
+
+test "any changed byte, cut or addition breaks the seal" {
+  _ = save_records([(:add(label("a", 2)), copy "hi".bytes)])
+  whole = io.read("p")
+  for at in 0..whole.size {
+    var changed = copy whole
+    changed[at] ^= 1
+    for contents in [changed, copy whole[..at], whole + whole[at..]] {
+      Fs.files["p"] = contents
+      expect read_records() fails Damaged { reason: "its seal is broken", .. }
+    }
+  }
+}
+
+test "a file with a good seal is still checked" {
+  _ = save_records([(:add(label("b", 0)), []), (:add(label(each("a", "b"), 0)), [])])
+  expect read_records() fails Damaged { reason: "its documents are out of order", .. }
+
+  _ = save_records([(:add(label("a", each(1, 3, 1 << 56))), copy "hi".bytes)])
+  expect read_records() fails Damaged { reason: "a text has the wrong size", .. }
+}
