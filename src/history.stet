@@ -1,28 +1,57 @@
 // The entries of the one history, and what they add up to.
 import bytes { Bytes }
+import json
 import ./documents { Name, Revision }
 import ./instants { Instant }
-import ./licenses { Grant }
+import ./licenses { Entitlement, Grant }
+import ./packages { Seal }
 import ./problems { Refused }
 
 // A license replaces the whole of the customer's last one.
 pub data License { customer: Name, grants: List<Grant> }
 
-pub type Event = revised(Revision) | licensed(License)
+// Totals over a customer's documents. `bytes` is what they'd take up in a full copy, which lets a
+// cut weigh one against an update without reading the whole collection.
+pub data Holdings { documents: Size = 0, bytes: Size = 0 }
+
+// A sealed package, with all that a later cut needs in order to start from it.
+pub data Delivery {
+  customer: Name,
+  number: Size,    // counts the customer's packages from 1
+  position: Size,  // the package reflects the entries before this one
+  entitlement: Entitlement,
+  holdings: Holdings,
+  file: Size,
+  seal: Seal,
+}
+
+pub type Event = revised(Revision) | licensed(License) | sealed(Delivery)
 pub data Entry { at: Instant, event: Event }
 
-pub data Account { grants: List<Grant> = [] }
+pub data Account {
+  grants: List<Grant> = [],
+  deliveries: List<Size> = [],  // the position of each package's entry
+}
 
 pub type Ledger {
   pub readonly size: Size = 0,  // the number of entries, and so the position of the next
   pub readonly latest: Instant? = none,
   pub readonly text_files: Size = 0,
+  pub readonly package_files: Size = 0,
   pub readonly accounts: Map<Name, Account> = Map(),
 }
 
 pub Ledger is Bytes
 
 pub fn Ledger.new() -> Ledger { Ledger {} }
+
+fn no_customer(name: Name) -> Refused {
+  Refused { reason: "there's no customer {json.quote(name)}" }
+}
+
+pub fn Ledger.account(self, customer: Name) -> read Account {
+  @accounts.get(customer) else fail no_customer(customer)
+}
 
 pub fn Ledger.check_time(self, at: Instant) {
   if @latest is some(latest) and at.seconds < latest.seconds {
@@ -43,6 +72,11 @@ pub fn Ledger.record(edit self, entry: Entry) {
     }
     :licensed(license) =>
       @accounts.get_or_insert(license.customer, Account {}).grants = license.grants
+    :sealed(delivery) => {
+      edit account = @accounts.get(delivery.customer) else fail no_customer(delivery.customer)
+      account.deliveries.push(@size)
+      @package_files += 1
+    }
   }
 
   @size += 1

@@ -3,6 +3,8 @@ import cli
 import io
 import json { Json }
 import system
+import ./deliveries
+import ./documents { Name }
 import ./instants { Instant }
 import ./intake
 import ./problems { Damaged, Refused }
@@ -11,9 +13,11 @@ import ./store as stores
 
 // Keeps a history of documents and licenses, and cuts sealed update packages for each customer.
 type Command =
-  | init(store: cli.File, Init)                           // make an empty store
+  | init(store: cli.File, Init)  // make an empty store
   | append(store: cli.File, file: cli.FileOrDash, Dated)  // add documents and licenses
-  | log(store: cli.File)                                  // print the history
+  | cut(store: cli.File, customer: Name, Dated)  // seal a customer's next package
+  | download(store: cli.File, customer: Name, number: Size, Download)  // copy a package out
+  | log(store: cli.File)  // print the history
 
 data Init {
   segment_size: stores.SegmentSize = 4096,  // the number of entries in a segment
@@ -23,7 +27,12 @@ data Dated {
   at: Instant?,  // when it happened, if not now
 }
 
+data Download {
+  out: cli.File?,  // where to write it, if not to standard output
+}
+
 Command is cli.Cli
+Download is cli.Cli { out as "-o --out FILE" }
 Dated is cli.Cli { at as "--at TIME" }
 
 const exit_refused = 1
@@ -46,6 +55,12 @@ fn run(command: Command) {
     :append(folder, file, options) => print(stores.change(folder.path(), (edit store) => {
       intake.append(edit store, io.reader_or_stdin(file.path()), effective_time(options.at))
     }))
+    :cut(folder, customer, options) => print(stores.change(folder.path(), (edit store) => {
+      deliveries.cut(edit store, customer, effective_time(options.at))
+    }))
+    :download(folder, customer, number, options) => {
+      deliveries.download(stores.open(folder.path()), customer, number, options.out?.path())
+    }
     :log(folder) => {
       stores.open(folder.path())
         .read_history((position, entry) => print(reports.logged(position, entry)))

@@ -1,7 +1,7 @@
 // These tests run the real main on a simulated machine, whose clock starts on 2027-03-01.
-import server/scenarios { run_command }
+import server/scenarios { read_file, run_command, write_file }
 import ./scenes {
-  append, classify, corrupt, damage, license, output_of, perform, publish, refusal, withdraw,
+  append, classify, corrupt, cut, damage, license, output_of, perform, publish, refusal, withdraw,
 }
 
 // The segments are tiny, so that a few entries fill several.
@@ -128,5 +128,81 @@ test "a malformed document is refused" with scenarios {
     }
 
     expect output_of("log s") == ""
+  })
+}
+
+// Ann's license is for the high court, which has a and b, and Bo's is for the low court, which has
+// c.
+fn with_collection(scene: fn()) {
+  with_store(() => {
+    append("2026-01-01", [license("ann", "high"), license("bo", "low")])
+    append("2026-01-01", [
+      publish("b", "high", "two"),
+      publish("a", "high", "one"),
+      publish("c", "low", "six"),
+    ])
+    scene()
+  })
+}
+
+test "a first package is a full copy of what's licensed, and nothing else" with scenarios {
+  with_collection(() => {
+    expect cut("ann --at 2026-01-02") == "full +2 ~0 -0"
+    expect output_of("download s ann 1").lines() == [
+      `{"format":1,"customer":"ann","number":1,"cutoff":"2026-01-02T00:00:00Z","documents":2}`,
+      `{"op":"add","id":"a","court":"high","subjects":["tax"],"decided":"2020-05-01","size":3}`,
+      `one`,
+      `{"op":"add","id":"b","court":"high","subjects":["tax"],"decided":"2020-05-01","size":3}`,
+      `two`,
+      `{"seal":"bb52bb18738b5940b6816130a264ee105049ba62dc9db49c38c8db36e5ec2d8c"}`,
+    ]
+  })
+}
+
+test "a download is the same whatever has happened since" with scenarios {
+  with_collection(() => {
+    perform("cut s ann --at 2026-01-02")
+    perform("download s ann 1 -o first")
+    append("2026-01-02", [withdraw("a"), publish("b", "high", "new"), license("ann", "low")])
+    perform("cut s ann")
+    expect read_file("first") == output_of("download s ann 1")
+  })
+}
+
+test "a package that's damaged or swapped isn't handed out" with scenarios {
+  with_collection(() => {
+    perform("cut s ann")
+    perform("cut s bo")
+    file = "s/packages/00000000"
+    corrupt(file)
+    expect run_command("download s ann 1") == damage(file, "its seal is broken")
+    write_file(file, output_of("download s bo 1"))
+    expect run_command("download s ann 1") == damage(file, "it isn't the package that was sealed")
+  })
+}
+
+test "damaged text isn't sealed" with scenarios {
+  with_collection(() => {
+    file = "s/texts/00000000"
+    write_file(file, "twosixone")
+    expect run_command("cut s ann") == damage(file, "a text's checksum is wrong")
+    write_file(file, "two")
+    expect run_command("cut s ann") == damage(file, "it ends too soon")
+    expect run_command("download s ann 1") == refusal(`"ann" has no package 1`)
+  })
+}
+
+test "cuts and downloads that are refused" with scenarios {
+  with_collection(() => {
+    perform("cut s ann --at 2026-01-03")
+    expect run_command("cut s cy") == refusal(`there's no customer "cy"`)
+    expect run_command("cut s ann --at 2030-01-01")
+      == refusal("2030-01-01T00:00:00Z is in the future")
+    expect run_command("cut s bo --at 2026-01-02") == refusal(
+      "2026-01-02T00:00:00Z is before the history's latest entry, at 2026-01-03T00:00:00Z"
+    )
+    expect run_command("download s ann 0") == refusal(`"ann" has no package 0`)
+    expect run_command("download s bo 1") == refusal(`"bo" has no package 1`)
+    expect run_command("download s ann 1 -o s/head") == refusal("s/head is inside the store")
   })
 }

@@ -2,8 +2,9 @@
 import format { Flat }
 import json { Json }
 import ./documents { Classification, Name, Revision }
-import ./history { Entry, License }
+import ./history { Delivery, Entry, License }
 import ./instants { Instant }
+import ./packages { Seal }
 
 pub data LoggedEntry is Json { position: Size, at: Instant, event: Flat<LoggedEvent> }
 
@@ -12,19 +13,26 @@ pub type LoggedEvent =
   | revised(LoggedVersion)
   | withdrawn(LoggedWithdrawal)
   | licensed(License)
+  | sealed(LoggedDelivery)
 
 pub LoggedEvent is Json { tag = :member("event") }
 
 pub data LoggedVersion { id: Name, classification: Flat<Classification>, size: Size }
 pub data LoggedWithdrawal { id: Name }
+pub data LoggedDelivery { customer: Name, number: Size, seal: Seal }
 
 pub fn logged(position: Size, entry: Entry) -> LoggedEntry {
   event: LoggedEvent = match entry.event {
     :revised(revision) => logged_revision(revision)
     :licensed(license) => :licensed(license)
+    :sealed(delivery) => :sealed(logged_delivery(delivery))
   }
 
   LoggedEntry { position, at: entry.at, event: Flat(event) }
+}
+
+fn logged_delivery(delivery: Delivery) -> LoggedDelivery {
+  LoggedDelivery { customer: delivery.customer, number: delivery.number, seal: delivery.seal }
 }
 
 fn logged_revision(revision: Revision) -> LoggedEvent {

@@ -47,3 +47,10 @@ pub fn publish(id: Str, court: Str, text: Str) -> Text {
 pub fn classify(id: Str, court: Str) -> Text { "\{\"op\":\"classify\",{tax_case(id, court)}}" }
 
 pub fn withdraw(id: Str) -> Text { "\{\"op\":\"withdraw\",\"id\":{json.quote(id)}}" }
+
+// Cuts a package, and describes it as in "update +2 ~1 -0".
+pub fn cut(arguments: Str) -> Text {
+  report = json.parse(output_of("cut s {arguments}"))
+  counts = ["added", "replaced", "removed"].map(name => report.at(name).int())
+  "{report.at("kind").text()} +{counts[0]} ~{counts[1]} -{counts[2]}"
+}

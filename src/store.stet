@@ -9,6 +9,7 @@ import file_trees
 import io
 import sha256 { sha256 }
 import xxh
+import ./comparison { Span }
 import ./documents { Digest, Name }
 import ./history { Entry, Ledger }
 import ./problems { Damaged, Refused }
@@ -108,14 +109,23 @@ pub fn Store.id_hashes(self, number: Size) -> List<u64> {
 
 // Passes on each of a segment's entries, with its position in the history.
 pub fn Store.read_segment<E>(self, number: Size, visit: fn(Size, Entry) fails E) {
-  start = number * @head.segment_size
-  if number == @head.closed.size {
-    for offset, entry in @head.open.entries { visit(start + offset, entry) }
-  } else {
-    path = @segment_path(number)
-    segment = decode_checked<Segment>(path, io.read(path), @head.closed[number].digest)
-    for offset, entry in segment.entries { visit(start + offset, entry) }
-  }
+  for offset, entry in @load(number).entries { visit(number * @head.segment_size + offset, entry) }
+}
+
+fn Store.load(self, number: Size) -> Segment {
+  if number == @head.closed.size { return @head.open }
+  path = @segment_path(number)
+  decode_checked<Segment>(path, io.read(path), @head.closed[number].digest)
+}
+
+pub fn Store.entry_at(self, position: Size) -> Entry {
+  @load(position / @head.segment_size).entries[position % @head.segment_size]
+}
+
+// The open segment has no summary, and has been read with the head anyway.
+pub fn Store.is_relevant(self, number: Size, span: Span) -> Bool {
+  if number == @head.closed.size { return true }
+  @head.closed[number].summary.is_relevant(span, (number + 1) * @head.segment_size)
 }
 
 pub fn Store.read_history<E>(self, visit: fn(Size, Entry) fails E) {

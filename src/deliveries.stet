@@ -1,0 +1,145 @@
+// The publisher's side of a delivery.
+import io
+import json { Json }
+import ./comparison { Change, Comparison, Span, are_licensed }
+import ./documents { Name }
+import ./history { Delivery, Entry, Holdings }
+import ./instants { Instant }
+import ./licenses { Entitlement }
+import ./packages { Header, Seal }
+import ./plans { Plan }
+import ./problems { Damaged, Refused }
+import ./store { Store }
+import ./texts { TextReader }
+
+pub type Kind = full | update
+
+pub data CutReport is Json {
+  customer: Name,
+  number: Size,
+  kind: Kind,
+  added: Size,
+  replaced: Size,
+  removed: Size,
+  segments_read: Size,
+  segments: Size,
+  seal: Seal,
+}
+
+// Seals the customer's next package. Its cutoff is the end of the history, at the time given.
+pub fn cut(edit store: Store, customer: Name, cutoff: Instant) -> CutReport {
+  // A text that the customer's license doesn't allow at the cutoff is never even read.
+  claim before TextReader.read(_, version) {
+    (old store).ledger().accounts.get(customer) is some(account)
+      and any grant in account.grants { grant.allows(version, cutoff) }
+  }
+
+  store.ledger().check_time(cutoff)
+  account = store.ledger().account(customer)
+  entitlement = Entitlement { grants: account.grants, cutoff }
+  number = account.deliveries.size + 1
+  header = Header { customer, number, cutoff, documents: 0, base: none }
+  var segments_read = Set<Size>()
+  plan = plan_full_copy(store, header, entitlement, edit segments_read)
+
+  file = store.ledger().package_files
+  seal = write_package(store, file, plan, entitlement)
+  position = store.ledger().size
+  delivery = Delivery {
+    customer,
+    number,
+    position,
+    entitlement,
+    holdings: plan.holdings,
+    file,
+    seal,
+  }
+
+  store.append(Entry { at: cutoff, event: :sealed(delivery) })
+
+  CutReport {
+    customer,
+    number,
+    kind: if plan.header.base is none { :full } else { :update },
+    added: plan.changes.count(change => change.action is :add(_)),
+    replaced: plan.changes.count(change => change.action is :replace(_, _)),
+    removed: plan.changes.count(change => change.action is :remove(_)),
+    segments_read: segments_read.size,
+    segments: store.segment_count(),
+    seal,
+  }
+}
+
+// A full copy is the update for a customer who was entitled to nothing.
+fn plan_full_copy(
+  store: Store,
+  header: Header,
+  now: Entitlement,
+  edit segments_read: Set<Size>,
+) -> Plan {
+  claim if succeeds { are_licensed(result.changes, now) }
+
+  span = Span { then: Entitlement { ..now, grants: [] }, since: 0, now }
+  Plan(header, Holdings {}, compare(store, span, edit segments_read))
+}
+
+fn compare(store: Store, span: Span, edit segments_read: Set<Size>) -> List<Change> {
+  claim if succeeds { are_licensed(result, span.now) }
+
+  var comparison = Comparison(span)
+  for number in 0..store.segment_count() {
+    if not store.is_relevant(number, span) { continue }
+    segments_read.add(number)
+    store.read_segment(number, (position, entry) => {
+      if entry.event is :revised(revision) { comparison.take_in(position, revision) }
+    })
+  }
+
+  comparison.changes()
+}
+
+fn package_path(store: Store, file: Size) -> Path { "{store.folder}/packages/{file.zero_pad(8)}" }
+
+fn write_package(store: Store, file: Size, plan: Plan, entitlement: Entitlement) -> Seal {
+  proved require are_licensed(plan.changes, entitlement)
+  claim before TextReader.read(_, version) { entitlement.allows(version) }
+
+  io.make_folders("{store.folder}/packages")
+  var texts = TextReader(store.folder)
+  packages.save(package_path(store, file), add => {
+    packages.write_line(plan.header, add)
+    for change in plan.changes {
+      packages.write_line(plans.record_of(change), add)
+      if change.action.due() is some(version) { packages.write_text(texts.read(version), add) }
+    }
+  })
+}
+
+fn find(store: Store, customer: Name, number: Size) -> Delivery {
+  position = store.ledger().account(customer).deliveries.get(number - 1)
+    else fail Refused { reason: "{json.quote(customer)} has no package {number}" }
+
+  :sealed(delivery) =
+    store.entry_at(position).event else panic("an account lists only sealed entries")
+  delivery
+}
+
+// Fails unless the file has exactly the bytes that were sealed.
+pub fn open_package(store: Store, delivery: Delivery) -> io.File {
+  file = io.open(package_path(store, delivery.file))
+  if packages.check_seal(file) != delivery.seal {
+    fail Damaged { file: file.name, reason: "it isn't the package that was sealed" }
+  }
+
+  file
+}
+
+// Writes to standard output if `out` is none.
+pub fn download(store: Store, customer: Name, number: Size, out: Path?) {
+  if out is some(path) and io.is_within(path, store.folder) {
+    fail Refused { reason: "{path} is inside the store" }
+  }
+
+  file = open_package(store, find(store, customer, number))
+  io.save_or_print(out, add => file.read_with(add))
+}

@@ -1,0 +1,47 @@
+// What goes into a package, worked out without reading any text.
+import format { Flat }
+import ./comparison { Change }
+import ./documents { Name, Version }
+import ./history { Holdings }
+import ./packages { Header, Label, Record, Removal }
+
+pub data Plan {
+  header: Header,
+  changes: List<Change>,
+  holdings: Holdings,  // what the customer has once it's applied
+}
+
+// `held` is what the customer has before the changes. The header's count is filled in here.
+pub fn Plan.new(header: Header, held: Holdings, take changes: List<Change>) -> Plan {
+  claim result.changes == old changes
+
+  var documents: Int = held.documents, bytes: Int = held.bytes
+  for change in changes {
+    if change.action is :replace(version, _) | :remove(version) {
+      documents -= 1
+      bytes -= size_in_full_copy(change.id, version)
+    }
+
+    if change.action.due() is some(version) {
+      documents += 1
+      bytes += size_in_full_copy(change.id, version)
+    }
+  }
+
+  Plan { header: Header { ..header, documents }, changes, holdings: Holdings { documents, bytes } }
+}
+
+fn label_of(id: Name, version: Version) -> Label {
+  Label { id, classification: Flat(version.classification), size: version.text.size }
+}
+
+fn size_in_full_copy(id: Name, version: Version) -> Int { Record.add(label_of(id, version)).size() }
+
+// A removal has only the id, and so says nothing of what has become of the document.
+pub fn record_of(change: Change) -> Record {
+  match change.action {
+    :add(due) => :add(label_of(change.id, due))
+    :replace(_, due) => :replace(label_of(change.id, due))
+    :remove(_) => :remove(Removal { id: change.id })
+  }
+}
