@@ -6,7 +6,7 @@ import ./documents { Name }
 import ./history { Delivery, Entry, Holdings }
 import ./instants { Instant }
 import ./licenses { Entitlement }
-import ./packages { Header, Seal }
+import ./packages { Base, Header, Seal }
 import ./plans { Plan }
 import ./problems { Damaged, Refused }
 import ./store { Store }
@@ -27,7 +27,7 @@ pub data CutReport is Json {
 }
 
 // Seals the customer's next package. Its cutoff is the end of the history, at the time given.
-pub fn cut(edit store: Store, customer: Name, cutoff: Instant) -> CutReport {
+pub fn cut(edit store: Store, customer: Name, cutoff: Instant, wants_full: Bool) -> CutReport {
   // A text that the customer's license doesn't allow at the cutoff is never even read.
   claim before TextReader.read(_, version) {
     (old store).ledger().accounts.get(customer) is some(account)
@@ -40,7 +40,8 @@ pub fn cut(edit store: Store, customer: Name, cutoff: Instant) -> CutReport {
   number = account.deliveries.size + 1
   header = Header { customer, number, cutoff, documents: 0, base: none }
   var segments_read = Set<Size>()
-  plan = plan_full_copy(store, header, entitlement, edit segments_read)
+  base = if wants_full { none } else { account.confirmed }
+  plan = plan_smaller(store, header, base, entitlement, edit segments_read)
 
   file = store.ledger().package_files
   seal = write_package(store, file, plan, entitlement)
@@ -68,6 +69,26 @@ pub fn cut(edit store: Store, customer: Name, cutoff: Instant) -> CutReport {
     segments: store.segment_count(),
     seal,
   }
+}
+
+// Plans an update from the base, unless there's none or a full copy is smaller.
+fn plan_smaller(
+  store: Store,
+  header: Header,
+  base: Delivery?,
+  now: Entitlement,
+  edit segments_read: Set<Size>,
+) -> Plan {
+  claim if succeeds { are_licensed(result.changes, now) }
+
+  if base is some(last) {
+    span = Span { then: last.entitlement, since: last.position, now }
+    update_header = Header { ..header, base: Base { number: last.number, seal: last.seal } }
+    update = Plan(update_header, last.holdings, compare(store, span, edit segments_read))
+    if not update.is_larger_than_full_copy() { return update }
+  }
+
+  plan_full_copy(store, header, now, edit segments_read)
 }
 
 // A full copy is the update for a customer who was entitled to nothing.
@@ -122,6 +143,12 @@ fn find(store: Store, customer: Name, number: Size) -> Delivery {
   :sealed(delivery) =
     store.entry_at(position).event else panic("an account lists only sealed entries")
   delivery
+}
+
+// Records that the customer has applied the package, so that later cuts start from it.
+pub fn confirm(edit store: Store, customer: Name, number: Size, at: Instant) {
+  if store.ledger().account(customer).confirmed?.number == number { return }
+  store.append(Entry { at, event: :confirmed(find(store, customer, number)) })
 }
 
 // Fails unless the file has exactly the bytes that were sealed.

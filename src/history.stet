@@ -25,12 +25,13 @@ pub data Delivery {
   seal: Seal,
 }
 
-pub type Event = revised(Revision) | licensed(License) | sealed(Delivery)
+pub type Event = revised(Revision) | licensed(License) | sealed(Delivery) | confirmed(Delivery)
 pub data Entry { at: Instant, event: Event }
 
 pub data Account {
   grants: List<Grant> = [],
   deliveries: List<Size> = [],  // the position of each package's entry
+  confirmed: Delivery? = none,
 }
 
 pub type Ledger {
@@ -76,6 +77,14 @@ pub fn Ledger.record(edit self, entry: Entry) {
       edit account = @accounts.get(delivery.customer) else fail no_customer(delivery.customer)
       account.deliveries.push(@size)
       @package_files += 1
+    }
+    :confirmed(delivery) => {
+      edit account = @accounts.get(delivery.customer) else fail no_customer(delivery.customer)
+      if account.confirmed is some(last) and last.number >= delivery.number {
+        fail Refused { reason: "package {last.number} has already been confirmed" }
+      }
+
+      account.confirmed = delivery
     }
   }
 

@@ -15,8 +15,10 @@ import ./store as stores
 type Command =
   | init(store: cli.File, Init)  // make an empty store
   | append(store: cli.File, file: cli.FileOrDash, Dated)  // add documents and licenses
-  | cut(store: cli.File, customer: Name, Dated)  // seal a customer's next package
+  | cut(store: cli.File, customer: Name, Cut)  // seal a customer's next package
   | download(store: cli.File, customer: Name, number: Size, Download)  // copy a package out
+  | confirm(store: cli.File, customer: Name, number: Size, Dated)  // record that one was applied
+  | status(store: cli.File)  // print each customer's state
   | log(store: cli.File)  // print the history
 
 data Init {
@@ -27,11 +29,17 @@ data Dated {
   at: Instant?,  // when it happened, if not now
 }
 
+data Cut {
+  at: Instant?,  // the cutoff, if not now
+  full: Bool,    // make a full copy even if an update is smaller
+}
+
 data Download {
   out: cli.File?,  // where to write it, if not to standard output
 }
 
 Command is cli.Cli
+Cut is cli.Cli { at as "--at TIME" }
 Download is cli.Cli { out as "-o --out FILE" }
 Dated is cli.Cli { at as "--at TIME" }
 
@@ -56,10 +64,19 @@ fn run(command: Command) {
       intake.append(edit store, io.reader_or_stdin(file.path()), effective_time(options.at))
     }))
     :cut(folder, customer, options) => print(stores.change(folder.path(), (edit store) => {
-      deliveries.cut(edit store, customer, effective_time(options.at))
+      deliveries.cut(edit store, customer, effective_time(options.at), options.full)
     }))
     :download(folder, customer, number, options) => {
       deliveries.download(stores.open(folder.path()), customer, number, options.out?.path())
+    }
+    :confirm(folder, customer, number, options) => stores.change(folder.path(), (edit store) => {
+      deliveries.confirm(edit store, customer, number, effective_time(options.at))
+    })
+    :status(folder) => {
+      store = stores.open(folder.path())
+      for customer, account in store.ledger().accounts {
+        print(reports.standing(customer, account))
+      }
     }
     :log(folder) => {
       stores.open(folder.path())

@@ -1,5 +1,5 @@
 // These tests run the real main on a simulated machine, whose clock starts on 2027-03-01.
-import server/scenarios { read_file, run_command, write_file }
+import server/scenarios { read_file, remove_file, run_command, write_file }
 import ./scenes {
   append, classify, corrupt, cut, damage, license, output_of, perform, publish, refusal, withdraw,
 }
@@ -204,5 +204,89 @@ test "cuts and downloads that are refused" with scenarios {
     expect run_command("download s ann 0") == refusal(`"ann" has no package 0`)
     expect run_command("download s bo 1") == refusal(`"bo" has no package 1`)
     expect run_command("download s ann 1 -o s/head") == refusal("s/head is inside the store")
+  })
+}
+
+// Ann has confirmed her first package. It also has a long document, which makes a full copy costly.
+fn with_first_delivery(scene: fn()) {
+  with_collection(() => {
+    append("2026-01-01", [publish("long", "high", "word ".repeat(100))])
+    perform("cut s ann --at 2026-01-02")
+    perform("confirm s ann 1 --at 2026-01-02")
+    scene()
+  })
+}
+
+test "an update has only the additions, replacements and removals" with scenarios {
+  with_first_delivery(() => {
+    append("2026-01-02", [
+      publish("a", "low", "secret"),
+      publish("b", "high", "new"),
+      classify("c", "high"),
+    ])
+    expect cut("ann") == "update +1 ~1 -1"
+    lines = output_of("download s ann 2").lines().map(line => Text(line))
+    expect lines[0].contains(`"documents":3,"base":{"number":1,"seal":"`)
+    expect lines[1..lines.size - 1] == [
+      `{"op":"remove","id":"a"}`,
+      `{"op":"replace","id":"b","court":"high","subjects":["tax"],"decided":"2020-05-01","size":3}`,
+      `new`,
+      `{"op":"add","id":"c","court":"high","subjects":["tax"],"decided":"2020-05-01","size":3}`,
+      `six`,
+    ]
+  })
+}
+
+test "an update starts from the last confirmed package, and not the last one cut" with scenarios {
+  with_first_delivery(() => {
+    append("2026-01-03", [withdraw("a")])
+    expect cut("ann --at 2026-01-03") == "update +0 ~0 -1"
+    append("2026-01-04", [publish("d", "high", "ten")])
+    expect cut("ann") == "update +1 ~0 -1"
+    perform("confirm s ann 2")
+    expect cut("ann") == "update +1 ~0 -0"
+  })
+}
+
+test "a full copy is cut when it's smaller, or asked for" with scenarios {
+  with_first_delivery(() => {
+    expect cut("ann --at 2026-01-02") == "update +0 ~0 -0"
+    expect cut("ann --at 2026-01-02 --full") == "full +3 ~0 -0"
+    append("2026-01-03", [license("ann", "low")])
+    expect cut("ann") == "full +1 ~0 -0"
+  })
+}
+
+test "a delay runs from publication, through a correction" with scenarios {
+  with_first_delivery(() => {
+    append("2026-03-01", [license("ann", "high", 30), publish("d", "high", "ten")])
+    append("2026-03-20", [publish("d", "high", "eleven")])
+    expect cut("ann --at 2026-03-30T23:59:59Z") == "update +0 ~0 -0"
+    perform("confirm s ann 2 --at 2026-03-31")
+    expect cut("ann --at 2026-03-31") == "update +1 ~0 -0"
+  })
+}
+
+test "a cut works without the segments that don't bear on it" with scenarios {
+  with_first_delivery(() => {
+    append("2026-01-03", [publish("d", "low", "ten"), withdraw("c"), withdraw("a"), withdraw("b")])
+    for number in 0..5 { remove_file("s/segments/{number.zero_pad(8)}") }
+    report = output_of("cut s ann")
+    expect report.contains(`"added":0,"replaced":0,"removed":2,"segments_read":2,"segments":7`)
+  })
+}
+
+test "a confirmation can be repeated, but can't go back" with scenarios {
+  with_first_delivery(() => {
+    perform("cut s ann")
+    perform("confirm s ann 2")
+    perform("confirm s ann 2")
+    expect output_of("log s").count(`"event":"confirmed"`) == 2
+    expect run_command("confirm s ann 1") == refusal("package 2 has already been confirmed")
+    expect run_command("confirm s ann 3") == refusal(`"ann" has no package 3`)
+    expect output_of("status s").lines() == [
+      `{"customer":"ann","packages":2,"confirmed":2,"grants":[{"courts":["high"],"subjects":"all","delay_days":0}]}`,
+      `{"customer":"bo","packages":0,"confirmed":null,"grants":[{"courts":["low"],"subjects":"all","delay_days":0}]}`,
+    ]
   })
 }

@@ -3,7 +3,7 @@ import format { Flat }
 import ./comparison { Change }
 import ./documents { Name, Version }
 import ./history { Holdings }
-import ./packages { Header, Label, Record, Removal }
+import ./packages { Header, Label, Record, Removal, line_size }
 
 pub data Plan {
   header: Header,
@@ -29,6 +29,12 @@ pub fn Plan.new(header: Header, held: Holdings, take changes: List<Change>) -> P
   }
 
   Plan { header: Header { ..header, documents }, changes, holdings: Holdings { documents, bytes } }
+}
+
+// Compares the exact sizes of the two packages, whose seals are equally long.
+pub fn Plan.is_larger_than_full_copy(self) -> Bool {
+  own_size = line_size(@header) + @changes.sum(change => record_of(change).size())
+  own_size > line_size(Header { ..@header, base: none }) + @holdings.bytes
 }
 
 fn label_of(id: Name, version: Version) -> Label {

@@ -1,9 +1,10 @@
-// What `log` prints, which is kept apart from how the history is stored.
+// What `log` and `status` print, which is kept apart from how the history is stored.
 import format { Flat }
 import json { Json }
 import ./documents { Classification, Name, Revision }
-import ./history { Delivery, Entry, License }
+import ./history { Account, Delivery, Entry, License }
 import ./instants { Instant }
+import ./licenses { Grant }
 import ./packages { Seal }
 
 pub data LoggedEntry is Json { position: Size, at: Instant, event: Flat<LoggedEvent> }
@@ -14,6 +15,7 @@ pub type LoggedEvent =
   | withdrawn(LoggedWithdrawal)
   | licensed(License)
   | sealed(LoggedDelivery)
+  | confirmed(LoggedDelivery)
 
 pub LoggedEvent is Json { tag = :member("event") }
 
@@ -26,6 +28,7 @@ pub fn logged(position: Size, entry: Entry) -> LoggedEntry {
     :revised(revision) => logged_revision(revision)
     :licensed(license) => :licensed(license)
     :sealed(delivery) => :sealed(logged_delivery(delivery))
+    :confirmed(delivery) => :confirmed(logged_delivery(delivery))
   }
 
   LoggedEntry { position, at: entry.at, event: Flat(event) }
@@ -44,4 +47,17 @@ fn logged_revision(revision: Revision) -> LoggedEvent {
   }
 
   if revision.before is none { :published(version) } else { :revised(version) }
+}
+
+pub data Standing { customer: Name, packages: Size, confirmed: Size?, grants: List<Grant> }
+
+pub Standing is Json { writes_null = true }
+
+pub fn standing(customer: Name, account: Account) -> Standing {
+  Standing {
+    customer,
+    packages: account.deliveries.size,
+    confirmed: account.confirmed?.number,
+    grants: account.grants,
+  }
 }
