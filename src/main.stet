@@ -3,6 +3,7 @@ import cli
 import io
 import json { Json }
 import system
+import ./copies
 import ./deliveries
 import ./documents { Name }
 import ./instants { Instant }
@@ -20,6 +21,10 @@ type Command =
   | confirm(store: cli.File, customer: Name, number: Size, Dated)  // record that one was applied
   | status(store: cli.File)  // print each customer's state
   | log(store: cli.File)  // print the history
+  | apply(folder: cli.File, package: cli.File)  // bring a customer's copy up to date
+  | receipt(folder: cli.File)  // describe a copy's last package
+  | list(folder: cli.File)  // list a copy's documents
+  | show(folder: cli.File, id: Name)  // print a text from a copy
 
 data Init {
   segment_size: stores.SegmentSize = 4096,  // the number of entries in a segment
@@ -82,6 +87,10 @@ fn run(command: Command) {
       stores.open(folder.path())
         .read_history((position, entry) => print(reports.logged(position, entry)))
     }
+    :apply(folder, package) => print(copies.apply(folder.path(), package.path()))
+    :receipt(folder) => print(copies.receipt_of(folder.path()))
+    :list(folder) => copies.each_label(folder.path(), label => print(label))
+    :show(folder, id) => io.with_stdout(add => add(copies.text_of(folder.path(), id)))
   }
 }
 

@@ -1,7 +1,8 @@
 // These tests run the real main on a simulated machine, whose clock starts on 2027-03-01.
 import server/scenarios { read_file, remove_file, run_command, write_file }
 import ./scenes {
-  append, classify, corrupt, cut, damage, license, output_of, perform, publish, refusal, withdraw,
+  append, classify, corrupt, cut, damage, deliver, license, output_of, perform, publish, refusal,
+  withdraw,
 }
 
 // The segments are tiny, so that a few entries fill several.
@@ -288,5 +289,54 @@ test "a confirmation can be repeated, but can't go back" with scenarios {
       `{"customer":"ann","packages":2,"confirmed":2,"grants":[{"courts":["high"],"subjects":"all","delay_days":0}]}`,
       `{"customer":"bo","packages":0,"confirmed":null,"grants":[{"courts":["low"],"subjects":"all","delay_days":0}]}`,
     ]
+  })
+}
+
+test "a copy follows its updates, and a full copy replaces all of it" with scenarios {
+  with_first_delivery(() => {
+    expect deliver("ann", 1, "copy").exit_code == 0
+    append("2026-01-03", [withdraw("a"), publish("b", "high", "§ 1\r\n"), classify("c", "high")])
+    expect cut("ann --at 2026-01-03") == "update +1 ~1 -1"
+    applied = deliver("ann", 2, "copy")
+    expect applied.stdout.starts_with(
+      `{"customer":"ann","number":2,"cutoff":"2026-01-03T00:00:00Z","documents":3,`
+    )
+    expect deliver("ann", 2, "copy") == applied
+    expect output_of("receipt copy") == applied.stdout
+    expect output_of("show copy b") == "§ 1\r\n"
+    expect run_command("show copy a") == refusal(`the copy has no document "a"`)
+
+    append("2026-01-04", [withdraw("b"), withdraw("long")])
+    expect cut("ann --full") == "full +1 ~0 -0"
+    expect deliver("ann", 3, "copy").exit_code == 0
+    expect output_of("list copy")
+      == `{"id":"c","court":"high","subjects":["tax"],"decided":"2020-05-01","size":3}` + "\n"
+  })
+}
+
+test "a package that's damaged, out of turn or someone else's is refused" with scenarios {
+  with_first_delivery(() => {
+    for customer in ["ann", "ann", "bo"] { perform("cut s {customer}") }
+    expect deliver("ann", 2, "copy") == refusal(
+      "can't apply package 2: it's an update, and a new copy has to start from a full one"
+    )
+    expect run_command("list copy") == refusal("there's no copy in copy")
+    for number in 1..=2 { expect deliver("ann", number, "copy").exit_code == 0 }
+
+    before = read_file("copy/documents")
+    expect deliver("bo", 1, "copy") == refusal("can't apply package 1: it's for another customer")
+    expect deliver("ann", 1, "copy")
+      == refusal("can't apply package 1: the copy already has a package at least as recent")
+    expect deliver("ann", 3, "copy") == refusal(
+      "can't apply package 3: it doesn't follow the copy's last package. Confirm that one, and cut another"
+    )
+
+    perform("confirm s ann 2")
+    perform("cut s ann")
+    perform("download s ann 4 -o package")
+    corrupt("package")
+    expect run_command("apply copy package") == damage("package", "its seal is broken")
+    expect read_file("copy/documents") == before
+    expect deliver("ann", 4, "copy").exit_code == 0
   })
 }

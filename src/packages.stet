@@ -14,7 +14,7 @@ pub type Seal = Text
 
 pub type FormatVersion = Int where it == 1
 
-pub data Header is Json {
+pub data Header {
   format: FormatVersion = 1,
   customer: Name,
   number: Size,
@@ -22,6 +22,8 @@ pub data Header is Json {
   documents: Size,  // how many the customer holds once it's applied
   base: Base?,      // none for a full copy
 }
+
+pub Header is Json { is_saved = true }
 
 // The package that an update follows.
 pub data Base { number: Size, seal: Seal }
@@ -31,7 +33,10 @@ pub data Label is Json { id: Name, classification: Flat<Classification>, size: S
 pub data Removal { id: Name }
 pub type Record = add(Label) | replace(Label) | remove(Removal)
 
-pub Record is Json { tag = :member("op") }
+pub Record is Json {
+  tag = :member("op")
+  is_saved = true
+}
 
 pub fn Record.id(self) -> Str {
   match self {

@@ -54,3 +54,9 @@ pub fn cut(arguments: Str) -> Text {
   counts = ["added", "replaced", "removed"].map(name => report.at(name).int())
   "{report.at("kind").text()} +{counts[0]} ~{counts[1]} -{counts[2]}"
 }
+
+// Downloads a package, and applies it to the copy in this folder.
+pub fn deliver(customer: Str, number: Int, folder: Str) -> CommandResult {
+  perform("download s {customer} {number} -o package")
+  run_command("apply {folder} package")
+}

@@ -1,0 +1,39 @@
+import format { Flat }
+import system { FakeDisk }
+import ./packages { Base, Removal }
+import ./problems { Damaged }
+import ./samples { day, version }
+
+with Fs, Disk, FileInfo, FileControl = FakeDisk.new()
+
+fn blank(id: Name) -> Label {
+  Label { id, classification: Flat(version("high").classification), size: 0 }
+}
+
+fn forge(number: Size, base: Base?, documents: Size, records: [Record]) -> Seal {
+  packages.save("p", add => {
+    packages.write_line(Header { customer: "ann", number, cutoff: day(0), documents, base }, add)
+    for record in records {
+      packages.write_line(record, add)
+      if record is not :remove(_) { packages.write_text("", add) }
+    }
+  })
+}
+
+test "a well-sealed package that doesn't fit leaves the copy as it was" {
+  seal = forge(1, none, 1, [:add(blank("b"))])
+  _ = apply("copy", "p")
+  before = io.read("copy/documents")
+
+  misfits: List<(Size, Record)> = [
+    (1, :add(blank("b"))),
+    (2, :replace(blank("a"))),
+    (1, :remove(Removal { id: "c" })),
+    (3, :add(blank("c"))),
+  ]
+  for (documents, record) in misfits {
+    _ = forge(2, Base { number: 1, seal }, documents, [record])
+    expect apply("copy", "p") fails Damaged { file: "p", .. }
+    expect io.read("copy/documents") == before
+  }
+}
