@@ -1,5 +1,6 @@
 // These tests run the real main on a simulated machine, whose clock starts on 2027-03-01.
 import server/scenarios { read_file, remove_file, run_command, write_file }
+import ./model { World }
 import ./scenes {
   append, classify, corrupt, cut, damage, deliver, license, output_of, perform, publish, refusal,
   withdraw,
@@ -338,5 +339,33 @@ test "a package that's damaged, out of turn or someone else's is refused" with s
     expect run_command("apply copy package") == damage("package", "its seal is broken")
     expect read_file("copy/documents") == before
     expect deliver("ann", 4, "copy").exit_code == 0
+  })
+}
+
+test "every package and every copy matches a plain model" (seed: u64) with scenarios {
+  set_time_limit(120s)
+  scenarios.run(main, autostart: false, () => {
+    perform("init s --segment-size {1 + seed % 5}")
+    var world = World(seed)
+    for _ in 0..16 { world.step() }
+    world.download_everything_again()
+  })
+}
+
+// Only one document stays, so each byte of its text counts toward a full copy and not an update.
+test "a full copy wins by one byte, and an update wins a tie" with scenarios {
+  base_size = `,"base":{"number":1,"seal":""}`.size + 64
+  removal_size = `{"op":"remove","id":"a"}`.size + 1
+  label_size =
+    `{"op":"add","id":"b","court":"high","subjects":["tax"],"decided":"2020-05-01","size":00}`.size
+      + 2
+  tie = base_size + removal_size - label_size
+  (text_size, expected) = each((tie - 1, "full +1 ~0 -0"), (tie, "update +0 ~0 -1"))
+  with_collection(() => {
+    append("2026-01-01", [publish("b", "high", "x".repeat(text_size))])
+    perform("cut s ann --at 2026-01-01")
+    perform("confirm s ann 1 --at 2026-01-01")
+    append("2026-01-01", [withdraw("a")])
+    expect cut("ann") == expected
   })
 }
