@@ -1,5 +1,7 @@
 // These tests run the real main on a simulated machine, whose clock starts on 2027-03-01.
-import server/scenarios { read_file, remove_file, run_command, write_file }
+import server/scenarios {
+  check_all_or_nothing, check_concurrent, read_file, remove_file, run_command, write_file,
+}
 import ./model { World }
 import ./scenes {
   append, classify, corrupt, cut, damage, deliver, license, output_of, perform, publish, refusal,
@@ -367,5 +369,59 @@ test "a full copy wins by one byte, and an update wins a tie" with scenarios {
     perform("confirm s ann 1 --at 2026-01-01")
     append("2026-01-01", [withdraw("a")])
     expect cut("ann") == expected
+  })
+}
+
+// Every command that writes, on a store and a copy that are both in the middle of a delivery.
+table Writer   | arguments: Str {
+  append       | "append s batch --at 2026-02-01"
+  cut          | "cut s ann --at 2026-02-01"
+  confirm      | "confirm s ann 2 --at 2026-02-01"
+  download     | "download s ann 2 -o again"
+  apply_update | "apply copy second"
+  apply_full   | "apply copy third"
+}
+
+const state: List<Text> = ["log s", "status s", "download s ann 4", "receipt copy", "list copy"]
+
+fn with_delivery_under_way(scene: fn()) {
+  with_first_delivery(() => {
+    expect deliver("ann", 1, "copy").exit_code == 0
+    append("2026-01-03", [withdraw("a")])
+    perform("cut s ann --at 2026-01-03")
+    perform("cut s ann --at 2026-01-03 --full")
+    perform("download s ann 2 -o second")
+    perform("download s ann 3 -o third")
+    write_file(
+      "batch",
+      [publish("d", "high", "ten"), classify("c", "high"), license("bo", "high")].join("\n"),
+    )
+    scene()
+  })
+}
+
+test "a kill, a power cut or a failing disk leaves a command done or not done" with scenarios {
+  set_time_limit(120s)
+  writer = each(Writer.all)
+  with_delivery_under_way(() => check_all_or_nothing(writer.arguments, reads: state))
+}
+
+test "a store is made whole or not at all" with scenarios {
+  scenarios.run(main, autostart: false, () => check_all_or_nothing("init s", reads: ["log s"]))
+}
+
+test "two commands at once act as if one ran after the other" with scenarios {
+  set_time_limit(120s)
+  (first, second) = (each(Writer.all), each(Writer.all))
+  with_delivery_under_way(() => check_concurrent(first.arguments, second.arguments, reads: state))
+}
+
+test "a package that could be downloaded survives a power cut, however its cut ended"
+    with scenarios {
+  with_first_delivery(() => {
+    simulate(() => { _ = run_command("cut s ann") })
+    first = run_command("download s ann 2")
+    scenarios.power_loss()
+    expect run_command("download s ann 2") == first
   })
 }
