@@ -3,6 +3,7 @@ import cli
 import io
 import json { Json }
 import system
+import ./audit
 import ./copies
 import ./deliveries
 import ./documents { Name }
@@ -21,6 +22,7 @@ type Command =
   | confirm(store: cli.File, customer: Name, number: Size, Dated)  // record that one was applied
   | status(store: cli.File)  // print each customer's state
   | log(store: cli.File)  // print the history
+  | verify(store: cli.File)  // check every file of a store
   | apply(folder: cli.File, package: cli.File)  // bring a customer's copy up to date
   | receipt(folder: cli.File)  // describe a copy's last package
   | list(folder: cli.File)  // list a copy's documents
@@ -87,6 +89,7 @@ fn run(command: Command) {
       stores.open(folder.path())
         .read_history((position, entry) => print(reports.logged(position, entry)))
     }
+    :verify(folder) => print(audit.verify(stores.open(folder.path())))
     :apply(folder, package) => print(copies.apply(folder.path(), package.path()))
     :receipt(folder) => print(copies.receipt_of(folder.path()))
     :list(folder) => copies.each_label(folder.path(), label => print(label))

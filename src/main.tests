@@ -351,6 +351,7 @@ test "every package and every copy matches a plain model" (seed: u64) with scena
     var world = World(seed)
     for _ in 0..16 { world.step() }
     world.download_everything_again()
+    perform("verify s")
   })
 }
 
@@ -382,7 +383,9 @@ table Writer   | arguments: Str {
   apply_full   | "apply copy third"
 }
 
-const state: List<Text> = ["log s", "status s", "download s ann 4", "receipt copy", "list copy"]
+const state: List<Text> = [
+  "log s", "status s", "verify s", "download s ann 4", "receipt copy", "list copy",
+]
 
 fn with_delivery_under_way(scene: fn()) {
   with_first_delivery(() => {
@@ -423,5 +426,25 @@ test "a package that could be downloaded survives a power cut, however its cut e
     first = run_command("download s ann 2")
     scenarios.power_loss()
     expect run_command("download s ann 2") == first
+  })
+}
+
+test "verify finds any kind of file that's damaged or missing" with scenarios {
+  file = each(
+    "s/segments/00000001",
+    "s/segments/00000001.index",
+    "s/texts/00000001",
+    "s/packages/00000000",
+  )
+  with_first_delivery(() => {
+    expect output_of("verify s") == `{"entries":8,"texts":4,"packages":1}` + "\n"
+    corrupt(file)
+    outcome = run_command("verify s")
+    expect outcome.exit_code == 3 and outcome.stderr.starts_with("deliveries: {file} is damaged: ")
+    remove_file(file)
+    expect run_command("verify s") == scenarios.CommandResult {
+      exit_code: 3,
+      stderr: "deliveries: {file}: no such file or folder\n",
+    }
   })
 }
