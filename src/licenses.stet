@@ -46,18 +46,15 @@ pub fn Grant.horizon(self, cutoff: Instant) -> Int {
 
 pub fn Grant.allows(self, version: Version, cutoff: Instant) -> Bool {
   spec classified = version.classification
+  spec is_other_court = @courts is :only(names) and not names.has(classified.court)
+  spec is_other_subject = @subjects is :only(names)
+    and every subject in classified.subjects { not names.has(subject) }
+  spec is_other_date = (@from is some(first) and classified.decided < first)
+    or (@to is some(last) and classified.decided > last)
+  spec is_too_soon = cutoff.seconds - version.released.seconds < @delay_days * 86_400
 
-  // Nothing gets out from another court, on other subjects, from other dates or too soon.
-  claim if result and @courts is :only(names) { names.has(classified.court) }
-  claim if result and @subjects is :only(names) {
-    any subject in classified.subjects { names.has(subject) }
-  }
-
-  claim if result and @from is some(first) { first <= classified.decided }
-  claim if result and @to is some(last) { classified.decided <= last }
-  claim if result {
-    cutoff.seconds - version.released.seconds >= @delay_days * 86_400
-  }
+  // Each of these holds a document back, and nothing else does.
+  claim result == not (is_other_court or is_other_subject or is_other_date or is_too_soon)
 
   @courts.has(version.classification.court)
     and @subjects.has_any(version.classification.subjects)
@@ -74,6 +71,9 @@ pub fn Entitlement.allows(self, version: Version) -> Bool {
 
 // What a customer with this entitlement holds of a document.
 pub fn Entitlement.view(self, version: Version?) -> Version? {
+  claim if result is some(shown) { version == shown and @allows(shown) }
+  claim if result is none and version is some(hidden) { not @allows(hidden) }
+
   if version is some(present) and @allows(present) { present } else { none }
 }
 
