@@ -106,8 +106,12 @@ fn Bounds.is_subsumed(
   ends_within =
     is_in_order(@last_decided, wide.to) or (narrow.to is some(last) and is_in_order(last, wide.to))
 
+  // A document may have no subjects, and then only a grant of all subjects allows it.
+  covers_unclassified = narrow.subjects is :only(_) or wide.subjects is :unlimited(_)
+
   is_within(narrow.courts, wide.courts, @courts)
     and is_within(narrow.subjects, wide.subjects, @subjects)
+    and covers_unclassified
     and starts_within
     and ends_within
     and min(@last_released, narrow.horizon(narrow_cutoff)) <= wide.horizon(wide_cutoff)
@@ -116,7 +120,7 @@ fn Bounds.is_subsumed(
 fn is_within(narrow: Scope, wide: Scope, present: Set<Name>) -> Bool {
   match narrow {
     :only(names) => names.all(name => not present.has(name) or wide.has(name))
-    :unlimited(_) => wide is :unlimited(_)
+    :unlimited(_) => present.all(name => wide.has(name))
   }
 }
 

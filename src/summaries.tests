@@ -29,6 +29,7 @@ test "a new segment is read only if it's in one of the two licenses" {
 test "an old segment is read only if the license has changed for what's in it" {
   expect not is_read_again(everything(), everything())
   expect not is_read_again(courts(["high"]), courts(["high", "low"]))
+  expect not is_read_again(courts(["high"]), everything())
   expect is_read_again(courts(["low"]), courts(["high", "low"]))
   expect not is_read_again(everything(), Grant { ..everything(), from: new_year(1990) })
   expect is_read_again(everything(), Grant { ..everything(), from: new_year(1991) })
