@@ -16,3 +16,15 @@
 
 ## Other rules
 - Ids and the names of courts, subjects and customers are compared exactly, and can't be empty.
+- Times are whole seconds in UTC, and a day of delay is 24 hours. A time can't be in the future or before the history's latest entry, so a cutoff is always the end of the history.
+- A back catalogue counts as new unless it's appended with an earlier `--at`.
+- A document with no subjects is allowed only by a grant of all subjects. The order of a document's subjects doesn't matter.
+- A license takes effect when it's appended, and lasts until the next. A longer delay takes back the documents that haven't yet served it.
+- An instruction that changes nothing isn't recorded. One with an unknown field, or that classifies or withdraws a document that isn't in the collection, refuses its whole batch.
+- A new classification is sent as a replacement. A removal has only the id.
+- Every cut seals a new package, even if nothing has changed. An update wins a tie in size.
+- Packages can be left unconfirmed or skipped, but a confirmation never goes back to an earlier one. It's taken on trust.
+- An update applies only to a copy whose last package is the one that it starts from. If a confirmation was lost, confirm the package that `receipt` names, and cut again.
+- A full copy applies to an empty folder, or to any earlier copy with the same customer's name. To replace a lost or damaged copy, `cut --full` and apply it to a new folder.
+- Applying a copy's last package again, or repeating the last confirmation, succeeds and changes nothing.
+- Nothing is deleted from a store, including withdrawn texts and old packages.
