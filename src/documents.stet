@@ -26,5 +26,13 @@ pub data Revision { id: Name, before: Version?, after: Version? }
 
 // Returns true if a customer who holds one of the two has no need of the other.
 pub fn Version.reads_like(self, other: Version) -> Bool {
+  // Only when it was released and where its text is stored may differ.
+  claim result
+    == (other == Version {
+      ..self,
+      released: other.released,
+      text: StoredText { ..other.text, digest: @text.digest },
+    })
+
   @classification == other.classification and @text.digest == other.text.digest
 }
