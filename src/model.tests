@@ -4,9 +4,11 @@ import codec
 import json
 import random
 import sha256 { sha256 }
+import shlex
 import time { Date }
 import ./scenes { append, deliver, output_of, perform, withdraw }
 
+// Times are in seconds since the world began.
 data Case { court: Text, subjects: List<Text>, year: Int, text: Text, released: Int }
 
 data Slice {
@@ -14,7 +16,7 @@ data Slice {
   subjects: List<Text>?,
   first_year: Int?,
   last_year: Int?,
-  delay: Int,
+  delay_days: Int,
 }
 
 type Collection = Map<Text, Case>
@@ -24,36 +26,78 @@ data Sent { collection: Collection, base: Int?, seal: Text, contents: Text }
 // A package's number is one more than its index, and 0 means that there's none.
 data Client {
   name: Text,
+  folder: Text,
   license: List<Slice> = [],
   sent: List<Sent> = [],
   confirmed: Int = 0,
   applied: Int = 0,
 }
 
-const ids: List<Text> = ["a", "b", "c", "d", "e", "f", "g", "h"]
-const courts: List<Text> = ["high", "low", "mid"]
-const subjects: List<Text> = ["land", "tax"]
+// Each world takes a few of these for its ids, courts, subjects and customers. Some need escapes in
+// JSON, some differ only in case, spacing or how an accent is spelled, and the last two sort one
+// way in UTF-8 and the other way in UTF-16.
+const names: List<Text> = [
+  "a",
+  "A",
+  "a ",
+  "ab",
+  "all",
+  "[2020] UKSC 1/2",
+  `"`,
+  `O'Hara "&" Co`,
+  `a\`,
+  `\u0061`,
+  "a\nb",
+  "\t\u{1}",
+  "é",
+  "e\u{301}",
+  "最高裁",
+  "\u{2028}",
+  "\u{FEFF}a",
+  "\u{1F3DB}",
+]
 
-fn date_of(day: Int) -> Text { "{Date.from_day_number(19_000 + day)}" }
+// Texts are made of these, which include every kind of line that a package has.
+const passages: List<Text> = [
+  "It is so ordered. ".repeat(3),
+  "\n",
+  "\r\n",
+  "\u{0}",
+  "\u{FEFF}§ 1 判決",
+  `{"format":1,"customer":"a","number":9,"cutoff":"2022-01-08T00:00:00Z","documents":0}` + "\n",
+  `{"op":"add","id":"ab","court":"a","subjects":[],"decided":"2000-01-01","size":0}` + "\n\n",
+  "\n" + `{"op":"remove","id":"a"}` + "\n",
+  "\n\{\"seal\":\"{"0".repeat(64)}\"}\n",
+]
 
-fn Slice.allows(self, case: Case, today: Int) -> Bool {
+const day = 86_400
+
+fn clock_reading(time: Int) -> Text {
+  parts = [time % day / 3600, time % 3600 / 60, time % 60].map(part => part.zero_pad(2))
+  "{Date.from_day_number(19_000 + time / day)}T{parts.join(":")}"
+}
+
+fn utc(time: Int) -> Text { "{clock_reading(time)}Z" }
+
+fn Slice.allows(self, case: Case, now: Int) -> Bool {
   (@courts?.has(case.court) else true)
     and (@subjects?.any(subject => case.subjects.has(subject)) else true)
     and (@first_year else 0) <= case.year <= (@last_year else 9999)
-    and today - case.released >= @delay
+    and now - case.released >= @delay_days * day
 }
 
 fn Slice.as_json(self) -> Text {
   var members = "\"courts\":{scope_json(@courts)},\"subjects\":{scope_json(@subjects)}"
   if @first_year is some(year) { members += ",\"from\":\"{year}-01-01\"" }
   if @last_year is some(year) { members += ",\"to\":\"{year}-01-01\"" }
-  "\{{members},\"delay_days\":{@delay}}"
+  "\{{members},\"delay_days\":{@delay_days}}"
 }
 
-fn scope_json(names: List<Text>?) -> Text { names.map(listed => json.encode(listed)) else `"all"` }
+fn scope_json(scope: List<Text>?) -> Text { scope.map(listed => json.encode(listed)) else `"all"` }
 
 fn Case.members(self, id: Str) -> Text {
-  "\"id\":\"{id}\",\"court\":\"{@court}\",\"subjects\":{json.encode(@subjects)},\"decided\":\"{@year}-01-01\""
+  "\"id\":{json.quote(id)},\"court\":{json.quote(@court)},\"subjects\":{json.encode(@subjects)},"
+    + "\"decided\":\"{@year}-01-01\""
 }
 
 fn Case.record(self, op: Str, id: Str) -> Text {
@@ -61,11 +105,11 @@ fn Case.record(self, op: Str, id: Str) -> Text {
 }
 
 fn records_between(before: Collection, after: Collection) -> Text {
-  ids
+  names.sorted()
     .map(id => match (before.get(id), after.get(id)) {
       (none, none) => ""
       (none, some(case)) => case.record("add", id)
-      (some(_), none) => "\{\"op\":\"remove\",\"id\":\"{id}\"}\n"
+      (some(_), none) => "\{\"op\":\"remove\",\"id\":{json.quote(id)}}\n"
       (some(held), some(case)) => if Case { ..held, released: case.released } == case {
         ""
       } else {
@@ -75,11 +119,11 @@ fn records_between(before: Collection, after: Collection) -> Text {
     .join("")
 }
 
-fn Client.next_package(self, all: Collection, today: Int, wants_full: Bool) -> Sent {
+fn Client.next_package(self, all: Collection, now: Int, wants_full: Bool) -> Sent {
   var collection = copy all
-  collection.retain((_, case) => @license.any(slice => slice.allows(case, today)))
-  header = "\"format\":1,\"customer\":\"{@name}\",\"number\":{@sent.size + 1},"
-    + "\"cutoff\":\"{date_of(today)}T00:00:00Z\",\"documents\":{collection.size}"
+  collection.retain((_, case) => @license.any(slice => slice.allows(case, now)))
+  header = "\"format\":1,\"customer\":{json.quote(@name)},\"number\":{@sent.size + 1},"
+    + "\"cutoff\":\"{utc(now)}\",\"documents\":{collection.size}"
 
   var body = "\{{header}}\n{records_between(Map(), collection)}", base: Int? = none
   if not wants_full and @sent.get(@confirmed - 1) is some(last) {
@@ -92,27 +136,45 @@ fn Client.next_package(self, all: Collection, today: Int, wants_full: Bool) -> S
   Sent { collection, base, seal, contents: "{body}\{\"seal\":\"{seal}\"}\n" }
 }
 
+fn Client.argument(self) -> Text { shlex.join([@name]) }
+
 // Takes each step both in the model and with the program, and compares them.
 pub type World {
   rng: random.Rng,
-  today: Int = 0,
+  ids: List<Text>,
+  courts: List<Text>,
+  subjects: List<Text>,
+  clients: List<Client>,
+  now: Int = 0,
   collection: Collection = Map(),
-  clients: List<Client> = [Client { name: "ann" }, Client { name: "bo" }],
+}
+
+fn pick_names(edit rng: random.Rng, count: Size) -> List<Text> {
+  var shuffled = copy names
+  rng.shuffle(edit shuffled)
+  shuffled[..count].sorted()
 }
 
 pub fn World.new(seed: u64) -> World {
-  var world = World { rng: random.new(seed) }
+  var rng = random.new(seed)
+  ids = pick_names(edit rng, 8)
+  courts = pick_names(edit rng, 3)
+  subjects = pick_names(edit rng, 2)
+  customers = pick_names(edit rng, 2)
+  clients = List.filled_by(2, who => Client { name: customers[who], folder: "copy-{who}" })
+
+  var world = World { rng, ids, courts, subjects, clients }
   var lines: List<Text> = [world.license(0), world.license(1)]
   for id in ids { lines.push(world.publish(id)) }
-  append(date_of(0), lines)
+  append(utc(0), lines)
   world
 }
 
 fn World.one_in(edit self, count: Int) -> Bool { @rng.below(count) == 0 }
 
-fn World.some_of(edit self, names: [Text]) -> List<Text> {
+fn World.some_of(edit self, offered: [Text]) -> List<Text> {
   var chosen = List<Text>()
-  for name in names {
+  for name in offered {
     if not @one_in(3) { chosen.push(name) }
   }
 
@@ -123,8 +185,8 @@ fn World.any_year(edit self) -> Int { 2000 + @rng.below(3) }
 
 fn World.any_case(edit self, text: Str, released: Int) -> Case {
   Case {
-    court: courts[@rng.below(courts.size)],
-    subjects: @some_of(subjects),
+    court: copy @courts[@rng.below(@courts.size)],
+    subjects: @some_of(@subjects),
     year: @any_year(),
     text,
     released,
@@ -132,15 +194,16 @@ fn World.any_case(edit self, text: Str, released: Int) -> Case {
 }
 
 fn World.publish(edit self, id: Str) -> Text {
-  text = id.repeat(@rng.below(4) * 20)
-  var case = @any_case(text, @collection.get(id)?.released else @today)
+  var text = ""
+  for _ in 0..@rng.below(4) { text += passages[@rng.below(passages.size)] }
+  var case = @any_case(text, @collection.get(id)?.released else @now)
   if @one_in(2) and @collection.get(id) is some(before) { case = Case { ..before, text } }
   @collection[id] = case
-  "\{\"op\":\"publish\",{case.members(id)},\"text\":\"{text}\"}"
+  "\{\"op\":\"publish\",{case.members(id)},\"text\":{json.quote(text)}}"
 }
 
 fn World.revise(edit self) -> Text {
-  id = ids[@rng.below(ids.size)]
+  id = @ids[@rng.below(@ids.size)]
   before = copy @collection.get(id) else return @publish(id)
   if @one_in(2) { return @publish(id) }
   if @one_in(2) {
@@ -157,61 +220,83 @@ fn World.license(edit self, who: Int) -> Text {
   for _ in 0..@rng.below(4) {
     (one, other) = (@any_year(), @any_year())
     license.push(Slice {
-      courts: if @one_in(2) { @some_of(courts) } else { none },
-      subjects: if @one_in(2) { @some_of(subjects) } else { none },
+      courts: if @one_in(2) { @some_of(@courts) } else { none },
+      subjects: if @one_in(2) { @some_of(@subjects) } else { none },
       first_year: if @one_in(3) { min(one, other) } else { none },
       last_year: if @one_in(3) { max(one, other) } else { none },
-      delay: if @one_in(2) { @rng.below(8) } else { 0 },
+      delay_days: if @one_in(2) { @rng.below(8) } else { 0 },
     })
   }
 
   @clients[who].license = license
   grants = license.map(slice => slice.as_json()).join(",")
-  "\{\"op\":\"license\",\"customer\":\"{@clients[who].name}\",\"grants\":[{grants}]}"
+  "\{\"op\":\"license\",\"customer\":{json.quote(@clients[who].name)},\"grants\":[{grants}]}"
+}
+
+// The time for a command line, in UTC or with an offset and a fraction.
+fn World.time_argument(edit self) -> Text {
+  if @one_in(3) { "{clock_reading(@now + 5 * 3600 + 1800)}.9+05:30" } else { utc(@now) }
+}
+
+// Often stops just as one of the client's delays ends, or a second before.
+fn World.let_time_pass(edit self, who: Int) {
+  var ends = List<Int>()
+  for _, case in @collection {
+    ends.extend(@clients[who].license.map(slice => case.released + slice.delay_days * day))
+  }
+
+  next_end = ends.filter(end => end > @now).min()
+  if @one_in(2) and next_end is some(end) {
+    @now = end - @rng.below(2)
+  } else if not @one_in(4) {
+    @now += @rng.below(2 * day)
+  }
 }
 
 fn World.cut(edit self, who: Int) {
   wants_full = @one_in(10)
+  at = @time_argument()
   edit client = @clients[who]
-  sent = client.next_package(@collection, @today, wants_full)
-  perform("cut s {client.name} --at {date_of(@today)} {if wants_full { "--full" } else { "" }}")
-  expect output_of("download s {client.name} {client.sent.size + 1}") == sent.contents
+  sent = client.next_package(@collection, @now, wants_full)
+  perform("cut s {client.argument()} --at {at} {if wants_full { "--full" } else { "" }}")
+  expect output_of("download s {client.argument()} {client.sent.size + 1}") == sent.contents
   client.sent.push(sent)
 }
 
 fn Client.apply(edit self, number: Int) {
   sent = @sent[number - 1]
   fits = number == @applied or (number > @applied and (sent.base else @applied) == @applied)
-  expect deliver(@name, number, @name).exit_code == if fits { 0 } else { 1 }
+  expect deliver(@argument(), number, @folder).exit_code == if fits { 0 } else { 1 }
   if fits { @applied = number }
 
   held = @sent.get(@applied - 1)?.collection else return
   var listing = ""
-  for id in ids {
+  for id in names.sorted() {
     case = held.get(id) else continue
     listing += "\{{case.members(id)},\"size\":{case.text.size}}\n"
-    expect output_of("show {@name} {id}") == case.text
+    expect output_of("show {@folder} {shlex.join([id])}") == case.text
   }
 
-  expect output_of("list {@name}") == listing
+  expect output_of("list {@folder}") == listing
 }
 
 // Some packages are never applied, some are applied late, and some confirmations are lost.
 pub fn World.step(edit self) {
-  @today += @rng.below(3)
   who = @rng.below(@clients.size)
+  @let_time_pass(who)
   var lines = List<Text>()
   for _ in 0..@rng.below(4) { lines.push(@revise()) }
   if @one_in(3) { lines.push(@license(who)) }
-  append(date_of(@today), lines)
+  append(@time_argument(), lines)
 
+  if @one_in(2) { @let_time_pass(who) }
   @cut(who)
   count = @clients[who].sent.size
   number = if @one_in(5) { 1 + @rng.below(count) } else { count }
   @clients[who].apply(number)
   if @clients[who].applied > 0 and not @one_in(5) {
     edit client = @clients[who]
-    perform("confirm s {client.name} {client.applied} --at {date_of(@today)}")
+    perform("confirm s {client.argument()} {client.applied} --at {utc(@now)}")
     client.confirmed = client.applied
   }
 }
@@ -219,7 +304,7 @@ pub fn World.step(edit self) {
 pub fn World.download_everything_again(self) {
   for client in @clients {
     for index, sent in client.sent {
-      expect output_of("download s {client.name} {index + 1}") == sent.contents
+      expect output_of("download s {client.argument()} {index + 1}") == sent.contents
     }
   }
 }
