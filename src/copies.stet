@@ -28,6 +28,13 @@ fn misfit(header: Header, held: Receipt?) -> Misfit? {
 
   claim if result is none and header.base is some(base) { held?.seal == base.seal }
 
+  // A full copy can start a new copy. After that, any later package for the same customer is let
+  // in, if it's a full copy or an update from the last one.
+  claim if held is none and header.base is none { result is none }
+  claim if held is some(last) and last.customer == header.customer and last.number < header.number {
+    if header.base is none or header.base?.seal == last.seal { result is none }
+  }
+
   receipt = held else return if header.base is none { none } else { :no_copy }
   if receipt.customer != header.customer { return :other_customer }
   if receipt.number >= header.number { return :outdated }
@@ -81,6 +88,20 @@ fn OpenCopy.advance_to<E>(edit self, id: Str, pass: fn(Label, [u8]) fails E) -> 
 // Applying the copy's last package again changes nothing, so a run that was cut off can be
 // repeated.
 pub fn apply(folder: Path, package_path: Path) -> Receipt {
+  // The copy is replaced in one step, and only by a package that `misfit` has let in.
+  claim before packages.save(_, _) { misfit returned none }
+  claim packages.save.calls.size <= 1
+  claim never uses files except [files.read, io.make_folders, io.lock, io.sync, packages.save]
+
+  // It's asked about the package's own header and the copy's own receipt.
+  claim before misfit(header, last) {
+    (any Reader.read_line<Header>(_) returned line { line == header })
+      and any OpenCopy.find(_) returned found { found?.receipt == last }
+  }
+
+  // Only `misfit` turns a package away as out of turn.
+  claim if fails Refused(_) { misfit returned some(_) and packages.save never called }
+
   var package = Reader.open(package_path)
   header = package.read_line<Header>()
   Header { customer, number, cutoff, documents, .. } = header
