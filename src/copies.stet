@@ -1,5 +1,7 @@
 // The customer's side of a delivery. A copy is a folder with one file, which has the form of a full
 // package, but with a receipt for a header. Applying a package merges the two into a new file.
+part merging
+
 import io
 import json { Json }
 import ./documents { Name }
@@ -43,7 +45,9 @@ fn misfit(header: Header, held: Receipt?) -> Misfit? {
 }
 
 // Reads a copy's documents in order of id, one ahead of the caller.
-unique type OpenCopy { reader: Reader, receipt: Receipt, ahead: (Label, List<u8>)? = none }
+unique type OpenCopy { reader: Reader, receipt: Receipt, ahead: Document? = none }
+
+type Document = (Label, List<u8>)
 
 fn documents_path(folder: Path) -> Path { "{folder}/documents" }
 
@@ -62,7 +66,7 @@ fn OpenCopy.new(folder: Path) -> OpenCopy {
   OpenCopy.find(folder) else fail Refused { reason: "there's no copy in {folder}" }
 }
 
-fn OpenCopy.next(edit self) -> (Label, List<u8>)? {
+fn OpenCopy.next(edit self) -> Document? {
   current = @ahead.take()
   match take @reader.read_record() {
     some((:add(label), text)) => @ahead = (label, text)
@@ -71,18 +75,6 @@ fn OpenCopy.next(edit self) -> (Label, List<u8>)? {
   }
 
   current
-}
-
-// Passes on the documents that come before this id, and then returns the id's own text, if it's
-// there.
-fn OpenCopy.advance_to<E>(edit self, id: Str, pass: fn(Label, [u8]) fails E) -> List<u8>? {
-  while @ahead is some((upcoming, _)) and upcoming.id[..] <= id {
-    (label, text) = try @next()
-    if label.id == id { return text }
-    pass(label, text)
-  }
-
-  none
 }
 
 // Applying the copy's last package again changes nothing, so a run that was cut off can be
@@ -97,6 +89,11 @@ pub fn apply(folder: Path, package_path: Path) -> Receipt {
   claim before misfit(header, last) {
     (any Reader.read_line<Header>(_) returned line { line == header })
       and any OpenCopy.find(_) returned found { found?.receipt == last }
+  }
+
+  // An update is merged with what the copy holds, and a full copy with nothing.
+  claim before rewrite(_, _, held, _) {
+    any misfit(header, _) returned none { (held is none) == (header.base is none) }
   }
 
   // Only `misfit` turns a package away as out of turn.
@@ -120,42 +117,24 @@ pub fn apply(folder: Path, package_path: Path) -> Receipt {
   }
 
   if header.base is none { held = none }
-  _ = packages.save(documents_path(folder), add => {
-    packages.write_line(receipt, add)
-    var count = 0
-    merge(edit held, edit package, (label, text) => {
-      packages.write_line(Record.add(label), add)
-      packages.write_text(text, add)
-      count += 1
-    })
-
-    if count != documents {
-      fail package.damage("it leaves {count} documents, and not {documents}")
-    }
-  })
-
+  rewrite(folder, receipt, edit held, edit package)
   receipt
 }
 
-// Passes on each document that the copy has once the package is applied, in order of id.
-fn merge(edit held: OpenCopy?, edit package: Reader, keep: fn(Label, [u8]) fails io.Error) {
-  while package.read_record() is some((record, text)) {
-    was_held = if edit held is some(opened) {
-      opened.advance_to(record.id(), keep) is not none
-    } else {
-      false
+fn rewrite(folder: Path, receipt: Receipt, edit held: OpenCopy?, edit package: Reader) {
+  proved require are_unread(held, package)
+
+  _ = packages.save(documents_path(folder), add => {
+    packages.write_line(receipt, add)
+    var writer = CopyWriter {}
+    merge(edit held, edit package, edit writer, add) catch Conflict(conflict) {
+      fail package.damage("its change to {json.quote(conflict.record.id())} doesn't fit the copy")
     }
 
-    if was_held == (record is :add(_)) {
-      fail package.damage("its change to {json.quote(record.id())} doesn't fit the copy")
+    if writer.count != receipt.documents {
+      fail package.damage("it leaves {writer.count} documents, and not {receipt.documents}")
     }
-
-    if record is :add(label) | :replace(label) { keep(label, text) }
-  }
-
-  if edit held is some(opened) {
-    while opened.next() is some((label, text)) { keep(label, text) }
-  }
+  })
 }
 
 pub fn receipt_of(folder: Path) -> Receipt { OpenCopy(folder).receipt }
@@ -167,6 +146,9 @@ pub fn each_label(folder: Path, visit: fn(Label)) {
 
 pub fn text_of(folder: Path, id: Name) -> List<u8> {
   var opened = OpenCopy(folder)
-  opened.advance_to(id, (_, _) => {})
-    else fail Refused { reason: "the copy has no document {json.quote(id)}" }
+  while opened.next() is some((label, text)) and label.id <= id {
+    if label.id == id { return text }
+  }
+
+  fail Refused { reason: "the copy has no document {json.quote(id)}" }
 }

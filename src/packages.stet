@@ -100,10 +100,17 @@ pub unique type Reader {
   pub readonly seal: Seal,
   input: io.Reader,
   end: Int,  // where the seal's line starts
-  last_id: Text = "",
+  pub readonly last_id: Text = "",
+
+  // Each record that has been read, with its text, by id.
+  pub readonly records: ProofOnly<SpecMap<Text, (Record, List<u8>)>> = proof_only(SpecMap.new()),
 }
 
+pub spec fn Reader.is_finished(self) -> Bool { @input.position() == @end }
+
 pub fn Reader.open(path: Path) -> Reader {
+  claim if succeeds { result.records.is_empty() and result.last_id.is_empty() }
+
   file = io.open(path)
   seal = check_seal(file)
   end = file.size() - seal_line_size
@@ -119,6 +126,16 @@ pub fn Reader.read_line<T: Json + Owned>(edit self) -> T {
 
 // Returns the next record and its text, which is empty for a removal.
 pub fn Reader.read_record(edit self) -> (Record, List<u8>)? {
+  claim if succeeds and result is some((record, text)) {
+    old @last_id < @last_id
+      and @last_id == record.id()
+      and identical(@records, (old @records).with_entry(@last_id, (record, text)))
+  }
+
+  claim if succeeds and result is none {
+    @is_finished() and @last_id == old @last_id and identical(@records, old @records)
+  }
+
   if @input.position() == @end { return none }
   record = @read_line<Record>()
   if record.id() <= @last_id { fail @damage("its documents are out of order") }
@@ -128,6 +145,7 @@ pub fn Reader.read_record(edit self) -> (Record, List<u8>)? {
     :remove(_) => []
   }
 
+  @records = proof_only(@records.with_entry(@last_id, (record, text)))
   (record, text)
 }
 
