@@ -4,7 +4,9 @@
 part exactness
 
 import ./documents { Name, Revision, Version }
+import ./history { Entry }
 import ./licenses { Entitlement }
+import ./meaning { entitled_version, is_well_formed }
 
 // The two ends of the comparison. Entries of the history before the position `since` had been
 // written at the earlier end, and the rest are new.
@@ -88,6 +90,31 @@ pub fn Comparison.take_in(edit self, position: Int, revision: Revision) {
   }
 }
 
+// Takes in a run of entries, the first of which is at the position `start`.
+pub fn Comparison.take_in_all(edit self, start: Size, entries: [Entry]) {
+  claim identical(@span, old @span)
+  claim every history: List<Entry> {
+    if (old self).has_taken_in(history, start)
+        and start + entries.size <= history.size
+        and entries == history[start..start + entries.size] {
+      @has_taken_in(history, start + entries.size)
+    }
+  }
+
+  for offset, entry in entries {
+    invariant identical(@span, old @span)
+    invariant every history: List<Entry> {
+      if (old self).has_taken_in(history, start)
+          and start + entries.size <= history.size
+          and entries == history[start..start + entries.size] {
+        @has_taken_in(history, start + offset)
+      }
+    }
+
+    if entry.event is :revised(revision) { @take_in(start + offset, revision) }
+  }
+}
+
 // The version whose text has to be sent, if any.
 pub fn Action.due(self) -> Version? {
   match self {
@@ -111,6 +138,18 @@ pub fn Comparison.changes(self) -> List<Change> {
 
   claim every id, difference in @differences {
     if difference.action() is some(action) { result.has(Change { id, action }) }
+  }
+
+  claim every history: List<Entry> {
+    if is_well_formed(history) and @has_taken_in(history, history.size) {
+      are_exact(result, @span, history)
+    }
+  }
+
+  prove every history: List<Entry>, id: Name {
+    if is_well_formed(history) { is_tracked_rightly(@span, history, history.size, id) }
+  } by {
+    tracking_is_right(@span, history, history.size, id)
   }
 
   var changes = List<Change>()

@@ -1,15 +1,16 @@
 // The publisher's side of a delivery.
 import io
 import json { Json }
-import ./comparison { Change, Comparison, Span, are_licensed }
+import ./comparison { Change, Comparison, Span, are_exact, are_licensed, skipping_changes_nothing }
 import ./documents { Name }
 import ./history { Delivery, Entry, Holdings }
 import ./instants { Instant }
 import ./licenses { Entitlement }
+import ./meaning { is_well_formed }
 import ./packages { Base, Header, Seal }
 import ./plans { Plan }
 import ./problems { Damaged, Refused }
-import ./store { Store }
+import ./store { Store, reads_agree }
 import ./texts { TextReader }
 
 pub type Kind = full | update
@@ -107,13 +108,39 @@ fn plan_full_copy(
 fn compare(store: Store, span: Span, edit segments_read: Set<Size>) -> List<Change> {
   claim if succeeds { are_licensed(result, span.now) }
 
+  // Though it skips segments, it finds just what two readings of the whole history would.
+  claim every history: List<Entry> {
+    if succeeds and store.holds(history) and reads_agree(history) and is_well_formed(history) {
+      are_exact(result, span, history)
+    }
+  }
+
   var comparison = Comparison(span)
   for number in 0..store.segment_count() {
-    if not store.is_relevant(number, span) { continue }
-    segments_read.add(number)
-    store.read_segment(number, (position, entry) => {
-      if entry.event is :revised(revision) { comparison.take_in(position, revision) }
-    })
+    invariant identical(comparison.span, span)
+    invariant every history: List<Entry> {
+      if store.holds(history) and reads_agree(history) {
+        comparison.has_taken_in(history, min(store.start_of(number), history.size))
+      }
+    }
+
+    if store.is_relevant(number, span) {
+      segments_read.add(number)
+      comparison.take_in_all(store.start_of(number), store.entries_of(number))
+    } else {
+      prove every history: List<Entry> {
+        if store.holds(history) and reads_agree(history) {
+          comparison.has_taken_in(history, store.start_of(number + 1))
+        }
+      } by {
+        skipping_changes_nothing(
+          comparison,
+          history,
+          store.start_of(number),
+          store.start_of(number + 1),
+        )
+      }
+    }
   }
 
   comparison.changes()

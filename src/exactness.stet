@@ -2,79 +2,76 @@
 // definition: look up each document at both ends, and ask each end's license about it.
 part of comparison
 
-// In these histories, an entry that isn't about a document is none.
-spec fn version_after(history: [Revision?], id: Name) -> Version? {
-  if history.size == 0 { return none }
-  if history[history.size - 1] is some(revision) and revision.id == id { return revision.after }
-  version_after(history[..history.size - 1], id)
-}
-
-// Each of the document's revisions starts from the version that the one before it left.
-spec fn is_chained(history: [Revision?], id: Name) -> Bool {
-  if history.size == 0 { return true }
-  earlier = history[..history.size - 1]
-  if history[history.size - 1] is some(revision) and revision.id == id {
-    if revision.before != version_after(earlier, id) { return false }
-  }
-
-  is_chained(earlier, id)
-}
-
-spec fn true_difference(span: Span, history: [Revision?], id: Name) -> Difference {
+pub spec fn true_difference(span: Span, history: [Entry], id: Name) -> Difference {
   Difference {
-    held: span.then.view(version_after(history[..min(span.since, history.size)], id)),
-    due: span.now.view(version_after(history, id)),
+    held: entitled_version(history[..min(span.since, history.size)], span.then, id),
+    due: entitled_version(history, span.now, id),
   }
 }
 
-// What a Comparison holds for the document once it has taken in the history.
-spec fn tracked(span: Span, history: [Revision?], id: Name) -> Difference? {
-  if history.size == 0 { return none }
-  position = history.size - 1
-  known = tracked(span, history[..position], id)
-  if history[position] is some(revision) and revision.id == id and span.needs(position, revision) {
+// The list has each change that the customer needs, and no other.
+pub spec fn are_exact(changes: [Change], span: Span, history: [Entry]) -> Bool {
+  every change: Change {
+    changes.has(change) == (true_difference(span, history, change.id).action() == change.action)
+  }
+}
+
+// What a Comparison holds for the document once it has taken in the first `count` entries.
+spec fn tracked(span: Span, history: [Entry], count: Int, id: Name) -> Difference? {
+  decreases count
+
+  position = Size.of(count - 1) else return none
+  known = tracked(span, history, position, id)
+  if history.get(position)?.event is some(:revised(revision))
+      and revision.id == id
+      and span.needs(position, revision) {
     return span.advance(known, position, revision)
   }
 
   known
 }
 
+pub spec fn Comparison.has_taken_in(self, history: [Entry], count: Int) -> Bool {
+  every id: Name { @differences.get(id) == tracked(@span, history, count, id) }
+}
+
 // A document that isn't tracked is one that the customer already has right, under either license.
-spec fn is_tracked_rightly(span: Span, history: [Revision?], id: Name) -> Bool {
-  truth = true_difference(span, history, id)
-  if tracked(span, history, id) is some(difference) { return difference == truth }
-  truth.held == truth.due and truth.held == span.then.view(version_after(history, id))
+spec fn is_tracked_rightly(span: Span, history: [Entry], count: Int, id: Name) -> Bool {
+  so_far = history.first_items(max(count, 0))
+  truth = true_difference(span, so_far, id)
+  if tracked(span, history, count, id) is some(difference) { return difference == truth }
+  truth.held == truth.due and truth.held == entitled_version(so_far, span.then, id)
 }
 
-proof fn tracking_is_right(span: Span, history: [Revision?], id: Name) {
-  claim if is_chained(history, id) { is_tracked_rightly(span, history, id) }
+proof fn tracking_is_right(span: Span, history: [Entry], count: Size, id: Name) {
+  require count <= history.size, is_well_formed(history[..count])
+  claim is_tracked_rightly(span, history, count, id)
+  decreases count
 
-  if history.size > 0 { tracking_is_right(span, history[..history.size - 1], id) }
+  if count > 0 { tracking_is_right(span, history, count - 1, id) }
 }
 
-// Drives a Comparison as a cut does, but over a history in memory, so that a claim can speak of it.
-pub fn compare_whole_history(span: Span, history: [Revision?]) -> List<Change> {
-  claim every change: Change {
-    if is_chained(history, change.id) {
-      result.has(change) == (true_difference(span, history, change.id).action() == change.action)
+// The span needs none of the history's revisions from `start` up to `end`.
+pub spec fn Span.can_skip(self, history: [Entry], start: Int, end: Int) -> Bool {
+  every position, entry in history {
+    if start <= position < end and entry.event is :revised(revision) {
+      not @needs(position, revision)
     }
   }
+}
 
-  var comparison = Comparison(span)
-  for position, entry in history {
-    invariant identical(comparison.span, span)
-    invariant every id: Name {
-      comparison.differences.get(id) == tracked(span, history[..position], id)
-    }
+pub proof fn skipping_changes_nothing(
+  comparison: Comparison,
+  history: [Entry],
+  start: Size,
+  end: Size,
+) {
+  require start <= end, comparison.span.can_skip(history, start, end)
+  require comparison.has_taken_in(history, start)
+  claim comparison.has_taken_in(history, end)
+  decreases end
 
-    if entry is some(revision) { comparison.take_in(position, revision) }
+  if start < end {
+    skipping_changes_nothing(comparison, history, start, end - 1)
   }
-
-  prove every id: Name {
-    if is_chained(history, id) { is_tracked_rightly(span, history, id) }
-  } by {
-    tracking_is_right(span, history, id)
-  }
-
-  comparison.changes()
 }

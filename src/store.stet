@@ -36,6 +36,36 @@ const digest_size = 32
 
 pub type Store { pub readonly folder: Path, head: Head }
 
+// The segment's part of the history.
+pub spec fn Store.segment_in(self, history: [Entry], number: Size) -> [Entry] {
+  start = min(number * @head.segment_size, history.size)
+  history[start..min(start + @head.segment_size, history.size)]
+}
+
+// The head is the right one for this history.
+pub spec fn Store.holds(self, history: [Entry]) -> Bool {
+  history.size == @head.closed.size * @head.segment_size + @head.open.entries.size
+    and @head.open.entries.size < @head.segment_size
+    and @head.open.entries == @segment_in(history, @head.closed.size)
+    and every number, closed in @head.closed {
+      is_summary_of(closed.summary, @segment_in(history, number))
+    }
+}
+
+spec fn is_summary_of(summary: Summary, entries: [Entry]) -> Bool {
+  every entry in entries {
+    if entry.event is :revised(revision) { summary.covers(revision) }
+  }
+}
+
+// What the proofs take on trust: each segment's file that has been read had its part of the
+// history.
+pub spec fn reads_agree(history: [Entry]) -> Bool {
+  every Store.load(store, number) returned segment {
+    segment.entries == store.segment_in(history, number)
+  }
+}
+
 pub fn create(folder: Path, segment_size: SegmentSize) {
   io.make_folders(folder)
   _lock = io.lock("{folder}/")
@@ -109,23 +139,42 @@ pub fn Store.id_hashes(self, number: Size) -> List<u64> {
 
 // Passes on each of a segment's entries, with its position in the history.
 pub fn Store.read_segment<E>(self, number: Size, visit: fn(Size, Entry) fails E) {
-  for offset, entry in @load(number).entries { visit(number * @head.segment_size + offset, entry) }
+  for offset, entry in @entries_of(number) { visit(@start_of(number) + offset, entry) }
+}
+
+// The position of the segment's first entry.
+pub fn Store.start_of(self, number: Size) -> Size { number * @head.segment_size }
+
+pub fn Store.entries_of(self, number: Size) -> List<Entry> {
+  claim every history: List<Entry> {
+    if succeeds and @holds(history) and reads_agree(history) {
+      result == @segment_in(history, number)
+    }
+  }
+
+  if number == @head.closed.size { @head.open.entries } else { @load(number).entries }
 }
 
 fn Store.load(self, number: Size) -> Segment {
-  if number == @head.closed.size { return @head.open }
   path = @segment_path(number)
   decode_checked<Segment>(path, io.read(path), @head.closed[number].digest)
 }
 
 pub fn Store.entry_at(self, position: Size) -> Entry {
-  @load(position / @head.segment_size).entries[position % @head.segment_size]
+  @entries_of(position / @head.segment_size)[position % @head.segment_size]
 }
 
 // The open segment has no summary, and has been read with the head anyway.
 pub fn Store.is_relevant(self, number: Size, span: Span) -> Bool {
+  // A segment is never skipped if it has a revision that the comparison needs.
+  claim every history: List<Entry> {
+    if not result and @holds(history) {
+      span.can_skip(history, @start_of(number), @start_of(number + 1))
+    }
+  }
+
   if number == @head.closed.size { return true }
-  @head.closed[number].summary.is_relevant(span, (number + 1) * @head.segment_size)
+  @head.closed[number].summary.is_relevant(span, @start_of(number + 1))
 }
 
 pub fn Store.read_history<E>(self, visit: fn(Size, Entry) fails E) {
@@ -157,9 +206,7 @@ fn index_of(entries: [Entry]) -> Index {
 }
 
 fn summarize(entries: [Entry]) -> Summary {
-  claim every entry in entries {
-    if entry.event is :revised(revision) { result.covers(revision) }
-  }
+  claim is_summary_of(result, entries)
 
   var summary = Summary {}
   for entry in entries {
