@@ -120,7 +120,7 @@ fn compare(store: Store, span: Span, edit segments_read: Set<Size>) -> List<Chan
     invariant identical(comparison.span, span)
     invariant every history: List<Entry> {
       if store.holds(history) and reads_agree(history) {
-        comparison.has_taken_in(history, min(store.start_of(number), history.size))
+        comparison.has_taken_in(history, store.boundary(history, number))
       }
     }
 

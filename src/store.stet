@@ -34,11 +34,22 @@ Head is Bytes { is_saved = true }
 
 const digest_size = 32
 
-pub type Store { pub readonly folder: Path, head: Head }
+pub type Store {
+  pub readonly folder: Path,
+  head: Head,
+  pub readonly appended: ProofOnly<List<Entry>> = proof_only([]),  // since it was opened
+}
+
+pub spec fn Store.segment_size(self) -> Int { @head.segment_size }
+
+// The position of the segment's first entry, or the end of the history if that comes sooner.
+pub spec fn Store.boundary(self, history: [Entry], number: Int) -> Int {
+  min(max(number, 0) * @head.segment_size, history.size)
+}
 
 // The segment's part of the history.
 pub spec fn Store.segment_in(self, history: [Entry], number: Size) -> [Entry] {
-  start = min(number * @head.segment_size, history.size)
+  start = @boundary(history, number)
   history[start..min(start + @head.segment_size, history.size)]
 }
 
@@ -58,12 +69,21 @@ spec fn is_summary_of(summary: Summary, entries: [Entry]) -> Bool {
   }
 }
 
-// What the proofs take on trust: each segment's file that has been read had its part of the
-// history.
-pub spec fn reads_agree(history: [Entry]) -> Bool {
-  every Store.load(store, number) returned segment {
-    segment.entries == store.segment_in(history, number)
+spec fn is_index_of(id_hashes: [u64], entries: [Entry]) -> Bool {
+  every entry in entries {
+    if entry.event is :revised(revision) { id_hashes.has(hash_id(revision.id)) }
   }
+}
+
+// What the proofs take on trust: each segment's file and each index that has been read was the one
+// written for its part of the history.
+pub spec fn reads_agree(history: [Entry]) -> Bool {
+  (every Store.load(store, number) returned segment {
+    segment.entries == store.segment_in(history, number)
+  })
+    and every Store.id_hashes(store, number) returned id_hashes {
+      is_index_of(id_hashes, store.segment_in(history, number))
+    }
 }
 
 pub fn create(folder: Path, segment_size: SegmentSize) {
@@ -147,7 +167,7 @@ pub fn Store.start_of(self, number: Size) -> Size { number * @head.segment_size 
 
 pub fn Store.entries_of(self, number: Size) -> List<Entry> {
   claim every history: List<Entry> {
-    if succeeds and @holds(history) and reads_agree(history) {
+    if succeeds and reads_agree(history) and (number + 1 < @segment_count() or @holds(history)) {
       result == @segment_in(history, number)
     }
   }
@@ -182,6 +202,14 @@ pub fn Store.read_history<E>(self, visit: fn(Size, Entry) fails E) {
 }
 
 pub fn Store.append(edit self, take entry: Entry) {
+  claim if succeeds { @appended == old @appended + [old entry] }
+  claim @segment_size() == (old self).segment_size()
+  claim @segment_count() >= (old self).segment_count()
+  claim every saved: List<Entry> {
+    if succeeds and (old self).holds(saved + old @appended) { @holds(saved + @appended) }
+  }
+
+  @appended = proof_only(@appended + [entry])
   @head.ledger.record(entry)
   @head.open.entries.push(entry)
   if @head.open.entries.size == @head.segment_size { @close_segment() }
@@ -197,6 +225,8 @@ fn Store.close_segment(edit self) {
 }
 
 fn index_of(entries: [Entry]) -> Index {
+  claim is_index_of(result.id_hashes, entries)
+
   var id_hashes = List<u64>()
   for entry in entries {
     if entry.event is :revised(revision) { id_hashes.push(hash_id(revision.id)) }
