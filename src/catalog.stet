@@ -17,7 +17,7 @@ pub type Catalog {
 
 // The document's version according to the catalog. Here `saved` is the history that it was opened
 // on.
-pub spec fn Catalog.version_of(self, saved: [Entry], id: Name) -> Version? {
+spec fn Catalog.version_of(self, saved: [Entry], id: Name) -> Version? {
   if @recent.get(id) is some(version) { version } else { version_after(saved, id) }
 }
 
@@ -32,7 +32,7 @@ spec fn are_versions_in(versions: Versions, entries: [Entry]) -> Bool {
 }
 
 // The index leads to every revision that isn't recent, and the segments that it keeps are right.
-pub spec fn Catalog.is_faithful(self, store: Store, saved: [Entry]) -> Bool {
+spec fn Catalog.is_faithful(self, store: Store, saved: [Entry]) -> Bool {
   (every position, entry in saved {
     if entry.event is :revised(revision) and not @recent.has(revision.id) {
       @newest_segments.get(hash_id(revision.id)) is some(newest)
@@ -45,12 +45,15 @@ pub spec fn Catalog.is_faithful(self, store: Store, saved: [Entry]) -> Bool {
     }
 }
 
+// It has each document's version at the end of `history`, which carries on from `saved`.
+pub spec fn Catalog.knows(self, store: Store, saved: [Entry], history: [Entry]) -> Bool {
+  @is_faithful(store, saved)
+    and every id: Name { @version_of(saved, id) == version_after(history, id) }
+}
+
 pub fn Catalog.open(store: Store) -> Catalog {
   claim every saved: List<Entry> {
-    if succeeds and store.holds(saved) and reads_agree(saved) {
-      result.is_faithful(store, saved)
-        and every id: Name { result.version_of(saved, id) == version_after(saved, id) }
-    }
+    if succeeds and store.holds(saved) and reads_agree(saved) { result.knows(store, saved, saved) }
   }
 
   open_segment = store.segment_count() - 1

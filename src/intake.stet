@@ -6,8 +6,9 @@ import ./catalog { Catalog }
 import ./documents { Classification, Name, Revision, Version }
 import ./history { Entry, Event, License }
 import ./instants { Instant }
+import ./meaning { follows, version_after }
 import ./problems { Refused }
-import ./store { Store }
+import ./store { Store, reads_agree }
 import ./texts { TextFile }
 
 type Instruction = publish(Publish) | classify(Classify) | withdraw(Withdraw) | license(License)
@@ -23,23 +24,55 @@ pub data Tally is Json { appended: Size = 0, unchanged: Size = 0 }
 type Batch { at: Instant, catalog: Catalog, text_file: TextFile }
 
 pub fn append(edit store: Store, take input: io.Reader, at: Instant) -> Tally {
+  // Whatever the instructions are, each revision starts from its document's last version, and a
+  // correction keeps its time of release.
+  claim every saved: List<Entry> {
+    if succeeds and (old store).is_opened_on(saved) and reads_agree(saved) { store.is_sound(saved) }
+  }
+
   store.ledger().check_time(at)
   number = store.ledger().text_files
-  var batch = Batch { at, catalog: Catalog.open(store), text_file: TextFile { number } }
-  var tally = Tally {}, line_number = 0
+  var tally = Tally {}
   texts.save_with(copy store.folder, number, add_text => {
-    while input.read_line() is some(line) {
-      line_number += 1
-      if line.trim().is_empty() { continue }
-      if batch.event_for(store, parse(line), add_text) is some(event) {
-        store.append(Entry { at, event })
-        tally.appended += 1
-      } else {
-        tally.unchanged += 1
+    tally = append_lines(edit store, edit input, at, TextFile { number }, add_text)
+  })
+
+  tally
+}
+
+fn append_lines(
+  edit store: Store,
+  edit input: io.Reader,
+  at: Instant,
+  text_file: TextFile,
+  add_text: fn([u8]) fails io.Error,
+) -> Tally {
+  claim every saved: List<Entry> {
+    if succeeds and (old store).is_opened_on(saved) and reads_agree(saved) { store.is_sound(saved) }
+  }
+
+  var batch = Batch { at, catalog: Catalog.open(store), text_file }
+  var tally = Tally {}, line_number = 0
+  while input.read_line() is some(line) {
+    invariant batch.at == at
+    invariant every saved: List<Entry> {
+      if (old store).is_opened_on(saved) and reads_agree(saved) {
+        store.is_sound(saved) and batch.catalog.knows(store, saved, saved + store.appended)
       }
     }
-  }) catch Refused(refusal) {
-    fail Refused { reason: "line {line_number}: {refusal.reason}" }
+
+    line_number += 1
+    if line.trim().is_empty() { continue }
+    outcome = batch.event_for(store, parse(line), add_text) catch Refused(refusal) {
+      fail Refused { reason: "line {line_number}: {refusal.reason}" }
+    }
+
+    if outcome is some(event) {
+      store.append(Entry { at, event })
+      tally.appended += 1
+    } else {
+      tally.unchanged += 1
+    }
   }
 
   tally
@@ -60,6 +93,19 @@ fn Batch.event_for(
   instruction: Instruction,
   add_text: fn([u8]) fails io.Error,
 ) -> Event? {
+  claim @at == old @at
+  claim every saved: List<Entry> {
+    history = saved + store.appended
+    if succeeds and (old @catalog).knows(store, saved, history) and reads_agree(saved) {
+      if result is some(event) {
+        follows(history, Entry { at: @at, event })
+          and @catalog.knows(store, saved, history + [Entry { at: @at, event }])
+      } else {
+        @catalog.knows(store, saved, history)
+      }
+    }
+  }
+
   match instruction {
     :publish(document) => {
       before = @catalog.current(store, document.id)

@@ -12,6 +12,7 @@ import xxh
 import ./comparison { Span }
 import ./documents { Digest, Name }
 import ./history { Entry, Ledger }
+import ./meaning { follows, is_well_formed }
 import ./problems { Damaged, Refused }
 import ./summaries { Summary }
 
@@ -61,6 +62,17 @@ pub spec fn Store.holds(self, history: [Entry]) -> Bool {
     and every number, closed in @head.closed {
       is_summary_of(closed.summary, @segment_in(history, number))
     }
+}
+
+// The store was opened on the history `saved`, and all that has been appended since follows from
+// it.
+pub spec fn Store.is_sound(self, saved: [Entry]) -> Bool {
+  @holds(saved + @appended) and is_well_formed(saved + @appended)
+}
+
+// It's sound, and nothing has been appended yet.
+pub spec fn Store.is_opened_on(self, saved: [Entry]) -> Bool {
+  @appended.is_empty() and @holds(saved) and is_well_formed(saved)
 }
 
 spec fn is_summary_of(summary: Summary, entries: [Entry]) -> Bool {
@@ -206,7 +218,9 @@ pub fn Store.append(edit self, take entry: Entry) {
   claim @segment_size() == (old self).segment_size()
   claim @segment_count() >= (old self).segment_count()
   claim every saved: List<Entry> {
-    if succeeds and (old self).holds(saved + old @appended) { @holds(saved + @appended) }
+    if succeeds and (old self).is_sound(saved) and follows(saved + old @appended, old entry) {
+      @is_sound(saved)
+    }
   }
 
   @appended = proof_only(@appended + [entry])
