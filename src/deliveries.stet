@@ -6,7 +6,7 @@ import ./documents { Name }
 import ./history { Delivery, Entry, Holdings }
 import ./instants { Instant }
 import ./licenses { Entitlement }
-import ./meaning { is_well_formed }
+import ./meaning { is_well_formed, last_confirmed, license_in, sealed_stays_true }
 import ./packages { Base, Header, Seal }
 import ./plans { Plan }
 import ./problems { Damaged, Refused }
@@ -35,6 +35,33 @@ pub fn cut(edit store: Store, customer: Name, cutoff: Instant, wants_full: Bool)
       and any grant in account.grants { grant.allows(version, cutoff) }
   }
 
+  // The package leads from the customer's last confirmed delivery, or from nothing, to just what
+  // their latest license allows at the cutoff.
+  claim before write_package(_, _, plan, _) {
+    plan.header.customer == customer and plan.header.cutoff == cutoff and every saved: List<Entry> {
+      if (old store).is_opened_on(saved) and reads_agree(saved) {
+        now = Entitlement { grants: license_in(saved, customer), cutoff }
+        plan.is_exact(saved, last_confirmed(saved, customer), now)
+      }
+    }
+  }
+
+  // It never goes in the file of a package that has been sealed.
+  claim before write_package(_, file, _, _) {
+    every saved: List<Entry> {
+      if (old store).is_opened_on(saved) {
+        every entry in saved {
+          if entry.event is :sealed(earlier) { earlier.file != file }
+        }
+      }
+    }
+  }
+
+  // What it records for later cuts to start from is true.
+  claim every saved: List<Entry> {
+    if succeeds and (old store).is_opened_on(saved) and reads_agree(saved) { store.is_sound(saved) }
+  }
+
   store.ledger().check_time(cutoff)
   account = store.ledger().account(customer)
   entitlement = Entitlement { grants: account.grants, cutoff }
@@ -45,6 +72,14 @@ pub fn cut(edit store: Store, customer: Name, cutoff: Instant, wants_full: Bool)
   plan = plan_smaller(store, header, base, entitlement, edit segments_read)
 
   file = store.ledger().package_files
+  prove every saved: List<Entry> {
+    every index, entry in saved {
+      if store.is_opened_on(saved) and entry.event is :sealed(earlier) { earlier.file < file }
+    }
+  } by {
+    if entry.event is :sealed(earlier) { sealed_stays_true(saved, index, earlier) }
+  }
+
   seal = write_package(store, file, plan, entitlement)
   position = store.ledger().size
   delivery = Delivery {
@@ -80,7 +115,18 @@ fn plan_smaller(
   now: Entitlement,
   edit segments_read: Set<Size>,
 ) -> Plan {
+  proved require header.base is none
+
   claim if succeeds { are_licensed(result.changes, now) }
+  claim if succeeds {
+    result.header.customer == header.customer and result.header.cutoff == header.cutoff
+  }
+
+  claim every history: List<Entry> {
+    if succeeds and store.is_opened_on(history) and reads_agree(history) {
+      result.is_exact(history, base, now)
+    }
+  }
 
   if base is some(last) {
     span = Span { then: last.entitlement, since: last.position, now }
@@ -174,6 +220,11 @@ fn find(store: Store, customer: Name, number: Size) -> Delivery {
 
 // Records that the customer has applied the package, so that later cuts start from it.
 pub fn confirm(edit store: Store, customer: Name, number: Size, at: Instant) {
+  // Only a package that was sealed is ever confirmed.
+  claim every saved: List<Entry> {
+    if succeeds and (old store).is_opened_on(saved) and reads_agree(saved) { store.is_sound(saved) }
+  }
+
   if store.ledger().account(customer).confirmed?.number == number { return }
   store.append(Entry { at, event: :confirmed(find(store, customer, number)) })
 }

@@ -4,6 +4,7 @@ import json
 import ./documents { Name, Revision }
 import ./instants { Instant }
 import ./licenses { Entitlement, Grant }
+import ./meaning { last_confirmed, license_in, package_count }
 import ./packages { Seal }
 import ./problems { Refused }
 
@@ -43,6 +44,16 @@ pub type Ledger {
 }
 
 pub Ledger is Bytes
+
+pub spec fn Ledger.sums_up(self, history: [Entry]) -> Bool {
+  @size == history.size
+    and (every customer: Name {
+      account = @accounts.get(customer) else Account {}
+      account.grants == license_in(history, customer)
+        and account.confirmed == last_confirmed(history, customer)
+    })
+    and @package_files == package_count(history)
+}
 
 pub fn Ledger.new() -> Ledger { Ledger {} }
 

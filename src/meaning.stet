@@ -1,8 +1,8 @@
 // What a history means, in the plainest terms. Nothing here runs. These are the definitions that
 // the claims measure the code against, so they look at the whole history and take no short cuts.
 import ./documents { Name, Version }
-import ./history { Entry }
-import ./licenses { Entitlement }
+import ./history { Delivery, Entry }
+import ./licenses { Entitlement, Grant }
 
 // The document as the history leaves it, or none if it isn't in the collection.
 pub spec fn version_after(history: [Entry], id: Name) -> Version? {
@@ -20,6 +20,29 @@ pub spec fn entitled_version(history: [Entry], entitlement: Entitlement, id: Nam
   entitlement.view(version_after(history, id))
 }
 
+// The customer's license at the end of the history.
+pub spec fn license_in(history: [Entry], customer: Name) -> List<Grant> {
+  last = history.last() else return []
+  if last.event is :licensed(license) and license.customer == customer { return license.grants }
+  license_in(history[..history.size - 1], customer)
+}
+
+pub spec fn last_confirmed(history: [Entry], customer: Name) -> Delivery? {
+  last = history.last() else return none
+  if last.event is :confirmed(delivery) and delivery.customer == customer { return delivery }
+  last_confirmed(history[..history.size - 1], customer)
+}
+
+pub spec fn package_count(history: [Entry]) -> Int {
+  history.count(entry => entry.event is :sealed(_))
+}
+
+// The delivery records the history, and the customer's license, as they were when it was cut.
+pub spec fn is_true_to(history: [Entry], delivery: Delivery) -> Bool {
+  delivery.position <= history.size
+    and delivery.entitlement.grants == license_in(history[..delivery.position], delivery.customer)
+}
+
 // The entry may come next after the earlier ones.
 pub spec fn follows(earlier: [Entry], entry: Entry) -> Bool {
   match entry.event {
@@ -29,7 +52,12 @@ pub spec fn follows(earlier: [Entry], entry: Entry) -> Bool {
       and if revision.after is some(after) {
         after.released == (revision.before?.released else entry.at)
       }
-    :licensed(_) | :sealed(_) | :confirmed(_) => true
+    :licensed(_) => true
+    :sealed(delivery) => delivery.position == earlier.size
+      and delivery.file == package_count(earlier)
+      and delivery.entitlement.cutoff == entry.at
+      and is_true_to(earlier, delivery)
+    :confirmed(delivery) => any sealing in earlier { sealing.event == :sealed(delivery) }
   }
 }
 
@@ -52,4 +80,34 @@ pub proof fn later_entries_decide(history: [Entry], start: Int, end: Int, id: Na
   decreases end
 
   if start < end { later_entries_decide(history, start, end - 1, id) }
+}
+
+pub proof fn sealed_stays_true(history: [Entry], position: Size, delivery: Delivery) {
+  require is_well_formed(history), position < history.size
+  require history[position].event == :sealed(delivery)
+  claim is_true_to(history, delivery), delivery.file < package_count(history)
+
+  if position < history.size - 1 {
+    sealed_stays_true(history[..history.size - 1], position, delivery)
+  }
+}
+
+// What a cut starts from is still what that package was cut from, whatever has happened since.
+pub proof fn confirmed_is_true(history: [Entry], customer: Name) {
+  require is_well_formed(history)
+  claim if last_confirmed(history, customer) is some(delivery) {
+    delivery.customer == customer and is_true_to(history, delivery)
+  }
+
+  if history.size > 0 {
+    earlier = history[..history.size - 1]
+    confirmed_is_true(earlier, customer)
+    if history[history.size - 1].event is :confirmed(delivery) {
+      prove every position, sealing in earlier {
+        if sealing.event == :sealed(delivery) { is_true_to(earlier, delivery) }
+      } by {
+        sealed_stays_true(earlier, position, delivery)
+      }
+    }
+  }
 }

@@ -1,14 +1,28 @@
 // What goes into a package, worked out without reading any text.
 import format { Flat }
-import ./comparison { Change }
+import ./comparison { Change, Span, are_exact }
 import ./documents { Name, Version }
-import ./history { Holdings }
-import ./packages { Header, Label, Record, Removal, line_size }
+import ./history { Delivery, Entry, Holdings }
+import ./licenses { Entitlement }
+import ./packages { Base, Header, Label, Record, Removal, line_size }
 
 pub data Plan {
   header: Header,
   changes: List<Change>,
   holdings: Holdings,  // what the customer has once it's applied
+}
+
+// The plan has exactly the changes that lead to `now`: from the base if it's an update, and from
+// nothing if it's a full copy.
+pub spec fn Plan.is_exact(self, history: [Entry], base: Delivery?, now: Entitlement) -> Bool {
+  named = @header.base else return are_exact(
+    @changes,
+    Span { then: Entitlement { ..now, grants: [] }, since: 0, now },
+    history,
+  )
+  base is some(last)
+    and named == Base { number: last.number, seal: last.seal }
+    and are_exact(@changes, Span { then: last.entitlement, since: last.position, now }, history)
 }
 
 // `held` is what the customer has before the changes. The header's count is filled in here.

@@ -57,6 +57,7 @@ pub spec fn Store.segment_in(self, history: [Entry], number: Size) -> [Entry] {
 // The head is the right one for this history.
 pub spec fn Store.holds(self, history: [Entry]) -> Bool {
   history.size == @head.closed.size * @head.segment_size + @head.open.entries.size
+    and @head.ledger.sums_up(history)
     and @head.open.entries.size < @head.segment_size
     and @head.open.entries == @segment_in(history, @head.closed.size)
     and every number, closed in @head.closed {
@@ -193,6 +194,10 @@ fn Store.load(self, number: Size) -> Segment {
 }
 
 pub fn Store.entry_at(self, position: Size) -> Entry {
+  claim every history: List<Entry> {
+    if succeeds and @holds(history) and reads_agree(history) { history.get(position) == result }
+  }
+
   @entries_of(position / @head.segment_size)[position % @head.segment_size]
 }
 
