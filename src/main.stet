@@ -7,11 +7,28 @@ import ./audit
 import ./copies
 import ./deliveries
 import ./documents { Name }
+import ./history { Entry }
 import ./instants { Instant }
 import ./intake
 import ./problems { Damaged, Refused }
 import ./reports
-import ./store as stores
+import ./store as stores { reads_agree }
+
+// Every command that changes a store leaves it sound, so the claims about a cut apply to the next.
+claim before stores.commit(changed) {
+  any stores.open(_) returned opened {
+    every saved: List<Entry> {
+      if opened.is_opened_on(saved) and reads_agree(saved) { changed.is_sound(saved) }
+    }
+  }
+}
+
+claim never uses stores.save_head except [stores.create, stores.commit]
+
+// No cutoff is in the future, where it would release documents before their delay is over.
+claim before deliveries.cut(_, _, cutoff, _) {
+  any Clock.now() returned now { cutoff.seconds <= now.seconds() }
+}
 
 // Keeps a history of documents and licenses, and cuts sealed update packages for each customer.
 type Command =

@@ -100,17 +100,21 @@ pub spec fn reads_agree(history: [Entry]) -> Bool {
 }
 
 pub fn create(folder: Path, segment_size: SegmentSize) {
+  claim before save_head(store) { store.is_opened_on([]) }
+
   io.make_folders(folder)
   _lock = io.lock("{folder}/")
   if not io.list_names(folder).all(name => file_trees.is_unfinished(name)) {
     fail Refused { reason: "{folder} isn't empty" }
   }
 
-  save_head(folder, Head { segment_size, ledger: Ledger() })
+  save_head(Store { folder, head: Head { segment_size, ledger: Ledger() } })
 }
 
 // Opens the store as it was at its last commit.
 pub fn open(folder: Path) -> Store {
+  claim if succeeds { result.appended.is_empty() }
+
   path: Path = "{folder}/head"
   saved = io.read(path) catch io.Error { reason: :missing, .. } { fail no_store(folder) }
 
@@ -128,15 +132,17 @@ pub fn change<T: Owned, E>(folder: Path, work: fn(edit Store) -> T fails E) -> T
   var store = open(folder)
   size_before = store.ledger().size
   outcome = work(edit store)
-  if store.ledger().size > size_before { save_head(folder, store.head) }
+  if store.ledger().size > size_before { commit(store) }
   outcome
 }
 
 fn no_store(folder: Path) -> Refused { Refused { reason: "there's no store in {folder}" } }
 
-fn save_head(folder: Path, head: Head) {
-  encoded = bytes.encode(head)
-  io.save("{folder}/head", concat([sha256(encoded), encoded]))
+fn commit(store: Store) { save_head(store) }
+
+fn save_head(store: Store) {
+  encoded = bytes.encode(store.head)
+  io.save("{store.folder}/head", concat([sha256(encoded), encoded]))
 }
 
 fn save_encoded<T: Bytes<bytes.Anywhere>>(path: Path, value: T) -> Digest {
