@@ -131,7 +131,7 @@ pub spec fn are_licensed(changes: [Change], entitlement: Entitlement) -> Bool {
 
 // Returns the changes, in order of id.
 pub fn Comparison.changes(self) -> List<Change> {
-  claim are_licensed(result, @span.now)
+  claim are_licensed(result, @span.now), are_in_order(result)
   claim every change in result {
     @differences.get(change.id) is some(difference) and difference.action() == change.action
   }
@@ -154,6 +154,11 @@ pub fn Comparison.changes(self) -> List<Change> {
 
   var changes = List<Change>()
   for id, difference in @differences {
+    invariant every change in changes { not _rest.has(change.id) }
+    invariant every later in 0..changes.size {
+      every earlier in 0..later { changes[earlier].id != changes[later].id }
+    }
+
     if difference.action() is some(action) { changes.push(Change { id, action }) }
   }
 

@@ -6,9 +6,11 @@ import ./documents { Name }
 import ./history { Delivery, Entry, Holdings }
 import ./instants { Instant }
 import ./licenses { Entitlement }
-import ./meaning { is_well_formed, last_confirmed, license_in, sealed_stays_true }
+import ./meaning {
+  confirmed_is_true, is_true_to, is_well_formed, last_confirmed, license_in, sealed_stays_true,
+}
 import ./packages { Base, Header, Seal }
-import ./plans { Plan }
+import ./plans { Plan, are_totals }
 import ./problems { Damaged, Refused }
 import ./store { Store, reads_agree }
 import ./texts { TextReader }
@@ -69,6 +71,12 @@ pub fn cut(edit store: Store, customer: Name, cutoff: Instant, wants_full: Bool)
   header = Header { customer, number, cutoff, documents: 0, base: none }
   var segments_read = Set<Size>()
   base = if wants_full { none } else { account.confirmed }
+  prove every saved: List<Entry> {
+    if store.is_opened_on(saved) and base is some(last) { is_true_to(saved, last) }
+  } by {
+    confirmed_is_true(saved, customer)
+  }
+
   plan = plan_smaller(store, header, base, entitlement, edit segments_read)
 
   file = store.ledger().package_files
@@ -125,6 +133,9 @@ fn plan_smaller(
   claim every history: List<Entry> {
     if succeeds and store.is_opened_on(history) and reads_agree(history) {
       result.is_exact(history, base, now)
+        and if base is none or (base is some(last) and is_true_to(history, last)) {
+          are_totals(result.holdings, history, now)
+        }
     }
   }
 

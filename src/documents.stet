@@ -31,8 +31,10 @@ pub fn Version.reads_like(self, other: Version) -> Bool {
     == (other == Version {
       ..self,
       released: other.released,
-      text: StoredText { ..other.text, digest: @text.digest },
+      text: StoredText { ..other.text, size: @text.size, digest: @text.digest },
     })
 
-  @classification == other.classification and @text.digest == other.text.digest
+  @classification == other.classification
+    and @text.size == other.text.size
+    and @text.digest == other.text.digest
 }

@@ -3,9 +3,12 @@
 import ./documents { Name, Version }
 import ./history { Delivery, Entry }
 import ./licenses { Entitlement, Grant }
+import ./plans { are_totals }
 
 // The document as the history leaves it, or none if it isn't in the collection.
 pub spec fn version_after(history: [Entry], id: Name) -> Version? {
+  claim result is none or revises(history, id)
+
   last = history.last() else return none
   if last.event is :revised(revision) and revision.id == id { return revision.after }
   version_after(history[..history.size - 1], id)
@@ -13,6 +16,26 @@ pub spec fn version_after(history: [Entry], id: Name) -> Version? {
 
 pub spec fn revises(entries: [Entry], id: Name) -> Bool {
   any entry in entries { entry.event is :revised(revision) and revision.id == id }
+}
+
+pub spec fn are_distinct(ids: [Name]) -> Bool {
+  every later in 0..ids.size {
+    every earlier in 0..later { ids[earlier] != ids[later] }
+  }
+}
+
+// The id of every document that has ever been in the collection.
+pub spec fn ids_in(history: [Entry]) -> [Name] {
+  claim are_distinct(result)
+  claim every id: Name { result.has(id) == revises(history, id) }
+
+  last = history.last() else return []
+  ids = ids_in(history[..history.size - 1])
+  if last.event is :revised(revision) and not ids.has(revision.id) {
+    ids + [revision.id]
+  } else {
+    ids
+  }
 }
 
 // What a customer should hold of the document at the end of the history.
@@ -37,10 +60,12 @@ pub spec fn package_count(history: [Entry]) -> Int {
   history.count(entry => entry.event is :sealed(_))
 }
 
-// The delivery records the history, and the customer's license, as they were when it was cut.
+// The delivery has the customer's license as it was when it was cut, and the totals of what that
+// allowed.
 pub spec fn is_true_to(history: [Entry], delivery: Delivery) -> Bool {
   delivery.position <= history.size
     and delivery.entitlement.grants == license_in(history[..delivery.position], delivery.customer)
+    and are_totals(delivery.holdings, history[..delivery.position], delivery.entitlement)
 }
 
 // The entry may come next after the earlier ones.

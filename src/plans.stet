@@ -1,9 +1,12 @@
 // What goes into a package, worked out without reading any text.
+part totals
+
 import format { Flat }
-import ./comparison { Change, Span, are_exact }
+import ./comparison { Change, Span, are_exact, are_in_order, true_difference }
 import ./documents { Name, Version }
 import ./history { Delivery, Entry, Holdings }
 import ./licenses { Entitlement }
+import ./meaning { are_distinct, entitled_version, ids_in }
 import ./packages { Base, Header, Label, Record, Removal, line_size }
 
 pub data Plan {
@@ -28,9 +31,32 @@ pub spec fn Plan.is_exact(self, history: [Entry], base: Delivery?, now: Entitlem
 // `held` is what the customer has before the changes. The header's count is filled in here.
 pub fn Plan.new(header: Header, held: Holdings, take changes: List<Change>) -> Plan {
   claim result.changes == old changes
+  claim result.header == Header { ..header, documents: result.holdings.documents }
+
+  // If the totals were right at one end of a span, they're right at the other.
+  claim every span: Span, history: List<Entry> {
+    if span.since <= history.size
+        and are_totals(held, history[..span.since], span.then)
+        and are_exact(result.changes, span, history) {
+      are_totals(result.holdings, history, span.now)
+    }
+  }
+
+  prove every measure: Measure, span: Span, history: List<Entry> {
+    if span.since <= history.size and are_exact(changes, span, history) {
+      total(measure, history, span.now)
+        == total(measure, history[..span.since], span.then)
+          + changes.sum(change => gain(measure, change))
+    }
+  } by {
+    changes_add_up(measure, changes, span, history)
+  }
 
   var documents: Int = held.documents, bytes: Int = held.bytes
-  for change in changes {
+  for done, change in changes {
+    invariant documents == held.documents + changes[..done].sum(each => gain(:documents, each))
+    invariant bytes == held.bytes + changes[..done].sum(each => gain(:bytes, each))
+
     if change.action is :replace(version, _) | :remove(version) {
       documents -= 1
       bytes -= size_in_full_copy(change.id, version)
