@@ -10,7 +10,7 @@ import ./meaning {
   confirmed_is_true, is_true_to, is_well_formed, last_confirmed, license_in, sealed_stays_true,
 }
 import ./packages { Base, Header, Seal }
-import ./plans { Plan, are_totals }
+import ./plans { Plan, are_totals, full_copy_size, total }
 import ./problems { Damaged, Refused }
 import ./store { Store, reads_agree }
 import ./texts { TextReader }
@@ -46,6 +46,24 @@ pub fn cut(edit store: Store, customer: Name, cutoff: Instant, wants_full: Bool)
         plan.is_exact(saved, last_confirmed(saved, customer), now)
       }
     }
+  }
+
+  // Its header has the true number of documents, and an update is never larger than a full copy.
+  claim before write_package(_, _, plan, _) {
+    every saved: List<Entry> {
+      if (old store).is_opened_on(saved) and reads_agree(saved) {
+        now = Entitlement { grants: license_in(saved, customer), cutoff }
+        plan.header.documents == total(:documents, saved, now)
+          and (plan.header.base is none or plan.size() <= full_copy_size(plan.header, saved, now))
+      }
+    }
+  }
+
+  // Nor is an update passed over, unless it's larger or a full copy was asked for.
+  claim before plan_full_copy(_, _, _, _) {
+    wants_full
+      or (old store).ledger().accounts.get(customer)?.confirmed is none
+      or Plan.is_larger_than_full_copy returned true
   }
 
   // It never goes in the file of a package that has been sealed.
@@ -135,6 +153,9 @@ fn plan_smaller(
       result.is_exact(history, base, now)
         and if base is none or (base is some(last) and is_true_to(history, last)) {
           are_totals(result.holdings, history, now)
+            and result.header.documents == result.holdings.documents
+            and (result.header.base is none
+              or result.size() <= full_copy_size(result.header, history, now))
         }
     }
   }

@@ -73,6 +73,12 @@ pub fn Plan.new(header: Header, held: Holdings, take changes: List<Change>) -> P
 
 // Compares the exact sizes of the two packages, whose seals are equally long.
 pub fn Plan.is_larger_than_full_copy(self) -> Bool {
+  claim every history: List<Entry>, now: Entitlement {
+    if are_totals(@holdings, history, now) {
+      result == (@size() > full_copy_size(@header, history, now))
+    }
+  }
+
   own_size = line_size(@header) + @changes.sum(change => record_of(change).size())
   own_size > line_size(Header { ..@header, base: none }) + @holdings.bytes
 }

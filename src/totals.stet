@@ -6,6 +6,7 @@ pub type Measure = documents | bytes
 
 // To a proof, these are none only if memory runs out.
 fn record_size(record: Record) -> Int? { record.size() }
+fn header_size(header: Header) -> Int? { line_size(header) }
 
 // What one document counts for, if it's held.
 spec fn weight(measure: Measure, id: Name, held: Version?) -> Int {
@@ -35,6 +36,15 @@ pub spec fn total(measure: Measure, history: [Entry], entitlement: Entitlement) 
 pub spec fn are_totals(holdings: Holdings, history: [Entry], entitlement: Entitlement) -> Bool {
   holdings.documents == total(:documents, history, entitlement)
     and holdings.bytes == total(:bytes, history, entitlement)
+}
+
+// These two sizes leave out the seal, which is always as long.
+pub spec fn Plan.size(self) -> Int {
+  (header_size(@header) else 0) + @changes.sum(change => record_size(record_of(change)) else 0)
+}
+
+pub spec fn full_copy_size(header: Header, history: [Entry], entitlement: Entitlement) -> Int {
+  (header_size(Header { ..header, base: none }) else 0) + total(:bytes, history, entitlement)
 }
 
 // How much a change adds to a total.
@@ -138,4 +148,17 @@ proof fn changes_add_up(measure: Measure, changes: [Change], span: Span, history
   gains_add_up(ids_in(history), measure, changes, span, history)
   later_ids_add_nothing(measure, history, span.since, span.then)
   prove every change in changes { ids_in(history).has(change.id) }
+}
+
+// `full_copy_size` is the size of the full copy that a cut would really plan.
+pub proof fn full_copy_has_that_size(plan: Plan, history: [Entry], now: Entitlement) {
+  require plan.header.base is none, plan.is_exact(history, none, now)
+  claim plan.size() == full_copy_size(plan.header, history, now)
+
+  span = Span { then: Entitlement { ..now, grants: [] }, since: 0, now }
+  changes_add_up(:bytes, plan.changes, span, history)
+  prove every change in plan.changes { change.action is :add(_) }
+  prove every change in plan.changes {
+    gain(:bytes, change) == (record_size(record_of(change)) else 0)
+  }
 }
