@@ -13,6 +13,7 @@ import ./packages { Base, Header, Seal }
 import ./plans { Plan, are_totals, full_copy_size, total }
 import ./problems { Damaged, Refused }
 import ./store { Store, reads_agree }
+import ./summaries { are_beside_the_point }
 import ./texts { TextReader }
 
 pub type Kind = full | update
@@ -65,6 +66,10 @@ pub fn cut(edit store: Store, customer: Name, cutoff: Instant, wants_full: Bool)
       or (old store).ledger().accounts.get(customer)?.confirmed is none
       or Plan.is_larger_than_full_copy returned true
   }
+
+  // It reads segments only to compare, and at most once for an update and once for a full copy.
+  claim never uses Store.load except [compare]
+  claim compare.calls.size <= 2
 
   // It never goes in the file of a package that has been sealed.
   claim before write_package(_, file, _, _) {
@@ -190,6 +195,19 @@ fn compare(store: Store, span: Span, edit segments_read: Set<Size>) -> List<Chan
   claim every history: List<Entry> {
     if succeeds and store.holds(history) and reads_agree(history) and is_well_formed(history) {
       are_exact(result, span, history)
+    }
+  }
+
+  // It never opens the file of a segment that's plainly beside the point.
+  claim before Store.load(_, number) {
+    every history: List<Entry> {
+      if store.holds(history) {
+        not are_beside_the_point(
+          store.segment_in(history, number),
+          (number + 1) * store.segment_size(),
+          span,
+        )
+      }
     }
   }
 

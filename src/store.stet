@@ -61,7 +61,7 @@ pub spec fn Store.holds(self, history: [Entry]) -> Bool {
     and @head.open.entries.size < @head.segment_size
     and @head.open.entries == @segment_in(history, @head.closed.size)
     and every number, closed in @head.closed {
-      is_summary_of(closed.summary, @segment_in(history, number))
+      closed.summary.is_exact_for(@segment_in(history, number))
     }
 }
 
@@ -74,12 +74,6 @@ pub spec fn Store.is_sound(self, saved: [Entry]) -> Bool {
 // It's sound, and nothing has been appended yet.
 pub spec fn Store.is_opened_on(self, saved: [Entry]) -> Bool {
   @appended.is_empty() and @holds(saved) and is_well_formed(saved)
-}
-
-spec fn is_summary_of(summary: Summary, entries: [Entry]) -> Bool {
-  every entry in entries {
-    if entry.event is :revised(revision) { summary.covers(revision) }
-  }
 }
 
 spec fn is_index_of(id_hashes: [u64], entries: [Entry]) -> Bool {
@@ -245,7 +239,7 @@ fn Store.close_segment(edit self) {
   io.make_folders("{@folder}/segments")
   digest = save_encoded(@segment_path(number), @head.open)
   index_digest = save_encoded(@index_path(number), index_of(@head.open.entries))
-  @head.closed.push(ClosedSegment { summary: summarize(@head.open.entries), digest, index_digest })
+  @head.closed.push(ClosedSegment { summary: Summary.of(@head.open.entries), digest, index_digest })
   @head.open.entries.clear()
 }
 
@@ -258,15 +252,4 @@ fn index_of(entries: [Entry]) -> Index {
   }
 
   Index { id_hashes }
-}
-
-fn summarize(entries: [Entry]) -> Summary {
-  claim is_summary_of(result, entries)
-
-  var summary = Summary {}
-  for entry in entries {
-    if entry.event is :revised(revision) { summary.add(revision) }
-  }
-
-  summary
 }

@@ -1,7 +1,10 @@
 // A segment's summary, from which a cut can tell that it has no need to read the segment.
+part skipping
+
 import time { Date }
 import ./comparison { Span }
 import ./documents { Name, Revision, Version }
+import ./history { Entry }
 import ./instants { Instant, Seconds }
 import ./licenses { Entitlement, Grant, Scope, is_in_order }
 
@@ -32,6 +35,26 @@ pub spec fn Summary.holds(self, version: Version?) -> Bool {
 
 pub spec fn Summary.covers(self, revision: Revision) -> Bool {
   @holds(revision.before) and @holds(revision.after)
+}
+
+// It covers the entries' revisions, and is no wider than they make it.
+pub spec fn Summary.is_exact_for(self, entries: [Entry]) -> Bool {
+  @is_tight_around(versions_in(entries)) and every entry in entries {
+    if entry.event is :revised(revision) { @covers(revision) }
+  }
+}
+
+pub fn Summary.of(entries: [Entry]) -> Summary {
+  claim result.is_exact_for(entries)
+
+  var summary = Summary {}
+  for done, entry in entries {
+    invariant summary.is_exact_for(entries[..done])
+
+    if entry.event is :revised(revision) { summary.add(revision) }
+  }
+
+  summary
 }
 
 fn Summary.widen(edit self, version: Version) {
@@ -149,6 +172,11 @@ pub fn Summary.is_relevant(self, span: Span, end: Int) -> Bool {
   // A segment is never skipped if it has a revision that the comparison needs.
   claim every position: Int, revision: Revision {
     if position < end and @covers(revision) and span.needs(position, revision) { result }
+  }
+
+  // It's always skipped if its courts, subjects, dates or delays show that it has none.
+  claim every entries: List<Entry> {
+    if @is_exact_for(entries) and are_beside_the_point(entries, end, span) { not result }
   }
 
   bounds = @bounds else return false
