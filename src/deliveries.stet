@@ -7,7 +7,8 @@ import ./history { Delivery, Entry, Holdings }
 import ./instants { Instant }
 import ./licenses { Entitlement }
 import ./meaning {
-  confirmed_is_true, is_true_to, is_well_formed, last_confirmed, license_in, sealed_stays_true,
+  confirmed_is_true, is_true_to, is_well_formed, last_confirmed, license_in, numbers_are_in_order,
+  sealed_stays_true, sealings,
 }
 import ./packages { Base, Header, Seal }
 import ./plans { Plan, are_totals, full_copy_size, total }
@@ -259,7 +260,31 @@ fn write_package(store: Store, file: Size, plan: Plan, entitlement: Entitlement)
   })
 }
 
+spec fn is_the_package(delivery: Delivery, store: Store, customer: Name, number: Size) -> Bool {
+  every saved: List<Entry> {
+    if store.is_opened_on(saved) and reads_agree(saved) {
+      delivery.customer == customer
+        and delivery.number == number
+        and any entry in saved { entry.event == :sealed(delivery) }
+    }
+  }
+}
+
 fn find(store: Store, customer: Name, number: Size) -> Delivery {
+  claim if succeeds { is_the_package(result, store, customer, number) }
+
+  prove every saved: List<Entry> {
+    if store.is_opened_on(saved) {
+      every index, position in sealings(saved, customer) {
+        saved.get(position)?.event is some(:sealed(delivery))
+          and delivery.customer == customer
+          and delivery.number == index + 1
+      }
+    }
+  } by {
+    numbers_are_in_order(saved, customer)
+  }
+
   position = store.ledger().account(customer).deliveries.get(number - 1)
     else fail Refused { reason: "{json.quote(customer)} has no package {number}" }
 
@@ -270,7 +295,11 @@ fn find(store: Store, customer: Name, number: Size) -> Delivery {
 
 // Records that the customer has applied the package, so that later cuts start from it.
 pub fn confirm(edit store: Store, customer: Name, number: Size, at: Instant) {
-  // Only a package that was sealed is ever confirmed.
+  // Only the package that's named is confirmed, and only if it was sealed.
+  claim before Store.append(_, entry) {
+    entry.event is :confirmed(delivery) and is_the_package(delivery, old store, customer, number)
+  }
+
   claim every saved: List<Entry> {
     if succeeds and (old store).is_opened_on(saved) and reads_agree(saved) { store.is_sound(saved) }
   }
@@ -281,6 +310,8 @@ pub fn confirm(edit store: Store, customer: Name, number: Size, at: Instant) {
 
 // Fails unless the file has exactly the bytes that were sealed.
 pub fn open_package(store: Store, delivery: Delivery) -> io.File {
+  claim if succeeds { packages.check_seal returned delivery.seal }
+
   file = io.open(package_path(store, delivery.file))
   if packages.check_seal(file) != delivery.seal {
     fail Damaged { file: file.name, reason: "it isn't the package that was sealed" }
@@ -291,6 +322,11 @@ pub fn open_package(store: Store, delivery: Delivery) -> io.File {
 
 // Writes to standard output if `out` is none.
 pub fn download(store: Store, customer: Name, number: Size, out: Path?) {
+  // Nothing goes out until a file has been found to have the seal that the history has for it.
+  claim before io.save_or_print(_, _) {
+    any open_package(_, delivery) returned _ { is_the_package(delivery, store, customer, number) }
+  }
+
   if out is some(path) and io.is_within(path, store.folder) {
     fail Refused { reason: "{path} is inside the store" }
   }

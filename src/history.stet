@@ -4,7 +4,7 @@ import json
 import ./documents { Name, Revision }
 import ./instants { Instant }
 import ./licenses { Entitlement, Grant }
-import ./meaning { last_confirmed, license_in, package_count }
+import ./meaning { last_confirmed, license_in, package_count, sealings }
 import ./packages { Seal }
 import ./problems { Refused }
 
@@ -50,6 +50,7 @@ pub spec fn Ledger.sums_up(self, history: [Entry]) -> Bool {
     and (every customer: Name {
       account = @accounts.get(customer) else Account {}
       account.grants == license_in(history, customer)
+        and account.deliveries == sealings(history, customer)
         and account.confirmed == last_confirmed(history, customer)
     })
     and @package_files == package_count(history)

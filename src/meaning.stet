@@ -60,6 +60,17 @@ pub spec fn package_count(history: [Entry]) -> Int {
   history.count(entry => entry.event is :sealed(_))
 }
 
+// The positions of the entries that sealed the customer's packages.
+pub spec fn sealings(history: [Entry], customer: Name) -> [Size] {
+  position = Size.of(history.size - 1) else return []
+  earlier = sealings(history[..position], customer)
+  if history[position].event is :sealed(delivery) and delivery.customer == customer {
+    return earlier + [position]
+  }
+
+  earlier
+}
+
 // The delivery has the customer's license as it was when it was cut, and the totals of what that
 // allowed.
 pub spec fn is_true_to(history: [Entry], delivery: Delivery) -> Bool {
@@ -79,6 +90,7 @@ pub spec fn follows(earlier: [Entry], entry: Entry) -> Bool {
       }
     :licensed(_) => true
     :sealed(delivery) => delivery.position == earlier.size
+      and delivery.number == sealings(earlier, delivery.customer).size + 1
       and delivery.file == package_count(earlier)
       and delivery.entitlement.cutoff == entry.at
       and is_true_to(earlier, delivery)
@@ -135,4 +147,22 @@ pub proof fn confirmed_is_true(history: [Entry], customer: Name) {
       }
     }
   }
+}
+
+// A customer's packages are numbered in order, so a number never comes to stand for another one.
+pub proof fn numbers_are_in_order(history: [Entry], customer: Name) {
+  require is_well_formed(history), history.size <= Size.largest()
+  claim every index, position in sealings(history, customer) {
+    history.get(position)?.event is some(:sealed(delivery))
+      and delivery.customer == customer
+      and delivery.number == index + 1
+  }
+
+  claim every position, entry in history {
+    if entry.event is :sealed(delivery) and delivery.customer == customer {
+      sealings(history, customer).get(delivery.number - 1) == position
+    }
+  }
+
+  if history.size > 0 { numbers_are_in_order(history[..history.size - 1], customer) }
 }
