@@ -98,9 +98,7 @@ fn versions_in(entries: [Entry]) -> Versions {
   claim are_versions_in(result, entries)
 
   var versions: Versions = Map()
-  for done, entry in entries {
-    invariant are_versions_in(versions, entries[..done])
-
+  for entry in entries {
     if entry.event is :revised(revision) { versions[revision.id] = revision.after }
   }
 

@@ -214,7 +214,6 @@ fn compare(store: Store, span: Span, edit segments_read: Set<Size>) -> List<Chan
 
   var comparison = Comparison(span)
   for number in 0..store.segment_count() {
-    invariant identical(comparison.span, span)
     invariant every history: List<Entry> {
       if store.holds(history) and reads_agree(history) {
         comparison.has_taken_in(history, store.boundary(history, number))

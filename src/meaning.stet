@@ -142,8 +142,6 @@ pub proof fn confirmed_is_true(history: [Entry], customer: Name) {
     if history[history.size - 1].event is :confirmed(delivery) {
       prove every position, sealing in earlier {
         if sealing.event == :sealed(delivery) { is_true_to(earlier, delivery) }
-      } by {
-        sealed_stays_true(earlier, position, delivery)
       }
     }
   }

@@ -69,28 +69,12 @@ spec fn gain_among(ids: [Name], measure: Measure, changes: [Change]) -> Int {
   changes.sum(change => if ids.has(change.id) { gain(measure, change) } else { 0 })
 }
 
-proof fn each_id_has_one_change(id: Name, measure: Measure, changes: [Change]) {
-  require are_in_order(changes)
-  claim every change in changes {
-    if change.id == id { gain_of(id, measure, changes) == gain(measure, change) }
-  }
-
-  claim if every change in changes { change.id != id } { gain_of(id, measure, changes) == 0 }
-
-  if changes.size > 0 {
-    each_id_has_one_change(id, measure, changes[..changes.size - 1])
-  }
-}
-
 proof fn gain_is_true(id: Name, measure: Measure, changes: [Change], span: Span, history: [Entry]) {
   require are_exact(changes, span, history)
   claim gain_of(id, measure, changes) == true_gain(measure, span, history, id)
 
-  each_id_has_one_change(id, measure, changes)
   if true_difference(span, history, id).action() is some(action) {
     prove changes.has(Change { id, action })
-  } else {
-    prove every change in changes { change.id != id }
   }
 }
 
@@ -108,21 +92,8 @@ proof fn gains_add_up(
 
   if ids.last() is some(id) {
     others = ids[..ids.size - 1]
-    prove ids == others + [id], not others.has(id)
-    prove total_over(ids, measure, history, span.now)
-      == total_over(others, measure, history, span.now)
-        + weight(measure, id, entitled_version(history, span.now, id))
-    prove total_over(ids, measure, history[..span.since], span.then)
-      == total_over(others, measure, history[..span.since], span.then)
-        + weight(measure, id, entitled_version(history[..span.since], span.then, id))
     gains_add_up(others, measure, changes, span, history)
     gain_is_true(id, measure, changes, span, history)
-    prove gain_of(id, measure, changes)
-      == weight(measure, id, entitled_version(history, span.now, id))
-        - weight(measure, id, entitled_version(history[..span.since], span.then, id))
-    prove total_over(others, measure, history, span.now)
-      == total_over(others, measure, history[..span.since], span.then)
-        + gain_among(others, measure, changes)
     prove gain_among(ids, measure, changes)
       == gain_among(others, measure, changes) + gain_of(id, measure, changes)
   }
@@ -147,7 +118,6 @@ proof fn changes_add_up(measure: Measure, changes: [Change], span: Span, history
 
   gains_add_up(ids_in(history), measure, changes, span, history)
   later_ids_add_nothing(measure, history, span.since, span.then)
-  prove every change in changes { ids_in(history).has(change.id) }
 }
 
 // `full_copy_size` is the size of the full copy that a cut would really plan.
@@ -158,7 +128,4 @@ pub proof fn full_copy_has_that_size(plan: Plan, history: [Entry], now: Entitlem
   span = Span { then: Entitlement { ..now, grants: [] }, since: 0, now }
   changes_add_up(:bytes, plan.changes, span, history)
   prove every change in plan.changes { change.action is :add(_) }
-  prove every change in plan.changes {
-    gain(:bytes, change) == (record_size(record_of(change)) else 0)
-  }
 }
