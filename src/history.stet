@@ -4,7 +4,7 @@ import json
 import ./documents { Name, Revision }
 import ./instants { Instant }
 import ./licenses { Entitlement, Grant }
-import ./meaning { last_confirmed, license_in, package_count, sealings }
+import ./meaning { has_no_text_from, last_confirmed, license_in, package_count, sealings }
 import ./packages { Seal }
 import ./problems { Refused }
 
@@ -54,6 +54,7 @@ pub spec fn Ledger.sums_up(self, history: [Entry]) -> Bool {
         and account.confirmed == last_confirmed(history, customer)
     })
     and @package_files == package_count(history)
+    and has_no_text_from(history, @text_files)
 }
 
 pub fn Ledger.new() -> Ledger { Ledger {} }

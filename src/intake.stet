@@ -6,7 +6,7 @@ import ./catalog { Catalog }
 import ./documents { Classification, Name, Revision, Version }
 import ./history { Entry, Event, License }
 import ./instants { Instant }
-import ./meaning { follows, version_after }
+import ./meaning { follows, has_no_text_from }
 import ./problems { Refused }
 import ./store { Store, reads_agree }
 import ./texts { TextFile }
@@ -28,6 +28,13 @@ pub fn append(edit store: Store, take input: io.Reader, at: Instant) -> Tally {
   // correction keeps its time of release.
   claim every saved: List<Entry> {
     if succeeds and (old store).is_opened_on(saved) and reads_agree(saved) { store.is_sound(saved) }
+  }
+
+  // It never writes over a file of texts that the history refers to.
+  claim before texts.save_with(_, file, _) {
+    every saved: List<Entry> {
+      if (old store).is_opened_on(saved) { has_no_text_from(saved, file) }
+    }
   }
 
   store.ledger().check_time(at)

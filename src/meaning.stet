@@ -60,6 +60,15 @@ pub spec fn package_count(history: [Entry]) -> Int {
   history.count(entry => entry.event is :sealed(_))
 }
 
+// No version's text is in the file with this number, or in a later one.
+pub spec fn has_no_text_from(history: [Entry], file: Size) -> Bool {
+  every entry in history {
+    if entry.event is :revised(revision) and revision.after is some(version) {
+      version.text.file < file
+    }
+  }
+}
+
 // The positions of the entries that sealed the customer's packages.
 pub spec fn sealings(history: [Entry], customer: Name) -> [Size] {
   position = Size.of(history.size - 1) else return []
