@@ -37,3 +37,33 @@ test "a well-sealed package that doesn't fit leaves the copy as it was" {
     expect io.read("copy/documents") == before
   }
 }
+
+test "a well-sealed file that isn't a package is refused" {
+  _ = forge(1, none, 1, [:add(blank("b"))])
+  _ = apply("copy", "p")
+  before = io.read("copy/documents")
+
+  header =
+    json.encode(Header { customer: "ann", number: 2, cutoff: day(0), documents: 0, base: none })
+  contents = each(
+    "",
+    header,
+    header.replace(`"format":1`, `"format":2`) + "\n",
+    header + "\n\n",
+    header + "\n" + `{"op":"rename","id":"b"}` + "\n",
+  )
+  _ = packages.save("p", add => add(contents))
+  expect apply("copy", "p") fails Damaged { file: "p", .. }
+  expect io.read("copy/documents") == before
+}
+
+test "a copy that has anything but additions is damaged" {
+  _ = forge(1, none, 0, [])
+  receipt = apply("copy", "p")
+  _ = packages.save("copy/documents", add => {
+    packages.write_line(receipt, add)
+    packages.write_line(Record.remove(Removal { id: "a" }), add)
+  })
+
+  expect receipt_of("copy") fails Damaged { reason: "it isn't a full copy", .. }
+}

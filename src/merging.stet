@@ -19,6 +19,10 @@ fn CopyWriter.write(edit self, label: Label, text: [u8], add: fn([u8]) fails io.
     identical(@documents, (old @documents).with_entry(label.id, (label, text)))
   }
 
+  claim if succeeds {
+    packages.write_line called and packages.write_text(text: text) called
+  }
+
   packages.write_line(Record.add(label), add)
   packages.write_text(text, add)
   @count += 1

@@ -132,6 +132,7 @@ pub fn change<T: Owned, E>(folder: Path, work: fn(edit Store) -> T fails E) -> T
 
 fn no_store(folder: Path) -> Refused { Refused { reason: "there's no store in {folder}" } }
 
+// main.stet's rule about every commit is on this function, which leaves out a store's first head.
 fn commit(store: Store) { save_head(store) }
 
 fn save_head(store: Store) {
