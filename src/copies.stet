@@ -96,6 +96,12 @@ pub fn apply(folder: Path, package_path: Path) -> Receipt {
     any misfit(header, _) returned none { (held is none) == (header.base is none) }
   }
 
+  // It succeeds only once the merge has been saved, or if the copy already has this package.
+  claim if succeeds {
+    (merge returned _ and packages.save returned _)
+      or any OpenCopy.find(_) returned found { found?.receipt == result }
+  }
+
   // Only `misfit` turns a package away as out of turn.
   claim if fails Refused(_) { misfit returned some(_) and packages.save never called }
 
