@@ -65,18 +65,39 @@ With a million documents and 2 GB of text, the import took 7 s and a full copy 8
 
 ## What's proved
 
+The claims are measured against src/meaning.stet, which says what a history means by going through all of it.
+
+**Licenses**
 - A grant allows a document exactly when its court, a subject and its date are covered and its delay is over. Under one license, waiting never takes a document away.
-- A cut never fetches the text of a version that the customer's license doesn't allow at the cutoff.
-- Given a history in which each revision starts from the one before, the comparison finds exactly the differences between what the customer was entitled to and what they're entitled to now. Texts count as the same if their SHA-256s are.
-- A summary covers every revision in its segment, and never rules out a segment that has one the comparison needs. The revisions that it doesn't need have no effect on it.
-- The history refuses an entry that's dated before its latest one, such as a package's cutoff.
-- The check that `apply` makes never passes a package for another customer, an older one, or an update that starts from a different package.
+- A cut never fetches the text of a version that the customer's license doesn't allow at the cutoff. A cutoff is never ahead of the machine's clock, and no entry is dated before an earlier one.
+
+**The history**
+- A new store is sound, and every command that commits keeps it so. That means that each revision starts from its document's last version, even if two ids have the same hash, and a correction or a new classification keeps its time of release. Each delivery records the license and the totals that held when it was cut, and only a sealed package is confirmed.
+- A new package or file of texts never gets the file number of one that's in use.
+
+**A cut**
+- It plans exactly the changes between what the customer was entitled to at their last confirmed delivery and what their latest license allows at the cutoff, each once and in order of id. A full copy has exactly what's allowed. Skipping segments makes no difference to either. Texts count as the same if their sizes and SHA-256s are.
+- The header has the true number of documents. An update is never larger than the full copy would be, and is passed over only if it's larger or `--full` is given.
+- A comparison never opens a segment that every grant of both licenses misses. A grant misses a segment whose documents are all from other courts, all on other subjects, all too early, all too late or all within the delay. For a segment from before the last confirmed delivery, a grant also doesn't count if it's unchanged and its delay for that segment was already over. A full copy takes a comparison of its own.
+
+**A download** sends nothing until the file has been found to have the seal that the history records for that customer and number. No two of a customer's packages have the same number.
+
+**Applying a package**
+- The check that `apply` makes lets in exactly these: a full copy for an empty folder, and a later package for the same customer that's a full copy or starts from the copy's last one. The copy is written only after that check, by one save.
+- The new copy gets each document that the package adds or replaces, and none that it removes. An update also keeps every other document as it was, and a full copy keeps none. A change is rejected as not fitting just when it adds a document that's there, or replaces or removes one that isn't.
+
+## Where the proofs stop
+
+- **At the store's files.** The claims about the history, a cut's plan and a download suppose that the head, a segment and an index read back as what the last commit stood for. Saving them and finding them again is only tested.
+- **At a package's bytes.** A cut is proved as far as its plan, and `apply` from the records that it has parsed to the documents that it writes out. Writing and parsing those, the texts and the seal are only tested, and so is that a record takes up the size that was worked out. So it's a test, and no single proof, that follows a document from `append` to a customer's copy.
+- **At what a command is asked for.** It's only tested that an instruction records the change that it describes, that `confirm` records anything, and that a valid command succeeds.
+- **At relevance.** A segment that mixes courts and subjects may be read and turn out to have nothing for the customer.
 
 ## What's only tested, or checked as it runs
 
-- **Tested against a plain model,** byte for byte, on random histories: recording revisions, feeding the comparison from the files, writing packages, choosing the smaller kind, repeated downloads, and that an applied package leaves exactly the licensed documents.
+- **Tested against a plain model,** byte for byte, on random histories: each package, repeated downloads, and that an applied package leaves exactly the licensed documents. The histories have ids and names with quotes, control characters and letters outside ASCII, texts that look like a package's own lines, and cutoffs at the end of a delay or a second before it.
 - **Tested by simulation:** kills, power cuts and failing disks during each command that writes, and pairs of them at once.
-- **Tested by example:** that irrelevant segments really are skipped, and a collection of 100,000 documents.
-- **Checked on every read:** the SHA-256 of the head, a segment, a text, a package or a copy. `apply` also checks that each change fits the copy, and the number of documents that it leaves.
+- **Tested by example:** damaged and forged files, two ids with the same hash, and a collection of 100,000 documents.
+- **Checked on every read:** the SHA-256 of the head, a segment, an index, a text, a package or a copy. `apply` also checks that records are in order, and the number of documents that it leaves.
 
 NOTES.md has the open questions and the finer rules.
