@@ -94,8 +94,6 @@ proof fn gains_add_up(
     others = ids[..ids.size - 1]
     gains_add_up(others, measure, changes, span, history)
     gain_is_true(id, measure, changes, span, history)
-    prove gain_among(ids, measure, changes)
-      == gain_among(others, measure, changes) + gain_of(id, measure, changes)
   }
 }
 
