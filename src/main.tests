@@ -4,8 +4,8 @@ import server/scenarios {
 }
 import ./model { World }
 import ./scenes {
-  append, classify, corrupt, cut, damage, deliver, license, output_of, perform, publish, refusal,
-  withdraw,
+  append, classify, corrupt, cut, damage, deliver, license, max_file_operations, output_of, perform,
+  publish, refusal, run_interrupted, withdraw,
 }
 
 // The segments are tiny, so that a few entries fill several.
@@ -477,5 +477,22 @@ test "verify finds any kind of file that's damaged or missing" with scenarios {
       exit_code: 3,
       stderr: "deliveries: {file}: no such file or folder\n",
     }
+  })
+}
+
+// As when it's fetched or copied again to the same name.
+test "a package that's overwritten while it's applied never leaves the wrong text" with scenarios {
+  operation = each(1..=max_file_operations)
+  with_collection(() => {
+    append("2026-01-01", [publish("a", "high", "word ".repeat(20_000))])
+    perform("cut s ann --at 2026-01-01")
+    append("2026-01-02", [publish("b", "high", "***")])
+    perform("cut s ann")
+    perform("download s ann 2 -o package")
+    unredacted = output_of("download s ann 1")
+
+    outcome =
+      run_interrupted("apply copy package", operation, _ => write_file("package", unredacted))
+    if outcome.stdout.contains(`"number":2`) { expect output_of("show copy b") == "***" }
   })
 }

@@ -1,5 +1,6 @@
 // Helpers for tests that run the whole program on a simulated machine. Its store is in "s".
 import json
+import sim
 import server/scenarios { CommandResult, read_file_bytes, run_command, write_file }
 
 // Runs a command that has to succeed, and returns what it prints.
@@ -28,6 +29,20 @@ pub fn corrupt(path: Str) {
   var contents = read_file_bytes(path) else panic("the test names a file that exists")
   contents[contents.size / 2] ^= 1
   write_file(path, contents)
+}
+
+pub const max_file_operations = 60
+
+// Runs a command, and calls `meddle` with its process just before one of its file operations.
+pub fn run_interrupted(
+  arguments: Str,
+  operation: Int,
+  meddle: concurrent fn(Int),
+) -> CommandResult {
+  (outcome, meddled) =
+    sim.pause_at_file_operation(operation, 1m, () => run_command(arguments), meddle)
+  if operation == max_file_operations { expect meddled is none }  // So none is left out.
+  outcome
 }
 
 // A license for every subject in one court.
