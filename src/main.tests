@@ -1,6 +1,7 @@
 // These tests run the real main on a simulated machine, whose clock starts on 2027-03-01.
 import server/scenarios {
-  check_all_or_nothing, check_concurrent, read_file, remove_file, run_command, write_file,
+  check_all_or_nothing, check_concurrent, read_file, read_file_bytes, remove_file, run_command,
+  write_file,
 }
 import ./model { World }
 import ./scenes {
@@ -494,5 +495,42 @@ test "a package that's overwritten while it's applied never leaves the wrong tex
     outcome =
       run_interrupted("apply copy package", operation, _ => write_file("package", unredacted))
     if outcome.stdout.contains(`"number":2`) { expect output_of("show copy b") == "***" }
+  })
+}
+
+// Each command that passes on what it reads, with a file that it reads and a word from that file.
+table Reading   | arguments: Str              | file: Str             | word: Str {
+  log           | "log s"                     | "s/segments/00000000" | "ann"
+  status        | "status s"                  | "s/head"              | "ann"
+  cut           | "cut s ann --full"          | "s/texts/00000000"    | "two"
+  download      | "download s ann 3"          | "s/packages/00000002" | "two"
+  download_to   | "download s ann 3 -o again" | "s/packages/00000002" | "two"
+  apply_package | "apply copy third"          | "third"               | "two"
+  apply_to_copy | "apply copy second"         | "copy/documents"      | "two"
+  receipt       | "receipt copy"              | "copy/documents"      | "ann"
+  list          | "list copy"                 | "copy/documents"      | "tax"
+  show          | "show copy b"               | "copy/documents"      | "two"
+}
+
+test "damage is never printed or saved, whenever in a command it strikes" with scenarios {
+  set_time_limit(120s)
+  (reading, operation) = (each(Reading.all), each(1..=max_file_operations))
+  blot = "###"
+  with_delivery_under_way(() => {
+    outcome = run_interrupted(reading.arguments, operation, _ => {
+      contents = read_file_bytes(reading.file) else panic("the table names a file that exists")
+      write_file(reading.file, contents.replace(reading.word, blot))
+    })
+
+    if operation == 1 or outcome.exit_code != 0 {
+      expect outcome.exit_code == 3
+      expect outcome.stderr.starts_with("deliveries: {reading.file} is damaged: ")
+    }
+
+    expect not outcome.stdout.contains(blot)
+    expect not (read_file("again") else "").contains(blot)
+    for later in ["show copy b", "download s ann 4"] {
+      expect not run_command(later).stdout.contains(blot)
+    }
   })
 }
