@@ -108,7 +108,7 @@ pub fn apply(folder: Path, package_path: Path) -> Receipt {
   var package = Reader.open(package_path)
   header = package.read_line<Header>()
   Header { customer, number, cutoff, documents, .. } = header
-  receipt = Receipt { customer, number, cutoff, documents, seal: package.seal }
+  receipt = Receipt { customer, number, cutoff, documents, seal: package.input.seal }
 
   io.make_folders(folder)
   _lock = io.lock("{folder}/")

@@ -10,7 +10,7 @@ import ./meaning {
   confirmed_is_true, is_true_to, is_well_formed, last_confirmed, license_in, numbers_are_in_order,
   sealed_stays_true, sealings,
 }
-import ./packages { Base, Header, Seal }
+import ./packages { Base, Header, Seal, SealedFile }
 import ./plans { Plan, are_totals, full_copy_size, total }
 import ./problems { Damaged, Refused }
 import ./store { Store, reads_agree }
@@ -308,14 +308,11 @@ pub fn confirm(edit store: Store, customer: Name, number: Size, at: Instant) {
 }
 
 // Fails unless the file has exactly the bytes that were sealed.
-pub fn open_package(store: Store, delivery: Delivery) -> io.File {
-  claim if succeeds { packages.check_seal returned delivery.seal }
+pub fn open_package(store: Store, delivery: Delivery) -> SealedFile {
+  claim if succeeds { result.seal == delivery.seal }
 
-  file = io.open(package_path(store, delivery.file))
-  if packages.check_seal(file) != delivery.seal {
-    fail Damaged { file: file.name, reason: "it isn't the package that was sealed" }
-  }
-
+  file = SealedFile.open(package_path(store, delivery.file))
+  if file.seal != delivery.seal { fail file.damage("it isn't the package that was sealed") }
   file
 }
 
@@ -331,5 +328,5 @@ pub fn download(store: Store, customer: Name, number: Size, out: Path?) {
   }
 
   file = open_package(store, find(store, customer, number))
-  io.save_or_print(out, add => file.read_with(add))
+  io.save_or_print(out, add => file.copy_to(add))
 }

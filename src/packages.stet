@@ -83,41 +83,93 @@ pub fn write_text(text: [u8], add: fn([u8]) fails io.Error) {
   add("\n")
 }
 
-// Returns the file's seal, or fails if its contents don't match it.
-pub fn check_seal(file: io.File) -> Seal {
-  broken = Damaged { file: file.name, reason: "its seal is broken" }
-  sealed_size = Size.of(file.size() - seal_line_size) else fail broken
-  var hash = Sha256.new()
-  file.read_with(max_bytes: sealed_size, piece => hash.add(piece))
-  seal = codec.hex(hash.digest())
-  last_line = file.read_exact(sealed_size, seal_line_size) else fail broken
-  if last_line != seal_line(seal).bytes { fail broken }
-  seal
+const block_size = 65_536
+
+// Reads a file in order, and gives out only the bytes that were found to have its seal. The file
+// may be written over after it's opened, so each block is checked again as it's read.
+pub unique type SealedFile {
+  pub readonly seal: Seal,
+  file: io.File,
+  end: Size,             // where the seal's line starts
+  hashes: List<Sha256>,  // the hash so far at the start of each block, and at the end
+  position: Size = 0,
+  block: List<u8> = [],  // the last one that was read
 }
 
-// Reads a file whose seal has been checked. Anyone can make a seal, so it checks the rest too.
+// Fails if the file's contents don't match its seal.
+pub fn SealedFile.open(path: Path) -> SealedFile {
+  file = io.open(path)
+  broken = Damaged { file: file.name, reason: "its seal is broken" }
+  end = Size.of(file.size() - seal_line_size) else fail broken
+  var hash = Sha256.new()
+  var hashes: List<Sha256> = [hash]
+  for start in 0..end by block_size {
+    hash.add(file.read_exact(start, min(block_size, end - start)) else fail broken)
+    hashes.push(hash)
+  }
+
+  seal = codec.hex(hash.digest())
+  last_line = file.read_exact(end, seal_line_size) else fail broken
+  if last_line != seal_line(seal).bytes { fail broken }
+  SealedFile { seal, file, end, hashes }
+}
+
+pub fn SealedFile.damage(self, reason: Str) -> Damaged { Damaged { file: @file.name, reason } }
+
+fn SealedFile.read_block(self, start: Size) -> List<u8> {
+  number = start / block_size
+  if @file.read_exact(start, min(block_size, @end - start)) is some(block)
+      and @hashes[number].digest_with(block) == @hashes[number + 1].digest() {
+    return block
+  }
+
+  fail @damage("it changed while it was being read")
+}
+
+// Passes on the whole file. The seal comes last, so a copy that was cut off doesn't have one.
+pub fn SealedFile.copy_to(self, add: fn([u8]) fails io.Error) {
+  for start in 0..@end by block_size { add(@read_block(start)) }
+  add(seal_line(@seal))
+}
+
+// Reads up to the first newline that comes after `min_size` bytes, and drops that newline. Returns
+// none if the seal comes first.
+fn SealedFile.read_line(edit self, min_size: Size = 0) -> List<u8>? {
+  var line = List<u8>()
+  while @position < @end {
+    offset = @position % block_size
+    if offset == 0 { @block = @read_block(@position) }
+    from = min(offset + max(min_size - line.size, 0), @block.size)
+    stop = from + @block[from..].find_or_end('\n')
+    line.extend(@block[offset..stop])
+    @position += stop - offset
+    if stop < @block.size {
+      @position += 1
+      return line
+    }
+  }
+
+  none
+}
+
+// Reads the records of a sealed file. Anyone can make a seal, so it checks the rest too.
 pub unique type Reader {
-  pub readonly seal: Seal,
-  input: io.Reader,
-  end: Int,  // where the seal's line starts
+  pub readonly input: SealedFile,
   pub readonly last_id: Text = "",
 
   // Each record that has been read, with its text, by id.
   pub readonly records: ProofOnly<SpecMap<Text, (Record, List<u8>)>> = proof_only(SpecMap.new()),
 }
 
-pub spec fn Reader.is_finished(self) -> Bool { @input.position() == @end }
+pub spec fn Reader.is_finished(self) -> Bool { @input.position == @input.end }
 
 pub fn Reader.open(path: Path) -> Reader {
   claim if succeeds { result.records.is_empty() and result.last_id.is_empty() }
 
-  file = io.open(path)
-  seal = check_seal(file)
-  end = file.size() - seal_line_size
-  Reader { seal, input: file.into_reader(), end }
+  Reader { input: SealedFile.open(path) }
 }
 
-pub fn Reader.damage(self, reason: Str) -> Damaged { Damaged { file: @input.name, reason } }
+pub fn Reader.damage(self, reason: Str) -> Damaged { @input.damage(reason) }
 
 pub fn Reader.read_line<T: Json + Owned>(edit self) -> T {
   line = @input.read_line() else fail @damage("it ends too soon")
@@ -136,7 +188,7 @@ pub fn Reader.read_record(edit self) -> (Record, List<u8>)? {
     @is_finished() and @last_id == old @last_id and identical(@records, old @records)
   }
 
-  if @input.position() == @end { return none }
+  if @input.position == @input.end { return none }
   record = @read_line<Record>()
   if record.id() <= @last_id { fail @damage("its documents are out of order") }
   @last_id = record.id()
@@ -150,11 +202,6 @@ pub fn Reader.read_record(edit self) -> (Record, List<u8>)? {
 }
 
 fn Reader.read_text(edit self, size: Size) -> List<u8> {
-  is_whole = size < @end - @input.position()
-    and @input.fill(size + 1) > size
-    and @input.buffered()[size] == '\n'
-  if not is_whole { fail @damage("a text has the wrong size") }
-  text = copy @input.buffered()[..size]
-  @input.skip(size + 1)
-  text
+  if @input.read_line(min_size: size) is some(text) and text.size == size { return text }
+  fail @damage("a text has the wrong size")
 }

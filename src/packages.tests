@@ -29,9 +29,39 @@ test "records read back, and take up the size that was worked out" (suffix: Text
     (:remove(Removal { id: "b\n\"{suffix}" }), []),
     (:replace(label("c", seal_line_size)), copy seal_line("0".repeat(64)).bytes),
   ]
-  expect save_records(records) == Reader.open("p").seal
+  expect save_records(records) == SealedFile.open("p").seal
   expect read_records() == records
   expect io.read("p").size == records.sum(((record, _)) => record.size()) + seal_line_size
+}
+
+test "a block can end at any byte of a record, a text or the file" {
+  size = each(2 * block_size - 250..=2 * block_size)
+  records: List<(Record, List<u8>)> = [
+    (:add(label("a", size)), List.filled(size, u8(each('x', '\n')))),
+    (:add(label("b", 3)), copy "\n\r\n".bytes),
+    (:remove(Removal { id: "c" }), []),
+  ]
+  _ = save_records(records)
+  expect read_records() == records
+
+  io.save_with("again", add => SealedFile.open("p").copy_to(add))
+  expect io.read("again") == io.read("p")
+}
+
+test "a file that's changed or cut once it's open gives out only the blocks before that" {
+  _ = save_records([(:add(label("a", 2 * block_size)), List.filled(2 * block_size, u8('x')))])
+  whole = io.read("p")
+  file = SealedFile.open("p")
+  start = each(0..3) * block_size
+  if each(true, false) { Fs.files["p"][start + 9] ^= 1 } else { Fs.files["p"].truncate(start + 9) }
+
+  var given = List<u8>()
+  expect file.copy_to(piece => given.extend(piece)) fails Damaged {
+    reason: "it changed while it was being read",
+    ..,
+  }
+
+  expect given == whole[..start]
 }
 
 test "any changed byte, cut or addition breaks the seal" {
