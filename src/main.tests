@@ -461,6 +461,15 @@ test "a package that could be downloaded survives a power cut, however its cut e
   })
 }
 
+test "a package that a receipt has named survives a power cut" with scenarios {
+  with_delivery_under_way(() => {
+    simulate(() => { _ = run_command("apply copy second") })
+    named = output_of("receipt copy")
+    scenarios.power_loss()
+    expect output_of("receipt copy") == named
+  })
+}
+
 test "verify finds any kind of file that's damaged or missing" with scenarios {
   file = each(
     "s/segments/00000001",
