@@ -451,22 +451,23 @@ test "two commands at once act as if one ran after the other" with scenarios {
   with_delivery_under_way(() => check_concurrent(first.arguments, second.arguments, reads: state))
 }
 
-test "a package that could be downloaded survives a power cut, however its cut ended"
+test "a power cut undoes nothing that has been printed, however the last command ended"
     with scenarios {
-  with_first_delivery(() => {
-    simulate(() => { _ = run_command("cut s ann") })
-    first = run_command("download s ann 2")
-    scenarios.power_loss()
-    expect run_command("download s ann 2") == first
-  })
-}
-
-test "a package that a receipt has named survives a power cut" with scenarios {
+  set_time_limit(120s)
+  (writer, reader) = each(
+    (Writer.append, "log s"),
+    (Writer.append, "verify s"),
+    (Writer.cut, "download s ann 4"),
+    (Writer.confirm, "status s"),
+    (Writer.apply_update, "receipt copy"),
+    (Writer.apply_update, "list copy"),
+    (Writer.apply_full, "show copy a"),
+  )
   with_delivery_under_way(() => {
-    simulate(() => { _ = run_command("apply copy second") })
-    named = output_of("receipt copy")
+    simulate(() => { _ = run_command(writer.arguments) })
+    printed = run_command(reader)
     scenarios.power_loss()
-    expect output_of("receipt copy") == named
+    expect run_command(reader) == printed
   })
 }
 
