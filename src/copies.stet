@@ -56,6 +56,10 @@ fn OpenCopy.find(folder: Path) -> OpenCopy? {
     return none
   }
 
+  // The run that wrote this copy may have died before it was durable. A power cut mustn't undo a
+  // receipt that we go on to report, since the publisher can't take back its confirmation.
+  io.sync(folder)
+
   receipt = reader.read_line<Receipt>()
   var opened = OpenCopy { reader, receipt }
   _ = opened.next()
@@ -113,10 +117,7 @@ pub fn apply(folder: Path, package_path: Path) -> Receipt {
   io.make_folders(folder)
   _lock = io.lock("{folder}/")
   var held = OpenCopy.find(folder)
-  if held?.receipt == receipt {
-    io.sync(folder)
-    return receipt
-  }
+  if held?.receipt == receipt { return receipt }
 
   if misfit(header, held?.receipt) is some(problem) {
     fail Refused { reason: "can't apply package {number}: {problem.reason}" }
