@@ -146,7 +146,7 @@ fn rewrite(folder: Path, receipt: Receipt, edit held: OpenCopy?, edit package: R
 
 pub fn receipt_of(folder: Path) -> Receipt { OpenCopy(folder).receipt }
 
-pub fn each_label(folder: Path, visit: fn(Label)) {
+pub fn each_label(folder: Path, visit: fn(Label) fails io.Error) {
   var opened = OpenCopy(folder)
   while opened.next() is some((label, _)) { visit(label) }
 }

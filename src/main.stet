@@ -10,6 +10,7 @@ import ./documents { Name }
 import ./history { Entry }
 import ./instants { Instant }
 import ./intake
+import ./packages { write_line }
 import ./problems { Damaged, Refused }
 import ./reports
 import ./store as stores { reads_agree }
@@ -79,7 +80,7 @@ fn effective_time(requested: Instant?) -> Instant {
   at
 }
 
-fn print<T: Json>(value: T) { Console.print(json.encode(value)) }
+fn print<T: Json>(value: T) { io.with_stdout(add => write_line(value, add)) }
 
 fn run(command: Command) {
   match command {
@@ -103,13 +104,17 @@ fn run(command: Command) {
       }
     }
     :log(folder) => {
-      stores.open(folder.path())
-        .read_history((position, entry) => print(reports.logged(position, entry)))
+      store = stores.open(folder.path())
+      io.with_stdout(add => {
+        store.read_history((position, entry) => write_line(reports.logged(position, entry), add))
+      })
     }
     :verify(folder) => print(audit.verify(stores.open(folder.path())))
     :apply(folder, package) => print(copies.apply(folder.path(), package.path()))
     :receipt(folder) => print(copies.receipt_of(folder.path()))
-    :list(folder) => copies.each_label(folder.path(), label => print(label))
+    :list(folder) => io.with_stdout(add => {
+      copies.each_label(folder.path(), label => write_line(label, add))
+    })
     :show(folder, id) => io.with_stdout(add => add(copies.text_of(folder.path(), id)))
   }
 }
