@@ -67,3 +67,11 @@ test "a copy that has anything but additions is damaged" {
 
   expect receipt_of("copy") fails Damaged { reason: "it isn't a full copy", .. }
 }
+
+test "a copy can be read from a disk that can't sync a folder" {
+  _ = forge(1, none, 0, [])
+  receipt = apply("copy", "p")
+  Disk.sync_yielding.answer_next(:failed(:invalid))
+  expect receipt_of("copy") == receipt
+  expect Disk.sync_yielding.calls.last()?.result is some(:failed(:invalid))
+}
