@@ -376,6 +376,23 @@ test "a package that's damaged, out of turn or someone else's is refused" with s
   })
 }
 
+test "a copy that's behind the last confirmation is told what will work" with scenarios {
+  with_first_delivery(() => {
+    expect deliver("ann", 1, "copy").exit_code == 0
+    for command in ["cut s ann", "confirm s ann 2", "cut s ann", "cut s ann --full"] {
+      perform(command)
+    }
+
+    expect run_command("confirm s ann 1").exit_code == 1
+    expect deliver("ann", 3, "copy") == refusal(
+      "can't apply package 3: it follows a package that the copy hasn't had. Apply that one first, or cut a full copy"
+    )
+
+    numbers: List<Int> = each([2, 3], [4])
+    for number in numbers { expect deliver("ann", number, "copy").exit_code == 0 }
+  })
+}
+
 test "every package and every copy matches a plain model" (seed: u64) with scenarios {
   set_time_limit(120s)
   scenarios.run(main, autostart: false, () => {
