@@ -37,6 +37,12 @@ fn misfit(header: Header, held: Receipt?) -> Misfit? {
     if header.base is none or header.base?.seal == last.seal { result is none }
   }
 
+  // An update's base has been confirmed, so confirming the copy's last package helps only if
+  // that's a later one.
+  claim if result is some(:other_base) {
+    held is some(last) and header.base is some(base) and base.number < last.number
+  }
+
   receipt = held else return if header.base is none { none } else { :no_copy }
   if receipt.customer != header.customer { return :other_customer }
   if receipt.number >= header.number { return :outdated }
