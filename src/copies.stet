@@ -18,6 +18,7 @@ table Misfit     | reason: Str {
   other_customer | "it's for another customer"
   outdated       | "the copy already has a package at least as recent"
   no_copy        | "it's an update, and a new copy has to start from a full one"
+  behind         | "it follows a package that the copy hasn't had. Apply that one first, or cut a full copy"
   other_base     | "it doesn't follow the copy's last package. Confirm that one, and cut another"
 }
 
@@ -46,7 +47,10 @@ fn misfit(header: Header, held: Receipt?) -> Misfit? {
   receipt = held else return if header.base is none { none } else { :no_copy }
   if receipt.customer != header.customer { return :other_customer }
   if receipt.number >= header.number { return :outdated }
-  if header.base is some(base) and base.seal != receipt.seal { return :other_base }
+  if header.base is some(base) and base.seal != receipt.seal {
+    return if base.number < receipt.number { :other_base } else { :behind }
+  }
+
   none
 }
 
