@@ -1,9 +1,13 @@
 # Notes
 
 ## Open questions
-- **When does a delay start?** The spec says only "a delay on new material". Here it starts when the document enters the collection, and not on the date of the decision. A correction or a new classification doesn't start it again, so a redaction reaches everyone who holds the document at once. A document that's withdrawn and published again is new.
+- **When does a delay start?** The spec says only "a delay on new material". Here it starts when the document enters the collection, and not on the date of the decision. A correction or a new classification doesn't start it again, so a redaction reaches everyone who holds the document at once. But a judgment that replaces an old placeholder goes out with no delay too. To prevent that, withdraw the placeholder first: a document that's withdrawn and published again is new.
 - **What does "sealed" promise?** Here, that a package never changes and ends with its own SHA-256. It's neither encrypted nor signed, so it has to travel by a channel that the customer trusts.
 - **May an old package be downloaded after the license has shrunk, or a document in it was withdrawn?** Here it may, since a repeated download has to be identical. A package is judged by the license at its own cutoff.
+- **Can a customer have packages from two stores?** Here a package doesn't name its store. So a full copy from a test store or another publisher, with the same customer's name and a higher number, replaces the whole copy without warning. An id for each store would stop that, and would change the package's format.
+- **Will a store ever be restored from a backup?** Here it can't tell, and `verify` passes. It gives the numbers of the packages cut since the backup to new ones, so those downloads change. If only `head` is restored, the later files are written over. The alternative is a command for restoring, which skips those numbers.
+- **Should a license for an unknown customer be refused?** Here it makes a new customer. So a misspelled name in a license that was meant to end or shrink one succeeds, and the real customer keeps the old license. The alternative is a separate instruction to add a customer.
+- **Should a batch have to mark its end?** Here it ends where its input does. If the program that's piping it in dies between two lines, the lines so far are committed, perhaps without a withdrawal that was to follow.
 
 ## Rules that must always hold
 1. After I apply a package, I hold exactly the documents that my license allows at its cutoff, in their latest form, including those that became mine without being edited.
@@ -17,6 +21,7 @@
 ## Other rules
 - Ids and the names of courts, subjects and customers are compared exactly, and can't be empty.
 - Times are whole seconds in UTC, and a day of delay is 24 hours. A time can't be in the future or before the history's latest entry, so a cutoff is always the end of the history.
+- A batch is dated when `append` starts to read it, and other changes to the store wait until its input ends. So a program that pipes into `append` mustn't itself cut or confirm.
 - A back catalogue counts as new unless it's appended with an earlier `--at`.
 - A document with no subjects is allowed only by a grant of all subjects. The order of a document's subjects doesn't matter.
 - A license takes effect when it's appended, and lasts until the next. A longer delay takes back the documents that haven't yet served it.
@@ -24,7 +29,9 @@
 - A new classification is sent as a replacement. A removal has only the id.
 - Every cut seals a new package, even if nothing has changed. An update wins a tie in size.
 - Packages can be left unconfirmed or skipped, but a confirmation never goes back to an earlier one. It's taken on trust.
-- An update applies only to a copy whose last package is the one that it starts from. If a confirmation was lost, confirm the package that `receipt` names, and cut again.
+- An update applies only to a copy whose last package is the one that it starts from. If a confirmation was lost, confirm the package that `receipt` names, and cut again. If the copy is behind the last confirmation, apply the packages that it missed, or `cut --full`.
 - A full copy applies to an empty folder, or to any earlier copy with the same customer's name. To replace a lost or damaged copy, `cut --full` and apply it to a new folder.
 - Applying a copy's last package again, or repeating the last confirmation, succeeds and changes nothing.
+- `apply` needs its package in a file, and not a pipe. `download -o` replaces any file outside its own store.
+- A command prints its report after it has made its change, so the change stands even if the report can't be written.
 - Nothing is deleted from a store, including withdrawn texts and old packages.

@@ -61,7 +61,7 @@ A license allows what any of its grants allows. A grant needs `courts` and `subj
 - **A package** is a line of JSON for its header, one for each change in order of id, and one for its seal, which is the SHA-256 of all that comes before. After an addition or a replacement come `size` bytes of text and a newline.
 - **A copy** is one file, which `apply` rewrites and `show` reads through, so both take time in proportion to the copy.
 
-With a million documents and 2 GB of text, the import took 7 s and a full copy 8 s and 900 MB of memory. An update of 1,000 documents was cut in 0.01 s, and applying any package to that copy took 7 s.
+With a million documents and 2 GB of text, the import took 7 s and a full copy 8 s and 900 MB of memory. An update of 1,000 documents was cut in 0.01 s, and applying any package to that copy took 6 to 8 s.
 
 ## What's proved
 
@@ -89,15 +89,15 @@ The claims are measured against src/meaning.stet, which says what a history mean
 ## Where the proofs stop
 
 - **At the store's files.** The claims about the history, a cut's plan and a download suppose that the head, a segment and an index read back as what the last commit stood for. Saving them and finding them again is only tested.
-- **At a package's bytes.** A cut is proved as far as its plan, and `apply` from the records that it has parsed to the documents that it writes out. Writing and parsing those, the texts and the seal are only tested, and so is that a record takes up the size that was worked out. So it's a test, and no single proof, that follows a document from `append` to a customer's copy.
+- **At a package's bytes.** A cut is proved as far as its plan, and `apply` from the records that it has parsed to the documents that it writes out. Writing and parsing those, the texts and the seal are only tested. So are checking a seal, that a download sends the bytes that were checked, and that a record takes up the size that was worked out. So it's a test, and no single proof, that follows a document from `append` to a customer's copy.
 - **At what a command is asked for.** It's only tested that an instruction records the change that it describes, that `confirm` records anything, and that a valid command succeeds.
 - **At relevance.** A segment that mixes courts and subjects may be read and turn out to have nothing for the customer.
 
 ## What's only tested, or checked as it runs
 
 - **Tested against a plain model,** byte for byte, on random histories: each package, repeated downloads, and that an applied package leaves exactly the licensed documents. The histories have ids and names with quotes, control characters and letters outside ASCII, texts that look like a package's own lines, and cutoffs at the end of a delay or a second before it.
-- **Tested by simulation:** kills, power cuts and failing disks during each command that writes, and pairs of them at once.
+- **Tested by simulation:** kills, power cuts and failing disks during each command that writes, and pairs of them at once. Also a power cut after each command that only reads, and a file that's written over while it's being read.
 - **Tested by example:** damaged and forged files, two ids with the same hash, and a collection of 100,000 documents.
-- **Checked on every read:** the SHA-256 of the head, a segment, an index, a text, a package or a copy. `apply` also checks that records are in order, and the number of documents that it leaves.
+- **Checked on every read:** the SHA-256 of the head, a segment, an index, a text, a package or a copy. A package or a copy is checked whole, and then again as each block is used, so a command stops if the file changes under it. `apply` also checks that records are in order, and the number of documents that it leaves.
 
 NOTES.md has the open questions and the finer rules.
