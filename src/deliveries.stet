@@ -12,7 +12,7 @@ import ./meaning {
 }
 import ./packages { Base, Header, Seal, SealedFile }
 import ./plans { Plan, are_totals, full_copy_size, total }
-import ./problems { Damaged, Refused }
+import ./problems { Refused }
 import ./store { Store, reads_agree }
 import ./summaries { are_beside_the_point }
 import ./texts { TextReader }
