@@ -5,8 +5,8 @@ import server/scenarios {
 }
 import ./model { World }
 import ./scenes {
-  append, classify, corrupt, cut, damage, deliver, license, max_file_operations, output_of, perform,
-  publish, refusal, run_interrupted, withdraw,
+  append, classify, corrupt, cut, damage, deliver, end_license, license, max_file_operations,
+  output_of, perform, publish, refusal, run_interrupted, withdraw,
 }
 
 // The segments are tiny, so that a few entries fill several.
@@ -41,6 +41,34 @@ test "one bad line refuses the whole batch" with scenarios {
       `line 3: "grants[0]": the name at column 78 isn't allowed here. Did you mean delay_days?`
     )
     expect output_of("log s") == ""
+  })
+}
+
+test "ending the license of a misspelled customer refuses the whole batch" with scenarios {
+  with_store(() => {
+    append("2026-01-01", [license("acme", "high")])
+    before = output_of("log s")
+    batch = [publish("a", "high", "one"), end_license("Acme")]
+    expect run_command("append s -", batch.join("\n"))
+      == refusal(`line 2: there's no customer "Acme"`)
+    expect output_of("log s") == before
+  })
+}
+
+test "a batch names the customers that it makes, once each and in order" with scenarios {
+  with_store(() => {
+    first = [
+      publish("a", "high", "one"),
+      license("zenith", "high"),
+      license("acme", "high"),
+      end_license("zenith"),
+    ]
+    expect output_of("append s -", first.join("\n"))
+      == `{"appended":4,"unchanged":0,"new_customers":["zenith","acme"]}` + "\n"
+
+    second = [end_license("zenith"), license("zenith", "low"), license("Acme", "low")]
+    expect output_of("append s -", second.join("\n"))
+      == `{"appended":2,"unchanged":1,"new_customers":["Acme"]}` + "\n"
   })
 }
 

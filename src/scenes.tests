@@ -51,6 +51,10 @@ pub fn license(customer: Str, court: Str, delay_days: Int = 0) -> Text {
   "\{\"op\":\"license\",\"customer\":\"{customer}\",\"grants\":[{grant}]}"
 }
 
+pub fn end_license(customer: Str) -> Text {
+  "\{\"op\":\"license\",\"customer\":{json.quote(customer)},\"grants\":[]}"
+}
+
 fn tax_case(id: Str, court: Str) -> Text {
   "\"id\":{json.quote(id)},\"court\":\"{court}\",\"subjects\":[\"tax\"],\"decided\":\"2020-05-01\""
 }
