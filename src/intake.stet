@@ -19,7 +19,9 @@ data Withdraw { id: Name }
 
 Instruction is Json { tag = :member("op") }
 
-pub data Tally is Json { appended: Size = 0, unchanged: Size = 0 }
+pub data Tally { appended: Size, unchanged: Size, new_customers: List<Name> = [] }
+
+pub Tally is Json { omits_defaults = true }
 
 type Batch { at: Instant, catalog: Catalog, text_file: TextFile }
 
@@ -28,6 +30,11 @@ pub fn append(edit store: Store, take input: io.Reader, at: Instant) -> Tally {
   // correction keeps its time of release.
   claim every saved: List<Entry> {
     if succeeds and (old store).is_opened_on(saved) and reads_agree(saved) { store.is_sound(saved) }
+  }
+
+  // It reports just the customers that it made, in the order that it made them.
+  claim if succeeds {
+    store.ledger().accounts.keys() == (old store).ledger().accounts.keys() + result.new_customers
   }
 
   // It never writes over a file of texts that the history refers to.
@@ -39,7 +46,7 @@ pub fn append(edit store: Store, take input: io.Reader, at: Instant) -> Tally {
 
   store.ledger().check_time(at)
   number = store.ledger().text_files
-  var tally = Tally {}
+  var tally = Tally { appended: 0, unchanged: 0 }
   texts.save_with(copy store.folder, number, add_text => {
     tally = append_lines(edit store, edit input, at, TextFile { number }, add_text)
   })
@@ -59,7 +66,7 @@ fn append_lines(
   }
 
   var batch = Batch { at, catalog: Catalog.open(store), text_file }
-  var tally = Tally {}, line_number = 0
+  var tally = Tally { appended: 0, unchanged: 0 }, line_number = 0
   while input.read_line() is some(line) {
     invariant batch.at == at
     invariant every saved: List<Entry> {

@@ -26,6 +26,14 @@ claim before stores.commit(changed) {
 
 claim never uses stores.save_head except [stores.create, stores.commit]
 
+// Ending a license never makes a customer. This isn't part of being sound, since an older store may
+// have such an entry.
+claim before stores.Store.append(store, entry) {
+  if entry.event is :licensed(license) and license.grants.is_empty() {
+    store.ledger().accounts.has(license.customer)
+  }
+}
+
 // No cutoff is in the future, where it would release documents before their delay is over.
 claim before deliveries.cut(_, _, cutoff, _) {
   any Clock.now() returned now { cutoff.seconds <= now.seconds() }

@@ -72,6 +72,46 @@ test "a batch names the customers that it makes, once each and in order" with sc
   })
 }
 
+const lookalikes: List<Text> = ["acme", "Acme", "acme ", "acmé"]
+
+type Lookalike = Int where 0 <= it < lookalikes.size
+type Licensing = grant(Lookalike) | end(Lookalike)
+type Licensings = List<Licensing> where it.size <= 5
+
+test "the customers are just those that a batch has named, and ending a license makes none" (
+  batches: [Licensings; 4],
+) with scenarios {
+  with_store(() => {
+    var customers = List<Text>()
+    for batch in batches {
+      var lines = List<Text>(), made = List<Text>(), objection: Text? = none
+      for index, licensing in batch {
+        (:grant(who) | :end(who)) = licensing
+        name = lookalikes[who]
+        lines.push(if licensing is :grant(_) { license(name, "high") } else { end_license(name) })
+        if customers.has(name) or made.has(name) { continue }
+        if licensing is :grant(_) {
+          made.push(name)
+        } else if objection is none {
+          objection = "line {index + 1}: there's no customer \"{name}\""
+        }
+      }
+
+      if objection is some(reason) {
+        expect run_command("append s -", lines.join("\n")) == refusal(reason)
+      } else {
+        report = output_of("append s -", lines.join("\n"))
+        expect report.cut_text(`,"new_customers":`).1
+          == if made.is_empty() { none } else { "{json.encode(made)}}\n" }
+        customers.extend(made)
+      }
+
+      listed = output_of("status s").lines().map(line => json.parse(line).at("customer").text())
+      expect listed == customers
+    }
+  })
+}
+
 test "time can't run backward or ahead of the clock" with scenarios {
   with_store(() => {
     append("2026-01-02", [license("ann", "high")])
