@@ -6,7 +6,6 @@
 - **May an old package be downloaded after the license has shrunk, or a document in it was withdrawn?** Here it may, since a repeated download has to be identical. A package is judged by the license at its own cutoff.
 - **Can a customer have packages from two stores?** Here a package doesn't name its store. So a full copy from a test store or another publisher, with the same customer's name and a higher number, replaces the whole copy without warning. An id for each store would stop that, and would change the package's format.
 - **Will a store ever be restored from a backup?** Here it can't tell, and `verify` passes. It gives the numbers of the packages cut since the backup to new ones, so those downloads change. If only `head` is restored, the later files are written over. The alternative is a command for restoring, which skips those numbers.
-- **Should a license for an unknown customer be refused?** Here it makes a new customer. So a misspelled name in a license that was meant to end or shrink one succeeds, and the real customer keeps the old license. The alternative is a separate instruction to add a customer.
 - **Should a batch have to mark its end?** Here it ends where its input does. If the program that's piping it in dies between two lines, the lines so far are committed, perhaps without a withdrawal that was to follow.
 
 ## Rules that must always hold
@@ -17,6 +16,7 @@
 5. A cut reads only the segments that may bear on its customer, and skipping the others never changes the package.
 6. A command happens completely or not at all, and what it has acknowledged survives a crash or a power cut.
 7. A package that's damaged, out of turn or someone else's is refused, and leaves my copy as it was.
+8. A batch never makes a customer without telling me, and ending a license never makes one.
 
 ## Other rules
 - Ids and the names of courts, subjects and customers are compared exactly, and can't be empty.
@@ -25,6 +25,7 @@
 - A back catalogue counts as new unless it's appended with an earlier `--at`.
 - A document with no subjects is allowed only by a grant of all subjects. The order of a document's subjects doesn't matter.
 - A license takes effect when it's appended, and lasts until the next. A longer delay takes back the documents that haven't yet served it.
+- A customer stays one after their license has ended, and counts from the line that makes them. So a license can be ended again, or in the batch that began it.
 - An instruction that changes nothing isn't recorded. One with an unknown field, or that classifies or withdraws a document that isn't in the collection, refuses its whole batch.
 - A new classification is sent as a replacement. A removal has only the id.
 - Every cut seals a new package, even if nothing has changed. An update wins a tie in size.

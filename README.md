@@ -50,9 +50,11 @@ Each line that `append` reads is a JSON object, with one of these for its `op`:
 | `publish` | `id`, `court`, `subjects`, `decided`, `text` | Adds a document, or corrects one |
 | `classify` | `id`, `court`, `subjects`, `decided` | Changes its classification, and keeps its text |
 | `withdraw` | `id` | Takes it out of the collection |
-| `license` | `customer`, `grants` | Sets a customer's whole license. An empty list ends it |
+| `license` | `customer`, `grants` | Sets a customer's whole license. An empty list ends it, and is refused if there's no such customer |
 
 A license allows what any of its grants allows. A grant needs `courts` and `subjects`, each a list or `"all"`, and one shared subject is enough. It may have `from` and `to`, the first and last dates of decision, and `delay_days`, counted from when a document was published.
+
+A license with grants makes a new customer if its name is new, and **nothing can tell that from a misspelling**, which leaves the real customer with their old license. So check `append`'s report, which lists the customers that the batch made, if there are any: `{"appended":3,"unchanged":0,"new_customers":["acme"]}`. If a report is lost, `status` lists every customer, with the newest last.
 
 ## How it works
 
@@ -70,6 +72,7 @@ The claims are measured against src/meaning.stet, which says what a history mean
 **Licenses**
 - A grant allows a document exactly when its court, a subject and its date are covered and its delay is over. Under one license, waiting never takes a document away.
 - A cut never fetches the text of a version that the customer's license doesn't allow at the cutoff. A cutoff is never ahead of the machine's clock, and no entry is dated before an earlier one.
+- `append`'s report has just the customers that its batch made, once each and in the order that it made them. No command makes a customer by ending a license. Printing the report, and that such an ending refuses its whole batch, are only tested.
 
 **The history**
 - A new store is sound, and every command that commits keeps it so. That means that each revision starts from its document's last version, even if two ids have the same hash, and a correction or a new classification keeps its time of release. Each delivery records the license and the totals that held when it was cut, and only a sealed package is confirmed.

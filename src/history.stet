@@ -57,6 +57,15 @@ pub spec fn Ledger.sums_up(self, history: [Entry]) -> Bool {
     and has_no_text_from(history, @text_files)
 }
 
+// The customer that the event would make, if there is one.
+pub spec fn Ledger.newcomers(self, event: Event) -> [Name] {
+  if event is :licensed(license) and not @accounts.has(license.customer) {
+    [license.customer]
+  } else {
+    []
+  }
+}
+
 pub fn Ledger.new() -> Ledger { Ledger {} }
 
 fn no_customer(name: Name) -> Refused {
@@ -78,6 +87,9 @@ pub fn Ledger.record(edit self, entry: Entry) {
   claim if succeeds { @latest == entry.at }
   claim if succeeds and old @latest is some(latest) { latest.seconds <= entry.at.seconds }
   claim if fails { identical(self, old self) }
+  claim if succeeds {
+    @accounts.keys() == (old @accounts).keys() + (old self).newcomers(entry.event)
+  }
 
   @check_time(entry.at)
   match entry.event {

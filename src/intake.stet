@@ -65,10 +65,16 @@ fn append_lines(
     if succeeds and (old store).is_opened_on(saved) and reads_agree(saved) { store.is_sound(saved) }
   }
 
+  claim if succeeds {
+    store.ledger().accounts.keys() == (old store).ledger().accounts.keys() + result.new_customers
+  }
+
   var batch = Batch { at, catalog: Catalog.open(store), text_file }
   var tally = Tally { appended: 0, unchanged: 0 }, line_number = 0
   while input.read_line() is some(line) {
     invariant batch.at == at
+    invariant store.ledger().accounts.keys()
+      == (old store).ledger().accounts.keys() + tally.new_customers
     invariant every saved: List<Entry> {
       if (old store).is_opened_on(saved) and reads_agree(saved) {
         store.is_sound(saved) and batch.catalog.knows(store, saved, saved + store.appended)
@@ -82,6 +88,10 @@ fn append_lines(
     }
 
     if outcome is some(event) {
+      if event is :licensed(license) and not store.ledger().accounts.has(license.customer) {
+        tally.new_customers.push(license.customer)
+      }
+
       store.append(Entry { at, event })
       tally.appended += 1
     } else {
@@ -141,6 +151,8 @@ fn Batch.event_for(
       @revise(Revision { id: document.id, before, after: none })
     }
     :license(license) => {
+      // Only a customer's license can end. Any other name is a slip, and would end nothing.
+      if license.grants.is_empty() { _ = store.ledger().account(license.customer) }
       if store.ledger().accounts.get(license.customer)?.grants == license.grants { return none }
       :licensed(license)
     }

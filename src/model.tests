@@ -164,7 +164,14 @@ pub fn World.new(seed: u64) -> World {
   clients = List.filled_by(2, who => Client { name: customers[who], folder: "copy-{who}" })
 
   var world = World { rng, ids, courts, subjects, clients }
-  var lines: List<Text> = [world.license(0), world.license(1)]
+
+  // It takes a grant to become a customer. After that, a license may have none.
+  var lines = List<Text>()
+  for who in 0..clients.size {
+    lines.push(world.license(who, min_grants: 1))
+    lines.push(world.license(who))
+  }
+
   for id in ids { lines.push(world.publish(id)) }
   append(utc(0), lines)
   world
@@ -215,9 +222,9 @@ fn World.revise(edit self) -> Text {
   "\{\"op\":\"classify\",{@collection[id].members(id)}}"
 }
 
-fn World.license(edit self, who: Int) -> Text {
+fn World.license(edit self, who: Int, min_grants: Int = 0) -> Text {
   var license = List<Slice>()
-  for _ in 0..@rng.below(4) {
+  for _ in 0..max(min_grants, @rng.below(4)) {
     (one, other) = (@any_year(), @any_year())
     license.push(Slice {
       courts: if @one_in(2) { @some_of(@courts) } else { none },

@@ -223,6 +223,11 @@ pub fn Store.append(edit self, take entry: Entry) {
   claim if succeeds { @appended == old @appended + [old entry] }
   claim @segment_size() == (old self).segment_size()
   claim @segment_count() >= (old self).segment_count()
+  claim if succeeds {
+    @ledger().accounts.keys()
+      == (old self).ledger().accounts.keys() + (old self).ledger().newcomers((old entry).event)
+  }
+
   claim every saved: List<Entry> {
     if succeeds and (old self).is_sound(saved) and follows(saved + old @appended, old entry) {
       @is_sound(saved)
