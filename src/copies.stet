@@ -10,7 +10,14 @@ import ./packages { Header, Label, Reader, Record, Seal }
 import ./problems { Refused }
 
 // Describes the last package that was applied.
-pub data Receipt { customer: Name, number: Size, cutoff: Instant, documents: Size, seal: Seal }
+pub data Receipt {
+  store: Name?,
+  customer: Name,
+  number: Size,
+  cutoff: Instant,
+  documents: Size,
+  seal: Seal,
+}
 
 pub Receipt is Json { is_saved = true }
 
@@ -121,8 +128,8 @@ pub fn apply(folder: Path, package_path: Path) -> Receipt {
 
   var package = Reader.open(package_path)
   header = package.read_line<Header>()
-  Header { customer, number, cutoff, documents, .. } = header
-  receipt = Receipt { customer, number, cutoff, documents, seal: package.input.seal }
+  Header { store, customer, number, cutoff, documents, .. } = header
+  receipt = Receipt { store, customer, number, cutoff, documents, seal: package.input.seal }
 
   io.make_folders(folder)
   _lock = io.lock("{folder}/")

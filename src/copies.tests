@@ -12,7 +12,10 @@ fn blank(id: Name) -> Label {
 
 fn forge(number: Size, base: Base?, documents: Size, records: [Record]) -> Seal {
   packages.save("p", add => {
-    packages.write_line(Header { customer: "ann", number, cutoff: day(0), documents, base }, add)
+    packages.write_line(
+      Header { store: none, customer: "ann", number, cutoff: day(0), documents, base },
+      add,
+    )
     for record in records {
       packages.write_line(record, add)
       if record is not :remove(_) { packages.write_text("", add) }
@@ -43,8 +46,15 @@ test "a well-sealed file that isn't a package is refused" {
   _ = apply("copy", "p")
   before = io.read("copy/documents")
 
-  header =
-    json.encode(Header { customer: "ann", number: 2, cutoff: day(0), documents: 0, base: none })
+  header = json.encode(Header {
+    store: none,
+    customer: "ann",
+    number: 2,
+    cutoff: day(0),
+    documents: 0,
+    base: none,
+  })
+
   contents = each(
     "",
     header,

@@ -50,6 +50,9 @@ pub fn cut(edit store: Store, customer: Name, cutoff: Instant, wants_full: Bool)
     }
   }
 
+  // It carries the store's name.
+  claim before write_package(_, _, plan, _) { plan.header.store == (old store).name() }
+
   // Its header has the true number of documents, and an update is never larger than a full copy.
   claim before write_package(_, _, plan, _) {
     every saved: List<Entry> {
@@ -92,7 +95,7 @@ pub fn cut(edit store: Store, customer: Name, cutoff: Instant, wants_full: Bool)
   account = store.ledger().account(customer)
   entitlement = Entitlement { grants: account.grants, cutoff }
   number = account.deliveries.size + 1
-  header = Header { customer, number, cutoff, documents: 0, base: none }
+  header = Header { store: store.name(), customer, number, cutoff, documents: 0, base: none }
   var segments_read = Set<Size>()
   base = if wants_full { none } else { account.confirmed }
   prove every saved: List<Entry> {
@@ -151,7 +154,9 @@ fn plan_smaller(
 
   claim if succeeds { are_licensed(result.changes, now) }
   claim if succeeds {
-    result.header.customer == header.customer and result.header.cutoff == header.cutoff
+    result.header.store == header.store
+      and result.header.customer == header.customer
+      and result.header.cutoff == header.cutoff
   }
 
   claim every history: List<Entry> {

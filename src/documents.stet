@@ -3,7 +3,7 @@
 import time { Date }
 import ./instants { Instant }
 
-// A document's id, or the name of a court, a subject or a customer.
+// A document's id, or the name of a court, a subject, a customer or a store.
 pub type Name = Text where not it.is_empty(), "can't be empty"
 
 // A SHA-256.

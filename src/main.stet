@@ -24,6 +24,11 @@ claim before stores.commit(changed) {
   }
 }
 
+// No command changes a store's name.
+claim before stores.commit(changed) {
+  any stores.open(_) returned opened { changed.name() == opened.name() }
+}
+
 claim never uses stores.save_head except [stores.create, stores.commit]
 
 // Ending a license never makes a customer. This isn't part of being sound, since an older store may
@@ -55,6 +60,7 @@ type Command =
   | show(folder: cli.File, id: Name)  // print a text from a copy
 
 data Init {
+  name: Name?,                              // the store's name for good, which its packages carry
   segment_size: stores.SegmentSize = 4096,  // the number of entries in a segment
 }
 
@@ -72,6 +78,7 @@ data Download {
 }
 
 Command is cli.Cli
+Init is cli.Cli { name as "--name NAME" }
 Cut is cli.Cli { at as "--at TIME" }
 Download is cli.Cli { out as "-o --out FILE" }
 Dated is cli.Cli { at as "--at TIME" }
@@ -92,7 +99,7 @@ fn print<T: Json>(value: T) { io.with_stdout(add => write_line(value, add)) }
 
 fn run(command: Command) {
   match command {
-    :init(folder, options) => stores.create(folder.path(), options.segment_size)
+    :init(folder, options) => stores.create(folder.path(), options.name, options.segment_size)
     :append(folder, file, options) => print(stores.change(folder.path(), (edit store) => {
       intake.append(edit store, io.reader_or_stdin(file.path()), effective_time(options.at))
     }))

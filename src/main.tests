@@ -1,4 +1,5 @@
 // These tests run the real main on a simulated machine, whose clock starts on 2027-03-01.
+import codec
 import server/scenarios {
   check_all_or_nothing, check_concurrent, read_file, read_file_bytes, remove_file, run_command,
   write_file,
@@ -127,6 +128,65 @@ test "a store is never made over another, or by accident" with scenarios {
   with_store(() => {
     expect run_command("init s") == refusal("s isn't empty")
     expect run_command(each("log typo", "append typo -")) == refusal("there's no store in typo")
+  })
+}
+
+test "an empty name is a wrong command line, and makes no store" with scenarios {
+  scenarios.run(main, autostart: false, () => {
+    expect run_command("init s --name ''").exit_code == 2
+    expect run_command("log s") == refusal("there's no store in s")
+  })
+}
+
+test "a store's name is for good, and is in its packages and their receipts" with scenarios {
+  seal = "c47c8dd1c02d00434c45dc7bc4765f083627801d15668a5bcb6ad09b0e0ca9a6"
+  scenarios.run(main, autostart: false, () => {
+    perform("init s --name north")
+    expect run_command("init s --name south") == refusal("s isn't empty")
+    append("2026-01-01", [
+      publish("uksc-1", "UKSC", "Appeal allowed.\n").replace("2020-05-01", "2025-11-20"),
+      license("acme", "UKSC"),
+    ])
+    expect output_of("cut s acme --at 2026-01-02")
+      == `{"customer":"acme","number":1,"kind":"full","added":1,"replaced":0,"removed":0,"segments_read":1,"segments":1,"seal":"`
+        + "{seal}\"}\n"
+    expect output_of("download s acme 1").lines()[0]
+      == `{"format":1,"store":"north","customer":"acme","number":1,"cutoff":"2026-01-02T00:00:00Z","documents":1}`
+
+    receipt = `{"store":"north","customer":"acme","number":1,"cutoff":"2026-01-02T00:00:00Z","documents":1,"seal":"`
+      + "{seal}\"}\n"
+    expect deliver("acme", 1, "copy") == scenarios.CommandResult { exit_code: 0, stdout: receipt }
+    expect output_of("receipt copy") == receipt
+  })
+}
+
+// Written before stores had names. It has cut an empty package for "acme", and has a customer
+// "Acme" that was made by an empty license.
+const old_head = """
+  3jr1X4TTsb5A0tED4xKtYpbvxtILRyTR5ijRQt/UUg2ElxfWpSu78PKBq+2jAq8urULBimKCpA5LE0RhY21loQXhBmEK
+  uBXQLKc9AODgwbNAwOFYwWkUYURoaWdoGwC5VWnBimKCpA5LE0RBY21lYBsAuVVpwXnAh6QO8A52azqxn75F3an9RGFj
+  bWVYQDNjYWUyNTAyZjMyNDViMzUyYmQ5YmVlYWZiN2M0MGM4ZDFlNGFmODJkMzgyOTMwNGVhZTlhOTVjNTljYzMzYTQB
+  gnUXtbUAAIJLE0KaoQXhBmEKuBXQLKc9AODgwbNAwOFYwWkUYURoaWdoGwC5VWkCABsAuVVpGQAQYIU2A8RQVrNrufz6
+  GwC5VWkBAGREYWNtZYNLE65X+oehBeEGYQq4FdAspz0A4ODBs0DA4VjBaRRhRGhpZ2jgQQJEQWNtZYNLE65X+odg4EAD
+  """
+
+test "a store and a copy from before there were names go on working, with none" with scenarios {
+  scenarios.run(main, autostart: false, () => {
+    write_file("s/head", codec.from_base64(old_head.replace("\n", "")) else panic("it's base64"))
+    write_file(
+      "copy/documents",
+      """
+        \{"customer":"acme","number":1,"cutoff":"2026-01-01T00:00:00Z","documents":0,"seal":"3cae2502f3245b352bd9beeafb7c40c8d1e4af82d3829304eae9a95c59cc33a4"}
+        \{"seal":"3621eaa538903492c090c6a1fd0d6f786e1db64e290d7918cba404ff956de00e"}
+
+        """,
+    )
+
+    expect output_of("append s -", end_license("Acme")) == `{"appended":0,"unchanged":1}` + "\n"
+    append("2026-01-02", [publish("a", "high", "one")])
+    perform("cut s acme")
+    expect deliver("acme", 2, "copy").stdout.starts_with(`{"customer":"acme","number":2,`)
+    expect output_of("show copy a") == "one"
   })
 }
 
@@ -464,7 +524,6 @@ test "a copy that's behind the last confirmation is told what will work" with sc
 test "every package and every copy matches a plain model" (seed: u64) with scenarios {
   set_time_limit(120s)
   scenarios.run(main, autostart: false, () => {
-    perform("init s --segment-size {1 + seed % 5}")
     var world = World(seed)
     for _ in 0..16 { world.step() }
     world.download_everything_again()

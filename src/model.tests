@@ -33,9 +33,9 @@ data Client {
   applied: Int = 0,
 }
 
-// Each world takes a few of these for its ids, courts, subjects and customers. Some need escapes in
-// JSON, some differ only in case, spacing or how an accent is spelled, and the last two sort one
-// way in UTF-8 and the other way in UTF-16.
+// Each world takes a few of these for its ids, courts, subjects, customers and store. Some need
+// escapes in JSON, some differ only in case, spacing or how an accent is spelled, and the last two
+// sort one way in UTF-8 and the other way in UTF-16.
 const names: List<Text> = [
   "a",
   "A",
@@ -119,10 +119,11 @@ fn records_between(before: Collection, after: Collection) -> Text {
     .join("")
 }
 
-fn Client.next_package(self, all: Collection, now: Int, wants_full: Bool) -> Sent {
+fn Client.next_package(self, store: Text?, all: Collection, now: Int, wants_full: Bool) -> Sent {
   var collection = copy all
   collection.retain((_, case) => @license.any(slice => slice.allows(case, now)))
-  header = "\"format\":1,\"customer\":{json.quote(@name)},\"number\":{@sent.size + 1},"
+  origin = store.map(name => "\"store\":{json.quote(name)},") else ""
+  header = "\"format\":1,{origin}\"customer\":{json.quote(@name)},\"number\":{@sent.size + 1},"
     + "\"cutoff\":\"{utc(now)}\",\"documents\":{collection.size}"
 
   var body = "\{{header}}\n{records_between(Map(), collection)}", base: Int? = none
@@ -141,6 +142,7 @@ fn Client.argument(self) -> Text { shlex.join([@name]) }
 // Takes each step both in the model and with the program, and compares them.
 pub type World {
   rng: random.Rng,
+  store: Text?,
   ids: List<Text>,
   courts: List<Text>,
   subjects: List<Text>,
@@ -163,7 +165,11 @@ pub fn World.new(seed: u64) -> World {
   customers = pick_names(edit rng, 2)
   clients = List.filled_by(2, who => Client { name: customers[who], folder: "copy-{who}" })
 
-  var world = World { rng, ids, courts, subjects, clients }
+  store: Text? = if rng.below(2) == 0 { names[rng.below(names.size)] } else { none }
+  naming = store.map(name => "--name {shlex.join([name])}") else ""
+  perform("init s --segment-size {1 + seed % 5} {naming}")
+
+  var world = World { rng, store, ids, courts, subjects, clients }
 
   // It takes a grant to become a customer. After that, a license may have none.
   var lines = List<Text>()
@@ -264,7 +270,7 @@ fn World.cut(edit self, who: Int) {
   wants_full = @one_in(10)
   at = @time_argument()
   edit client = @clients[who]
-  sent = client.next_package(@collection, @now, wants_full)
+  sent = client.next_package(@store, @collection, @now, wants_full)
   perform("cut s {client.argument()} --at {at} {if wants_full { "--full" } else { "" }}")
   expect output_of("download s {client.argument()} {client.sent.size + 1}") == sent.contents
   client.sent.push(sent)

@@ -16,6 +16,7 @@ pub type FormatVersion = Int where it == 1
 
 pub data Header {
   format: FormatVersion = 1,
+  store: Name?,  // none if the store has no name
   customer: Name,
   number: Size,
   cutoff: Instant,

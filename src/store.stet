@@ -27,6 +27,7 @@ data Head {
   closed: List<ClosedSegment> = [],
   open: Segment = Segment {},  // gets a file of its own once it's full
   ledger: Ledger,
+  name: Name?,
 }
 
 Segment is Bytes { is_saved = true }
@@ -93,16 +94,16 @@ pub spec fn reads_agree(history: [Entry]) -> Bool {
     }
 }
 
-pub fn create(folder: Path, segment_size: SegmentSize) {
-  claim before save_head(store) { store.is_opened_on([]) }
+pub fn create(folder: Path, name: Name?, segment_size: SegmentSize) {
+  claim before save_head(store) { store.is_opened_on([]) and store.name() == name }
 
   io.make_folders(folder)
   _lock = io.lock("{folder}/")
-  if not io.list_names(folder).all(name => file_trees.is_unfinished(name)) {
+  if not io.list_names(folder).all(file => file_trees.is_unfinished(file)) {
     fail Refused { reason: "{folder} isn't empty" }
   }
 
-  save_head(Store { folder, head: Head { segment_size, ledger: Ledger() } })
+  save_head(Store { folder, head: Head { segment_size, ledger: Ledger(), name } })
 }
 
 // Opens the store as it was at its last commit.
@@ -153,6 +154,8 @@ fn decode_checked<T: Bytes<bytes.Anywhere> + Owned>(path: Path, encoded: [u8], d
 
   bytes.try_decode<T>(encoded) else fail Damaged { file: "{path}", reason: "its format is unknown" }
 }
+
+pub fn Store.name(self) -> Name? { @head.name }
 
 pub fn Store.ledger(self) -> read Ledger { @head.ledger }
 
