@@ -504,6 +504,26 @@ test "a package that's damaged, out of turn or someone else's is refused" with s
   })
 }
 
+test "a test store's later full copy doesn't replace the real one" with scenarios {
+  (real, other) = each(("--name north", "--name test"), ("--name north", ""), ("", "--name test"))
+  scenarios.run(main, autostart: false, () => {
+    perform("init s {real}")
+    append("2026-01-01", [license("acme", "high"), publish("a", "high", "Appeal allowed.")])
+    for _ in 1..=5 { perform("cut s acme") }
+    expect deliver("acme", 4, "copy").exit_code == 0
+    before = read_file("copy/documents")
+
+    perform("init t {other}")
+    _ = output_of("append t -", "{license("acme", "high")}\n{publish("b", "high", "Only a test.")}")
+    for _ in 1..=7 { perform("cut t acme") }
+    perform("download t acme 7 -o stray")
+    expect run_command("apply copy stray")
+      == refusal("can't apply package 7: it's from another store")
+    expect read_file("copy/documents") == before
+    expect deliver("acme", 5, "copy").exit_code == 0
+  })
+}
+
 test "a copy that's behind the last confirmation is told what will work" with scenarios {
   with_first_delivery(() => {
     expect deliver("ann", 1, "copy").exit_code == 0
