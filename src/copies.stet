@@ -106,6 +106,16 @@ pub fn apply(folder: Path, package_path: Path) -> Receipt {
   claim packages.save.calls.size <= 1
   claim never uses files except [files.read, io.make_folders, io.lock, io.sync, packages.save]
 
+  // A copy is only ever replaced by a package from its own store, and stays with that store.
+  claim before rewrite(_, next, _, _) {
+    (any Reader.read_line<Header>(_) returned line { line.store == next.store })
+      and any OpenCopy.find(_) returned found {
+        if found is some(opened) { opened.receipt.store == next.store }
+      }
+  }
+
+  claim never uses packages.save except [rewrite]
+
   // It's asked about the package's own header and the copy's own receipt.
   claim before misfit(header, last) {
     (any Reader.read_line<Header>(_) returned line { line == header })

@@ -10,12 +10,16 @@ fn blank(id: Name) -> Label {
   Label { id, classification: Flat(version("high").classification), size: 0 }
 }
 
-fn forge(number: Size, base: Base?, documents: Size, records: [Record]) -> Seal {
+fn forge(
+  number: Size,
+  base: Base?,
+  documents: Size,
+  records: [Record],
+  store: Name? = none,
+  customer: Name = "ann",
+) -> Seal {
   packages.save("p", add => {
-    packages.write_line(
-      Header { store: none, customer: "ann", number, cutoff: day(0), documents, base },
-      add,
-    )
+    packages.write_line(Header { store, customer, number, cutoff: day(0), documents, base }, add)
     for record in records {
       packages.write_line(record, add)
       if record is not :remove(_) { packages.write_text("", add) }
@@ -39,6 +43,38 @@ test "a well-sealed package that doesn't fit leaves the copy as it was" {
     expect apply("copy", "p") fails Damaged { file: "p", .. }
     expect io.read("copy/documents") == before
   }
+}
+
+const store_names: List<Name?> = [none, "north", "North", "north ", "null"]
+
+test "another store's package is refused for that, whatever else is right or wrong with it" {
+  own = store_names[each(0..store_names.size)]
+  other = store_names.filter(name => name != own)[each(0..store_names.size - 1)]
+  seal = forge(2, none, 1, [:add(blank("b"))], own)
+  _ = apply("copy", "p")
+  before = io.read("copy/documents")
+
+  bases: List<Base?> = [
+    none,
+    Base { number: 2, seal },
+    Base { number: 1, seal: "0" },
+    Base { number: 3, seal: "0" },
+  ]
+  for base in bases {
+    for customer in ["ann", "bo"] {
+      for number in [1, 2, 4] {
+        _ = forge(number, base, 1, [:add(blank("b"))], other, customer)
+        expect apply("copy", "p") fails Refused {
+          reason: "can't apply package {number}: it's from another store",
+        }
+
+        expect io.read("copy/documents") == before
+      }
+    }
+  }
+
+  _ = forge(5, Base { number: 2, seal }, 2, [:add(blank("c"))], own)
+  expect apply("copy", "p").store == own
 }
 
 test "a well-sealed file that isn't a package is refused" {
