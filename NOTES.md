@@ -4,7 +4,6 @@
 - **When does a delay start?** The spec says only "a delay on new material". Here it starts when the document enters the collection, and not on the date of the decision. A correction or a new classification doesn't start it again, so a redaction reaches everyone who holds the document at once. But a judgment that replaces an old placeholder goes out with no delay too. To prevent that, withdraw the placeholder first: a document that's withdrawn and published again is new.
 - **What does "sealed" promise?** Here, that a package never changes and ends with its own SHA-256. It's neither encrypted nor signed, so it has to travel by a channel that the customer trusts.
 - **May an old package be downloaded after the license has shrunk, or a document in it was withdrawn?** Here it may, since a repeated download has to be identical. A package is judged by the license at its own cutoff.
-- **Can a customer have packages from two stores?** Here a package doesn't name its store. So a full copy from a test store or another publisher, with the same customer's name and a higher number, replaces the whole copy without warning. An id for each store would stop that, and would change the package's format.
 - **Will a store ever be restored from a backup?** Here it can't tell, and `verify` passes. It gives the numbers of the packages cut since the backup to new ones, so those downloads change. If only `head` is restored, the later files are written over. The alternative is a command for restoring, which skips those numbers.
 - **Should a batch have to mark its end?** Here it ends where its input does. If the program that's piping it in dies between two lines, the lines so far are committed, perhaps without a withdrawal that was to follow.
 
@@ -17,9 +16,10 @@
 6. A command happens completely or not at all, and what it has acknowledged survives a crash or a power cut.
 7. A package that's damaged, out of turn or someone else's is refused, and leaves my copy as it was.
 8. A batch never makes a customer without telling me, and ending a license never makes one.
+9. My copy never takes a package from a store with another name, and the refusal leaves it as it was.
 
 ## Other rules
-- Ids and the names of courts, subjects and customers are compared exactly, and can't be empty.
+- Ids and the names of courts, subjects, customers and stores are compared exactly, and can't be empty.
 - Times are whole seconds in UTC, and a day of delay is 24 hours. A time can't be in the future or before the history's latest entry, so a cutoff is always the end of the history.
 - A batch is dated when `append` starts to read it, and other changes to the store wait until its input ends. So a program that pipes into `append` mustn't itself cut or confirm.
 - A back catalogue counts as new unless it's appended with an earlier `--at`.
@@ -31,7 +31,8 @@
 - Every cut seals a new package, even if nothing has changed. An update wins a tie in size.
 - Packages can be left unconfirmed or skipped, but a confirmation never goes back to an earlier one. It's taken on trust.
 - An update applies only to a copy whose last package is the one that it starts from. If a confirmation was lost, confirm the package that `receipt` names, and cut again. If the copy is behind the last confirmation, apply the packages that it missed, or `cut --full`.
-- A full copy applies to an empty folder, or to any earlier copy with the same customer's name. To replace a lost or damaged copy, `cut --full` and apply it to a new folder.
+- A full copy applies to an empty folder, or to any earlier copy with the same store's and customer's names. To replace a lost or damaged copy, `cut --full` and apply it to a new folder.
+- A sound package from another store is refused for that reason, whatever else is wrong with it. A store with no name can't be given one later.
 - Applying a copy's last package again, or repeating the last confirmation, succeeds and changes nothing.
 - `apply` needs its package in a file, and not a pipe. `download -o` replaces any file outside its own store.
 - A command prints its report after it has made its change, so the change stands even if the report can't be written.

@@ -9,7 +9,7 @@ Build it with `stet build`, which writes tmp/main. Then:
 ```sh
 mkdir tmp/demo && cp tmp/main tmp/demo/deliveries && cd tmp/demo
 
-./deliveries init store
+./deliveries init store --name north
 ./deliveries append store - --at 2026-01-01 <<'END'
 {"op":"publish","id":"uksc-1","court":"UKSC","subjects":["tax"],"decided":"2025-11-20","text":"Appeal allowed.\n"}
 {"op":"publish","id":"ewca-7","court":"EWCA","subjects":["tax"],"decided":"2025-12-18","text":"Appeal dismissed.\n"}
@@ -31,7 +31,7 @@ END
 
 | Command | What it does |
 |-|-|
-| `init STORE [--segment-size N]` | Makes an empty store, with 4,096 entries to a segment by default |
+| `init STORE [--name NAME] [--segment-size N]` | Makes an empty store, whose name is for good, with 4,096 entries to a segment by default |
 | `append STORE FILE [--at TIME]` | Adds all of a file's instructions, or none. `-` is standard input |
 | `cut STORE CUSTOMER [--at TIME] [--full]` | Seals the customer's next package, and says how many segments it read |
 | `download STORE CUSTOMER NUMBER [-o FILE]` | Checks a package and copies it out |
@@ -56,6 +56,8 @@ A license allows what any of its grants allows. A grant needs `courts` and `subj
 
 A license with grants makes a new customer if its name is new, and **nothing can tell that from a misspelling**, which leaves the real customer with their old license. So check `append`'s report, which lists the customers that the batch made, if there are any: `{"appended":3,"unchanged":0,"new_customers":["acme"]}`. If a report is lost, `status` lists every customer, with the newest last.
 
+A store's name goes in the header of each of its packages, under the seal, and in the receipt. A copy belongs to the store of its first package, and `apply` refuses a package from any other. Having no name counts as a name of its own. **Two stores with the same name, or with none, can't be told apart,** so give each one its own, and above all a test store.
+
 ## How it works
 
 - **The store.** `head` has the customers, the open segment and a summary of each closed one, and replacing it commits a command. The files in `segments/`, `texts/` and `packages/` never change once they're committed.
@@ -76,17 +78,19 @@ The claims are measured against src/meaning.stet, which says what a history mean
 
 **The history**
 - A new store is sound, and every command that commits keeps it so. That means that each revision starts from its document's last version, even if two ids have the same hash, and a correction or a new classification keeps its time of release. Each delivery records the license and the totals that held when it was cut, and only a sealed package is confirmed.
+- No command changes a store's name.
 - A new package or file of texts never gets the file number of one that's in use.
 
 **A cut**
 - It plans exactly the changes between what the customer was entitled to at their last confirmed delivery and what their latest license allows at the cutoff, each once and in order of id. A full copy has exactly what's allowed. Skipping segments makes no difference to either. Texts count as the same if their sizes and SHA-256s are.
-- The header has the true number of documents. An update is never larger than the full copy would be, and is passed over only if it's larger or `--full` is given.
+- The header has the store's name and the true number of documents. An update is never larger than the full copy would be, and is passed over only if it's larger or `--full` is given.
 - A comparison never opens a segment that every grant of both licenses misses. A grant misses a segment whose documents are all from other courts, all on other subjects, all too early, all too late or all within the delay. For a segment from before the last confirmed delivery, a grant also doesn't count if it's unchanged and its delay for that segment was already over. A full copy takes a comparison of its own.
 
 **A download** sends nothing until the file has been found to have the seal that the history records for that customer and number. No two of a customer's packages have the same number.
 
 **Applying a package**
-- The check that `apply` makes lets in exactly these: a full copy for an empty folder, and a later package for the same customer that's a full copy or starts from the copy's last one. The copy is written only after that check, by one save.
+- The check that `apply` makes lets in exactly these: a full copy for an empty folder, and a later package with the same store's name and customer that's a full copy or starts from the copy's last one. The copy is written only after that check, by one save.
+- A copy never takes a package from a store with another name. The check gives that reason before any other, and nothing is saved.
 - The new copy gets each document that the package adds or replaces, and none that it removes. An update also keeps every other document as it was, and a full copy keeps none. A change is rejected as not fitting just when it adds a document that's there, or replaces or removes one that isn't.
 
 ## Where the proofs stop
@@ -100,7 +104,7 @@ The claims are measured against src/meaning.stet, which says what a history mean
 
 - **Tested against a plain model,** byte for byte, on random histories: each package, repeated downloads, and that an applied package leaves exactly the licensed documents. The histories have ids and names with quotes, control characters and letters outside ASCII, texts that look like a package's own lines, and cutoffs at the end of a delay or a second before it.
 - **Tested by simulation:** kills, power cuts and failing disks during each command that writes, and pairs of them at once. Also a power cut after each command that only reads, and a file that's written over while it's being read.
-- **Tested by example:** damaged and forged files, two ids with the same hash, and a collection of 100,000 documents.
+- **Tested by example:** damaged and forged files, a store and a copy from before there were names, two ids with the same hash, and a collection of 100,000 documents.
 - **Checked on every read:** the SHA-256 of the head, a segment, an index, a text, a package or a copy. A package or a copy is checked whole, and then again as each block is used, so a command stops if the file changes under it. `apply` also checks that records are in order, and the number of documents that it leaves.
 
 NOTES.md has the open questions and the finer rules.

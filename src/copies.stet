@@ -22,6 +22,7 @@ pub data Receipt {
 pub Receipt is Json { is_saved = true }
 
 table Misfit     | reason: Str {
+  other_store    | "it's from another store"
   other_customer | "it's for another customer"
   outdated       | "the copy already has a package at least as recent"
   no_copy        | "it's an update, and a new copy has to start from a full one"
@@ -30,6 +31,9 @@ table Misfit     | reason: Str {
 }
 
 fn misfit(header: Header, held: Receipt?) -> Misfit? {
+  // Another store's package is always turned away for that reason, and no other package is.
+  claim (result is some(:other_store)) == (held is some(last) and last.store != header.store)
+
   // A copy never goes back in time or takes on another customer's documents, and an update only
   // ever changes the copy that it was worked out for.
   claim if result is none and held is some(last) {
@@ -38,10 +42,13 @@ fn misfit(header: Header, held: Receipt?) -> Misfit? {
 
   claim if result is none and header.base is some(base) { held?.seal == base.seal }
 
-  // A full copy can start a new copy. After that, any later package for the same customer is let
-  // in, if it's a full copy or an update from the last one.
+  // A full copy can start a new copy. After that, any later package from the same store for the
+  // same customer is let in, if it's a full copy or an update from the last one.
   claim if held is none and header.base is none { result is none }
-  claim if held is some(last) and last.customer == header.customer and last.number < header.number {
+  claim if held is some(last)
+      and last.store == header.store
+      and last.customer == header.customer
+      and last.number < header.number {
     if header.base is none or header.base?.seal == last.seal { result is none }
   }
 
@@ -52,6 +59,7 @@ fn misfit(header: Header, held: Receipt?) -> Misfit? {
   }
 
   receipt = held else return if header.base is none { none } else { :no_copy }
+  if receipt.store != header.store { return :other_store }
   if receipt.customer != header.customer { return :other_customer }
   if receipt.number >= header.number { return :outdated }
   if header.base is some(base) and base.seal != receipt.seal {
