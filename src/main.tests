@@ -45,6 +45,14 @@ test "one bad line refuses the whole batch" with scenarios {
   })
 }
 
+test "a court that isn't in a list is refused, with both of the right forms" with scenarios {
+  with_store(() => {
+    unlisted = license("acme", "UKSC").replace(`["UKSC"]`, `"UKSC"`)
+    expect run_command("append s -", unlisted)
+      == refusal(`line 1: "grants[0].courts": must be a list of names or "all"`)
+  })
+}
+
 test "ending the license of a misspelled customer refuses the whole batch" with scenarios {
   with_store(() => {
     append("2026-01-01", [license("acme", "high")])
