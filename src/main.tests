@@ -53,6 +53,31 @@ test "a court that isn't in a list is refused, with both of the right forms" wit
   })
 }
 
+test "courts or subjects of any wrong form are refused with both of the right ones" with scenarios {
+  (field, other) = each(("courts", "subjects"), ("subjects", "courts"))
+  with_store(() => {
+    for value in [`"tax"`, `"ALL"`, `""`, `"a,b"`, "7", "true", "null", `{}`, `{"all":true}`] {
+      wrong = "[\{\"courts\":[],\"subjects\":[]},\{\"{other}\":\"all\",\"{field}\":{value}}]"
+      batch = [license("bo", "low"), end_license("bo").replace("[]", wrong)]
+      expect run_command("append s -", batch.join("\n"))
+        == refusal("line 2: \"grants[1].{field}\": must be a list of names or \"all\"")
+    }
+
+    expect output_of("log s") == ""
+  })
+}
+
+test "a mistake inside a list, or in a document's subjects, isn't told to be all" with scenarios {
+  (line, reason) = each(
+    (license("ann", ""), `"grants[0].courts[0]": can't be empty`),
+    (license("ann", "high").replace(`"subjects":"all",`, ""), `"grants[0].subjects": is needed`),
+    (publish("a", "high", "").replace(`["tax"]`, `"tax"`), `"subjects": must be a list`),
+  )
+  with_store(() => {
+    expect run_command("append s -", line) == refusal("line 1: {reason}")
+  })
+}
+
 test "ending the license of a misspelled customer refuses the whole batch" with scenarios {
   with_store(() => {
     append("2026-01-01", [license("acme", "high")])
