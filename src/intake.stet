@@ -105,6 +105,12 @@ fn append_lines(
 // It's strict, since a misspelled "delay_days" that was skipped would give text away.
 fn parse(line: [u8]) -> Instruction {
   json.decode_strict<Instruction>(line) catch e {
+    // The decoder would offer only "all" in place of another string, which grants everything.
+    field = e.logged_path()
+    if e.cause is :invalid and (field.ends_with("].courts") or field.ends_with("].subjects")) {
+      fail Refused { reason: "{json.quote(field)}: must be a list of names or \"all\"" }
+    }
+
     // The decoder sees one line at a time, so its own line number would mislead.
     fail Refused { reason: "{e}".replace_first("line 1: ", "") }
   }
