@@ -1,11 +1,7 @@
 # Notes
 
 ## Open questions
-- **When does a delay start?** The spec says only "a delay on new material". Here it starts when the document enters the collection, and not on the date of the decision. A correction or a new classification doesn't start it again, so a redaction reaches everyone who holds the document at once. But a judgment that replaces an old placeholder goes out with no delay too. To prevent that, withdraw the placeholder first: a document that's withdrawn and published again is new.
-- **What does "sealed" promise?** Here, that a package never changes and ends with its own SHA-256. It's neither encrypted nor signed, so it has to travel by a channel that the customer trusts.
-- **May an old package be downloaded after the license has shrunk, or a document in it was withdrawn?** Here it may, since a repeated download has to be identical. A package is judged by the license at its own cutoff.
-- **Will a store ever be restored from a backup?** Here it can't tell, and `verify` passes. It gives the numbers of the packages cut since the backup to new ones, so those downloads change. If only `head` is restored, the later files are written over. The alternative is a command for restoring, which skips those numbers.
-- **Should a batch have to mark its end?** Here it ends where its input does. If the program that's piping it in dies between two lines, the lines so far are committed, perhaps without a withdrawal that was to follow.
+None.
 
 ## Rules that must always hold
 1. After I apply a package, I hold exactly the documents that my license allows at its cutoff, in their latest form, including those that became mine without being edited.
@@ -21,7 +17,9 @@
 ## Other rules
 - Ids and the names of courts, subjects, customers and stores are compared exactly, and can't be empty.
 - Times are whole seconds in UTC, and a day of delay is 24 hours. A time can't be in the future or before the history's latest entry, so a cutoff is always the end of the history.
+- A batch ends where its input does. If the program that's piping it in dies between two lines, the lines so far are committed.
 - A batch is dated when `append` starts to read it, and other changes to the store wait until its input ends. So a program that pipes into `append` mustn't itself cut or confirm.
+- A delay runs from a document's entry into the collection. A correction or a new classification doesn't restart it. To delay a judgment that replaces a placeholder, withdraw the placeholder first: a document that's withdrawn and published again is new.
 - A back catalogue counts as new unless it's appended with an earlier `--at`.
 - A document with no subjects is allowed only by a grant of all subjects. The order of a document's subjects doesn't matter.
 - A license takes effect when it's appended, and lasts until the next. A longer delay takes back the documents that haven't yet served it.
@@ -29,11 +27,14 @@
 - An instruction that changes nothing isn't recorded. One with an unknown field, or that classifies or withdraws a document that isn't in the collection, refuses its whole batch.
 - A new classification is sent as a replacement. A removal has only the id.
 - Every cut seals a new package, even if nothing has changed. An update wins a tie in size.
+- A seal is a SHA-256, and no signature. A package isn't encrypted either, so it has to travel by a channel that the customer trusts.
+- An old package can still be downloaded after a withdrawal or a smaller license. It's judged by the license at its own cutoff.
 - Packages can be left unconfirmed or skipped, but a confirmation never goes back to an earlier one. It's taken on trust.
 - An update applies only to a copy whose last package is the one that it starts from. If a confirmation was lost, confirm the package that `receipt` names, and cut again. If the copy is behind the last confirmation, apply the packages that it missed, or `cut --full`.
 - A full copy applies to an empty folder, or to any earlier copy with the same store's and customer's names. To replace a lost or damaged copy, `cut --full` and apply it to a new folder.
 - A sound package from another store is refused for that reason, whatever else is wrong with it. A store with no name can't be given one later.
 - Applying a copy's last package again, or repeating the last confirmation, succeeds and changes nothing.
 - `apply` needs its package in a file, and not a pipe. `download -o` replaces any file outside its own store.
-- A command prints its report after it has made its change, so the change stands even if the report can't be written.
+- A command prints its report after it has made its change, so the change stands even if the report can't be written. If that was an `append`, only `status` and `log` show the customers that it made.
+- A store can't tell that it was restored from a backup, so `verify` passes, and it reuses the numbers of the packages cut since. Each customer who has had one of those applies a new full copy to a new folder.
 - Nothing is deleted from a store, including withdrawn texts and old packages.

@@ -52,11 +52,15 @@ Each line that `append` reads is a JSON object, with one of these for its `op`:
 | `withdraw` | `id` | Takes it out of the collection |
 | `license` | `customer`, `grants` | Sets a customer's whole license. An empty list ends it, and is refused if there's no such customer |
 
+A batch ends where its input does, so **write an export to a file before you append it.** If a program that's piping into `append` dies between two lines, the lines so far are committed.
+
 A license allows what any of its grants allows. A grant needs `courts` and `subjects`, each a list or `"all"`, and one shared subject is enough. It may have `from` and `to`, the first and last dates of decision, and `delay_days`, counted from when a document was published.
 
 A license with grants makes a new customer if its name is new, and **nothing can tell that from a misspelling**, which leaves the real customer with their old license. So check `append`'s report, which lists the customers that the batch made, if there are any: `{"appended":3,"unchanged":0,"new_customers":["acme"]}`. If a report is lost, `status` lists every customer, with the newest last.
 
 A store's name goes in the header of each of its packages, under the seal, and in the receipt. A copy belongs to the store of its first package, and `apply` refuses a package from any other. Having no name counts as a name of its own. **Two stores with the same name, or with none, can't be told apart,** so give each one its own, and above all a test store.
+
+**A store can't tell that it was restored from a backup,** and gives the numbers of the packages cut since then to new ones. So each customer who has had a package since the backup has to apply a new full copy to a new folder: `cut --full`, `apply` and `confirm`. First append again whatever the backup lacks, or that copy will follow the old documents and licenses.
 
 ## How it works
 
@@ -104,7 +108,7 @@ The claims are measured against src/meaning.stet, which says what a history mean
 
 - **Tested against a plain model,** byte for byte, on random histories: each package, repeated downloads, and that an applied package leaves exactly the licensed documents. The histories have ids and names with quotes, control characters and letters outside ASCII, texts that look like a package's own lines, and cutoffs at the end of a delay or a second before it.
 - **Tested by simulation:** kills, power cuts and failing disks during each command that writes, and pairs of them at once. Also a power cut after each command that only reads, and a file that's written over while it's being read.
-- **Tested by example:** damaged and forged files, a store and a copy from before there were names, two ids with the same hash, and a collection of 100,000 documents.
+- **Tested by example:** damaged and forged files, a store and a copy from before there were names, the way out after a restored backup, two ids with the same hash, and a collection of 100,000 documents.
 - **Checked on every read:** the SHA-256 of the head, a segment, an index, a text, a package or a copy. A package or a copy is checked whole, and then again as each block is used, so a command stops if the file changes under it. `apply` also checks that records are in order, and the number of documents that it leaves.
 
-NOTES.md has the open questions and the finer rules.
+NOTES.md has the finer rules.

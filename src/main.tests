@@ -464,6 +464,14 @@ test "a delay runs from publication, through a correction" with scenarios {
   })
 }
 
+test "a judgment is delayed if its placeholder is withdrawn first" with scenarios {
+  with_first_delivery(() => {
+    append("2026-03-01", [license("ann", "high", 30), withdraw("a"), publish("a", "high", "ten")])
+    expect cut("ann --at 2026-03-30") == "update +0 ~0 -1"
+    expect cut("ann --at 2026-03-31") == "update +0 ~1 -0"
+  })
+}
+
 test "a cut works without the segments that don't bear on it" with scenarios {
   with_first_delivery(() => {
     append("2026-01-03", [publish("d", "low", "ten"), withdraw("c"), withdraw("a"), withdraw("b")])
@@ -571,6 +579,26 @@ test "a copy that's behind the last confirmation is told what will work" with sc
 
     numbers: List<Int> = each([2, 3], [4])
     for number in numbers { expect deliver("ann", number, "copy").exit_code == 0 }
+  })
+}
+
+test "after a store is restored, a new full copy in a new folder gets a customer going"
+    with scenarios {
+  with_first_delivery(() => {
+    backup = read_file_bytes("s/head") else panic("a store has a head")
+    append("2026-01-03", [withdraw("a")])
+    expect cut("ann --full") == "full +2 ~0 -0"
+    expect deliver("ann", 2, "copy").exit_code == 0
+
+    write_file("s/head", backup)
+    perform("verify s")
+    expect cut("ann --full") == "full +3 ~0 -0"
+    expect deliver("ann", 2, "copy").exit_code == 1
+    expect deliver("ann", 2, "new").exit_code == 0
+    perform("confirm s ann 2")
+    expect cut("ann") == "update +0 ~0 -0"
+    expect deliver("ann", 3, "new").exit_code == 0
+    expect output_of("show new a") == "one"
   })
 }
 
