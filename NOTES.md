@@ -1,18 +1,21 @@
 # Notes
 
 ## Open questions
-None.
+- Should `erase` recall a package that it can't read? Only a package's header tells a full copy from an update that leaves the document alone. If that header is missing or damaged, `erase` names the file, exits with 3 and does nothing until the file is restored, since a recall is for good.
 
 ## Rules that must always hold
 1. After I apply a package, I hold exactly the documents that my license allows at its cutoff, in their latest form, including those that became mine without being edited.
 2. A package never contains text that its customer's license doesn't allow at its cutoff.
-3. Every download of a package gives the same bytes, whatever has happened since.
+3. Every download of a package gives the same bytes, whatever has happened since, unless an erase has recalled it. Then it's refused for good.
 4. I get a full copy whenever that's smaller than the update.
 5. A cut reads only the segments that may bear on its customer, and skipping the others never changes the package.
-6. A command happens completely or not at all, and what it has acknowledged survives a crash or a power cut.
+6. A command happens completely or not at all, and what it has acknowledged survives a crash or a power cut. An interrupted erase may be recorded and still have files to destroy, and running it again destroys them.
 7. A package that's damaged, out of turn or someone else's is refused, and leaves my copy as it was.
 8. A batch never makes a customer without telling me, and ending a license never makes one.
 9. My copy never takes a package from a store with another name, and the refusal leaves it as it was.
+10. Once an erase has reported, the store neither keeps nor hands out what it erased, even after a power cut.
+11. An erase never harms a current text, another document or a package that it didn't recall, and never changes a later package.
+12. Every customer who may still hold an erased text is shown to me.
 
 ## Other rules
 - Ids and the names of courts, subjects, customers and stores are compared exactly, and can't be empty.
@@ -37,4 +40,9 @@ None.
 - `apply` needs its package in a file, and not a pipe. `download -o` replaces any file outside its own store.
 - A command prints its report after it has made its change, so the change stands even if the report can't be written. If that was an `append`, only `status` and `log` show the customers that it made.
 - A store can't tell that it was restored from a backup, so `verify` passes, and it reuses the numbers of the packages cut since. Each customer who has had one of those applies a new full copy to a new folder.
-- Nothing is deleted from a store, including withdrawn texts and old packages.
+- Only `erase` deletes from a store. Without one, withdrawn texts and old packages stay.
+- An erase counts a text once, however often the document had it. An empty text counts too.
+- An erase with nothing left to erase may be dated before the history's latest entry, so the same command can finish an interrupted one. It still can't be in the future.
+- An erase that succeeds removes every text file and package that a killed command left uncommitted, whichever documents they have. It leaves alone a file that someone else put in the store's folder.
+- Publishing an erased text again clears no holder. Confirming a package that was cut after the erase does, even if it leaves them with the same bytes.
+- A download that has opened its package before an erase recalls it runs to its end.
