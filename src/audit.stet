@@ -11,6 +11,7 @@ pub data Checked is Json { entries: Size, texts: Size = 0, packages: Size = 0 }
 pub fn verify(store: Store) -> Checked {
   for number in 0..store.segment_count() - 1 { _ = store.id_hashes(number) }
 
+  erasures = store.ledger().erasures
   var checked = Checked { entries: store.ledger().size }
   var versions = Map<Name, Version?>(), texts = TextReader(store.folder)
   store.read_history((position, entry) => match entry.event {
@@ -24,7 +25,9 @@ pub fn verify(store: Store) -> Checked {
         }
       }
 
-      if revision.after is some(version) and revision.before?.text != version.text {
+      if revision.after is some(version)
+          and revision.before?.text != version.text
+          and not erasures.has_text(revision.id, position, version.text.digest) {
         _ = texts.read(version)
         checked.texts += 1
       }
@@ -33,7 +36,7 @@ pub fn verify(store: Store) -> Checked {
       _ = deliveries.open_package(store, delivery)
       checked.packages += 1
     }
-    :licensed(_) | :confirmed(_) => {}
+    :licensed(_) | :confirmed(_) | :erased(_) => {}
   })
 
   checked

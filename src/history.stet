@@ -2,6 +2,7 @@
 import bytes { Bytes }
 import json
 import ./documents { Name, Revision }
+import ./erasures { Erasure, Erasures }
 import ./instants { Instant }
 import ./licenses { Entitlement, Grant }
 import ./meaning { has_no_text_from, last_confirmed, license_in, package_count, sealings }
@@ -26,7 +27,13 @@ pub data Delivery {
   seal: Seal,
 }
 
-pub type Event = revised(Revision) | licensed(License) | sealed(Delivery) | confirmed(Delivery)
+pub type Event =
+  | revised(Revision)
+  | licensed(License)
+  | sealed(Delivery)
+  | confirmed(Delivery)
+  | erased(Erasure)
+
 pub data Entry { at: Instant, event: Event }
 
 pub data Account {
@@ -41,6 +48,7 @@ pub type Ledger {
   pub readonly text_files: Size = 0,
   pub readonly package_files: Size = 0,
   pub readonly accounts: Map<Name, Account> = Map(),
+  pub readonly erasures: Erasures = Erasures(),
 }
 
 pub Ledger is Bytes
@@ -111,6 +119,7 @@ pub fn Ledger.record(edit self, entry: Entry) {
 
       account.confirmed = delivery
     }
+    :erased(erasure) => @erasures.add(@size, erasure)
   }
 
   @size += 1

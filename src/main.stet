@@ -7,6 +7,7 @@ import ./audit
 import ./copies
 import ./deliveries
 import ./documents { Name }
+import ./erasing
 import ./history { Entry }
 import ./instants { Instant }
 import ./intake
@@ -51,6 +52,7 @@ type Command =
   | cut(store: cli.File, customer: Name, Cut)  // seal a customer's next package
   | download(store: cli.File, customer: Name, number: Size, Download)  // copy a package out
   | confirm(store: cli.File, customer: Name, number: Size, Dated)  // record that one was applied
+  | erase(store: cli.File, id: Name, Dated)  // destroy a document's old texts
   | status(store: cli.File)  // print each customer's state
   | log(store: cli.File)  // print the history
   | verify(store: cli.File)  // check every file of a store
@@ -112,6 +114,14 @@ fn run(command: Command) {
     :confirm(folder, customer, number, options) => stores.change(folder.path(), (edit store) => {
       deliveries.confirm(edit store, customer, number, effective_time(options.at))
     })
+    :erase(folder, id, options) => {
+      erased = stores.change(folder.path(), (edit store) => {
+        erasing.record(edit store, id, effective_time(options.at))
+      })
+
+      stores.change(folder.path(), (edit store) => erasing.destroy(store, id))
+      print(erased)
+    }
     :status(folder) => {
       store = stores.open(folder.path())
       for customer, account in store.ledger().accounts {

@@ -104,6 +104,7 @@ pub spec fn follows(earlier: [Entry], entry: Entry) -> Bool {
       and delivery.entitlement.cutoff == entry.at
       and is_true_to(earlier, delivery)
     :confirmed(delivery) => any sealing in earlier { sealing.event == :sealed(delivery) }
+    :erased(erasure) => erasure.kept == version_after(earlier, erasure.id)?.text.digest
   }
 }
 

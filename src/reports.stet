@@ -16,12 +16,14 @@ pub type LoggedEvent =
   | licensed(License)
   | sealed(LoggedDelivery)
   | confirmed(LoggedDelivery)
+  | erased(LoggedErasure)
 
 pub LoggedEvent is Json { tag = :member("event") }
 
 pub data LoggedVersion { id: Name, classification: Flat<Classification>, size: Size }
 pub data LoggedWithdrawal { id: Name }
 pub data LoggedDelivery { customer: Name, number: Size, seal: Seal }
+pub data LoggedErasure { id: Name, texts: Size }
 
 pub fn logged(position: Size, entry: Entry) -> LoggedEntry {
   event: LoggedEvent = match entry.event {
@@ -29,6 +31,7 @@ pub fn logged(position: Size, entry: Entry) -> LoggedEntry {
     :licensed(license) => :licensed(license)
     :sealed(delivery) => :sealed(logged_delivery(delivery))
     :confirmed(delivery) => :confirmed(logged_delivery(delivery))
+    :erased(erasure) => :erased(LoggedErasure { id: erasure.id, texts: erasure.texts })
   }
 
   LoggedEntry { position, at: entry.at, event: Flat(event) }

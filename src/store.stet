@@ -1,9 +1,9 @@
 // Keeps the history in a folder, as a series of segments.
 //
-// Only the file `head` is ever replaced, and replacing it is what commits a command. Every other
-// file is made durable first, and never changes once a head refers to it. So a reader needs no
-// lock, and a crash needs no recovery: a file that was never committed is overwritten by the next
-// command that uses its number.
+// Replacing the file `head` is what commits a command. Every other file is made durable first, and
+// once a head refers to it, only an erase changes it. So a reader needs no lock, and a crash needs
+// no recovery: a file that was never committed is overwritten by the next command that uses its
+// number.
 import bytes { Bytes }
 import file_trees
 import io

@@ -35,6 +35,47 @@ pub fn save_with<E>(
   io.save_with(path_of(store_folder, number), fill)
 }
 
+// Puts zeros in place of these texts, so that the others stay where they are. Each file is replaced
+// whole, since a write in place that was torn could damage the texts beside it.
+pub fn destroy(store_folder: Path, doomed: [StoredText]) {
+  for number, in_file in doomed.group_by(text => text.file) {
+    path = path_of(store_folder, number)
+    file = io.open(path) catch io.Error { reason: :missing, .. } { continue }
+    if in_file.all(text => is_blank(file, text)) { continue }
+
+    io.save_with(path, add => {
+      var start: Size = 0
+      file.read_with(chunk => {
+        add(blanked(chunk, start, in_file))
+        start += chunk.size
+      })
+    })
+  }
+
+  // The run that blanked a file may have died before that was durable.
+  io.sync("{store_folder}/texts")
+}
+
+fn is_blank(file: io.File, text: StoredText) -> Bool {
+  var has_only_zeros = true
+  file.read_with(at: text.offset, max_bytes: text.size, chunk => {
+    if chunk.any(byte => byte != 0) { has_only_zeros = false }
+  })
+
+  has_only_zeros
+}
+
+// The chunk is the part of the texts' file that begins at `start`.
+fn blanked(take chunk: List<u8>, start: Size, doomed: [StoredText]) -> List<u8> {
+  for text in doomed {
+    for at in max(text.offset - start, 0)..min(text.offset + text.size - start, chunk.size) {
+      chunk[at] = 0
+    }
+  }
+
+  chunk
+}
+
 // Keeps the last file open, since neighboring documents often came in together.
 pub unique type TextReader { store_folder: Path, last: (Size, io.File)? = none }
 

@@ -1,0 +1,123 @@
+// These tests run the real main on a simulated machine. Each text that has to go has "NAME" in it.
+import json
+import server/scenarios { count_files_containing, read_file, remove_file, run_command, write_file }
+import ./main
+import ./scenes {
+  append, classify, damage, deliver, license, output_of, perform, publish, refusal, withdraw,
+}
+
+// The judgment "fam" lies between two others in its file. The long one makes a full copy costly.
+fn with_judgment(scene: fn()) {
+  scenarios.run(main.main, autostart: false, () => {
+    perform("init s --segment-size 3")
+    append("2026-01-01", [
+      license("bo", "high"),
+      license("ann", "high"),
+      publish("a", "high", "one"),
+      publish("fam", "high", "NAME"),
+      publish("long", "high", "word ".repeat(100)),
+    ])
+    scene()
+  })
+}
+
+fn revise(lines: [Text]) { append("2026-01-01", lines) }
+
+fn redact() { revise([publish("fam", "high", "The child")]) }
+
+// Erases the judgment's old texts, and returns one field of the report, as JSON.
+fn erase(field: Str) -> Text {
+  json.parse(output_of("erase s fam --at 2026-01-01")).at(field).json()
+}
+
+test "an erase destroys a document's old texts, and is one entry of the history" with scenarios {
+  with_judgment(() => {
+    revise([classify("fam", "low"), publish("fam", "low", "NAME, aged 9")])
+    revise([publish("fam", "high", "NAME")])
+    redact()
+    before = output_of("log s")
+    expect output_of("erase s fam --at 2026-01-04") == `{"id":"fam","texts":2}` + "\n"
+    expect count_files_containing("NAME") == 0
+    expect output_of("log s").strip_prefix(before)
+      == `{"event":"erased","position":9,"at":"2026-01-04T00:00:00Z","id":"fam","texts":2}` + "\n"
+    expect output_of("verify s") == `{"entries":10,"texts":3,"packages":0}` + "\n"
+  })
+}
+
+test "the current text's bytes stay, until the document is withdrawn" with scenarios {
+  with_judgment(() => {
+    revise([publish("fam", "high", ""), publish("fam", "high", "NAME")])
+    expect erase("texts") == "1"
+    expect output_of("verify s").contains(`"texts":4`)
+
+    revise([withdraw("fam")])
+    expect erase("texts") == "1"
+    expect count_files_containing("NAME") == 0
+    expect output_of("verify s").contains(`"texts":2`)
+  })
+}
+
+test "another document keeps the same text" with scenarios {
+  with_judgment(() => {
+    revise([publish("twin", "high", "NAME"), withdraw("fam")])
+    expect erase("texts") == "1"
+    perform("cut s ann")
+    expect deliver("ann", 1, "copy").exit_code == 0
+    expect output_of("show copy twin") == "NAME"
+  })
+}
+
+test "a long text is destroyed from its first byte to its last, and no further" with scenarios {
+  (before, doomed, after) = ("x".repeat(70_001), "NAME".repeat(100_000), "y".repeat(70_001))
+  with_judgment(() => {
+    revise([
+      publish("a", "high", before),
+      publish("fam", "high", doomed),
+      publish("fam", "high", after),
+    ])
+    expect erase("texts") == "2"
+    expect read_file("s/texts/00000001") == before + "\u{0}".repeat(doomed.size) + after
+  })
+}
+
+test "with nothing left to erase, nothing is recorded" with scenarios {
+  with_judgment(() => {
+    expect erase("texts") == "0"
+    redact()
+    perform("erase s fam")
+    expect erase("texts") == "0"
+    expect output_of("log s").count(`"event":"erased"`) == 1
+  })
+}
+
+test "erases that are refused" with scenarios {
+  (arguments, reason) = each(
+    ("Fam", `there has never been a document "Fam"`),
+    ("fam --at 2030-01-01", "2030-01-01T00:00:00Z is in the future"),
+    (
+      "fam --at 2025-12-31",
+      "2025-12-31T00:00:00Z is before the history's latest entry, at 2026-01-01T00:00:00Z",
+    ),
+  )
+  with_judgment(() => {
+    redact()
+    before = output_of("verify s")
+    expect run_command("erase s {arguments}") == refusal(reason)
+    expect output_of("verify s") == before
+  })
+}
+
+test "an erase neither hides the damage to a file of texts nor is stopped by it" with scenarios {
+  file = "s/texts/00000000"
+  with_judgment(() => {
+    redact()
+    write_file(file, "oneNA")
+    expect erase("texts") == "1"
+    expect read_file(file) == "one\u{0}\u{0}"
+    expect run_command("verify s") == damage(file, "it ends too soon")
+
+    remove_file(file)
+    expect erase("texts") == "0"
+    expect run_command("verify s").stderr == "deliveries: {file}: no such file or folder\n"
+  })
+}
