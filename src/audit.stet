@@ -32,7 +32,7 @@ pub fn verify(store: Store) -> Checked {
         checked.texts += 1
       }
     }
-    :sealed(delivery) => {
+    :sealed(delivery) => if not erasures.is_recalled(delivery.package()) {
       _ = deliveries.open_package(store, delivery)
       checked.packages += 1
     }

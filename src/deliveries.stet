@@ -12,7 +12,7 @@ import ./meaning {
 }
 import ./packages { Base, Header, Seal, SealedFile }
 import ./plans { Plan, are_totals, full_copy_size, total }
-import ./problems { Refused }
+import ./problems { Damaged, Refused }
 import ./store { Store, reads_agree }
 import ./summaries { are_beside_the_point }
 import ./texts { TextReader }
@@ -247,7 +247,9 @@ fn compare(store: Store, span: Span, edit segments_read: Set<Size>) -> List<Chan
   comparison.changes()
 }
 
-fn package_path(store: Store, file: Size) -> Path { "{store.folder}/packages/{file.zero_pad(8)}" }
+pub fn package_path(store: Store, file: Size) -> Path {
+  "{store.folder}/packages/{file.zero_pad(8)}"
+}
 
 fn write_package(store: Store, file: Size, plan: Plan, entitlement: Entitlement) -> Seal {
   proved require are_licensed(plan.changes, entitlement)
@@ -321,6 +323,18 @@ pub fn open_package(store: Store, delivery: Delivery) -> SealedFile {
   file
 }
 
+// The history doesn't say which kind a package is. This reads just its header, since checking the
+// seal of every full copy would take minutes.
+pub fn is_full_copy(store: Store, delivery: Delivery) -> Bool {
+  path = package_path(store, delivery.file)
+  var input = io.reader(path)
+  damage = Damaged { file: "{path}", reason: "its header isn't the one that was sealed" }
+  line = input.read_line() else fail damage
+  header = json.decode_strict<Header>(line) catch _ { fail damage }
+  if header.customer != delivery.customer or header.number != delivery.number { fail damage }
+  header.base is none
+}
+
 // Writes to standard output if `out` is none.
 pub fn download(store: Store, customer: Name, number: Size, out: Path?) {
   // Nothing goes out until a file has been found to have the seal that the history has for it.
@@ -332,6 +346,11 @@ pub fn download(store: Store, customer: Name, number: Size, out: Path?) {
     fail Refused { reason: "{path} is inside the store" }
   }
 
-  file = open_package(store, find(store, customer, number))
+  delivery = find(store, customer, number)
+  if store.ledger().erasures.is_recalled(delivery.package()) {
+    fail Refused { reason: "package {number} of {json.quote(customer)} has been recalled" }
+  }
+
+  file = open_package(store, delivery)
   io.save_or_print(out, add => file.copy_to(add))
 }

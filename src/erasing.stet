@@ -1,8 +1,10 @@
 // Erases a document's old texts, in two steps. The first records the erasure, after which no
 // command needs what it erased. The second destroys that, and can be repeated until it's done.
+import io
 import json { Json }
-import ./documents { Name }
-import ./erasures { Erasure }
+import ./deliveries
+import ./documents { Digest, Name }
+import ./erasures { Erasure, PackageId }
 import ./history { Entry }
 import ./instants { Instant }
 import ./problems { Refused }
@@ -10,7 +12,7 @@ import ./store { Store }
 import ./texts
 import ./trails { Trail }
 
-pub data EraseReport is Json { id: Name, texts: Size }
+pub data EraseReport is Json { id: Name, texts: Size, recalled: List<PackageId> }
 
 // Records nothing if there's nothing left to erase.
 pub fn record(edit store: Store, id: Name, at: Instant) -> EraseReport {
@@ -21,24 +23,57 @@ pub fn record(edit store: Store, id: Name, at: Instant) -> EraseReport {
 
   erasure = plan(store, trail)
   if erasure.texts > 0 { store.append(Entry { at, event: :erased(erasure) }) }
-  EraseReport { id, texts: erasure.texts }
+  EraseReport { id, texts: erasure.texts, recalled: erasure.recalled }
 }
 
 fn plan(store: Store, trail: Trail) -> Erasure {
-  earlier = store.ledger().erasures
-  kept = trail.current?.text.digest
-  doomed = trail.wordings.filter(wording => {
-    wording.text.digest != kept
-      and not earlier.has_text(trail.id, wording.position, wording.text.digest)
-  })
+  var doomed = Set<Digest>()
+  for wording in trail.wordings {
+    digest = wording.text.digest
+    if is_left_to_erase(store, trail, wording.position, digest) { doomed.add(digest) }
+  }
 
-  Erasure { id: trail.id, kept, texts: Set.of(doomed.map(wording => wording.text.digest)).size }
+  Erasure {
+    id: trail.id,
+    kept: trail.current?.text.digest,
+    texts: doomed.size,
+    recalled: packages_to_recall(store, trail),
+  }
+}
+
+fn is_left_to_erase(store: Store, trail: Trail, position: Size, digest: Digest) -> Bool {
+  digest != trail.current?.text.digest
+    and not store.ledger().erasures.has_text(trail.id, position, digest)
+}
+
+fn packages_to_recall(store: Store, trail: Trail) -> List<PackageId> {
+  var recalled = List<PackageId>()
+  for position, shipment in trail.shipments {
+    package = shipment.delivery.package()
+    if is_left_to_erase(store, trail, position, shipment.version.text.digest)
+        and not store.ledger().erasures.is_recalled(package)
+        and (shipment.is_change or deliveries.is_full_copy(store, shipment.delivery)) {
+      recalled.push(package)
+    }
+  }
+
+  recalled
 }
 
 // Destroys whatever is left of the document's erased texts. Call it with the store locked.
 pub fn destroy(store: Store, id: Name) {
   trail = Trail.of(store, id)
   erasures = store.ledger().erasures
+
+  // These may have been recalled for another document, by an erase that didn't finish.
+  for _, shipment in trail.shipments {
+    if erasures.is_recalled(shipment.delivery.package()) {
+      io.remove(deliveries.package_path(store, shipment.delivery.file), durable: false)
+    }
+  }
+
+  io.sync("{store.folder}/packages")
+
   erased =
     trail.wordings.filter(wording => erasures.has_text(id, wording.position, wording.text.digest))
   texts.destroy(store.folder, erased.map(wording => wording.text))

@@ -3,7 +3,7 @@ import json
 import server/scenarios { count_files_containing, read_file, remove_file, run_command, write_file }
 import ./main
 import ./scenes {
-  append, classify, damage, deliver, license, output_of, perform, publish, refusal, withdraw,
+  append, classify, cut, damage, deliver, license, output_of, perform, publish, refusal, withdraw,
 }
 
 // The judgment "fam" lies between two others in its file. The long one makes a full copy costly.
@@ -30,16 +30,27 @@ fn erase(field: Str) -> Text {
   json.parse(output_of("erase s fam --at 2026-01-01")).at(field).json()
 }
 
+// Erases them, and names the packages that it recalled, as in "ann 1".
+fn recalled() -> List<Text> {
+  listed = json.parse(erase("recalled"))
+  listed.root().items().map(item => "{item.at("customer").text()} {item.at("number").int()}")
+}
+
+fn seal(arguments: Str, expected: Str) { expect cut("{arguments} --at 2026-01-01") == expected }
+
+fn confirm(package: Str) { perform("confirm s {package} --at 2026-01-01") }
+
 test "an erase destroys a document's old texts, and is one entry of the history" with scenarios {
   with_judgment(() => {
     revise([classify("fam", "low"), publish("fam", "low", "NAME, aged 9")])
     revise([publish("fam", "high", "NAME")])
     redact()
     before = output_of("log s")
-    expect output_of("erase s fam --at 2026-01-04") == `{"id":"fam","texts":2}` + "\n"
+    expect output_of("erase s fam --at 2026-01-04") == `{"id":"fam","texts":2,"recalled":[]}` + "\n"
     expect count_files_containing("NAME") == 0
     expect output_of("log s").strip_prefix(before)
-      == `{"event":"erased","position":9,"at":"2026-01-04T00:00:00Z","id":"fam","texts":2}` + "\n"
+      == `{"event":"erased","position":9,"at":"2026-01-04T00:00:00Z","id":"fam","texts":2,"recalled":[]}`
+        + "\n"
     expect output_of("verify s") == `{"entries":10,"texts":3,"packages":0}` + "\n"
   })
 }
@@ -119,5 +130,84 @@ test "an erase neither hides the damage to a file of texts nor is stopped by it"
     remove_file(file)
     expect erase("texts") == "0"
     expect run_command("verify s").stderr == "deliveries: {file}: no such file or folder\n"
+  })
+}
+
+test "just the packages that carry an erased text are recalled, in the order they were cut"
+    with scenarios {
+  with_judgment(() => {
+    seal("ann", "full +3 ~0 -0")
+    seal("bo", "full +3 ~0 -0")
+    confirm("ann 1")
+    seal("ann", "update +0 ~0 -0")
+    seal("ann --full", "full +3 ~0 -0")
+    revise([classify("fam", "high").replace("tax", "family")])
+    seal("ann", "update +0 ~1 -0")
+    revise([classify("fam", "low")])
+    seal("ann", "update +0 ~0 -1")
+    redact()
+    seal("ann", "update +0 ~1 -0")
+    spared = [2, 5, 6].map(number => output_of("download s ann {number}"))
+
+    expect recalled() == ["ann 1", "bo 1", "ann 3", "ann 4"]
+    expect count_files_containing("NAME") == 0
+    expect [2, 5, 6].map(number => output_of("download s ann {number}")) == spared
+    expect output_of("verify s").contains(`"texts":3,"packages":3`)
+  })
+}
+
+test "a recalled package is refused for good, but can be confirmed and updated from"
+    with scenarios {
+  with_judgment(() => {
+    seal("ann", "full +3 ~0 -0")
+    expect deliver("ann", 1, "copy").exit_code == 0
+    redact()
+    expect recalled() == ["ann 1"]
+    confirm("ann 1")
+    seal("ann", "update +0 ~1 -0")
+    expect deliver("ann", 2, "copy").exit_code == 0
+    expect output_of("show copy fam") == "The child"
+
+    // The order is lifted.
+    confirm("ann 2")
+    revise([publish("fam", "high", "NAME")])
+    seal("ann", "update +0 ~1 -0")
+    expect recalled() == ["ann 2"]
+    expect deliver("ann", 3, "copy").exit_code == 0
+    expect output_of("show copy fam") == "NAME"
+    expect run_command("download s ann 1 {each("", "-o out")}")
+      == refusal(`package 1 of "ann" has been recalled`)
+    expect read_file("out") is none
+  })
+}
+
+test "a package that was recalled for one document isn't recalled again for another"
+    with scenarios {
+  with_judgment(() => {
+    seal("ann", "full +3 ~0 -0")
+    package = output_of("download s ann 1")
+    revise([withdraw("a"), withdraw("fam")])
+    perform("erase s a --at 2026-01-01")
+    write_file("s/packages/00000000", package)  // as if that erase had been interrupted
+    expect recalled() == []
+    expect count_files_containing("NAME") == 0
+  })
+}
+
+test "an erase does nothing if it can't tell what a package carries" with scenarios {
+  file = "s/packages/00000001"
+  with_judgment(() => {
+    seal("ann", "full +3 ~0 -0")
+    confirm("ann 1")
+    seal("ann", "update +0 ~0 -0")
+    redact()
+    (full, update) = (output_of("download s ann 1"), output_of("download s ann 2"))
+    for wrong in ["", update.replace("base", "case"), full] {
+      write_file(file, wrong)
+      expect run_command("erase s fam") == damage(file, "its header isn't the one that was sealed")
+    }
+
+    write_file(file, update)
+    expect recalled() == ["ann 1"]
   })
 }

@@ -2,18 +2,21 @@
 import bytes { Bytes }
 import ./documents { Digest, Name }
 
+pub data PackageId { customer: Name, number: Size }
+
 // Erases every text that the document has had so far, except those with the digest `kept`.
 pub data Erasure {
   id: Name,
-  kept: Digest?,  // the current text's, or none if the document is withdrawn
-  texts: Size,    // how many different ones it's the first to erase
+  kept: Digest?,              // the current text's, or none if the document is withdrawn
+  texts: Size,                // how many different ones it's the first to erase
+  recalled: List<PackageId>,  // those that it's the first to recall, in the order they were cut
 }
 
 // An erasure reaches only back from its position, so bytes that are published again are new.
 data Mark { position: Size, kept: Digest? }
 
 // Every command reads this with the head, so it doesn't list the texts themselves.
-pub type Erasures { marks: Map<Name, List<Mark>> = Map() }
+pub type Erasures { marks: Map<Name, List<Mark>> = Map(), recalled: Set<PackageId> = Set() }
 
 pub Erasures is Bytes
 
@@ -21,6 +24,7 @@ pub fn Erasures.new() -> Erasures { Erasures {} }
 
 pub fn Erasures.add(edit self, position: Size, erasure: Erasure) {
   @marks.get_or_insert(erasure.id, []).push(Mark { position, kept: erasure.kept })
+  @recalled.extend(erasure.recalled)
 }
 
 // Returns true if the text that the document had at this position has been erased since.
@@ -28,3 +32,5 @@ pub fn Erasures.has_text(self, id: Name, position: Size, digest: Digest) -> Bool
   marks = @marks.get(id) else return false
   marks.any(mark => mark.position > position and mark.kept != digest)
 }
+
+pub fn Erasures.is_recalled(self, package: PackageId) -> Bool { @recalled.has(package) }

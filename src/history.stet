@@ -2,7 +2,7 @@
 import bytes { Bytes }
 import json
 import ./documents { Name, Revision }
-import ./erasures { Erasure, Erasures }
+import ./erasures { Erasure, Erasures, PackageId }
 import ./instants { Instant }
 import ./licenses { Entitlement, Grant }
 import ./meaning { has_no_text_from, last_confirmed, license_in, package_count, sealings }
@@ -26,6 +26,8 @@ pub data Delivery {
   file: Size,
   seal: Seal,
 }
+
+pub fn Delivery.package(self) -> PackageId { PackageId { customer: @customer, number: @number } }
 
 pub type Event =
   | revised(Revision)

@@ -2,6 +2,7 @@
 import format { Flat }
 import json { Json }
 import ./documents { Classification, Name, Revision }
+import ./erasures { PackageId }
 import ./history { Account, Delivery, Entry, License }
 import ./instants { Instant }
 import ./licenses { Grant }
@@ -23,7 +24,7 @@ pub LoggedEvent is Json { tag = :member("event") }
 pub data LoggedVersion { id: Name, classification: Flat<Classification>, size: Size }
 pub data LoggedWithdrawal { id: Name }
 pub data LoggedDelivery { customer: Name, number: Size, seal: Seal }
-pub data LoggedErasure { id: Name, texts: Size }
+pub data LoggedErasure { id: Name, texts: Size, recalled: List<PackageId> }
 
 pub fn logged(position: Size, entry: Entry) -> LoggedEntry {
   event: LoggedEvent = match entry.event {
@@ -31,7 +32,8 @@ pub fn logged(position: Size, entry: Entry) -> LoggedEntry {
     :licensed(license) => :licensed(license)
     :sealed(delivery) => :sealed(logged_delivery(delivery))
     :confirmed(delivery) => :confirmed(logged_delivery(delivery))
-    :erased(erasure) => :erased(LoggedErasure { id: erasure.id, texts: erasure.texts })
+    :erased(erasure) =>
+      :erased(LoggedErasure { id: erasure.id, texts: erasure.texts, recalled: erasure.recalled })
   }
 
   LoggedEntry { position, at: entry.at, event: Flat(event) }
