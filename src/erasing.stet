@@ -12,7 +12,12 @@ import ./store { Store }
 import ./texts
 import ./trails { Trail }
 
-pub data EraseReport is Json { id: Name, texts: Size, recalled: List<PackageId> }
+pub data EraseReport is Json {
+  id: Name,
+  texts: Size,
+  recalled: List<PackageId>,
+  holders: List<Name>,
+}
 
 // Records nothing if there's nothing left to erase.
 pub fn record(edit store: Store, id: Name, at: Instant) -> EraseReport {
@@ -23,7 +28,8 @@ pub fn record(edit store: Store, id: Name, at: Instant) -> EraseReport {
 
   erasure = plan(store, trail)
   if erasure.texts > 0 { store.append(Entry { at, event: :erased(erasure) }) }
-  EraseReport { id, texts: erasure.texts, recalled: erasure.recalled }
+  holders = store.ledger().holders_of(id)
+  EraseReport { id, texts: erasure.texts, recalled: erasure.recalled, holders }
 }
 
 fn plan(store: Store, trail: Trail) -> Erasure {
@@ -38,6 +44,7 @@ fn plan(store: Store, trail: Trail) -> Erasure {
     kept: trail.current?.text.digest,
     texts: doomed.size,
     recalled: packages_to_recall(store, trail),
+    exposed: last_exposed(trail),
   }
 }
 
@@ -58,6 +65,19 @@ fn packages_to_recall(store: Store, trail: Trail) -> List<PackageId> {
   }
 
   recalled
+}
+
+// A customer is a holder until they confirm a package after this one, so their earlier ones don't
+// matter.
+fn last_exposed(trail: Trail) -> List<PackageId> {
+  var last = Map<Name, PackageId>()
+  for _, shipment in trail.shipments {
+    if shipment.version.text.digest != trail.current?.text.digest {
+      last[shipment.delivery.customer] = shipment.delivery.package()
+    }
+  }
+
+  last.values()
 }
 
 // Destroys whatever is left of the document's erased texts. Call it with the store locked.

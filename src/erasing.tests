@@ -46,7 +46,8 @@ test "an erase destroys a document's old texts, and is one entry of the history"
     revise([publish("fam", "high", "NAME")])
     redact()
     before = output_of("log s")
-    expect output_of("erase s fam --at 2026-01-04") == `{"id":"fam","texts":2,"recalled":[]}` + "\n"
+    expect output_of("erase s fam --at 2026-01-04")
+      == `{"id":"fam","texts":2,"recalled":[],"holders":[]}` + "\n"
     expect count_files_containing("NAME") == 0
     expect output_of("log s").strip_prefix(before)
       == `{"event":"erased","position":9,"at":"2026-01-04T00:00:00Z","id":"fam","texts":2,"recalled":[]}`
@@ -209,5 +210,91 @@ test "an erase does nothing if it can't tell what a package carries" with scenar
 
     write_file(file, update)
     expect recalled() == ["ann 1"]
+  })
+}
+
+// What `status` says that each customer may hold, with Bo first.
+fn holdings() -> List<Text> {
+  output_of("status s")
+    .lines()
+    .map(line => Text(line.cut_text(`,"holds_erased":`).1?.trim_suffix("}") else ""))
+}
+
+test "a customer is a holder until they confirm a package that leaves no erased text"
+    with scenarios {
+  with_judgment(() => {
+    seal("ann", "full +3 ~0 -0")
+    confirm("ann 1")
+    seal("ann", "update +0 ~0 -0")
+    seal("bo", "full +3 ~0 -0")
+    redact()
+    seal("ann", "update +0 ~1 -0")
+    expect erase("holders") == `["bo","ann"]`
+    confirm("ann 2")
+    expect holdings() == [`["fam"]`, `["fam"]`]
+    confirm("ann 3")
+    expect holdings() == [`["fam"]`, ""]
+    expect erase("holders") == `["bo"]`
+  })
+}
+
+test "status has each of a holder's documents once, in order of id" with scenarios {
+  with_judgment(() => {
+    seal("bo", "full +3 ~0 -0")
+    redact()
+    expect erase("holders") == `["bo"]`
+    seal("bo", "full +3 ~0 -0")
+    revise([withdraw("a"), withdraw("fam")])
+    expect erase("holders") == `["bo"]`
+    perform("erase s a")
+    expect holdings() == [`["a","fam"]`, ""]
+  })
+}
+
+test "lifting an order clears no holder, but a package that's cut afterward can" with scenarios {
+  with_judgment(() => {
+    seal("ann", "full +3 ~0 -0")
+    confirm("ann 1")
+    redact()
+    expect erase("holders") == `["ann"]`
+    revise([publish("fam", "high", "NAME")])
+    seal("ann", "update +0 ~0 -0")
+    expect erase("holders") == `["ann"]`
+    confirm("ann 2")
+    expect erase("holders") == "[]"
+
+    redact()
+    expect output_of("erase s fam")
+      == `{"id":"fam","texts":1,"recalled":[],"holders":["ann"]}` + "\n"
+  })
+}
+
+test "a court orders a child's name out of a judgment" with scenarios {
+  judgment = `{"op":"publish","id":"fam-1","court":"EWFC","subjects":["family"],"decided":"2025-11-20","text":"The child FULL NAME lives with her aunt.\n"}`
+  scenarios.run(main.main, autostart: false, () => {
+    perform("init s --name north")
+    append("2026-01-01", [
+      judgment.replace("aunt", "ant"),
+      judgment,
+      `{"op":"publish","id":"uksc-1","court":"UKSC","subjects":["tax"],"decided":"2025-11-20","text":"Appeal allowed.\n"}`,
+      `{"op":"license","customer":"zenith","grants":[{"courts":"all","subjects":"all"}]}`,
+      `{"op":"license","customer":"acme","grants":[{"courts":"all","subjects":"all"}]}`,
+    ])
+    expect output_of("cut s acme --at 2026-01-02").lines() == [
+      `{"customer":"acme","number":1,"kind":"full","added":2,"replaced":0,"removed":0,"segments_read":1,"segments":1,"seal":"17987f9d6841364d81c0558473f385a2211fc69ef742a69c423ab125a926bd45"}`,
+    ]
+
+    append("2026-01-03", [judgment.replace("FULL NAME", "A")])
+    expect output_of("erase s fam-1 --at 2026-01-04").lines()
+      == [`{"id":"fam-1","texts":2,"recalled":[{"customer":"acme","number":1}],"holders":["acme"]}`]
+    expect count_files_containing("NAME") == 0
+    expect run_command("download s acme 1") == refusal(`package 1 of "acme" has been recalled`)
+    expect output_of("status s").lines() == [
+      `{"customer":"zenith","packages":0,"confirmed":null,"grants":[{"courts":"all","subjects":"all","delay_days":0}]}`,
+      `{"customer":"acme","packages":1,"confirmed":null,"grants":[{"courts":"all","subjects":"all","delay_days":0}],"holds_erased":["fam-1"]}`,
+    ]
+    expect output_of("log s").lines().last()
+      == `{"event":"erased","position":7,"at":"2026-01-04T00:00:00Z","id":"fam-1","texts":2,"recalled":[{"customer":"acme","number":1}]}`
+    expect output_of("verify s") == `{"entries":8,"texts":2,"packages":0}` + "\n"
   })
 }

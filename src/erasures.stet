@@ -10,13 +10,21 @@ pub data Erasure {
   kept: Digest?,              // the current text's, or none if the document is withdrawn
   texts: Size,                // how many different ones it's the first to erase
   recalled: List<PackageId>,  // those that it's the first to recall, in the order they were cut
+  exposed: List<PackageId>,   // each customer's last that leaves their copy with such a text
 }
 
 // An erasure reaches only back from its position, so bytes that are published again are new.
 data Mark { position: Size, kept: Digest? }
 
+// The customer's package with this number leaves their copy with an erased text of the document.
+data Hold { id: Name, number: Size }
+
 // Every command reads this with the head, so it doesn't list the texts themselves.
-pub type Erasures { marks: Map<Name, List<Mark>> = Map(), recalled: Set<PackageId> = Set() }
+pub type Erasures {
+  marks: Map<Name, List<Mark>> = Map(),  // by document
+  recalled: Set<PackageId> = Set(),
+  holds: Map<Name, List<Hold>> = Map(),  // by customer, until they confirm a later package
+}
 
 pub Erasures is Bytes
 
@@ -34,3 +42,22 @@ pub fn Erasures.has_text(self, id: Name, position: Size, digest: Digest) -> Bool
 }
 
 pub fn Erasures.is_recalled(self, package: PackageId) -> Bool { @recalled.has(package) }
+
+pub fn Erasures.add_hold(edit self, id: Name, package: PackageId) {
+  @holds.get_or_insert(package.customer, []).push(Hold { id, number: package.number })
+}
+
+pub fn Erasures.clear_holds_before(edit self, confirmed: PackageId) {
+  if edit @holds.get(confirmed.customer) is some(holds) {
+    holds.retain(hold => hold.number >= confirmed.number)
+  }
+}
+
+// The documents of which the customer may still hold an erased text, in order of id.
+pub fn Erasures.held_by(self, customer: Name) -> List<Name> {
+  holds = @holds.get(customer) else return []
+  var ids = holds.map(hold => hold.id)
+  ids.sort()
+  ids.dedup()
+  ids
+}

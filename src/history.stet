@@ -86,6 +86,16 @@ pub fn Ledger.account(self, customer: Name) -> read Account {
   @accounts.get(customer) else fail no_customer(customer)
 }
 
+// It's 0 if the customer has confirmed no package.
+fn Ledger.confirmed_number(self, customer: Name) -> Size {
+  @accounts.get(customer)?.confirmed?.number else 0
+}
+
+// The customers who may still hold an erased text of the document.
+pub fn Ledger.holders_of(self, id: Name) -> List<Name> {
+  @accounts.keys().filter(customer => @erasures.held_by(customer).has(id))
+}
+
 pub fn Ledger.check_time(self, at: Instant) {
   if @latest is some(latest) and at.seconds < latest.seconds {
     fail Refused { reason: "{at} is before the history's latest entry, at {latest}" }
@@ -120,8 +130,16 @@ pub fn Ledger.record(edit self, entry: Entry) {
       }
 
       account.confirmed = delivery
+      @erasures.clear_holds_before(delivery.package())
     }
-    :erased(erasure) => @erasures.add(@size, erasure)
+    :erased(erasure) => {
+      @erasures.add(@size, erasure)
+      for package in erasure.exposed {
+        if package.number >= @confirmed_number(package.customer) {
+          @erasures.add_hold(erasure.id, package)
+        }
+      }
+    }
   }
 
   @size += 1

@@ -125,7 +125,7 @@ fn run(command: Command) {
     :status(folder) => {
       store = stores.open(folder.path())
       for customer, account in store.ledger().accounts {
-        print(reports.standing(customer, account))
+        print(reports.standing(customer, account, store.ledger().erasures))
       }
     }
     :log(folder) => {

@@ -2,7 +2,7 @@
 import format { Flat }
 import json { Json }
 import ./documents { Classification, Name, Revision }
-import ./erasures { PackageId }
+import ./erasures { Erasures, PackageId }
 import ./history { Account, Delivery, Entry, License }
 import ./instants { Instant }
 import ./licenses { Grant }
@@ -54,15 +54,25 @@ fn logged_revision(revision: Revision) -> LoggedEvent {
   if revision.before is none { :published(version) } else { :revised(version) }
 }
 
-pub data Standing { customer: Name, packages: Size, confirmed: Size?, grants: List<Grant> }
+pub data Standing {
+  customer: Name,
+  packages: Size,
+  confirmed: Size?,
+  grants: List<Grant>,
+  holds_erased: List<Name> = [],
+}
 
-pub Standing is Json { writes_null = true }
+pub Standing is Json {
+  writes_null = true
+  omits_defaults = true
+}
 
-pub fn standing(customer: Name, account: Account) -> Standing {
+pub fn standing(customer: Name, account: Account, erasures: Erasures) -> Standing {
   Standing {
     customer,
     packages: account.deliveries.size,
     confirmed: account.confirmed?.number,
     grants: account.grants,
+    holds_erased: erasures.held_by(customer),
   }
 }
