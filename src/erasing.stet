@@ -1,5 +1,6 @@
 // Erases a document's old texts, in two steps. The first records the erasure, after which no
 // command needs what it erased. The second destroys that, and can be repeated until it's done.
+import file_trees
 import io
 import json { Json }
 import ./deliveries
@@ -92,9 +93,25 @@ pub fn destroy(store: Store, id: Name) {
     }
   }
 
-  io.sync("{store.folder}/packages")
+  remove_leftovers("{store.folder}/packages", store.ledger().package_files)
+  remove_leftovers("{store.folder}/texts", store.ledger().text_files)
 
   erased =
     trail.wordings.filter(wording => erasures.has_text(id, wording.position, wording.text.digest))
   texts.destroy(store.folder, erased.map(wording => wording.text))
+}
+
+// A killed command can leave a file half saved, or saved and never committed. Either may have any
+// document's text.
+fn remove_leftovers(folder: Path, committed_files: Size) {
+  names = io.list_names(folder) catch io.Error { reason: :missing, .. } { return }
+  for name in names {
+    is_uncommitted = name.to_int() is some(number) and number >= committed_files
+    if is_uncommitted or file_trees.is_unfinished(name) {
+      io.remove("{folder}/{name}", durable: false)
+    }
+  }
+
+  // Even if there were none, a file that was removed or replaced earlier mustn't come back.
+  io.sync(folder)
 }

@@ -1,6 +1,8 @@
 // These tests run the real main on a simulated machine. Each text that has to go has "NAME" in it.
 import json
-import server/scenarios { count_files_containing, read_file, remove_file, run_command, write_file }
+import server/scenarios {
+  check_all_or_nothing, count_files_containing, read_file, remove_file, run_command, write_file,
+}
 import ./main
 import ./scenes {
   append, classify, cut, damage, deliver, license, output_of, perform, publish, refusal, withdraw,
@@ -296,5 +298,70 @@ test "a court orders a child's name out of a judgment" with scenarios {
     expect output_of("log s").lines().last()
       == `{"event":"erased","position":7,"at":"2026-01-04T00:00:00Z","id":"fam-1","texts":2,"recalled":[{"customer":"acme","number":1}]}`
     expect output_of("verify s") == `{"entries":8,"texts":2,"packages":0}` + "\n"
+  })
+}
+
+// The judgment has old texts in two files and two packages. Ann's second package has neither.
+fn with_order(scene: fn()) {
+  with_judgment(() => {
+    seal("ann", "full +3 ~0 -0")
+    confirm("ann 1")
+    seal("ann", "update +0 ~0 -0")
+    revise([publish("fam", "high", "NAME, aged 9")])
+    seal("bo", "full +3 ~0 -0")
+    redact()
+    scene()
+  })
+}
+
+const state: List<Text> = [
+  "log s", "status s", "verify s", "download s ann 1", "download s ann 2", "download s bo 1",
+]
+
+test "an interrupted erase has done nothing, or has recalled all of its packages" with scenarios {
+  set_time_limit(120s)
+  with_order(() => check_all_or_nothing("erase s fam --at 2026-01-01", reads: state))
+}
+
+test "an erase that has reported survives a power cut, however an earlier one ended"
+    with scenarios {
+  set_time_limit(120s)
+  with_order(() => {
+    outcome = simulate(() => run_command("erase s fam"))
+    if outcome.stdout.is_empty() { perform("erase s fam") }
+    expect count_files_containing("NAME") == 0
+    scenarios.power_loss()
+    expect count_files_containing("NAME") == 0
+    expect output_of("verify s") == `{"entries":12,"texts":3,"packages":1}` + "\n"
+  })
+}
+
+test "an erase destroys what an interrupted command left behind" with scenarios {
+  set_time_limit(120s)
+  command = each("cut s ann --at 2026-01-01", "erase s a --at 2026-01-01")
+  with_judgment(() => {
+    revise([withdraw("a")])
+    simulate(() => { _ = run_command(command) })
+    redact()
+    expect erase("texts") == "1"
+    expect count_files_containing("NAME") == 0
+    perform("verify s")
+  })
+}
+
+test "with nothing left to erase, it still removes uncommitted files, and no others"
+    with scenarios {
+  with_order(() => {
+    expect erase("texts") == "2"
+    for name in ["00000003", ".00000000.5bedc233e5926145.saving~"] {
+      write_file("s/texts/{name}", "NAME")
+      write_file("s/packages/{name}", "NAME")
+    }
+
+    write_file("s/texts/notes", "mine")
+    expect erase("texts") == "0"
+    expect count_files_containing("NAME") == 0
+    expect read_file("s/texts/notes") == "mine"
+    perform("verify s")
   })
 }

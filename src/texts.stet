@@ -40,29 +40,28 @@ pub fn save_with<E>(
 pub fn destroy(store_folder: Path, doomed: [StoredText]) {
   for number, in_file in doomed.group_by(text => text.file) {
     path = path_of(store_folder, number)
-    file = io.open(path) catch io.Error { reason: :missing, .. } { continue }
-    if in_file.all(text => is_blank(file, text)) { continue }
+    if are_gone(path, in_file) { continue }
 
     io.save_with(path, add => {
       var start: Size = 0
-      file.read_with(chunk => {
+      io.open(path).read_with(chunk => {
         add(blanked(chunk, start, in_file))
         start += chunk.size
       })
     })
   }
-
-  // The run that blanked a file may have died before that was durable.
-  io.sync("{store_folder}/texts")
 }
 
-fn is_blank(file: io.File, text: StoredText) -> Bool {
-  var has_only_zeros = true
-  file.read_with(at: text.offset, max_bytes: text.size, chunk => {
-    if chunk.any(byte => byte != 0) { has_only_zeros = false }
-  })
+fn are_gone(path: Path, doomed: [StoredText]) -> Bool {
+  file = io.open(path) catch io.Error { reason: :missing, .. } { return true }
+  var are_zeros = true
+  for text in doomed {
+    file.read_with(at: text.offset, max_bytes: text.size, chunk => {
+      if chunk.any(byte => byte != 0) { are_zeros = false }
+    })
+  }
 
-  has_only_zeros
+  are_zeros
 }
 
 // The chunk is the part of the texts' file that begins at `start`.
