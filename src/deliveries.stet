@@ -13,7 +13,7 @@ import ./meaning {
 import ./packages { Base, Header, Seal, SealedFile }
 import ./plans { Plan, are_totals, full_copy_size, total }
 import ./problems { Damaged, Refused }
-import ./store { Store, reads_agree }
+import ./store as stores { Store, reads_agree }
 import ./summaries { are_beside_the_point }
 import ./texts { TextReader }
 
@@ -336,21 +336,26 @@ pub fn is_full_copy(store: Store, delivery: Delivery) -> Bool {
 }
 
 // Writes to standard output if `out` is none.
-pub fn download(store: Store, customer: Name, number: Size, out: Path?) {
+pub fn download(folder: Path, customer: Name, number: Size, out: Path?) {
   // Nothing goes out until a file has been found to have the seal that the history has for it.
   claim before io.save_or_print(_, _) {
-    any open_package(_, delivery) returned _ { is_the_package(delivery, store, customer, number) }
+    any open_package(store, delivery) returned _ {
+      is_the_package(delivery, store, customer, number)
+    }
   }
 
-  if out is some(path) and io.is_within(path, store.folder) {
-    fail Refused { reason: "{path} is inside the store" }
-  }
+  file = stores.inspect(folder, store => {
+    if out is some(path) and io.is_within(path, store.folder) {
+      fail Refused { reason: "{path} is inside the store" }
+    }
 
-  delivery = find(store, customer, number)
-  if store.ledger().erasures.is_recalled(delivery.package()) {
-    fail Refused { reason: "package {number} of {json.quote(customer)} has been recalled" }
-  }
+    delivery = find(store, customer, number)
+    if store.ledger().erasures.is_recalled(delivery.package()) {
+      fail Refused { reason: "package {number} of {json.quote(customer)} has been recalled" }
+    }
 
-  file = open_package(store, delivery)
+    open_package(store, delivery)
+  })
+
   io.save_or_print(out, add => file.copy_to(add))
 }

@@ -1,7 +1,8 @@
 // These tests run the real main on a simulated machine. Each text that has to go has "NAME" in it.
 import json
 import server/scenarios {
-  check_all_or_nothing, count_files_containing, read_file, remove_file, run_command, write_file,
+  check_all_or_nothing, check_concurrent, count_files_containing, read_file, remove_file,
+  run_command, write_file,
 }
 import ./main
 import ./scenes {
@@ -363,5 +364,27 @@ test "with nothing left to erase, it still removes uncommitted files, and no oth
     expect count_files_containing("NAME") == 0
     expect read_file("s/texts/notes") == "mine"
     perform("verify s")
+  })
+}
+
+test "a command that runs during an erase answers as it would before or after" with scenarios {
+  set_time_limit(120s)
+  erasure = "erase s fam --at 2026-01-01"
+  other = each(
+    "verify s",
+    "download s ann 1",
+    "download s ann 2",
+    "status s",
+    "append s batch --at 2026-01-01",
+    "cut s bo --at 2026-01-01",
+    "confirm s bo 1 --at 2026-01-01",
+    "erase s a --at 2026-01-01",
+    erasure,
+  )
+  (first, second) = each((erasure, other), (other, erasure))
+  with_order(() => {
+    revise([withdraw("a")])
+    write_file("batch", publish("fam", "high", "NAME"))
+    check_concurrent(first, second, reads: state)
   })
 }

@@ -30,6 +30,8 @@ pub Erasures is Bytes
 
 pub fn Erasures.new() -> Erasures { Erasures {} }
 
+pub fn Erasures.count(self) -> Int { @marks.values().sum(marks => marks.size) }
+
 pub fn Erasures.add(edit self, position: Size, erasure: Erasure) {
   @marks.get_or_insert(erasure.id, []).push(Mark { position, kept: erasure.kept })
   @recalled.extend(erasure.recalled)

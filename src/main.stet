@@ -109,7 +109,7 @@ fn run(command: Command) {
       deliveries.cut(edit store, customer, effective_time(options.at), options.full)
     }))
     :download(folder, customer, number, options) => {
-      deliveries.download(stores.open(folder.path()), customer, number, options.out?.path())
+      deliveries.download(folder.path(), customer, number, options.out?.path())
     }
     :confirm(folder, customer, number, options) => stores.change(folder.path(), (edit store) => {
       deliveries.confirm(edit store, customer, number, effective_time(options.at))
@@ -134,7 +134,7 @@ fn run(command: Command) {
         store.read_history((position, entry) => write_line(reports.logged(position, entry), add))
       })
     }
-    :verify(folder) => print(audit.verify(stores.open(folder.path())))
+    :verify(folder) => print(stores.inspect(folder.path(), audit.verify))
     :apply(folder, package) => print(copies.apply(folder.path(), package.path()))
     :receipt(folder) => print(copies.receipt_of(folder.path()))
     :list(folder) => io.with_stdout(add => {

@@ -121,6 +121,18 @@ pub fn open(folder: Path) -> Store {
   Store { folder, head: decode_checked<Head>(path, saved[digest.size..], digest) }
 }
 
+// Runs `work` on the store without locking it. An erase can destroy a file that the head still
+// referred to when it was read, so a failure counts only if none has been recorded since.
+pub fn inspect<T: Owned, E>(folder: Path, work: fn(Store) -> T fails E) -> T {
+  loop {
+    store = open(folder)
+    return work(store) catch failure {
+      if open(folder).ledger().erasures.count() == store.ledger().erasures.count() { fail failure }
+      continue
+    }
+  }
+}
+
 // Commits all that `work` does to the store, or none of it if it fails. Other changes wait.
 pub fn change<T: Owned, E>(folder: Path, work: fn(edit Store) -> T fails E) -> T {
   _lock = io.lock("{folder}/") catch io.Error { reason: :missing, .. } { fail no_store(folder) }
