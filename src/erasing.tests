@@ -5,6 +5,7 @@ import server/scenarios {
   run_command, write_file,
 }
 import ./main
+import ./model { World }
 import ./scenes {
   append, classify, cut, damage, deliver, license, output_of, perform, publish, refusal, withdraw,
 }
@@ -386,5 +387,19 @@ test "a command that runs during an erase answers as it would before or after" w
     revise([withdraw("a")])
     write_file("batch", publish("fam", "high", "NAME"))
     check_concurrent(first, second, reads: state)
+  })
+}
+
+test "every erase matches a plain model, and changes no later package" (seed: u64) with scenarios {
+  set_time_limit(120s)
+  scenarios.run(main.main, autostart: false, () => {
+    var world = World(seed)
+    for _ in 0..16 {
+      world.step()
+      world.hear_from_court()
+    }
+
+    world.download_everything_again()
+    world.check_what_remains()
   })
 }

@@ -6,10 +6,21 @@ import random
 import sha256 { sha256 }
 import shlex
 import time { Date }
+import server/scenarios { read_file, run_command, write_file }
 import ./scenes { append, deliver, output_of, perform, withdraw }
 
 // Times are in seconds since the world began.
-data Case { court: Text, subjects: List<Text>, year: Int, text: Text, released: Int }
+data Case {
+  court: Text,
+  subjects: List<Text>,
+  year: Int,
+  text: Text,
+  released: Int,
+  edition: Int = 0,  // its text's place among the world's editions
+}
+
+// A text that a document has had. Going back to earlier bytes makes a new one.
+data Edition { id: Text, text: Text, is_erased: Bool = false }
 
 data Slice {
   courts: List<Text>?,
@@ -21,7 +32,13 @@ data Slice {
 
 type Collection = Map<Text, Case>
 
-data Sent { collection: Collection, base: Int?, seal: Text, contents: Text }
+data Sent {
+  collection: Collection,
+  base: Int?,
+  seal: Text,
+  contents: Text,
+  is_recalled: Bool = false,
+}
 
 // A package's number is one more than its index, and 0 means that there's none.
 data Client {
@@ -104,13 +121,17 @@ fn Case.record(self, op: Str, id: Str) -> Text {
   "\{\"op\":\"{op}\",{@members(id)},\"size\":{@text.size}}\n{@text}\n"
 }
 
+fn Case.looks_like(self, other: Case) -> Bool {
+  Case { ..self, released: other.released, edition: other.edition } == other
+}
+
 fn records_between(before: Collection, after: Collection) -> Text {
   names.sorted()
     .map(id => match (before.get(id), after.get(id)) {
       (none, none) => ""
       (none, some(case)) => case.record("add", id)
       (some(_), none) => "\{\"op\":\"remove\",\"id\":{json.quote(id)}}\n"
-      (some(held), some(case)) => if Case { ..held, released: case.released } == case {
+      (some(held), some(case)) => if held.looks_like(case) {
         ""
       } else {
         case.record("replace", id)
@@ -149,6 +170,8 @@ pub type World {
   clients: List<Client>,
   now: Int = 0,
   collection: Collection = Map(),
+  editions: List<Edition> = [],
+  cuts: List<(Int, Int)> = [],  // each package's client and number
 }
 
 fn pick_names(edit rng: random.Rng, count: Size) -> List<Text> {
@@ -209,8 +232,19 @@ fn World.any_case(edit self, text: Str, released: Int) -> Case {
 fn World.publish(edit self, id: Str) -> Text {
   var text = ""
   for _ in 0..@rng.below(4) { text += passages[@rng.below(passages.size)] }
+  @publish_text(id, text)
+}
+
+fn World.publish_text(edit self, id: Str, text: Str) -> Text {
   var case = @any_case(text, @collection.get(id)?.released else @now)
   if @one_in(2) and @collection.get(id) is some(before) { case = Case { ..before, text } }
+  if @collection.get(id) is some(before) and before.text == text {
+    case.edition = before.edition
+  } else {
+    case.edition = @editions.size
+    @editions.push(Edition { id, text })
+  }
+
   @collection[id] = case
   "\{\"op\":\"publish\",{case.members(id)},\"text\":{json.quote(text)}}"
 }
@@ -224,7 +258,7 @@ fn World.revise(edit self) -> Text {
     return withdraw(id)
   }
 
-  @collection[id] = @any_case(before.text, before.released)
+  @collection[id] = Case { ..@any_case(before.text, before.released), edition: before.edition }
   "\{\"op\":\"classify\",{@collection[id].members(id)}}"
 }
 
@@ -274,12 +308,20 @@ fn World.cut(edit self, who: Int) {
   perform("cut s {client.argument()} --at {at} {if wants_full { "--full" } else { "" }}")
   expect output_of("download s {client.argument()} {client.sent.size + 1}") == sent.contents
   client.sent.push(sent)
+  @cuts.push((who, client.sent.size))
 }
 
 fn Client.apply(edit self, number: Int) {
   sent = @sent[number - 1]
   fits = number == @applied or (number > @applied and (sent.base else @applied) == @applied)
-  expect deliver(@argument(), number, @folder).exit_code == if fits { 0 } else { 1 }
+  outcome = if sent.is_recalled {
+    write_file("package", sent.contents)  // It was downloaded before the recall.
+    run_command("apply {@folder} package")
+  } else {
+    deliver(@argument(), number, @folder)
+  }
+
+  expect outcome.exit_code == if fits { 0 } else { 1 }
   if fits { @applied = number }
 
   held = @sent.get(@applied - 1)?.collection else return
@@ -317,7 +359,90 @@ pub fn World.step(edit self) {
 pub fn World.download_everything_again(self) {
   for client in @clients {
     for index, sent in client.sent {
-      expect output_of("download s {client.argument()} {index + 1}") == sent.contents
+      download = "download s {client.argument()} {index + 1}"
+      if sent.is_recalled {
+        outcome = run_command(download)
+        expect outcome.exit_code == 1
+          and outcome.stdout == ""
+          and outcome.stderr.contains("recalled")
+      } else {
+        expect output_of(download) == sent.contents
+      }
     }
   }
+}
+
+fn World.leaves_erased(self, sent: Sent, id: Str) -> Bool {
+  sent.collection.get(id) is some(case) and @editions[case.edition].is_erased
+}
+
+fn World.is_holder(self, client: Client, id: Str) -> Bool {
+  client.sent[max(client.confirmed - 1, 0)..].any(sent => @leaves_erased(sent, id))
+}
+
+fn Client.carries(self, sent: Sent, id: Str) -> Bool {
+  case = sent.collection.get(id) else return false
+  base = sent.base else return true
+  not (@sent[base - 1].collection.get(id)?.looks_like(case) else false)
+}
+
+fn World.erase(edit self, id: Str) {
+  var texts = Set<Text>(), recalled = List<Text>()
+  for edit edition in @editions {
+    if edition.id == id and not edition.is_erased and @collection.get(id)?.text != edition.text {
+      edition.is_erased = true
+      texts.add(edition.text)
+    }
+  }
+
+  for (who, number) in @cuts {
+    client = @clients[who]
+    sent = client.sent[number - 1]
+    if not sent.is_recalled and client.carries(sent, id) and @leaves_erased(sent, id) {
+      recalled.push("\{\"customer\":{json.quote(client.name)},\"number\":{number}}")
+      @clients[who].sent[number - 1].is_recalled = true
+    }
+  }
+
+  holders = @clients.filter(client => @is_holder(client, id)).map(client => client.name)
+  expect output_of("erase s {shlex.join([id])} --at {utc(@now)}")
+    == "\{\"id\":{json.quote(id)},\"texts\":{texts.size},\"recalled\":[{recalled.join(",")}],"
+      + "\"holders\":{json.encode(holders)}}\n"
+}
+
+// Orders are about just two of the documents, so that they pile up. Some are lifted, and some
+// aren't followed by an erase.
+pub fn World.hear_from_court(edit self) {
+  id = copy @ids[@rng.below(2)]
+  had = @editions.filter(edition => edition.id == id)
+  if @one_in(2) {
+    append(utc(@now), [@publish_text(id, had[@rng.below(had.size)].text)])
+  } else if @one_in(2) {
+    append(utc(@now), [@publish(id)])
+  }
+
+  if @one_in(2) { @erase(id) }
+
+  for who, line in output_of("status s").lines() {
+    held = @ids.filter(other => @is_holder(@clients[who], other))
+    expect line.cut_text(`,"holds_erased":`).1
+      == if held.is_empty() { none } else { "{json.encode(held)}}" }
+  }
+}
+
+// The store's files have the texts and packages that remain, and nothing else but zeros.
+pub fn World.check_what_remains(self) {
+  texts = @editions.filter(edition => not edition.is_erased).map(edition => edition.text)
+  packages = @cuts
+    .map(((who, number)) => @clients[who].sent[number - 1])
+    .filter(sent => not sent.is_recalled)
+    .map(sent => sent.contents)
+  expect output_of("verify s").ends_with("\"texts\":{texts.size},\"packages\":{packages.size}}\n")
+  expect contents_of("s/texts", @editions.size).replace("\u{0}", "")
+    == texts.join("").replace("\u{0}", "")
+  expect contents_of("s/packages", @cuts.size) == packages.join("")
+}
+
+fn contents_of(folder: Str, max_files: Size) -> Text {
+  List.filled_by(max_files, number => read_file("{folder}/{number.zero_pad(8)}") else "").join("")
 }
