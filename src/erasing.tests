@@ -7,7 +7,8 @@ import server/scenarios {
 import ./main
 import ./model { World }
 import ./scenes {
-  append, classify, cut, damage, deliver, license, output_of, perform, publish, refusal, withdraw,
+  append, classify, corrupt, cut, damage, deliver, license, output_of, perform, publish, refusal,
+  withdraw,
 }
 
 // The judgment "fam" lies between two others in its file. The long one makes a full copy costly.
@@ -401,5 +402,35 @@ test "every erase matches a plain model, and changes no later package" (seed: u6
 
     world.download_everything_again()
     world.check_what_remains()
+  })
+}
+
+// Written by a build that had no `erase`. Ann has confirmed a full copy of "a" and "fam", and has
+// since been cut an empty update and another full copy.
+const old_store = embed "old_store/"
+
+test "a store and its packages from before there were erases can be erased from" with scenarios {
+  scenarios.run(main.main, autostart: false, () => {
+    for (name, contents) in old_store { write_file("s/{name}", contents) }
+    expect output_of("verify s") == `{"entries":7,"texts":2,"packages":3}` + "\n"
+    redact()
+    expect recalled() == ["ann 1", "ann 3"]
+    expect holdings() == [`["fam"]`]
+    expect count_files_containing("NAME") == 0
+    expect output_of("verify s") == `{"entries":9,"texts":2,"packages":1}` + "\n"
+  })
+}
+
+test "verify still finds damage to the texts and packages that remain" with scenarios {
+  (file, reason) = each(
+    ("s/texts/00000000", "a text's checksum is wrong"),
+    ("s/packages/00000001", "its seal is broken"),
+  )
+  with_order(() => {
+    perform("erase s fam")
+    corrupt(file)
+    expect run_command("verify s") == damage(file, reason)
+    remove_file(file)
+    expect run_command("verify s").stderr == "deliveries: {file}: no such file or folder\n"
   })
 }
