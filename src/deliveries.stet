@@ -7,8 +7,8 @@ import ./history { Delivery, Entry, Holdings }
 import ./instants { Instant }
 import ./licenses { Entitlement }
 import ./meaning {
-  confirmed_is_true, is_true_to, is_well_formed, last_confirmed, license_in, numbers_are_in_order,
-  sealed_stays_true, sealings,
+  confirmed_is_true, is_recalled, is_true_to, is_well_formed, last_confirmed, license_in,
+  numbers_are_in_order, sealed_stays_true, sealings,
 }
 import ./packages { Base, Header, Seal, SealedFile }
 import ./plans { Plan, are_totals, full_copy_size, total }
@@ -247,9 +247,7 @@ fn compare(store: Store, span: Span, edit segments_read: Set<Size>) -> List<Chan
   comparison.changes()
 }
 
-pub fn package_path(store: Store, file: Size) -> Path {
-  "{store.folder}/packages/{file.zero_pad(8)}"
-}
+fn package_path(store: Store, file: Size) -> Path { "{store.folder}/packages/{file.zero_pad(8)}" }
 
 fn write_package(store: Store, file: Size, plan: Plan, entitlement: Entitlement) -> Seal {
   proved require are_licensed(plan.changes, entitlement)
@@ -323,6 +321,11 @@ pub fn open_package(store: Store, delivery: Delivery) -> SealedFile {
   file
 }
 
+// The caller has to sync the folder afterward.
+pub fn remove_package(store: Store, delivery: Delivery) {
+  io.remove(package_path(store, delivery.file), durable: false)
+}
+
 // The history doesn't say which kind a package is. This reads just its header, since checking the
 // seal of every full copy would take minutes.
 pub fn is_full_copy(store: Store, delivery: Delivery) -> Bool {
@@ -341,6 +344,13 @@ pub fn download(folder: Path, customer: Name, number: Size, out: Path?) {
   claim before io.save_or_print(_, _) {
     any open_package(store, delivery) returned _ {
       is_the_package(delivery, store, customer, number)
+    }
+  }
+
+  // A package that has been recalled is never even opened.
+  claim before open_package(store, delivery) {
+    every saved: List<Entry> {
+      if store.holds(saved) { not is_recalled(saved, delivery.package()) }
     }
   }
 

@@ -8,10 +8,11 @@ import ./documents { Digest, Name }
 import ./erasures { Erasure, PackageId }
 import ./history { Entry }
 import ./instants { Instant }
+import ./meaning { is_erased, is_recalled }
 import ./problems { Refused }
-import ./store { Store }
+import ./store { Store, reads_agree }
 import ./texts
-import ./trails { Trail }
+import ./trails { Trail, Wording, is_wording }
 
 pub data EraseReport is Json {
   id: Name,
@@ -22,6 +23,10 @@ pub data EraseReport is Json {
 
 // Records nothing if there's nothing left to erase.
 pub fn record(edit store: Store, id: Name, at: Instant) -> EraseReport {
+  claim every saved: List<Entry> {
+    if succeeds and (old store).is_opened_on(saved) and reads_agree(saved) { store.is_sound(saved) }
+  }
+
   trail = Trail.of(store, id)
   if trail.wordings.is_empty() {
     fail Refused { reason: "there has never been a document {json.quote(id)}" }
@@ -81,15 +86,46 @@ fn last_exposed(trail: Trail) -> List<PackageId> {
   last.values()
 }
 
+spec fn is_erased_wording(history: [Entry], id: Name, wording: Wording) -> Bool {
+  is_wording(history, id, wording) and is_erased(history, id, wording.position, wording.text.digest)
+}
+
 // Destroys whatever is left of the document's erased texts. Call it with the store locked.
 pub fn destroy(store: Store, id: Name) {
+  // The only sealed packages that it removes are those that have been recalled.
+  claim before deliveries.remove_package(_, delivery) {
+    every saved: List<Entry> {
+      if store.holds(saved) and reads_agree(saved) {
+        is_recalled(saved, delivery.package())
+          and any entry in saved { entry.event == :sealed(delivery) }
+      }
+    }
+  }
+
+  // It blanks each of this document's texts that the history has erased, and no other.
+  claim if succeeds { texts.destroy returned _ }
+  claim before texts.destroy(_, doomed) {
+    every saved: List<Entry> {
+      if store.holds(saved) and reads_agree(saved) {
+        (every wording: Wording {
+          if is_erased_wording(saved, id, wording) { doomed.has(wording.text) }
+        })
+          and every text in doomed {
+            any wording: Wording {
+              is_erased_wording(saved, id, wording) and wording.text == text
+            }
+          }
+      }
+    }
+  }
+
   trail = Trail.of(store, id)
   erasures = store.ledger().erasures
 
   // These may have been recalled for another document, by an erase that didn't finish.
   for _, shipment in trail.shipments {
     if erasures.is_recalled(shipment.delivery.package()) {
-      io.remove(deliveries.package_path(store, shipment.delivery.file), durable: false)
+      deliveries.remove_package(store, shipment.delivery)
     }
   }
 

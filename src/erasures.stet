@@ -1,6 +1,8 @@
 // What the history records of an erase, and what its erasures add up to.
 import bytes { Bytes }
 import ./documents { Digest, Name }
+import ./history { Entry, Event }
+import ./meaning { is_erased, is_recalled }
 
 pub data PackageId { customer: Name, number: Size }
 
@@ -27,6 +29,35 @@ pub type Erasures {
 }
 
 pub Erasures is Bytes
+
+pub spec fn Erasures.sum_up(self, history: [Entry]) -> Bool {
+  opaque
+
+  (every id: Name, position: Size, digest: Digest {
+    @has_text(id, position, digest) == is_erased(history, id, position, digest)
+  }) and every package: PackageId { @is_recalled(package) == is_recalled(history, package) }
+}
+
+// These are the earlier ones, with the event at the position `latest` taken in.
+pub spec fn Erasures.follow(self, earlier: Erasures, latest: Int, event: Event) -> Bool {
+  opaque
+
+  (every id: Name, position: Size, digest: Digest {
+    is_reached = event is :erased(erasure) and erasure.id == id and erasure.kept != digest
+    @has_text(id, position, digest)
+      == (earlier.has_text(id, position, digest) or (position < latest and is_reached))
+  })
+    and every package: PackageId {
+      @is_recalled(package)
+        == (earlier.is_recalled(package)
+          or (event is :erased(erasure) and erasure.recalled.has(package)))
+    }
+}
+
+pub proof fn erasures_keep_up(earlier: Erasures, later: Erasures, history: [Entry], entry: Entry) {
+  require earlier.sum_up(history), later.follow(earlier, history.size, entry.event)
+  claim later.sum_up(history + [entry])
+}
 
 pub fn Erasures.new() -> Erasures { Erasures {} }
 

@@ -65,6 +65,7 @@ pub spec fn Ledger.sums_up(self, history: [Entry]) -> Bool {
     })
     and @package_files == package_count(history)
     and has_no_text_from(history, @text_files)
+    and @erasures.sum_up(history)
 }
 
 // The customer that the event would make, if there is one.
@@ -110,6 +111,8 @@ pub fn Ledger.record(edit self, entry: Entry) {
   claim if succeeds {
     @accounts.keys() == (old @accounts).keys() + (old self).newcomers(entry.event)
   }
+
+  claim if succeeds { @erasures.follow(old @erasures, old @size, entry.event) }
 
   @check_time(entry.at)
   match entry.event {

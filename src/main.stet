@@ -15,6 +15,7 @@ import ./packages { write_line }
 import ./problems { Damaged, Refused }
 import ./reports
 import ./store as stores { reads_agree }
+import ./texts
 
 // Every command that changes a store leaves it sound, so the claims about a cut apply to the next.
 claim before stores.commit(changed) {
@@ -39,6 +40,12 @@ claim before stores.Store.append(store, entry) {
     store.ledger().accounts.has(license.customer)
   }
 }
+
+// An erase destroys only what a committed history has erased, and reports only once that's done.
+claim before erasing.destroy(store, _) { store.appended.is_empty() }
+claim before print<erasing.EraseReport>(erased) { erasing.destroy(_, erased.id) returned _ }
+claim never uses io.remove except [erasing.destroy]
+claim never uses texts.destroy except [erasing.destroy]
 
 // No cutoff is in the future, where it would release documents before their delay is over.
 claim before deliveries.cut(_, _, cutoff, _) {

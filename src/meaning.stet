@@ -1,6 +1,7 @@
 // What a history means, in the plainest terms. Nothing here runs. These are the definitions that
 // the claims measure the code against, so they look at the whole history and take no short cuts.
-import ./documents { Name, Version }
+import ./documents { Digest, Name, Version }
+import ./erasures { PackageId }
 import ./history { Delivery, Entry }
 import ./licenses { Entitlement, Grant }
 import ./plans { are_totals }
@@ -88,6 +89,28 @@ pub spec fn is_true_to(history: [Entry], delivery: Delivery) -> Bool {
     and are_totals(delivery.holdings, history[..delivery.position], delivery.entitlement)
 }
 
+// What a copy holds of the document once it has applied the package that's sealed at this position.
+pub spec fn version_left_by(history: [Entry], position: Int, id: Name) -> Version? {
+  some(:sealed(delivery)) = history.get(position)?.event else return none
+  entitled_version(history[..position], delivery.entitlement, id)
+}
+
+// The text that the document had at this position has been erased since.
+pub spec fn is_erased(history: [Entry], id: Name, position: Int, digest: Digest) -> Bool {
+  any later, entry in history {
+    later > position
+      and entry.event is :erased(erasure)
+      and erasure.id == id
+      and erasure.kept != digest
+  }
+}
+
+pub spec fn is_recalled(history: [Entry], package: PackageId) -> Bool {
+  any entry in history {
+    entry.event is :erased(erasure) and erasure.recalled.has(package)
+  }
+}
+
 // The entry may come next after the earlier ones.
 pub spec fn follows(earlier: [Entry], entry: Entry) -> Bool {
   match entry.event {
@@ -173,4 +196,23 @@ pub proof fn numbers_are_in_order(history: [Entry], customer: Name) {
   }
 
   if history.size > 0 { numbers_are_in_order(history[..history.size - 1], customer) }
+}
+
+// No erasure has reached a text that the document has had from this position until now.
+pub proof fn current_text_is_never_erased(
+  history: [Entry],
+  id: Name,
+  position: Size,
+  digest: Digest,
+) {
+  require is_well_formed(history)
+  require every end in position + 1..history.size {
+    version_after(history[..end], id)?.text.digest == digest
+  }
+
+  claim not is_erased(history, id, position, digest)
+
+  if history.size > 0 {
+    current_text_is_never_erased(history[..history.size - 1], id, position, digest)
+  }
 }

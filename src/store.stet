@@ -11,6 +11,7 @@ import sha256 { sha256 }
 import xxh
 import ./comparison { Span }
 import ./documents { Digest, Name }
+import ./erasures { erasures_keep_up }
 import ./history { Entry, Ledger }
 import ./meaning { follows, is_well_formed }
 import ./problems { Damaged, Refused }
@@ -251,6 +252,17 @@ pub fn Store.append(edit self, take entry: Entry) {
 
   @appended = proof_only(@appended + [entry])
   @head.ledger.record(entry)
+  prove every saved: List<Entry> {
+    if (old self).is_sound(saved) { @head.ledger.sums_up(saved + @appended) }
+  } by {
+    erasures_keep_up(
+      (old @head).ledger.erasures,
+      @head.ledger.erasures,
+      saved + old @appended,
+      entry,
+    )
+  }
+
   @head.open.entries.push(entry)
   if @head.open.entries.size == @head.segment_size { @close_segment() }
 }

@@ -66,6 +66,12 @@ fn are_gone(path: Path, doomed: [StoredText]) -> Bool {
 
 // The chunk is the part of the texts' file that begins at `start`.
 fn blanked(take chunk: List<u8>, start: Size, doomed: [StoredText]) -> List<u8> {
+  claim result.size == (old chunk).size
+  claim every at, byte in old chunk {
+    is_doomed = any text in doomed { text.offset <= start + at < text.offset + text.size }
+    result[at] == if is_doomed { 0 } else { byte }
+  }
+
   for text in doomed {
     for at in max(text.offset - start, 0)..min(text.offset + text.size - start, chunk.size) {
       chunk[at] = 0

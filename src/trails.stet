@@ -1,7 +1,8 @@
 // Follows one document through the history, to find where its texts have gone.
 import ./documents { Name, StoredText, Version }
 import ./history { Delivery, Entry }
-import ./store { Store }
+import ./meaning { version_after, version_left_by }
+import ./store { Store, reads_agree }
 
 // The text that the revision at this position left the document with.
 pub data Wording { position: Size, text: StoredText }
@@ -21,13 +22,85 @@ pub data Trail {
   confirmed: Map<Name, Version> = Map(),   // what each customer's last confirmed package left
 }
 
+pub spec fn is_wording(history: [Entry], id: Name, wording: Wording) -> Bool {
+  history.get(wording.position)?.event is some(:revised(revision))
+    and revision.id == id
+    and revision.after?.text == wording.text
+}
+
+// It's right for the history's first `count` entries.
+pub spec fn Trail.has_taken_in(self, history: [Entry], count: Int) -> Bool {
+  0 <= count <= history.size
+    and @current == version_after(history[..count], @id)
+    and (every wording: Wording {
+      @wordings.has(wording) == (wording.position < count and is_wording(history, @id, wording))
+    })
+    and every position: Size {
+      if @shipments.get(position) is some(shipment) {
+        position < count
+          and history[position].event == :sealed(shipment.delivery)
+          and version_left_by(history, position, @id) == shipment.version
+      } else {
+        position >= count or version_left_by(history, position, @id) is none
+      }
+    }
+}
+
 pub fn Trail.of(store: Store, id: Name) -> Trail {
+  claim if succeeds { result.id == id }
+  claim every history: List<Entry> {
+    if succeeds and store.holds(history) and reads_agree(history) {
+      result.has_taken_in(history, history.size)
+    }
+  }
+
   var trail = Trail { id }
-  store.read_history((position, entry) => trail.take_in(position, entry))
+  for number in 0..store.segment_count() {
+    invariant trail.id == id
+    invariant every history: List<Entry> {
+      if store.holds(history) and reads_agree(history) {
+        trail.has_taken_in(history, store.boundary(history, number))
+      }
+    }
+
+    trail.take_in_all(store.start_of(number), store.entries_of(number))
+  }
+
   trail
 }
 
+fn Trail.take_in_all(edit self, start: Size, entries: [Entry]) {
+  claim @id == old @id
+  claim every history: List<Entry> {
+    if (old self).has_taken_in(history, start)
+        and start + entries.size <= history.size
+        and entries == history[start..start + entries.size] {
+      @has_taken_in(history, start + entries.size)
+    }
+  }
+
+  for offset, entry in entries {
+    invariant @id == old @id
+    invariant every history: List<Entry> {
+      if (old self).has_taken_in(history, start)
+          and start + entries.size <= history.size
+          and entries == history[start..start + entries.size] {
+        @has_taken_in(history, start + offset)
+      }
+    }
+
+    @take_in(start + offset, entry)
+  }
+}
+
 fn Trail.take_in(edit self, position: Size, entry: Entry) {
+  claim @id == old @id
+  claim every history: List<Entry> {
+    if (old self).has_taken_in(history, position) and history.get(position) == entry {
+      @has_taken_in(history, position + 1)
+    }
+  }
+
   match entry.event {
     :revised(revision) => if revision.id == @id {
       @current = revision.after
