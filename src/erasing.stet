@@ -5,10 +5,10 @@ import io
 import json { Json }
 import ./deliveries
 import ./documents { Digest, Name }
-import ./erasures { Erasure, PackageId }
+import ./erasures { Erasure, PackageId, holds_are_true }
 import ./history { Entry }
 import ./instants { Instant }
-import ./meaning { is_erased, is_recalled }
+import ./meaning { is_erased, is_holder, is_recalled, is_true_erasure }
 import ./problems { Refused }
 import ./store { Store, reads_agree }
 import ./texts
@@ -27,6 +27,17 @@ pub fn record(edit store: Store, id: Name, at: Instant) -> EraseReport {
     if succeeds and (old store).is_opened_on(saved) and reads_agree(saved) { store.is_sound(saved) }
   }
 
+  // It reports every customer who may still hold an erased text of the document, and no other.
+  claim every saved: List<Entry>, customer: Name {
+    if succeeds and (old store).is_opened_on(saved) and reads_agree(saved) {
+      result.holders.has(customer)
+        == (store.ledger().accounts.has(customer)
+          and is_holder(saved + store.appended, customer, id))
+    }
+  } by {
+    holds_are_true(store.ledger().erasures, saved + store.appended, customer, id)
+  }
+
   trail = Trail.of(store, id)
   if trail.wordings.is_empty() {
     fail Refused { reason: "there has never been a document {json.quote(id)}" }
@@ -39,6 +50,10 @@ pub fn record(edit store: Store, id: Name, at: Instant) -> EraseReport {
 }
 
 fn plan(store: Store, trail: Trail) -> Erasure {
+  claim every history: List<Entry> {
+    if succeeds and trail.has_taken_in(history, history.size) { is_true_erasure(history, result) }
+  }
+
   var doomed = Set<Digest>()
   for wording in trail.wordings {
     digest = wording.text.digest
@@ -76,14 +91,40 @@ fn packages_to_recall(store: Store, trail: Trail) -> List<PackageId> {
 // A customer is a holder until they confirm a package after this one, so their earlier ones don't
 // matter.
 fn last_exposed(trail: Trail) -> List<PackageId> {
-  var last = Map<Name, PackageId>()
-  for _, shipment in trail.shipments {
-    if shipment.version.text.digest != trail.current?.text.digest {
-      last[shipment.delivery.customer] = shipment.delivery.package()
+  claim every customer: Name, first: Size {
+    (any package in result { package.customer == customer and package.number >= first })
+      == any _, shipment in trail.shipments {
+        shipment.delivery.customer == customer
+          and shipment.delivery.number >= first
+          and shipment.version.text.digest != trail.current?.text.digest
+      }
+  }
+
+  kept = trail.current?.text.digest
+  exposed = trail.shipments.values().filter(shipment => shipment.version.text.digest != kept)
+  last_of_each_customer(exposed.map(shipment => shipment.delivery.package()))
+}
+
+fn last_of_each_customer(packages: [PackageId]) -> List<PackageId> {
+  claim every last in result { packages.has(last) }
+  claim every package in packages {
+    any last in result {
+      last.customer == package.customer and last.number >= package.number
     }
   }
 
-  last.values()
+  var lasts = Map<Name, PackageId>()
+  for done, package in packages {
+    invariant every customer, last in lasts { last.customer == customer and packages.has(last) }
+    invariant every earlier in packages[..done] {
+      lasts.get(earlier.customer) is some(last) and last.number >= earlier.number
+    }
+
+    if lasts.get(package.customer) is some(last) and last.number > package.number { continue }
+    lasts[package.customer] = package
+  }
+
+  lasts.values()
 }
 
 spec fn is_erased_wording(history: [Entry], id: Name, wording: Wording) -> Bool {

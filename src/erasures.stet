@@ -1,8 +1,13 @@
 // What the history records of an erase, and what its erasures add up to.
+part accounting
+
 import bytes { Bytes }
 import ./documents { Digest, Name }
-import ./history { Entry, Event }
-import ./meaning { is_erased, is_recalled }
+import ./history { Entry, Event, Ledger }
+import ./meaning {
+  confirmed_number, exposures_are_true, is_erased, is_exposed, is_holder, is_recalled,
+  is_well_formed,
+}
 
 pub data PackageId { customer: Name, number: Size }
 
@@ -13,6 +18,10 @@ pub data Erasure {
   texts: Size,                // how many different ones it's the first to erase
   recalled: List<PackageId>,  // those that it's the first to recall, in the order they were cut
   exposed: List<PackageId>,   // each customer's last that leaves their copy with such a text
+}
+
+pub spec fn Erasure.exposes(self, customer: Name, first: Int) -> Bool {
+  any package in @exposed { package.customer == customer and package.number >= first }
 }
 
 // An erasure reaches only back from its position, so bytes that are published again are new.
@@ -29,35 +38,6 @@ pub type Erasures {
 }
 
 pub Erasures is Bytes
-
-pub spec fn Erasures.sum_up(self, history: [Entry]) -> Bool {
-  opaque
-
-  (every id: Name, position: Size, digest: Digest {
-    @has_text(id, position, digest) == is_erased(history, id, position, digest)
-  }) and every package: PackageId { @is_recalled(package) == is_recalled(history, package) }
-}
-
-// These are the earlier ones, with the event at the position `latest` taken in.
-pub spec fn Erasures.follow(self, earlier: Erasures, latest: Int, event: Event) -> Bool {
-  opaque
-
-  (every id: Name, position: Size, digest: Digest {
-    is_reached = event is :erased(erasure) and erasure.id == id and erasure.kept != digest
-    @has_text(id, position, digest)
-      == (earlier.has_text(id, position, digest) or (position < latest and is_reached))
-  })
-    and every package: PackageId {
-      @is_recalled(package)
-        == (earlier.is_recalled(package)
-          or (event is :erased(erasure) and erasure.recalled.has(package)))
-    }
-}
-
-pub proof fn erasures_keep_up(earlier: Erasures, later: Erasures, history: [Entry], entry: Entry) {
-  require earlier.sum_up(history), later.follow(earlier, history.size, entry.event)
-  claim later.sum_up(history + [entry])
-}
 
 pub fn Erasures.new() -> Erasures { Erasures {} }
 
@@ -76,8 +56,16 @@ pub fn Erasures.has_text(self, id: Name, position: Size, digest: Digest) -> Bool
 
 pub fn Erasures.is_recalled(self, package: PackageId) -> Bool { @recalled.has(package) }
 
-pub fn Erasures.add_hold(edit self, id: Name, package: PackageId) {
-  @holds.get_or_insert(package.customer, []).push(Hold { id, number: package.number })
+pub fn Erasures.add_holds(edit self, id: Name, packages: [PackageId]) {
+  claim every customer: Name, first: Size, other: Name {
+    is_added = other == id
+      and any package in packages { package.customer == customer and package.number >= first }
+    @has_hold(customer, first, other) == (is_added or (old self).has_hold(customer, first, other))
+  }
+
+  for package in packages {
+    @holds.get_or_insert(package.customer, []).push(Hold { id, number: package.number })
+  }
 }
 
 pub fn Erasures.clear_holds_before(edit self, confirmed: PackageId) {
@@ -88,6 +76,16 @@ pub fn Erasures.clear_holds_before(edit self, confirmed: PackageId) {
 
 // The documents of which the customer may still hold an erased text, in order of id.
 pub fn Erasures.held_by(self, customer: Name) -> List<Name> {
+  claim result.is_sorted()
+  claim every id: Name { result.has(id) == @has_hold(customer, 0, id) }
+  claim every history: List<Entry>, id: Name {
+    if @sum_up(history) and is_well_formed(history) {
+      result.has(id) == is_holder(history, customer, id)
+    }
+  } by {
+    holds_are_true(self, history, customer, id)
+  }
+
   holds = @holds.get(customer) else return []
   var ids = holds.map(hold => hold.id)
   ids.sort()

@@ -88,12 +88,16 @@ pub fn Ledger.account(self, customer: Name) -> read Account {
 }
 
 // It's 0 if the customer has confirmed no package.
-fn Ledger.confirmed_number(self, customer: Name) -> Size {
+pub fn Ledger.confirmed_number(self, customer: Name) -> Size {
   @accounts.get(customer)?.confirmed?.number else 0
 }
 
 // The customers who may still hold an erased text of the document.
 pub fn Ledger.holders_of(self, id: Name) -> List<Name> {
+  claim every customer: Name {
+    result.has(customer) == (@accounts.has(customer) and @erasures.has_hold(customer, 0, id))
+  }
+
   @accounts.keys().filter(customer => @erasures.held_by(customer).has(id))
 }
 
@@ -112,7 +116,7 @@ pub fn Ledger.record(edit self, entry: Entry) {
     @accounts.keys() == (old @accounts).keys() + (old self).newcomers(entry.event)
   }
 
-  claim if succeeds { @erasures.follow(old @erasures, old @size, entry.event) }
+  claim if succeeds { @erasures.follow(old self, entry.event) }
 
   @check_time(entry.at)
   match entry.event {
@@ -137,11 +141,8 @@ pub fn Ledger.record(edit self, entry: Entry) {
     }
     :erased(erasure) => {
       @erasures.add(@size, erasure)
-      for package in erasure.exposed {
-        if package.number >= @confirmed_number(package.customer) {
-          @erasures.add_hold(erasure.id, package)
-        }
-      }
+      uncleared = erasure.exposed.filter(last => last.number >= @confirmed_number(last.customer))
+      @erasures.add_holds(erasure.id, uncleared)
     }
   }
 

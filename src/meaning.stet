@@ -1,7 +1,7 @@
 // What a history means, in the plainest terms. Nothing here runs. These are the definitions that
 // the claims measure the code against, so they look at the whole history and take no short cuts.
 import ./documents { Digest, Name, Version }
-import ./erasures { PackageId }
+import ./erasures { Erasure, PackageId }
 import ./history { Delivery, Entry }
 import ./licenses { Entitlement, Grant }
 import ./plans { are_totals }
@@ -111,6 +111,50 @@ pub spec fn is_recalled(history: [Entry], package: PackageId) -> Bool {
   }
 }
 
+// It's 0 if the customer has confirmed no package.
+pub spec fn confirmed_number(history: [Entry], customer: Name) -> Size {
+  last_confirmed(history, customer)?.number else 0
+}
+
+spec fn seals_from(entry: Entry, customer: Name, first: Int) -> Bool {
+  entry.event is :sealed(delivery) and delivery.customer == customer and delivery.number >= first
+}
+
+// One of the customer's packages, from the number `first` on, leaves their copy with a text of the
+// document that was erased after it was cut.
+spec fn leaves_erased(history: [Entry], customer: Name, first: Int, id: Name) -> Bool {
+  any position, entry in history {
+    seals_from(entry, customer, first)
+      and version_left_by(history, position, id) is some(version)
+      and is_erased(history, id, position, version.text.digest)
+  }
+}
+
+pub spec fn is_holder(history: [Entry], customer: Name, id: Name) -> Bool {
+  leaves_erased(history, customer, confirmed_number(history, customer), id)
+}
+
+// The erasure spares the document's current text, and accounts for every package that leaves a copy
+// with another.
+pub spec fn is_true_erasure(earlier: [Entry], erasure: Erasure) -> Bool {
+  opaque
+
+  erasure.kept == version_after(earlier, erasure.id)?.text.digest
+    and every customer: Name, first: Size {
+      erasure.exposes(customer, first) == any position, entry in earlier {
+        seals_from(entry, customer, first)
+          and version_left_by(earlier, position, erasure.id) is some(version)
+          and version.text.digest != erasure.kept
+      }
+    }
+}
+
+pub spec fn is_exposed(history: [Entry], customer: Name, first: Int, id: Name) -> Bool {
+  any entry in history {
+    entry.event is :erased(erasure) and erasure.id == id and erasure.exposes(customer, first)
+  }
+}
+
 // The entry may come next after the earlier ones.
 pub spec fn follows(earlier: [Entry], entry: Entry) -> Bool {
   match entry.event {
@@ -127,7 +171,7 @@ pub spec fn follows(earlier: [Entry], entry: Entry) -> Bool {
       and delivery.entitlement.cutoff == entry.at
       and is_true_to(earlier, delivery)
     :confirmed(delivery) => any sealing in earlier { sealing.event == :sealed(delivery) }
-    :erased(erasure) => erasure.kept == version_after(earlier, erasure.id)?.text.digest
+    :erased(erasure) => is_true_erasure(earlier, erasure)
   }
 }
 
@@ -214,5 +258,19 @@ pub proof fn current_text_is_never_erased(
 
   if history.size > 0 {
     current_text_is_never_erased(history[..history.size - 1], id, position, digest)
+  }
+}
+
+// The packages that the erasures list are enough to tell who's a holder, whatever is confirmed.
+pub proof fn exposures_are_true(history: [Entry], customer: Name, first: Size, id: Name) {
+  require is_well_formed(history)
+  claim is_exposed(history, customer, first, id) == leaves_erased(history, customer, first, id)
+
+  if history.size > 0 {
+    earlier = history[..history.size - 1]
+    exposures_are_true(earlier, customer, first, id)
+    prove every position in 0..earlier.size {
+      version_left_by(history, position, id) == version_left_by(earlier, position, id)
+    }
   }
 }

@@ -255,12 +255,7 @@ pub fn Store.append(edit self, take entry: Entry) {
   prove every saved: List<Entry> {
     if (old self).is_sound(saved) { @head.ledger.sums_up(saved + @appended) }
   } by {
-    erasures_keep_up(
-      (old @head).ledger.erasures,
-      @head.ledger.erasures,
-      saved + old @appended,
-      entry,
-    )
+    erasures_keep_up((old @head).ledger, @head.ledger.erasures, saved + old @appended, entry)
   }
 
   @head.open.entries.push(entry)
