@@ -8,11 +8,13 @@ import ./documents { Digest, Name }
 import ./erasures { Erasure, PackageId, holds_are_true }
 import ./history { Entry }
 import ./instants { Instant }
-import ./meaning { is_erased, is_holder, is_recalled, is_true_erasure }
+import ./meaning {
+  is_erased, is_holder, is_recalled, is_true_erasure, version_after, version_left_by,
+}
 import ./problems { Refused }
 import ./store { Store, reads_agree }
 import ./texts
-import ./trails { Trail, Wording, is_wording }
+import ./trails { Trail, Wording, is_change, is_wording }
 
 pub data EraseReport is Json {
   id: Name,
@@ -60,11 +62,16 @@ fn plan(store: Store, trail: Trail) -> Erasure {
     if is_left_to_erase(store, trail, wording.position, digest) { doomed.add(digest) }
   }
 
+  var recalled = List<PackageId>()
+  for position, shipment in trail.shipments {
+    if must_recall(store, trail, position) { recalled.push(shipment.delivery.package()) }
+  }
+
   Erasure {
     id: trail.id,
     kept: trail.current?.text.digest,
     texts: doomed.size,
-    recalled: packages_to_recall(store, trail),
+    recalled,
     exposed: last_exposed(trail),
   }
 }
@@ -74,22 +81,37 @@ fn is_left_to_erase(store: Store, trail: Trail, position: Size, digest: Digest) 
     and not store.ledger().erasures.has_text(trail.id, position, digest)
 }
 
-fn packages_to_recall(store: Store, trail: Trail) -> List<PackageId> {
-  var recalled = List<PackageId>()
-  for position, shipment in trail.shipments {
-    package = shipment.delivery.package()
-    if is_left_to_erase(store, trail, position, shipment.version.text.digest)
-        and not store.ledger().erasures.is_recalled(package)
-        and (shipment.is_change or deliveries.is_full_copy(store, shipment.delivery)) {
-      recalled.push(package)
+// The package that's sealed at this position hasn't been recalled, and leaves a copy with a text
+// that's neither the document's current one nor erased yet.
+spec fn is_suspect(history: [Entry], position: Size, id: Name) -> Bool {
+  history.get(position)?.event is some(:sealed(delivery))
+    and not is_recalled(history, delivery.package())
+    and version_left_by(history, position, id) is some(version)
+    and version.text.digest != version_after(history, id)?.text.digest
+    and not is_erased(history, id, position, version.text.digest)
+}
+
+fn must_recall(store: Store, trail: Trail, position: Size) -> Bool {
+  // It recalls just the suspects, except for an update that leaves the document alone.
+  claim every history: List<Entry> {
+    if succeeds
+        and store.is_opened_on(history)
+        and trail.has_taken_in(history, history.size)
+        and history.get(position)?.event is some(:sealed(delivery)) {
+      is_spared = not is_change(history, position, trail.id)
+        and deliveries.is_full_copy(_, delivery) returned false
+      result == (is_suspect(history, position, trail.id) and not is_spared)
     }
   }
 
-  recalled
+  shipment = trail.shipments[position]
+  is_left_to_erase(store, trail, position, shipment.version.text.digest)
+    and not store.ledger().erasures.is_recalled(shipment.delivery.package())
+    and (shipment.is_change or deliveries.is_full_copy(store, shipment.delivery))
 }
 
-// A customer is a holder until they confirm a package after this one, so their earlier ones don't
-// matter.
+// Each customer's last package that leaves their copy with a text other than the current one.
+// They're a holder until they confirm a later package, so their earlier ones don't matter.
 fn last_exposed(trail: Trail) -> List<PackageId> {
   claim every customer: Name, first: Size {
     (any package in result { package.customer == customer and package.number >= first })

@@ -95,6 +95,17 @@ pub spec fn version_left_by(history: [Entry], position: Int, id: Name) -> Versio
   entitled_version(history[..position], delivery.entitlement, id)
 }
 
+// The same, for the package that the customer had last confirmed before this position.
+pub spec fn version_confirmed(
+  history: [Entry],
+  position: Size,
+  customer: Name,
+  id: Name,
+) -> Version? {
+  base = last_confirmed(history.first_items(position), customer) else return none
+  version_left_by(history, base.position, id)
+}
+
 // The text that the document had at this position has been erased since.
 pub spec fn is_erased(history: [Entry], id: Name, position: Int, digest: Digest) -> Bool {
   any later, entry in history {
@@ -273,4 +284,14 @@ pub proof fn exposures_are_true(history: [Entry], customer: Name, first: Size, i
       version_left_by(history, position, id) == version_left_by(earlier, position, id)
     }
   }
+}
+
+pub proof fn confirmations_look_back(history: [Entry]) {
+  require is_well_formed(history)
+  claim every position, entry in history {
+    (if entry.event is :sealed(delivery) { delivery.position == position })
+      and if entry.event is :confirmed(delivery) { delivery.position < position }
+  }
+
+  if history.size > 0 { confirmations_look_back(history[..history.size - 1]) }
 }

@@ -1,7 +1,9 @@
 // Follows one document through the history, to find where its texts have gone.
 import ./documents { Name, StoredText, Version }
 import ./history { Delivery, Entry }
-import ./meaning { version_after, version_left_by }
+import ./meaning {
+  confirmations_look_back, is_well_formed, version_after, version_confirmed, version_left_by,
+}
 import ./store { Store, reads_agree }
 
 // The text that the revision at this position left the document with.
@@ -28,10 +30,32 @@ pub spec fn is_wording(history: [Entry], id: Name, wording: Wording) -> Bool {
     and revision.after?.text == wording.text
 }
 
+// The package that's sealed at this position has to carry the document, even if it's an update.
+pub spec fn is_change(history: [Entry], position: Size, id: Name) -> Bool {
+  history.get(position)?.event is some(:sealed(delivery))
+    and version_left_by(history, position, id) is some(due)
+    and not (version_confirmed(history, position, delivery.customer, id) is some(held)
+      and held.reads_like(due))
+}
+
+spec fn Trail.knows_changes(self, history: [Entry], count: Size) -> Bool {
+  opaque
+
+  (every customer: Name {
+    @confirmed.get(customer) == version_confirmed(history, count, customer, @id)
+  })
+    and every position, shipment in @shipments {
+      shipment.is_change == is_change(history, position, @id)
+    }
+}
+
 // It's right for the history's first `count` entries.
 pub spec fn Trail.has_taken_in(self, history: [Entry], count: Int) -> Bool {
   0 <= count <= history.size
     and @current == version_after(history[..count], @id)
+    and (if is_well_formed(history) and Size.of(count) is some(size) {
+      @knows_changes(history, size)
+    })
     and (every wording: Wording {
       @wordings.has(wording) == (wording.position < count and is_wording(history, @id, wording))
     })
@@ -99,6 +123,8 @@ fn Trail.take_in(edit self, position: Size, entry: Entry) {
     if (old self).has_taken_in(history, position) and history.get(position) == entry {
       @has_taken_in(history, position + 1)
     }
+  } by {
+    if is_well_formed(history) { confirmations_look_back(history) }
   }
 
   match entry.event {
