@@ -277,13 +277,7 @@ pub proof fn exposures_are_true(history: [Entry], customer: Name, first: Size, i
   require is_well_formed(history)
   claim is_exposed(history, customer, first, id) == leaves_erased(history, customer, first, id)
 
-  if history.size > 0 {
-    earlier = history[..history.size - 1]
-    exposures_are_true(earlier, customer, first, id)
-    prove every position in 0..earlier.size {
-      version_left_by(history, position, id) == version_left_by(earlier, position, id)
-    }
-  }
+  if history.size > 0 { exposures_are_true(history[..history.size - 1], customer, first, id) }
 }
 
 pub proof fn confirmations_look_back(history: [Entry]) {

@@ -80,7 +80,6 @@ pub fn Trail.of(store: Store, id: Name) -> Trail {
 
   var trail = Trail { id }
   for number in 0..store.segment_count() {
-    invariant trail.id == id
     invariant every history: List<Entry> {
       if store.holds(history) and reads_agree(history) {
         trail.has_taken_in(history, store.boundary(history, number))
@@ -103,18 +102,7 @@ fn Trail.take_in_all(edit self, start: Size, entries: [Entry]) {
     }
   }
 
-  for offset, entry in entries {
-    invariant @id == old @id
-    invariant every history: List<Entry> {
-      if (old self).has_taken_in(history, start)
-          and start + entries.size <= history.size
-          and entries == history[start..start + entries.size] {
-        @has_taken_in(history, start + offset)
-      }
-    }
-
-    @take_in(start + offset, entry)
-  }
+  for offset, entry in entries { @take_in(start + offset, entry) }
 }
 
 fn Trail.take_in(edit self, position: Size, entry: Entry) {
