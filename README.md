@@ -36,6 +36,7 @@ END
 | `cut STORE CUSTOMER [--at TIME] [--full]` | Seals the customer's next package, and says how many segments it read |
 | `download STORE CUSTOMER NUMBER [-o FILE]` | Checks a package and copies it out |
 | `confirm STORE CUSTOMER NUMBER [--at TIME]` | Records that the customer has applied it |
+| `erase STORE ID [--at TIME]` | Destroys a document's old texts, recalls their packages, and says who may still hold them |
 | `status STORE`, `log STORE` | Print the customers, and the history |
 | `verify STORE` | Checks every file of the store |
 | `apply FOLDER PACKAGE` | Brings a customer's copy up to date |
@@ -62,14 +63,52 @@ A store's name goes in the header of each of its packages, under the seal, and i
 
 **A store can't tell that it was restored from a backup,** and gives the numbers of the packages cut since then to new ones. So each customer who has had a package since the backup has to apply a new full copy to a new folder: `cut --full`, `apply` and `confirm`. First append again whatever the backup lacks, or that copy will follow the old documents and licenses.
 
+## When a court orders a text erased
+
+Say that uksc-1, from the example above, has to be redacted. **First correct or withdraw it,** since an erase keeps the current text. Then erase:
+
+```sh
+./deliveries append store - <<'END'
+{"op":"publish","id":"uksc-1","court":"UKSC","subjects":["tax"],"decided":"2025-11-20","text":"Appeal [redacted].\n"}
+END
+./deliveries erase store uksc-1
+# {"id":"uksc-1","texts":1,"recalled":[{"customer":"acme","number":1}],"holders":["acme"]}
+
+./deliveries download store acme 1             # refused: it has been recalled
+./deliveries status store                      # acme's line ends with "holds_erased":["uksc-1"]
+
+./deliveries confirm store acme 2              # acme is still a holder: 2 left the old text alone
+./deliveries cut store acme
+./deliveries download store acme 3 -o 3.package
+./deliveries apply copy 3.package              # the customer runs this
+./deliveries confirm store acme 3              # now acme is cleared
+```
+
+- `texts` counts the different texts that this run erased: all that the document has had, except any with its current text's bytes. Other documents keep theirs, even identical ones.
+- `recalled` has the packages that this run recalled, which are those that add or replace the document with an erased text. They're deleted, and refused for good, but can still be confirmed. Later packages are just what they would have been.
+- `holders` has the customers whose last confirmed package, or any later one, leaves their copy with a text that was erased after it was cut. If they've confirmed none, all of their packages count. Send each of them a new package, and confirm it.
+
+**If an erase doesn't report, run it again.** It may have been recorded, with its packages refused and `verify` passing, and still have files to destroy. The second run destroys them, and reports no texts or packages, which `log` has. An erase needs room for a copy of each file of texts that it changes, one at a time.
+
+If the order is lifted, publish the text again. It's a new text, and the erase stands.
+
+**What's out of reach:**
+- Backups and snapshots. Restoring one brings the texts back, so correct the document and erase it again there.
+- Packages that were downloaded, or were already being downloaded, such as 1.package here, and customers' copies. A customer who has been cleared may still have kept an old package, so pass the order on.
+- Disk space that has been freed, which may hold the old bytes until it's used again.
+- Files that you put in the store's folder yourself.
+
+The history also keeps the document's id, classifications, sizes and checksums, so keep names out of ids.
+
 ## How it works
 
-- **The store.** `head` has the customers, the open segment and a summary of each closed one, and replacing it commits a command. The files in `segments/`, `texts/` and `packages/` never change once they're committed.
+- **The store.** `head` has the customers, the open segment and a summary of each closed one, and replacing it commits a command. The files in `segments/` never change once they're committed, and only an erase changes those in `texts/` and `packages/`.
 - **A cut** skips a segment written since the last confirmed delivery if its summary of courts, subjects and dates is outside both the old license and the new. It skips an older one if the summary shows that the two agree about all of it, delays included. So more is skipped when related documents are appended together.
 - **A package** is a line of JSON for its header, one for each change in order of id, and one for its seal, which is the SHA-256 of all that comes before. After an addition or a replacement come `size` bytes of text and a newline.
+- **An erase** commits its entry first. Then it deletes the recalled packages and whatever killed commands left behind, and replaces each file of texts with one that has zeros where the erased ones were. A `download` or `verify` that it overtakes starts again.
 - **A copy** is one file, which `apply` rewrites and `show` reads through, so both take time in proportion to the copy.
 
-With a million documents and 2 GB of text, the import took 7 s and a full copy 8 s and 900 MB of memory. An update of 1,000 documents was cut in 0.01 s, and applying any package to that copy took 6 to 8 s.
+With a million documents and 2 GB of text, the import took 7 s and a full copy 8 s and 900 MB of memory. An update of 1,000 documents was cut in 0.01 s, and applying any package to that copy took 6 to 8 s. With 300,000 documents, 600 MB of text and 6,000 packages, an erase took 1 s.
 
 ## What's proved
 
@@ -92,6 +131,12 @@ The claims are measured against src/meaning.stet, which says what a history mean
 
 **A download** sends nothing until the file has been found to have the seal that the history records for that customer and number. No two of a customer's packages have the same number.
 
+**An erase**
+- The texts that it picks to destroy are exactly that document's texts that a committed erasure has reached. No erasure reaches a text that the document has had ever since. Within each piece of a file, it puts zeros in their places and changes no other byte.
+- It decides to recall a package just when that leaves a copy with a text that's now being erased, and hasn't been recalled already, unless its header says that it's an update and the document is unchanged since its base. A download never opens a package that the head it read has recalled.
+- The holders that it reports, and the documents that are worked out for a customer's line in `status`, are exactly those that the rule above gives, whatever has been confirmed or published since.
+- It prints its report only after the step that destroys has succeeded. No other command removes a committed file.
+
 **Applying a package**
 - The check that `apply` makes lets in exactly these: a full copy for an empty folder, and a later package with the same store's name and customer that's a full copy or starts from the copy's last one. The copy is written only after that check, by one save.
 - A copy never takes a package from a store with another name. The check gives that reason before any other, and nothing is saved.
@@ -99,16 +144,17 @@ The claims are measured against src/meaning.stet, which says what a history mean
 
 ## Where the proofs stop
 
-- **At the store's files.** The claims about the history, a cut's plan and a download suppose that the head, a segment and an index read back as what the last commit stood for. Saving them and finding them again is only tested.
+- **At the store's files.** The claims about the history, a cut's plan, a download and an erase suppose that the head, a segment and an index read back as what the last commit stood for. Saving them and finding them again is only tested.
 - **At a package's bytes.** A cut is proved as far as its plan, and `apply` from the records that it has parsed to the documents that it writes out. Writing and parsing those, the texts and the seal are only tested. So are checking a seal, that a download sends the bytes that were checked, and that a record takes up the size that was worked out. So it's a test, and no single proof, that follows a document from `append` to a customer's copy.
 - **At what a command is asked for.** It's only tested that an instruction records the change that it describes, that `confirm` records anything, and that a valid command succeeds.
+- **At what an erase does to the files.** It's only tested that no file has the texts afterward, that two texts never share a place in a file, and that it tells leftovers from committed files. So are counting the texts, which decides whether anything is recorded, reading a package's header, listing the packages that it has decided to recall, and printing `status`.
 - **At relevance.** A segment that mixes courts and subjects may be read and turn out to have nothing for the customer.
 
 ## What's only tested, or checked as it runs
 
-- **Tested against a plain model,** byte for byte, on random histories: each package, repeated downloads, and that an applied package leaves exactly the licensed documents. The histories have ids and names with quotes, control characters and letters outside ASCII, texts that look like a package's own lines, and cutoffs at the end of a delay or a second before it.
-- **Tested by simulation:** kills, power cuts and failing disks during each command that writes, and pairs of them at once. Also a power cut after each command that only reads, and a file that's written over while it's being read.
-- **Tested by example:** damaged and forged files, a store and a copy from before there were names, the way out after a restored backup, two ids with the same hash, and a collection of 100,000 documents.
-- **Checked on every read:** the SHA-256 of the head, a segment, an index, a text, a package or a copy. A package or a copy is checked whole, and then again as each block is used, so a command stops if the file changes under it. `apply` also checks that records are in order, and the number of documents that it leaves.
+- **Tested against a plain model,** byte for byte, on random histories: each package, repeated downloads, and that an applied package leaves exactly the licensed documents. The histories have ids and names with quotes, control characters and letters outside ASCII, texts that look like a package's own lines, and cutoffs at the end of a delay or a second before it. With erases among them, the model also gives each report, each holder, every later package and what's left in the files.
+- **Tested by simulation:** kills, power cuts and failing disks during each command that writes, and pairs of them at once. Also a power cut after each command that only reads, a file that's written over while it's being read, a `download` or `verify` during an erase, and an erase after a command that was interrupted.
+- **Tested by example:** damaged and forged files, a store and a copy from before there were names, a store from before there were erases, the way out after a restored backup, two ids with the same hash, a collection of 100,000 documents, and an erase among 300,000.
+- **Checked on every read:** the SHA-256 of the head, a segment, an index, a text, a package or a copy. A package or a copy is checked whole, and then again as each block is used, so a command stops if the file changes under it. `apply` also checks that records are in order, and the number of documents that it leaves. The exception is `erase`, which reads only a package's header, and copies the texts that stay without checking them.
 
 NOTES.md has the finer rules.

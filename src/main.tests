@@ -631,6 +631,7 @@ test "a full copy wins by one byte, and an update wins a tie" with scenarios {
 }
 
 // Every command that writes, on a store and a copy that are both in the middle of a delivery.
+// erasing.tests does the same for `erase`.
 table Writer   | arguments: Str {
   append       | "append s batch --at 2026-02-01"
   cut          | "cut s ann --at 2026-02-01"

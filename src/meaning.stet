@@ -277,7 +277,9 @@ pub proof fn exposures_are_true(history: [Entry], customer: Name, first: Size, i
   require is_well_formed(history)
   claim is_exposed(history, customer, first, id) == leaves_erased(history, customer, first, id)
 
-  if history.size > 0 { exposures_are_true(history[..history.size - 1], customer, first, id) }
+  if history.size > 0 {
+    exposures_are_true(history[..history.size - 1], customer, first, id)
+  }
 }
 
 pub proof fn confirmations_look_back(history: [Entry]) {

@@ -50,7 +50,8 @@ expect_exit 3 apply copy missing
 # Output that's lost to a full disk is a failure to write, whichever command it came from.
 if [ -w /dev/full ]; then
   for command in 'append store -' 'cut store acme' 'download store acme 1' 'status store' \
-      'log store' 'verify store' 'apply copy second' 'receipt copy' 'list copy' 'show copy new'; do
+      'erase store old' 'log store' 'verify store' \
+      'apply copy second' 'receipt copy' 'list copy' 'show copy new'; do
     code=0
     "$PROGRAM" $command < /dev/null > /dev/full 2> err || code=$?
     [ "$code $(cat err)" = '3 deliveries: standard output: the disk is full' ] ||
