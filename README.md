@@ -135,7 +135,7 @@ The claims are measured against src/meaning.stet, which says what a history mean
 - The texts that it picks to destroy are exactly that document's texts that a committed erasure has reached. No erasure reaches a text that the document has had ever since. Within each piece of a file, it puts zeros in their places and changes no other byte.
 - It decides to recall a package just when that leaves a copy with a text that's now being erased, and hasn't been recalled already, unless its header says that it's an update and the document is unchanged since its base. A download never opens a package that the head it read has recalled.
 - The holders that it reports, and the documents that are worked out for a customer's line in `status`, are exactly those that the rule above gives, whatever has been confirmed or published since.
-- It prints its report only after the step that destroys has succeeded. No other command removes a committed file.
+- It prints its report only after the step that destroys has succeeded.
 
 **Applying a package**
 - The check that `apply` makes lets in exactly these: a full copy for an empty folder, and a later package with the same store's name and customer that's a full copy or starts from the copy's last one. The copy is written only after that check, by one save.
