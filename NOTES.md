@@ -1,7 +1,7 @@
 # Notes
 
 ## Open questions
-- Should `erase` recall a package that it can't read? Only a package's header tells a full copy from an update that leaves the document alone. If that header is missing or damaged, `erase` names the file, exits with 3 and does nothing until the file is restored, since a recall is for good.
+None.
 
 ## Rules that must always hold
 1. After I apply a package, I hold exactly the documents that my license allows at its cutoff, in their latest form, including those that became mine without being edited.
@@ -16,6 +16,8 @@
 10. Once an erase has reported, the store neither keeps nor hands out what it erased, even after a power cut.
 11. An erase never harms a current text, another document or a package that it didn't recall, and never changes a later package.
 12. Every customer who may still hold an erased text is shown to me.
+13. A confirmation goes back only when I give `--back`.
+14. After it has, the next package applies to a copy at the package that I named, and leaves exactly the licensed documents.
 
 ## Other rules
 - Ids and the names of courts, subjects, customers and stores are compared exactly, and can't be empty.
@@ -32,16 +34,19 @@
 - Every cut seals a new package, even if nothing has changed. An update wins a tie in size.
 - A seal is a SHA-256, and no signature. A package isn't encrypted either, so it has to travel by a channel that the customer trusts.
 - An old package can still be downloaded after a withdrawal or a smaller license. It's judged by the license at its own cutoff.
-- Packages can be left unconfirmed or skipped, but a confirmation never goes back to an earlier one. It's taken on trust.
-- An update applies only to a copy whose last package is the one that it starts from. If a confirmation was lost, confirm the package that `receipt` names, and cut again. If the copy is behind the last confirmation, apply the packages that it missed, or `cut --full`.
+- Packages can be left unconfirmed or skipped. A confirmation is taken on trust, with or without `--back`.
+- A confirmation can go back to a recalled package, which stays recalled.
+- Going back makes a customer a holder if that package, or any later one, leaves their copy with an erased text. That's so even if they had been cleared, or the erase never listed them.
+- An update applies only to a copy whose last package is the one that it starts from. If a confirmation was lost, confirm the package that `receipt` names, and cut again. If the copy is behind the last confirmation, apply the packages that it missed, or confirm its last one with `--back` and cut again.
 - A full copy applies to an empty folder, or to any earlier copy with the same store's and customer's names. To replace a lost or damaged copy, `cut --full` and apply it to a new folder.
 - A sound package from another store is refused for that reason, whatever else is wrong with it. A store with no name can't be given one later.
-- Applying a copy's last package again, or repeating the last confirmation, succeeds and changes nothing.
+- Applying a copy's last package again, or repeating the last confirmation with or without `--back`, succeeds and changes nothing. Such a repeat may be dated before the history's latest entry, but not in the future.
 - `apply` needs its package in a file, and not a pipe. `download -o` replaces any file outside its own store.
 - A command prints its report after it has made its change, so the change stands even if the report can't be written. If that was an `append`, only `status` and `log` show the customers that it made.
 - A store can't tell that it was restored from a backup, so `verify` passes, and it reuses the numbers of the packages cut since. Each customer who has had one of those applies a new full copy to a new folder.
 - Only `erase` deletes from a store. Without one, withdrawn texts and old packages stay.
 - An erase counts a text once, however often the document had it. An empty text counts too.
+- If only a package's header can tell a full copy from an update that leaves the document alone, an erase recalls the package when its file is missing, or doesn't start with a header for that customer and number. Putting the file back doesn't undo that. Any other failure to read it stops the erase with exit code 3, before anything is recorded.
 - An erase with nothing left to erase may be dated before the history's latest entry, so the same command can finish an interrupted one. It still can't be in the future.
 - An erase that succeeds removes every text file and package that a killed command left uncommitted, whichever documents they have. It leaves alone a file that someone else put in the store's folder.
 - Publishing an erased text again clears no holder. Confirming a package that was cut after the erase does, even if it leaves them with the same bytes.
