@@ -86,6 +86,7 @@ END
 
 - `texts` counts the different texts that this run erased: all that the document has had, except any with its current text's bytes. Other documents keep theirs, even identical ones.
 - `recalled` has the packages that this run recalled, which are those that add or replace the document with an erased text. They're deleted, and refused for good, but can still be confirmed. Later packages are just what they would have been.
+- A package is also recalled if its file is lost or its header is damaged, and only the header could show that it has no erased text. Any other failure to read that header stops the erase with exit code 3, before it has done anything.
 - `holders` has the customers whose last confirmed package, or any later one, leaves their copy with a text that was erased after it was cut. If they've confirmed none, all of their packages count. Send each of them a new package, and confirm it.
 
 **If an erase doesn't report, run it again.** It may have been recorded, with its packages refused and `verify` passing, and still have files to destroy. The second run destroys them, and reports no texts or packages, which `log` has. An erase needs room for a copy of each file of texts that it changes, one at a time.

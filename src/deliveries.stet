@@ -12,7 +12,7 @@ import ./meaning {
 }
 import ./packages { Base, Header, Seal, SealedFile }
 import ./plans { Plan, are_totals, full_copy_size, total }
-import ./problems { Damaged, Refused }
+import ./problems { Refused }
 import ./store as stores { Store, reads_agree }
 import ./summaries { are_beside_the_point }
 import ./texts { TextReader }
@@ -327,15 +327,13 @@ pub fn remove_package(store: Store, delivery: Delivery) {
 }
 
 // The history doesn't say which kind a package is. This reads just its header, since checking the
-// seal of every full copy would take minutes.
-pub fn is_full_copy(store: Store, delivery: Delivery) -> Bool {
+// seal of every full copy would take minutes. If that's missing or damaged, it could be either.
+pub fn may_be_full_copy(store: Store, delivery: Delivery) -> Bool {
   path = package_path(store, delivery.file)
-  var input = io.reader(path)
-  damage = Damaged { file: "{path}", reason: "its header isn't the one that was sealed" }
-  line = input.read_line() else fail damage
-  header = json.decode_strict<Header>(line) catch _ { fail damage }
-  if header.customer != delivery.customer or header.number != delivery.number { fail damage }
-  header.base is none
+  var input = io.reader(path) catch io.Error { reason: :missing, .. } { return true }
+  line = input.read_line() else return true
+  header = json.decode_strict<Header>(line) catch _ { return true }
+  header.customer != delivery.customer or header.number != delivery.number or header.base is none
 }
 
 // Writes to standard output if `out` is none.

@@ -92,14 +92,14 @@ spec fn is_suspect(history: [Entry], position: Size, id: Name) -> Bool {
 }
 
 fn must_recall(store: Store, trail: Trail, position: Size) -> Bool {
-  // It recalls just the suspects, except for an update that leaves the document alone.
+  // It recalls just the suspects, except for a known update that leaves the document alone.
   claim every history: List<Entry> {
     if succeeds
         and store.is_opened_on(history)
         and trail.has_taken_in(history, history.size)
         and history.get(position)?.event is some(:sealed(delivery)) {
       is_spared = not is_change(history, position, trail.id)
-        and deliveries.is_full_copy(_, delivery) returned false
+        and deliveries.may_be_full_copy(_, delivery) returned false
       result == (is_suspect(history, position, trail.id) and not is_spared)
     }
   }
@@ -107,7 +107,7 @@ fn must_recall(store: Store, trail: Trail, position: Size) -> Bool {
   shipment = trail.shipments[position]
   is_left_to_erase(store, trail, position, shipment.version.text.digest)
     and not store.ledger().erasures.is_recalled(shipment.delivery.package())
-    and (shipment.is_change or deliveries.is_full_copy(store, shipment.delivery))
+    and (shipment.is_change or deliveries.may_be_full_copy(store, shipment.delivery))
 }
 
 // Each customer's last package that leaves their copy with a text other than the current one.

@@ -200,20 +200,83 @@ test "a package that was recalled for one document isn't recalled again for anot
   })
 }
 
-test "an erase does nothing if it can't tell what a package carries" with scenarios {
-  file = "s/packages/00000001"
+const update_file = "s/packages/00000001"
+
+// Only its header shows that Ann's second package doesn't have the judgment's old text.
+fn with_empty_update(scene: fn()) {
   with_judgment(() => {
     seal("ann", "full +3 ~0 -0")
     confirm("ann 1")
     seal("ann", "update +0 ~0 -0")
     redact()
-    (full, update) = (output_of("download s ann 1"), output_of("download s ann 2"))
-    for wrong in ["", update.replace("base", "case"), full] {
-      write_file(file, wrong)
-      expect run_command("erase s fam") == damage(file, "its header isn't the one that was sealed")
+    scene()
+  })
+}
+
+type Loss =
+  | removed
+  | emptied
+  | cut_short
+  | zeroed
+  | not_text
+  | misspelled
+  | swapped
+  | renumbered
+  | misaddressed
+
+test "an erase recalls a package if it can't tell what that carries" with scenarios {
+  with_empty_update(() => {
+    update = output_of("download s ann 2")
+    match each(Loss.all) {
+      :removed => remove_file(update_file)
+      :emptied => write_file(update_file, "")
+      :cut_short => write_file(update_file, update.first_bytes(100))
+      :zeroed => write_file(update_file, List.filled(update.size, u8(0)))
+      :not_text => write_file(update_file, List.filled(update.size, u8(255)))
+      :misspelled => write_file(update_file, update.replace("base", "case"))
+      :swapped => write_file(update_file, output_of("download s ann 1"))
+      :renumbered => write_file(update_file, update.replace(`"number":2`, `"number":3`))
+      :misaddressed => write_file(update_file, update.replace("ann", "bo"))
     }
 
-    write_file(file, update)
+    expect recalled() == ["ann 1", "ann 2"]
+    expect count_files_containing("NAME") == 0
+    expect scenarios.read_file_bytes(update_file) is none
+    expect output_of("verify s") == `{"entries":10,"texts":3,"packages":0}` + "\n"
+
+    write_file(update_file, update)
+    expect run_command("download s ann 2") == refusal(`package 2 of "ann" has been recalled`)
+  })
+}
+
+test "a lost package isn't recalled if the history shows that it has no erased text"
+    with scenarios {
+  with_empty_update(() => {
+    seal("ann", "update +0 ~1 -0")
+    for number in 0..3 { remove_file("s/packages/{number.zero_pad(8)}") }
+    expect recalled() == ["ann 1", "ann 2"]
+    expect count_files_containing("NAME") == 0
+  })
+}
+
+test "an update isn't recalled for damage that comes after its header" with scenarios {
+  with_empty_update(() => {
+    write_file(update_file, "{output_of("download s ann 2").lines()[0]}\n###")
+    expect recalled() == ["ann 1"]
+  })
+}
+
+test "an erase does nothing if a header that it needs is there but can't be read" with scenarios {
+  with_empty_update(() => {
+    before = output_of("verify s")
+    scenarios.main_host().edit_disk(disk => { disk.denied = [update_file] })
+    expect run_command("erase s fam") == scenarios.CommandResult {
+      exit_code: 3,
+      stderr: "deliveries: {update_file}: access is denied\n",
+    }
+
+    scenarios.main_host().edit_disk(disk => { disk.denied = [] })
+    expect output_of("verify s") == before
     expect recalled() == ["ann 1"]
   })
 }

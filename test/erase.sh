@@ -34,3 +34,15 @@ if grep -rlF '(150000)' store; then exit 1; fi
 "$PROGRAM" download store acme 2 | cmp - spared
 "$PROGRAM" verify store | grep -F '"texts":300000,"packages":1}'
 "$PROGRAM" cut store acme | grep -F '"update","added":0,"replaced":1,"removed":0,"segments_read":1,'
+
+# A package that can't be read stops an erase, but one that's lost doesn't, even with its folder.
+publish case-7 'The child is to stay.' | "$PROGRAM" append store -
+rm store/packages/00000001
+mkdir store/packages/00000001
+code=0
+"$PROGRAM" erase store case-7 || code=$?
+[ "$code" -eq 3 ]
+rm -r store/packages
+"$PROGRAM" erase store case-7 |
+  grep -F '"texts":1,"recalled":[{"customer":"acme","number":2},{"customer":"acme","number":3}]'
+if grep -rlF '(7)' store/texts; then exit 1; fi
