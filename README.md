@@ -35,7 +35,7 @@ END
 | `append STORE FILE [--at TIME]` | Adds all of a file's instructions, or none. `-` is standard input |
 | `cut STORE CUSTOMER [--at TIME] [--full]` | Seals the customer's next package, and says how many segments it read |
 | `download STORE CUSTOMER NUMBER [-o FILE]` | Checks a package and copies it out |
-| `confirm STORE CUSTOMER NUMBER [--at TIME]` | Records that the customer has applied it |
+| `confirm STORE CUSTOMER NUMBER [--back] [--at TIME]` | Records that the customer has applied it. Going back to an earlier package takes `--back` |
 | `erase STORE ID [--at TIME]` | Destroys a document's old texts, recalls their packages, and says who may still hold them |
 | `status STORE`, `log STORE` | Print the customers, and the history |
 | `verify STORE` | Checks every file of the store |

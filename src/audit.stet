@@ -36,7 +36,7 @@ pub fn verify(store: Store) -> Checked {
       _ = deliveries.open_package(store, delivery)
       checked.packages += 1
     }
-    :licensed(_) | :confirmed(_) | :erased(_) => {}
+    :licensed(_) | :confirmed(_) | :reversed(_) | :erased(_) => {}
   })
 
   checked

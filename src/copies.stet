@@ -52,7 +52,7 @@ fn misfit(header: Header, held: Receipt?) -> Misfit? {
     if header.base is none or header.base?.seal == last.seal { result is none }
   }
 
-  // An update's base has been confirmed, so confirming the copy's last package helps only if
+  // An update's base has been confirmed, so the copy is told to confirm its last package only if
   // that's a later one.
   claim if result is some(:other_base) {
     held is some(last) and header.base is some(base) and base.number < last.number
@@ -82,7 +82,7 @@ fn OpenCopy.find(folder: Path) -> OpenCopy? {
   }
 
   // The run that wrote this copy may have died before it was durable. A power cut mustn't undo a
-  // receipt that we go on to report, since the publisher can't take back its confirmation.
+  // receipt that we go on to report, since the publisher will cut updates from it.
   io.sync(folder)
 
   receipt = reader.read_line<Receipt>()

@@ -3,7 +3,7 @@ import io
 import json { Json }
 import ./comparison { Change, Comparison, Span, are_exact, are_licensed, skipping_changes_nothing }
 import ./documents { Name }
-import ./history { Delivery, Entry, Holdings }
+import ./history { Delivery, Entry, Event, Holdings, Reversal }
 import ./instants { Instant }
 import ./licenses { Entitlement }
 import ./meaning {
@@ -298,10 +298,11 @@ fn find(store: Store, customer: Name, number: Size) -> Delivery {
 }
 
 // Records that the customer has applied the package, so that later cuts start from it.
-pub fn confirm(edit store: Store, customer: Name, number: Size, at: Instant) {
+pub fn confirm(edit store: Store, customer: Name, number: Size, at: Instant, goes_back: Bool) {
   // Only the package that's named is confirmed, and only if it was sealed.
   claim before Store.append(_, entry) {
-    entry.event is :confirmed(delivery) and is_the_package(delivery, old store, customer, number)
+    entry.event is :confirmed(delivery) | :reversed(Reversal { delivery, .. })
+      and is_the_package(delivery, old store, customer, number)
   }
 
   claim every saved: List<Entry> {
@@ -309,7 +310,9 @@ pub fn confirm(edit store: Store, customer: Name, number: Size, at: Instant) {
   }
 
   if store.ledger().account(customer).confirmed?.number == number { return }
-  store.append(Entry { at, event: :confirmed(find(store, customer, number)) })
+  delivery = find(store, customer, number)
+  event: Event = if goes_back { :reversed(Reversal { delivery }) } else { :confirmed(delivery) }
+  store.append(Entry { at, event })
 }
 
 // Fails unless the file has exactly the bytes that were sealed.

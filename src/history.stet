@@ -29,12 +29,16 @@ pub data Delivery {
 
 pub fn Delivery.package(self) -> PackageId { PackageId { customer: @customer, number: @number } }
 
+// Makes an earlier package the customer's last confirmed one.
+pub data Reversal { delivery: Delivery }
+
 pub type Event =
   | revised(Revision)
   | licensed(License)
   | sealed(Delivery)
   | confirmed(Delivery)
   | erased(Erasure)
+  | reversed(Reversal)
 
 pub data Entry { at: Instant, event: Event }
 
@@ -133,11 +137,23 @@ pub fn Ledger.record(edit self, entry: Entry) {
     :confirmed(delivery) => {
       edit account = @accounts.get(delivery.customer) else fail no_customer(delivery.customer)
       if account.confirmed is some(last) and last.number >= delivery.number {
-        fail Refused { reason: "package {last.number} has already been confirmed" }
+        fail Refused {
+          reason: "package {last.number} has already been confirmed. To go back to an earlier one, give --back",
+        }
       }
 
       account.confirmed = delivery
       @erasures.clear_holds_before(delivery.package())
+    }
+    :reversed(Reversal { delivery }) => {
+      edit account = @accounts.get(delivery.customer) else fail no_customer(delivery.customer)
+      last = account.confirmed?.number
+        else fail Refused { reason: "{json.quote(delivery.customer)} has confirmed no package" }
+      if delivery.number >= last {
+        fail Refused { reason: "can't go back from package {last} to package {delivery.number}" }
+      }
+
+      account.confirmed = delivery
     }
     :erased(erasure) => {
       @erasures.add(@size, erasure)

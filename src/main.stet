@@ -58,7 +58,7 @@ type Command =
   | append(store: cli.File, file: cli.FileOrDash, Dated)  // add documents and licenses
   | cut(store: cli.File, customer: Name, Cut)  // seal a customer's next package
   | download(store: cli.File, customer: Name, number: Size, Download)  // copy a package out
-  | confirm(store: cli.File, customer: Name, number: Size, Dated)  // record that one was applied
+  | confirm(store: cli.File, customer: Name, number: Size, Confirm)  // record that one was applied
   | erase(store: cli.File, id: Name, Dated)  // destroy a document's old texts
   | status(store: cli.File)  // print each customer's state
   | log(store: cli.File)  // print the history
@@ -82,6 +82,11 @@ data Cut {
   full: Bool,    // make a full copy even if an update is smaller
 }
 
+data Confirm {
+  at: Instant?,  // when it happened, if not now
+  back: Bool,    // go back to a package before the last confirmed one
+}
+
 data Download {
   out: cli.File?,  // where to write it, if not to standard output
 }
@@ -89,6 +94,7 @@ data Download {
 Command is cli.Cli
 Init is cli.Cli { name as "--name NAME" }
 Cut is cli.Cli { at as "--at TIME" }
+Confirm is cli.Cli { at as "--at TIME" }
 Download is cli.Cli { out as "-o --out FILE" }
 Dated is cli.Cli { at as "--at TIME" }
 
@@ -119,7 +125,7 @@ fn run(command: Command) {
       deliveries.download(folder.path(), customer, number, options.out?.path())
     }
     :confirm(folder, customer, number, options) => stores.change(folder.path(), (edit store) => {
-      deliveries.confirm(edit store, customer, number, effective_time(options.at))
+      deliveries.confirm(edit store, customer, number, effective_time(options.at), options.back)
     })
     :erase(folder, id, options) => {
       erased = stores.change(folder.path(), (edit store) => {

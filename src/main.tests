@@ -481,13 +481,14 @@ test "a cut works without the segments that don't bear on it" with scenarios {
   })
 }
 
-test "a confirmation can be repeated, but can't go back" with scenarios {
+test "a confirmation can be repeated, but can't go back without --back" with scenarios {
   with_first_delivery(() => {
     perform("cut s ann")
     perform("confirm s ann 2")
     perform("confirm s ann 2")
     expect output_of("log s").count(`"event":"confirmed"`) == 2
-    expect run_command("confirm s ann 1") == refusal("package 2 has already been confirmed")
+    expect run_command("confirm s ann 1")
+      == refusal("package 2 has already been confirmed. To go back to an earlier one, give --back")
     expect run_command("confirm s ann 3") == refusal(`"ann" has no package 3`)
     expect output_of("status s").lines() == [
       `{"customer":"ann","packages":2,"confirmed":2,"grants":[{"courts":["high"],"subjects":"all","delay_days":0}]}`,

@@ -2,7 +2,7 @@
 // the claims measure the code against, so they look at the whole history and take no short cuts.
 import ./documents { Digest, Name, Version }
 import ./erasures { Erasure, PackageId }
-import ./history { Delivery, Entry }
+import ./history { Delivery, Entry, Reversal }
 import ./licenses { Entitlement, Grant }
 import ./plans { are_totals }
 
@@ -53,7 +53,11 @@ pub spec fn license_in(history: [Entry], customer: Name) -> List<Grant> {
 
 pub spec fn last_confirmed(history: [Entry], customer: Name) -> Delivery? {
   last = history.last() else return none
-  if last.event is :confirmed(delivery) and delivery.customer == customer { return delivery }
+  if last.event is :confirmed(delivery) | :reversed(Reversal { delivery, .. })
+      and delivery.customer == customer {
+    return delivery
+  }
+
   last_confirmed(history[..history.size - 1], customer)
 }
 
@@ -181,7 +185,9 @@ pub spec fn follows(earlier: [Entry], entry: Entry) -> Bool {
       and delivery.file == package_count(earlier)
       and delivery.entitlement.cutoff == entry.at
       and is_true_to(earlier, delivery)
-    :confirmed(delivery) => any sealing in earlier { sealing.event == :sealed(delivery) }
+    :confirmed(delivery) | :reversed(Reversal { delivery, .. }) => any sealing in earlier {
+      sealing.event == :sealed(delivery)
+    }
     :erased(erasure) => is_true_erasure(earlier, erasure)
   }
 }
@@ -227,7 +233,8 @@ pub proof fn confirmed_is_true(history: [Entry], customer: Name) {
   if history.size > 0 {
     earlier = history[..history.size - 1]
     confirmed_is_true(earlier, customer)
-    if history[history.size - 1].event is :confirmed(delivery) {
+    if history[history.size - 1].event is :confirmed(delivery)
+        | :reversed(Reversal { delivery, .. }) {
       prove every position, sealing in earlier {
         if sealing.event == :sealed(delivery) { is_true_to(earlier, delivery) }
       }
@@ -286,7 +293,9 @@ pub proof fn confirmations_look_back(history: [Entry]) {
   require is_well_formed(history)
   claim every position, entry in history {
     (if entry.event is :sealed(delivery) { delivery.position == position })
-      and if entry.event is :confirmed(delivery) { delivery.position < position }
+      and if entry.event is :confirmed(delivery) | :reversed(Reversal { delivery, .. }) {
+        delivery.position < position
+      }
   }
 
   if history.size > 0 { confirmations_look_back(history[..history.size - 1]) }

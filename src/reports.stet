@@ -3,7 +3,7 @@ import format { Flat }
 import json { Json }
 import ./documents { Classification, Name, Revision }
 import ./erasures { Erasures, PackageId }
-import ./history { Account, Delivery, Entry, License }
+import ./history { Account, Delivery, Entry, License, Reversal }
 import ./instants { Instant }
 import ./licenses { Grant }
 import ./packages { Seal }
@@ -31,7 +31,8 @@ pub fn logged(position: Size, entry: Entry) -> LoggedEntry {
     :revised(revision) => logged_revision(revision)
     :licensed(license) => :licensed(license)
     :sealed(delivery) => :sealed(logged_delivery(delivery))
-    :confirmed(delivery) => :confirmed(logged_delivery(delivery))
+    :confirmed(delivery) | :reversed(Reversal { delivery, .. }) =>
+      :confirmed(logged_delivery(delivery))
     :erased(erasure) =>
       :erased(LoggedErasure { id: erasure.id, texts: erasure.texts, recalled: erasure.recalled })
   }

@@ -1,6 +1,6 @@
 // Follows one document through the history, to find where its texts have gone.
 import ./documents { Name, StoredText, Version }
-import ./history { Delivery, Entry }
+import ./history { Delivery, Entry, Reversal }
 import ./meaning {
   confirmations_look_back, is_well_formed, version_after, version_confirmed, version_left_by,
 }
@@ -124,7 +124,9 @@ fn Trail.take_in(edit self, position: Size, entry: Entry) {
       is_held = @confirmed.get(delivery.customer) is some(held) and held.reads_like(version)
       @shipments[position] = Shipment { delivery, version, is_change: not is_held }
     }
-    :confirmed(delivery) => if @shipments.get(delivery.position) is some(shipment) {
+    :confirmed(delivery) | :reversed(Reversal { delivery, .. }) => if @shipments.get(
+      delivery.position
+    ) is some(shipment) {
       @confirmed[delivery.customer] = shipment.version
     } else {
       _ = @confirmed.swap_remove(delivery.customer)
