@@ -3,6 +3,7 @@ import io
 import json { Json }
 import ./comparison { Change, Comparison, Span, are_exact, are_licensed, skipping_changes_nothing }
 import ./documents { Name }
+import ./erasures { holds_from }
 import ./history { Delivery, Entry, Event, Holdings, Reversal }
 import ./instants { Instant }
 import ./licenses { Entitlement }
@@ -311,8 +312,18 @@ pub fn confirm(edit store: Store, customer: Name, number: Size, at: Instant, goe
 
   if store.ledger().account(customer).confirmed?.number == number { return }
   delivery = find(store, customer, number)
-  event: Event = if goes_back { :reversed(Reversal { delivery }) } else { :confirmed(delivery) }
+  event: Event = if goes_back {
+    :reversed(reversal_to(store, delivery))
+  } else {
+    :confirmed(delivery)
+  }
+
   store.append(Entry { at, event })
+}
+
+// A customer who was cleared by a later confirmation may be a holder after all.
+fn reversal_to(store: Store, delivery: Delivery) -> Reversal {
+  Reversal { delivery, holds: holds_from(delivery.package(), store.read_erasures()) }
 }
 
 // Fails unless the file has exactly the bytes that were sealed.

@@ -337,6 +337,53 @@ test "lifting an order clears no holder, but a package that's cut afterward can"
   })
 }
 
+test "going back makes a holder again, even of one that the erase never listed" with scenarios {
+  is_listed = each(true, false)
+  with_empty_update(() => {
+    seal("ann", "update +0 ~1 -0")
+    seal("ann", "update +0 ~1 -0")
+    if not is_listed { confirm("ann 4") }
+    expect erase("holders") == if is_listed { `["ann"]` } else { "[]" }
+    confirm("ann 4")
+    confirm("ann 3 --back")
+    expect holdings() == ["", ""]
+    confirm("ann 2 --back")
+    expect holdings() == ["", `["fam"]`]
+    expect erase("holders") == `["ann"]`
+    confirm("ann 3")
+    expect holdings() == ["", ""]
+  })
+}
+
+test "a copy that's restored to a recalled package is updated from it" with scenarios {
+  with_empty_update(() => {
+    expect deliver("ann", 1, "backup").exit_code == 0
+    seal("ann", "update +0 ~1 -0")
+    confirm("ann 3")
+    expect recalled() == ["ann 1"]
+    confirm("ann 1 --back")
+    seal("ann", "update +0 ~1 -0")
+    expect deliver("ann", 4, "backup").exit_code == 0
+    expect output_of("show backup fam") == "The child"
+    expect count_files_containing("NAME") == 0
+    expect run_command("download s ann 1") == refusal(`package 1 of "ann" has been recalled`)
+  })
+}
+
+test "an update that carries a text only because of going back is recalled too" with scenarios {
+  with_empty_update(() => {
+    revise([publish("fam", "high", "NAME, aged 9")])
+    seal("ann", "update +0 ~1 -0")
+    confirm("ann 3")
+    seal("ann", "update +0 ~0 -0")
+    confirm("ann 2 --back")
+    seal("ann", "update +0 ~1 -0")
+    redact()
+    expect recalled() == ["ann 1", "ann 3", "ann 5"]
+    expect count_files_containing("NAME") == 0
+  })
+}
+
 test "a court orders a child's name out of a judgment" with scenarios {
   judgment = `{"op":"publish","id":"fam-1","court":"EWFC","subjects":["family"],"decided":"2025-11-20","text":"The child FULL NAME lives with her aunt.\n"}`
   scenarios.run(main.main, autostart: false, () => {
@@ -481,6 +528,20 @@ test "a store and its packages from before there were erases can be erased from"
     expect holdings() == [`["fam"]`]
     expect count_files_containing("NAME") == 0
     expect output_of("verify s") == `{"entries":9,"texts":2,"packages":1}` + "\n"
+  })
+}
+
+// The same store, after a build that had no `--back` erased from "fam" and confirmed a fourth
+// package. So its head no longer has Ann as a holder.
+const old_erased_store = embed "old_erased_store/"
+
+test "going back finds a holder that an older build had cleared" with scenarios {
+  scenarios.run(main.main, autostart: false, () => {
+    for (name, contents) in old_erased_store { write_file("s/{name}", contents) }
+    expect holdings() == [""]
+    confirm("ann 3 --back")
+    expect holdings() == [`["fam"]`]
+    expect output_of("verify s") == `{"entries":12,"texts":2,"packages":2}` + "\n"
   })
 }
 

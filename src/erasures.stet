@@ -28,7 +28,21 @@ pub spec fn Erasure.exposes(self, customer: Name, first: Int) -> Bool {
 data Mark { position: Size, kept: Digest? }
 
 // The customer's package with this number leaves their copy with an erased text of the document.
-data Hold { id: Name, number: Size }
+pub data Hold { id: Name, number: Size }
+
+// The holds that these erasures put on the package and on its customer's later ones.
+pub fn holds_from(first: PackageId, erasures: [Erasure]) -> List<Hold> {
+  var holds = List<Hold>()
+  for erasure in erasures {
+    for last in erasure.exposed {
+      if last.customer == first.customer and last.number >= first.number {
+        holds.push(Hold { id: erasure.id, number: last.number })
+      }
+    }
+  }
+
+  holds
+}
 
 // Every command reads this with the head, so it doesn't list the texts themselves.
 pub type Erasures {
@@ -42,6 +56,11 @@ pub Erasures is Bytes
 pub fn Erasures.new() -> Erasures { Erasures {} }
 
 pub fn Erasures.count(self) -> Int { @marks.values().sum(marks => marks.size) }
+
+// Where their entries are in the history, in no particular order.
+pub fn Erasures.positions(self) -> List<Size> {
+  @marks.values().flat_map(marks => marks.map(mark => mark.position))
+}
 
 pub fn Erasures.add(edit self, position: Size, erasure: Erasure) {
   @marks.get_or_insert(erasure.id, []).push(Mark { position, kept: erasure.kept })
@@ -72,6 +91,10 @@ pub fn Erasures.clear_holds_before(edit self, confirmed: PackageId) {
   if edit @holds.get(confirmed.customer) is some(holds) {
     holds.retain(hold => hold.number >= confirmed.number)
   }
+}
+
+pub fn Erasures.set_holds(edit self, customer: Name, take holds: List<Hold>) {
+  @holds[customer] = holds
 }
 
 // The documents of which the customer may still hold an erased text, in order of id.

@@ -2,7 +2,7 @@
 import bytes { Bytes }
 import json
 import ./documents { Name, Revision }
-import ./erasures { Erasure, Erasures, PackageId }
+import ./erasures { Erasure, Erasures, Hold, PackageId }
 import ./instants { Instant }
 import ./licenses { Entitlement, Grant }
 import ./meaning { has_no_text_from, last_confirmed, license_in, package_count, sealings }
@@ -30,7 +30,10 @@ pub data Delivery {
 pub fn Delivery.package(self) -> PackageId { PackageId { customer: @customer, number: @number } }
 
 // Makes an earlier package the customer's last confirmed one.
-pub data Reversal { delivery: Delivery }
+pub data Reversal {
+  delivery: Delivery,
+  holds: List<Hold>,  // all of theirs from that package on, which the ledger may have dropped
+}
 
 pub type Event =
   | revised(Revision)
@@ -145,7 +148,7 @@ pub fn Ledger.record(edit self, entry: Entry) {
       account.confirmed = delivery
       @erasures.clear_holds_before(delivery.package())
     }
-    :reversed(Reversal { delivery }) => {
+    :reversed(Reversal { delivery, holds }) => {
       edit account = @accounts.get(delivery.customer) else fail no_customer(delivery.customer)
       last = account.confirmed?.number
         else fail Refused { reason: "{json.quote(delivery.customer)} has confirmed no package" }
@@ -154,6 +157,7 @@ pub fn Ledger.record(edit self, entry: Entry) {
       }
 
       account.confirmed = delivery
+      @erasures.set_holds(delivery.customer, holds)
     }
     :erased(erasure) => {
       @erasures.add(@size, erasure)

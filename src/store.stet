@@ -11,7 +11,7 @@ import sha256 { sha256 }
 import xxh
 import ./comparison { Span }
 import ./documents { Digest, Name }
-import ./erasures { erasures_keep_up }
+import ./erasures { Erasure, erasures_keep_up }
 import ./history { Entry, Ledger }
 import ./meaning { follows, is_well_formed }
 import ./problems { Damaged, Refused }
@@ -216,6 +216,19 @@ pub fn Store.entry_at(self, position: Size) -> Entry {
   }
 
   @entries_of(position / @head.segment_size)[position % @head.segment_size]
+}
+
+// Opens only the segments that have an erasure, once each.
+pub fn Store.read_erasures(self) -> List<Erasure> {
+  numbers = Set.of(@head.ledger.erasures.positions().map(position => position / @head.segment_size))
+  var found = List<Erasure>()
+  for number in numbers {
+    for entry in @entries_of(number) {
+      if entry.event is :erased(erasure) { found.push(erasure) }
+    }
+  }
+
+  found
 }
 
 // The open segment has no summary, and has been read with the head anyway.

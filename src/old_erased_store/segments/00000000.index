@@ -1,0 +1,1 @@
+│м'К[n▄╘ЯдNри╕!жm%9ю

@@ -1,0 +1,1 @@
+Í'ëÉ¦!Öm%9À
