@@ -1,6 +1,7 @@
 // These tests take confirmations back, with the real main on a simulated machine.
-import server/scenarios { run_command }
+import server/scenarios { check_all_or_nothing, check_concurrent, run_command }
 import ./main
+import ./model { World }
 import ./scenes { append, deliver, license, output_of, perform, publish, refusal, withdraw }
 
 // Ann's packages 2 and 3 are both updates from 1. She applied 2, but 3 was confirmed, and so 4 is
@@ -118,4 +119,38 @@ test "going back sends again a document whose delay has ended since" with scenar
       `{"customer":"acme","number":3,"kind":"update","added":1,"replaced":0,"removed":0,"segments_read":1,"segments":1,"seal":"ce6c4c2d50caf2981af0fa273fc2aa020c96dde93eef155d9b39ad1407ce8224"}`,
     ]
   })
+}
+
+test "wrong confirmations and restored copies match a plain model, among erases" (seed: u64)
+    with scenarios {
+  set_time_limit(120s)
+  scenarios.run(main.main, autostart: false, () => {
+    var world = World(seed)
+    for _ in 0..20 {
+      world.step()
+      world.have_mishap()
+      world.hear_from_court()
+    }
+
+    world.download_everything_again()
+    world.check_what_remains()
+  })
+}
+
+const going_back = "confirm s ann 2 --back --at 2026-01-04"
+const state: List<Text> = ["log s", "status s", "verify s", "download s ann 5"]
+
+test "an interrupted confirmation has gone back and made its holder, or done neither"
+    with scenarios {
+  with_slip(() => {
+    perform("erase s b --at 2026-01-04")
+    check_all_or_nothing(going_back, reads: state)
+  })
+}
+
+test "a command that runs while a confirmation goes back acts as it would before or after"
+    with scenarios {
+  set_time_limit(120s)
+  other = each("cut s ann", "confirm s ann 4", "confirm s ann 1 --back", "erase s b")
+  with_slip(() => check_concurrent(going_back, "{other} --at 2026-01-04", reads: state))
 }

@@ -48,6 +48,7 @@ data Client {
   sent: List<Sent> = [],
   confirmed: Int = 0,
   applied: Int = 0,
+  backup: (Int, Text)? = none,  // the copy's last package then, and its file
 }
 
 // Each world takes a few of these for its ids, courts, subjects, customers and store. Some need
@@ -350,9 +351,38 @@ pub fn World.step(edit self) {
   number = if @one_in(5) { 1 + @rng.below(count) } else { count }
   @clients[who].apply(number)
   if @clients[who].applied > 0 and not @one_in(5) {
-    edit client = @clients[who]
-    perform("confirm s {client.argument()} {client.applied} --at {utc(@now)}")
-    client.confirmed = client.applied
+    Client { applied, confirmed, .. } = @clients[who]
+    @confirm(who, applied, goes_back: applied < confirmed)
+  }
+}
+
+fn World.confirm(edit self, who: Int, number: Int, goes_back: Bool) {
+  edit client = @clients[who]
+  is_accepted = 1 <= number <= client.sent.size
+    and if goes_back { number <= client.confirmed } else { number >= client.confirmed }
+  flag = if goes_back { "--back" } else { "" }
+  outcome = run_command("confirm s {client.argument()} {number} {flag} --at {utc(@now)}")
+  expect (outcome.exit_code, outcome.stderr.is_empty())
+    == if is_accepted { (0, true) } else { (1, false) }
+  if is_accepted { client.confirmed = number }
+}
+
+// A confirmation names any number at all, or a copy is backed up or restored.
+pub fn World.have_mishap(edit self) {
+  who = @rng.below(@clients.size)
+  if not @one_in(3) {
+    number = @rng.below(@clients[who].sent.size + 2)
+    goes_back = @one_in(2)
+    return @confirm(who, number, goes_back)
+  }
+
+  edit client = @clients[who]
+  file = "{client.folder}/documents"
+  if client.backup.take() is some((number, contents)) {
+    write_file(file, contents)
+    client.applied = number
+  } else if read_file(file) is some(contents) {
+    client.backup = (client.applied, contents)
   }
 }
 

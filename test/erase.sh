@@ -35,6 +35,14 @@ if grep -rlF '(150000)' store; then exit 1; fi
 "$PROGRAM" verify store | grep -F '"texts":300000,"packages":1}'
 "$PROGRAM" cut store acme | grep -F '"update","added":0,"replaced":1,"removed":0,"segments_read":1,'
 
+# Going back makes a holder again. It needs only the open segment, with the package and the erasure.
+"$PROGRAM" confirm store acme 3
+if "$PROGRAM" status store | grep -F holds_erased; then exit 1; fi
+mv store/segments aside
+"$PROGRAM" confirm store acme 2 --back
+mv aside store/segments
+"$PROGRAM" status store | grep -F '"holds_erased":["case-150000"]'
+
 # A package that can't be read stops an erase, but one that's lost doesn't, even with its folder.
 publish case-7 'The child is to stay.' | "$PROGRAM" append store -
 rm store/packages/00000001
