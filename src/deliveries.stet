@@ -345,9 +345,25 @@ pub fn remove_package(store: Store, delivery: Delivery) {
 pub fn may_be_full_copy(store: Store, delivery: Delivery) -> Bool {
   path = package_path(store, delivery.file)
   var input = io.reader(path) catch io.Error { reason: :missing, .. } { return true }
-  line = input.read_line() else return true
+
+  // A large file that has turned to zeros is all one line, which may not fit in memory.
+  max_line_bytes = 2 * max_header_size(store, delivery)
+  line = (input.read_line(max_line_bytes) catch io.Error { reason: :too_large, .. } { none })
+    else return true
   header = json.decode_strict<Header>(line) catch _ { return true }
   header.customer != delivery.customer or header.number != delivery.number or header.base is none
+}
+
+// An update's header is the longer kind, and its base has a lower number than its own.
+fn max_header_size(store: Store, delivery: Delivery) -> Int {
+  packages.line_size(Header {
+    store: store.name(),
+    customer: delivery.customer,
+    number: delivery.number,
+    cutoff: delivery.entitlement.cutoff,
+    documents: delivery.holdings.documents,
+    base: Base { number: delivery.number, seal: delivery.seal },
+  })
 }
 
 // Writes to standard output if `out` is none.

@@ -231,7 +231,7 @@ test "an erase recalls a package if it can't tell what that carries" with scenar
       :removed => remove_file(update_file)
       :emptied => write_file(update_file, "")
       :cut_short => write_file(update_file, update.first_bytes(100))
-      :zeroed => write_file(update_file, List.filled(update.size, u8(0)))
+      :zeroed => write_file(update_file, List.filled(100_000, u8(0)))
       :not_text => write_file(update_file, List.filled(update.size, u8(255)))
       :misspelled => write_file(update_file, update.replace("base", "case"))
       :swapped => write_file(update_file, output_of("download s ann 1"))
