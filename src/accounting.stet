@@ -7,12 +7,19 @@ pub spec fn Erasures.has_hold(self, customer: Name, first: Int, id: Name) -> Boo
     and any hold in holds { hold.id == id and hold.number >= first }
 }
 
+pub spec fn Erasures.has_mark(self, id: Name, position: Int) -> Bool {
+  @marks.get(id) is some(marks) and any mark in marks { mark.position == position }
+}
+
 pub spec fn Erasures.sum_up(self, history: [Entry]) -> Bool {
   opaque
 
   (every id: Name, position: Size, digest: Digest {
     @has_text(id, position, digest) == is_erased(history, id, position, digest)
   })
+    and (every position, entry in history {
+      if entry.event is :erased(erasure) { @has_mark(erasure.id, position) }
+    })
     and (every package: PackageId { @is_recalled(package) == is_recalled(history, package) })
     and every customer: Name, first: Size, id: Name {
       @has_hold(customer, first, id)
@@ -30,6 +37,10 @@ pub spec fn Erasures.follow(self, ledger: Ledger, event: Event) -> Bool {
     @has_text(id, position, digest)
       == (earlier.has_text(id, position, digest) or (position < ledger.size and is_reached))
   })
+    and (every id: Name, position: Int {
+      is_new = position == ledger.size and event is :erased(erasure) and erasure.id == id
+      @has_mark(id, position) == (earlier.has_mark(id, position) or is_new)
+    })
     and (every package: PackageId {
       @is_recalled(package)
         == (earlier.is_recalled(package)
@@ -44,6 +55,10 @@ pub spec fn Erasures.follow(self, ledger: Ledger, event: Event) -> Bool {
           or erasure.exposes(customer, max(first, ledger.confirmed_number(customer)))
         :confirmed(delivery) if delivery.customer == customer =>
           earlier.has_hold(customer, max(first, delivery.number), id)
+        :reversed(reversal)
+          if reversal.delivery.customer == customer => any hold in reversal.holds {
+            hold.id == id and hold.number >= first
+          }
         else => earlier.has_hold(customer, first, id)
       }
     }
@@ -51,6 +66,7 @@ pub spec fn Erasures.follow(self, ledger: Ledger, event: Event) -> Bool {
 
 pub proof fn erasures_keep_up(ledger: Ledger, later: Erasures, history: [Entry], entry: Entry) {
   require ledger.sums_up(history), later.follow(ledger, entry.event)
+  require if entry.event is :reversed(reversal) { is_true_reversal(history, reversal) }
   claim later.sum_up(history + [entry])
 }
 

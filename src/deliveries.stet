@@ -8,8 +8,8 @@ import ./history { Delivery, Entry, Event, Holdings, Reversal }
 import ./instants { Instant }
 import ./licenses { Entitlement }
 import ./meaning {
-  confirmed_is_true, is_recalled, is_true_to, is_well_formed, last_confirmed, license_in,
-  numbers_are_in_order, sealed_stays_true, sealings,
+  confirmed_is_true, confirmed_number, is_recalled, is_true_reversal, is_true_to, is_well_formed,
+  last_confirmed, license_in, numbers_are_in_order, sealed_stays_true, sealings,
 }
 import ./packages { Base, Header, Seal, SealedFile }
 import ./plans { Plan, are_totals, full_copy_size, total }
@@ -47,6 +47,15 @@ pub fn cut(edit store: Store, customer: Name, cutoff: Instant, wants_full: Bool)
       if (old store).is_opened_on(saved) and reads_agree(saved) {
         now = Entitlement { grants: license_in(saved, customer), cutoff }
         plan.is_exact(saved, last_confirmed(saved, customer), now)
+      }
+    }
+  }
+
+  // Its number is a new one, even after going back, so no copy finds it outdated.
+  claim before write_package(_, _, plan, _) {
+    every saved: List<Entry> {
+      if (old store).is_opened_on(saved) {
+        plan.header.number == sealings(saved, customer).size + 1
       }
     }
   }
@@ -310,6 +319,22 @@ pub fn confirm(edit store: Store, customer: Name, number: Size, at: Instant, goe
     if succeeds and (old store).is_opened_on(saved) and reads_agree(saved) { store.is_sound(saved) }
   }
 
+  // That package is then the one that the next update starts from.
+  claim every saved: List<Entry> {
+    if succeeds and (old store).is_opened_on(saved) and reads_agree(saved) {
+      last_confirmed(saved + store.appended, customer)?.number == number
+    }
+  }
+
+  // It moves only in the direction that was asked for, by one entry, and a repeat records nothing.
+  claim every saved: List<Entry> {
+    if succeeds and (old store).is_opened_on(saved) and reads_agree(saved) {
+      last = confirmed_number(saved, customer)
+      (if goes_back { number <= last } else { number >= last })
+        and store.appended.size == if number == last { 0 } else { 1 }
+    }
+  }
+
   if store.ledger().account(customer).confirmed?.number == number { return }
   delivery = find(store, customer, number)
   event: Event = if goes_back {
@@ -323,6 +348,13 @@ pub fn confirm(edit store: Store, customer: Name, number: Size, at: Instant, goe
 
 // A customer who was cleared by a later confirmation may be a holder after all.
 fn reversal_to(store: Store, delivery: Delivery) -> Reversal {
+  claim if succeeds { result.delivery == delivery }
+  claim every history: List<Entry> {
+    if succeeds and store.holds(history) and reads_agree(history) {
+      is_true_reversal(history, result)
+    }
+  }
+
   Reversal { delivery, holds: holds_from(delivery.package(), store.read_erasures()) }
 }
 

@@ -6,7 +6,7 @@ import ./documents { Digest, Name }
 import ./history { Entry, Event, Ledger }
 import ./meaning {
   confirmed_number, exposures_are_true, is_erased, is_exposed, is_holder, is_recalled,
-  is_well_formed,
+  is_true_reversal, is_well_formed,
 }
 
 pub data PackageId { customer: Name, number: Size }
@@ -32,13 +32,25 @@ pub data Hold { id: Name, number: Size }
 
 // The holds that these erasures put on the package and on its customer's later ones.
 pub fn holds_from(first: PackageId, erasures: [Erasure]) -> List<Hold> {
-  var holds = List<Hold>()
-  for erasure in erasures {
-    for last in erasure.exposed {
-      if last.customer == first.customer and last.number >= first.number {
-        holds.push(Hold { id: erasure.id, number: last.number })
-      }
+  claim every number: Size, id: Name {
+    (any hold in result { hold.id == id and hold.number >= number }) == any erasure in erasures {
+      erasure.id == id and erasure.exposes(first.customer, max(number, first.number))
     }
+  }
+
+  var holds = List<Hold>()
+  for done, erasure in erasures {
+    invariant every number: Size, id: Name {
+      (any hold in holds { hold.id == id and hold.number >= number })
+        == any earlier in erasures[..done] {
+          earlier.id == id and earlier.exposes(first.customer, max(number, first.number))
+        }
+    }
+
+    theirs = erasure.exposed.filter(
+      last => last.customer == first.customer and last.number >= first.number
+    )
+    holds.extend(theirs.map(last => Hold { id: erasure.id, number: last.number }))
   }
 
   holds
@@ -59,6 +71,10 @@ pub fn Erasures.count(self) -> Int { @marks.values().sum(marks => marks.size) }
 
 // Where their entries are in the history, in no particular order.
 pub fn Erasures.positions(self) -> List<Size> {
+  claim every id: Name, position: Size {
+    if @has_mark(id, position) { result.has(position) }
+  }
+
   @marks.values().flat_map(marks => marks.map(mark => mark.position))
 }
 

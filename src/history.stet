@@ -123,6 +123,13 @@ pub fn Ledger.record(edit self, entry: Entry) {
     @accounts.keys() == (old @accounts).keys() + (old self).newcomers(entry.event)
   }
 
+  // Nothing but a reversal of their own takes a customer's confirmation back.
+  claim every customer: Name {
+    if @confirmed_number(customer) < (old self).confirmed_number(customer) {
+      entry.event is :reversed(reversal) and reversal.delivery.customer == customer
+    }
+  }
+
   claim if succeeds { @erasures.follow(old self, entry.event) }
 
   @check_time(entry.at)

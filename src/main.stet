@@ -113,6 +113,11 @@ fn effective_time(requested: Instant?) -> Instant {
 fn print<T: Json>(value: T) { io.with_stdout(add => write_line(value, add)) }
 
 fn run(command: Command) {
+  // Only `confirm --back` records a reversal.
+  claim before history.Ledger.record(_, entry) {
+    if entry.event is :reversed(_) { command is :confirm(_, _, _, options) and options.back }
+  }
+
   match command {
     :init(folder, options) => stores.create(folder.path(), options.name, options.segment_size)
     :append(folder, file, options) => print(stores.change(folder.path(), (edit store) => {

@@ -170,6 +170,16 @@ pub spec fn is_exposed(history: [Entry], customer: Name, first: Int, id: Name) -
   }
 }
 
+// The reversal has just the holds that the erasures put on its package and the later ones.
+pub spec fn is_true_reversal(earlier: [Entry], reversal: Reversal) -> Bool {
+  opaque
+
+  every first: Size, id: Name {
+    (any hold in reversal.holds { hold.id == id and hold.number >= first })
+      == is_exposed(earlier, reversal.delivery.customer, max(first, reversal.delivery.number), id)
+  }
+}
+
 // The entry may come next after the earlier ones.
 pub spec fn follows(earlier: [Entry], entry: Entry) -> Bool {
   match entry.event {
@@ -185,9 +195,9 @@ pub spec fn follows(earlier: [Entry], entry: Entry) -> Bool {
       and delivery.file == package_count(earlier)
       and delivery.entitlement.cutoff == entry.at
       and is_true_to(earlier, delivery)
-    :confirmed(delivery) | :reversed(Reversal { delivery, .. }) => any sealing in earlier {
-      sealing.event == :sealed(delivery)
-    }
+    :confirmed(delivery) => any sealing in earlier { sealing.event == :sealed(delivery) }
+    :reversed(reversal) => is_true_reversal(earlier, reversal)
+      and any sealing in earlier { sealing.event == :sealed(reversal.delivery) }
     :erased(erasure) => is_true_erasure(earlier, erasure)
   }
 }

@@ -220,15 +220,59 @@ pub fn Store.entry_at(self, position: Size) -> Entry {
 
 // Opens only the segments that have an erasure, once each.
 pub fn Store.read_erasures(self) -> List<Erasure> {
-  numbers = Set.of(@head.ledger.erasures.positions().map(position => position / @head.segment_size))
-  var found = List<Erasure>()
-  for number in numbers {
-    for entry in @entries_of(number) {
-      if entry.event is :erased(erasure) { found.push(erasure) }
+  claim every history: List<Entry>, erasure: Erasure {
+    if succeeds and @holds(history) and reads_agree(history) {
+      result.has(erasure) == any entry in history { entry.event == :erased(erasure) }
     }
   }
 
+  numbers = @segments_with_erasures()
+  var found = List<Erasure>()
+  for done, number in numbers {
+    invariant every history: List<Entry>, erasure: Erasure {
+      if @holds(history) and reads_agree(history) {
+        found.has(erasure) == any position, entry in history {
+          entry.event == :erased(erasure) and numbers[..done].has(position / @head.segment_size)
+        }
+      }
+    }
+
+    found.extend(@erasures_in(number))
+  }
+
   found
+}
+
+fn Store.segments_with_erasures(self) -> List<Int> {
+  claim every history: List<Entry> {
+    if @holds(history) {
+      every position, entry in history {
+        if entry.event is :erased(_) { result.has(position / @head.segment_size) }
+      }
+    }
+  }
+
+  Set.of(@head.ledger.erasures.positions().map(position => position / @head.segment_size)).keys()
+}
+
+fn Store.erasures_in(self, number: Size) -> List<Erasure> {
+  claim every history: List<Entry>, erasure: Erasure {
+    if succeeds and @holds(history) and reads_agree(history) {
+      result.has(erasure) == any position, entry in history {
+        entry.event == :erased(erasure) and position / @head.segment_size == number
+      }
+    }
+  }
+
+  prove every position: Size {
+    (position / @head.segment_size == number)
+      == (number * @head.segment_size
+        <= position
+        < number * @head.segment_size + @head.segment_size)
+  }
+
+  @entries_of(number)
+    .filter_map(entry => if entry.event is :erased(erasure) { erasure } else { none })
 }
 
 // The open segment has no summary, and has been read with the head anyway.
@@ -266,7 +310,9 @@ pub fn Store.append(edit self, take entry: Entry) {
   @appended = proof_only(@appended + [entry])
   @head.ledger.record(entry)
   prove every saved: List<Entry> {
-    if (old self).is_sound(saved) { @head.ledger.sums_up(saved + @appended) }
+    if (old self).is_sound(saved) and follows(saved + old @appended, entry) {
+      @head.ledger.sums_up(saved + @appended)
+    }
   } by {
     erasures_keep_up((old @head).ledger, @head.ledger.erasures, saved + old @appended, entry)
   }
