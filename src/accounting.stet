@@ -55,10 +55,8 @@ pub spec fn Erasures.follow(self, ledger: Ledger, event: Event) -> Bool {
           or erasure.exposes(customer, max(first, ledger.confirmed_number(customer)))
         :confirmed(delivery) if delivery.customer == customer =>
           earlier.has_hold(customer, max(first, delivery.number), id)
-        :reversed(reversal)
-          if reversal.delivery.customer == customer => any hold in reversal.holds {
-            hold.id == id and hold.number >= first
-          }
+        :reversed(Reversal { delivery, holds }) if delivery.customer == customer =>
+          holds.any(hold => hold.id == id and hold.number >= first)
         else => earlier.has_hold(customer, first, id)
       }
     }

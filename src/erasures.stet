@@ -3,7 +3,7 @@ part accounting
 
 import bytes { Bytes }
 import ./documents { Digest, Name }
-import ./history { Entry, Event, Ledger }
+import ./history { Entry, Event, Ledger, Reversal }
 import ./meaning {
   confirmed_number, exposures_are_true, is_erased, is_exposed, is_holder, is_recalled,
   is_true_reversal, is_well_formed,

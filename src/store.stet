@@ -264,13 +264,6 @@ fn Store.erasures_in(self, number: Size) -> List<Erasure> {
     }
   }
 
-  prove every position: Size {
-    (position / @head.segment_size == number)
-      == (number * @head.segment_size
-        <= position
-        < number * @head.segment_size + @head.segment_size)
-  }
-
   @entries_of(number)
     .filter_map(entry => if entry.event is :erased(erasure) { erasure } else { none })
 }

@@ -124,12 +124,12 @@ fn Trail.take_in(edit self, position: Size, entry: Entry) {
       is_held = @confirmed.get(delivery.customer) is some(held) and held.reads_like(version)
       @shipments[position] = Shipment { delivery, version, is_change: not is_held }
     }
-    :confirmed(delivery) | :reversed(Reversal { delivery, .. }) => if @shipments.get(
-      delivery.position
-    ) is some(shipment) {
-      @confirmed[delivery.customer] = shipment.version
-    } else {
-      _ = @confirmed.swap_remove(delivery.customer)
+    :confirmed(delivery) | :reversed(Reversal { delivery, .. }) => {
+      if @shipments.get(delivery.position) is some(shipment) {
+        @confirmed[delivery.customer] = shipment.version
+      } else {
+        _ = @confirmed.swap_remove(delivery.customer)
+      }
     }
     :licensed(_) | :erased(_) => {}
   }
