@@ -63,6 +63,22 @@ A store's name goes in the header of each of its packages, under the seal, and i
 
 **A store can't tell that it was restored from a backup,** and gives the numbers of the packages cut since then to new ones. So each customer who has had a package since the backup has to apply a new full copy to a new folder: `cut --full`, `apply` and `confirm`. First append again whatever the backup lacks, or that copy will follow the old documents and licenses.
 
+## When a copy is behind your record
+
+**Use `--back` if you confirmed a later package than the customer applied, or if they've restored their copy from a backup.** Their copy then refuses each new update, since it starts from a package that they don't have. Say that you confirmed 5, and they're at 4:
+
+```sh
+./deliveries receipt copy                      # the customer runs this: "number":4
+./deliveries confirm store acme 4 --back
+./deliveries cut store acme                    # an update from 4, unless a full copy is smaller
+```
+
+- The package needn't have been confirmed before. `status` shows it as `confirmed`, and `log` shows the entry like any confirmation.
+- Repeating the command records nothing. It's refused for a later number, a package that doesn't exist, or a customer who has confirmed none.
+- Packages keep their numbers and bytes, and you can confirm any later one as usual, even 5.
+- **Look at `status` afterward if you've ever erased a text.** The earlier package may leave them with it, which makes them a holder, as described below.
+- Once a confirmation has gone back, a build from before `--back` can't open the store. Customers need no new build.
+
 ## When a court orders a text erased
 
 Say that uksc-1, from the example above, has to be redacted. **First correct or withdraw it,** since an erase keeps the current text. Then erase:
@@ -125,6 +141,11 @@ The claims are measured against src/meaning.stet, which says what a history mean
 - No command changes a store's name.
 - A new package or file of texts never gets the file number of one that's in use.
 
+**A confirmation**
+- A customer's last confirmed number goes down only by `confirm --back`, which never raises it.
+- A `confirm` that succeeds leaves the package that it names as the last confirmed one. It adds one entry, or none if that was so already.
+- The claims below hold after going back too. So the next package has a new number, and is planned from the package that was named, or as a full copy.
+
 **A cut**
 - It plans exactly the changes between what the customer was entitled to at their last confirmed delivery and what their latest license allows at the cutoff, each once and in order of id. A full copy has exactly what's allowed. Skipping segments makes no difference to either. Texts count as the same if their sizes and SHA-256s are.
 - The header has the store's name and the true number of documents. An update is never larger than the full copy would be, and is passed over only if it's larger or `--full` is given.
@@ -135,7 +156,7 @@ The claims are measured against src/meaning.stet, which says what a history mean
 **An erase**
 - The texts that it picks to destroy are exactly that document's texts that a committed erasure has reached. No erasure reaches a text that the document has had ever since. Within each piece of a file, it puts zeros in their places and changes no other byte.
 - It decides to recall a package just when that leaves a copy with a text that's now being erased, and hasn't been recalled already, unless its header says that it's an update and the document is unchanged since its base. A download never opens a package that the head it read has recalled.
-- The holders that it reports, and the documents that are worked out for a customer's line in `status`, are exactly those that the rule above gives, whatever has been confirmed or published since.
+- The holders that it reports, and the documents that are worked out for a customer's line in `status`, are exactly those that the rule above gives, whatever has been confirmed, taken back or published since.
 - It prints its report only after the step that destroys has succeeded.
 
 **Applying a package**
@@ -147,15 +168,15 @@ The claims are measured against src/meaning.stet, which says what a history mean
 
 - **At the store's files.** The claims about the history, a cut's plan, a download and an erase suppose that the head, a segment and an index read back as what the last commit stood for. Saving them and finding them again is only tested.
 - **At a package's bytes.** A cut is proved as far as its plan, and `apply` from the records that it has parsed to the documents that it writes out. Writing and parsing those, the texts and the seal are only tested. So are checking a seal, that a download sends the bytes that were checked, and that a record takes up the size that was worked out. So it's a test, and no single proof, that follows a document from `append` to a customer's copy.
-- **At what a command is asked for.** It's only tested that an instruction records the change that it describes, that `confirm` records anything, and that a valid command succeeds.
-- **At what an erase does to the files.** It's only tested that no file has the texts afterward, that two texts never share a place in a file, and that it tells leftovers from committed files. So are counting the texts, which decides whether anything is recorded, reading a package's header, listing the packages that it has decided to recall, and printing `status`.
+- **At what a command is asked for.** It's only tested that an instruction records the change that it describes, and that a valid command succeeds.
+- **At what an erase does to the files.** It's only tested that no file has the texts afterward, that two texts never share a place in a file, and that it tells leftovers from committed files. So are counting the texts, which decides whether anything is recorded, reading a package's header or finding it lost or damaged, listing the packages that it has decided to recall, and printing `status`.
 - **At relevance.** A segment that mixes courts and subjects may be read and turn out to have nothing for the customer.
 
 ## What's only tested, or checked as it runs
 
-- **Tested against a plain model,** byte for byte, on random histories: each package, repeated downloads, and that an applied package leaves exactly the licensed documents. The histories have ids and names with quotes, control characters and letters outside ASCII, texts that look like a package's own lines, and cutoffs at the end of a delay or a second before it. With erases among them, the model also gives each report, each holder, every later package and what's left in the files.
+- **Tested against a plain model,** byte for byte, on random histories: each package, repeated downloads, and that an applied package leaves exactly the licensed documents. The histories have ids and names with quotes, control characters and letters outside ASCII, texts that look like a package's own lines, and cutoffs at the end of a delay or a second before it. With erases among them, the model also gives each report, each holder, every later package and what's left in the files. Some histories also have wrong confirmations, `--back` and copies that are restored from a backup.
 - **Tested by simulation:** kills, power cuts and failing disks during each command that writes, and pairs of them at once. Also a power cut after each command that only reads, a file that's written over while it's being read, a `download` or `verify` during an erase, and an erase after a command that was interrupted.
-- **Tested by example:** damaged and forged files, a store and a copy from before there were names, a store from before there were erases, the way out after a restored backup, two ids with the same hash, a collection of 100,000 documents, and an erase among 300,000.
+- **Tested by example:** damaged and forged files, a store and a copy from before there were names, stores from before there were erases and before `--back`, the way out after a restored backup, two ids with the same hash, a collection of 100,000 documents, and an erase among 300,000.
 - **Checked on every read:** the SHA-256 of the head, a segment, an index, a text, a package or a copy. A package or a copy is checked whole, and then again as each block is used, so a command stops if the file changes under it. `apply` also checks that records are in order, and the number of documents that it leaves. The exception is `erase`, which reads only a package's header, and copies the texts that stay without checking them.
 
 NOTES.md has the finer rules.
