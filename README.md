@@ -129,7 +129,7 @@ With a million documents and 2 GB of text, the import took 7 s and a full copy 8
 
 ## What's proved
 
-The claims are measured against src/meaning.stet, which says what a history means by going through all of it.
+The claims are measured against src/meaning.stet, which says what a history means by going through all of it. They cover what a command decides to do. The next section says what they leave out, which is mostly reading and writing the files.
 
 **Licenses**
 - A grant allows a document exactly when its court, a subject and its date are covered and its delay is over. Under one license, waiting never takes a document away.
@@ -137,7 +137,8 @@ The claims are measured against src/meaning.stet, which says what a history mean
 - `append`'s report has just the customers that its batch made, once each and in the order that it made them. No command makes a customer by ending a license. Printing the report, and that such an ending refuses its whole batch, are only tested.
 
 **The history**
-- A new store is sound, and every command that commits keeps it so. That means that each revision starts from its document's last version, even if two ids have the same hash, and a correction or a new classification keeps its time of release. Each delivery records the license and the totals that held when it was cut, and only a sealed package is confirmed.
+- Each change to a document starts from that document's last version. A correction or a new classification doesn't restart its delay.
+- Each package is recorded with the license that held when it was cut, and the true number and size of the documents that this allowed. Only a package that has been cut is confirmed.
 - No command changes a store's name.
 - A new package or file of texts never gets the file number of one that's in use.
 
@@ -148,15 +149,17 @@ The claims are measured against src/meaning.stet, which says what a history mean
 
 **A cut**
 - It plans exactly the changes between what the customer was entitled to at their last confirmed delivery and what their latest license allows at the cutoff, each once and in order of id. A full copy has exactly what's allowed. Skipping segments makes no difference to either. Texts count as the same if their sizes and SHA-256s are.
-- The header has the store's name and the true number of documents. An update is never larger than the full copy would be, and is passed over only if it's larger or `--full` is given.
-- A comparison never opens a segment that every grant of both licenses misses. A grant misses a segment whose documents are all from other courts, all on other subjects, all too early, all too late or all within the delay. For a segment from before the last confirmed delivery, a grant also doesn't count if it's unchanged and its delay for that segment was already over. A full copy takes a comparison of its own.
+- The header has the store's name and the true number of documents. An update is never larger than the full copy would be. A full copy is cut only if it's smaller, `--full` is given, or the customer has confirmed no package.
+- Planning an update never opens a segment that every grant of the old license and the new one misses. A grant misses a segment whose documents are all from other courts, all on other subjects, all too early, all too late or all within the delay. For a segment from before the last confirmed delivery, a grant also doesn't count if it's unchanged and its delay for that segment was already over.
+- Planning a full copy is a separate pass, which never opens a segment that every grant of the latest license misses.
 
 **A download** sends nothing until the file has been found to have the seal that the history records for that customer and number. No two of a customer's packages have the same number.
 
 **An erase**
-- The texts that it picks to destroy are exactly that document's texts that a committed erasure has reached. No erasure reaches a text that the document has had ever since. Within each piece of a file, it puts zeros in their places and changes no other byte.
-- It decides to recall a package just when that leaves a copy with a text that's now being erased, and hasn't been recalled already, unless its header says that it's an update and the document is unchanged since its base. A download never opens a package that the head it read has recalled.
-- The holders that it reports, and the documents that are worked out for a customer's line in `status`, are exactly those that the rule above gives, whatever has been confirmed, taken back or published since.
+- Once it's recorded, it picks for destruction exactly the document's earlier texts, except any with the bytes of the text that's current. It also picks any that an earlier erase of that document covered.
+- It decides to recall exactly the packages that leave a copy with a text that it's erasing, with two exceptions: one that's recalled already, and one that's known to be an update that leaves the document alone.
+- A download that starts after a package's recall never opens that package.
+- Its `holders`, and the `holds_erased` that's worked out for `status`, follow the rule for `holders` under "When a court orders a text erased" exactly, whatever has been confirmed, taken back or published since.
 - It prints its report only after the step that destroys has succeeded.
 
 **Applying a package**
@@ -167,10 +170,12 @@ The claims are measured against src/meaning.stet, which says what a history mean
 ## Where the proofs stop
 
 - **At the store's files.** The claims about the history, a cut's plan, a download and an erase suppose that the head, a segment and an index read back as what the last commit stood for. Saving them and finding them again is only tested.
-- **At a package's bytes.** A cut is proved as far as its plan, and `apply` from the records that it has parsed to the documents that it writes out. Writing and parsing those, the texts and the seal are only tested. So are checking a seal, that a download sends the bytes that were checked, and that a record takes up the size that was worked out. So it's a test, and no single proof, that follows a document from `append` to a customer's copy.
-- **At what a command is asked for.** It's only tested that an instruction records the change that it describes, and that a valid command succeeds.
-- **At what an erase does to the files.** It's only tested that no file has the texts afterward, that two texts never share a place in a file, and that it tells leftovers from committed files. So are counting the texts, which decides whether anything is recorded, reading a package's header or finding it lost or damaged, listing the packages that it has decided to recall, and printing `status`.
-- **At relevance.** A segment that mixes courts and subjects may be read and turn out to have nothing for the customer.
+- **At what the history knows.** The claims go by the packages and confirmations that the store has recorded. So a wrong confirmation can hide a holder. So can restoring the store from a backup, which also lets a package's number be used twice.
+- **At a package's bytes.** A cut is proved as far as its plan, and `apply` from the records that it has parsed to the documents that it writes out. Writing and parsing those, the texts and the seal are only tested. So are checking a seal, that a download sends the bytes that were checked, that a record takes up the size that was worked out, and that a copy's receipt has the customer, number and seal of its last package. So it's a test, and no single proof, that follows a document from `append` to a customer's copy.
+- **At what a command is asked for.** It's only tested that a command acts on the arguments that you gave it, that an instruction records the change that it describes, and that a valid command succeeds.
+- **At what an erase does to the files.** Zeroing one piece of a file is proved to change just the bytes that it's told to. It's only tested that no file has the erased texts afterward, and that every other text and every package that wasn't recalled survives. Nothing is proved about which other files it deletes as leftovers.
+- **At what an erase records.** It's only tested that it records an entry whenever there's a text to erase, counts the texts, and lists the packages that it has decided to recall. So are telling an update from a full copy by its header, finding that header lost or damaged, and printing `status`.
+- **At relevance.** A segment that mixes courts and subjects may be read and turn out to have nothing for the customer. Nothing is proved about how long a cut takes, even one that skips every segment.
 
 ## What's only tested, or checked as it runs
 
