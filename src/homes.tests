@@ -1,6 +1,8 @@
 // These tests replace a store or a copy while the real main is changing it.
+import file_details
 import io
-import server/scenarios { run_command, start_command }
+import sim
+import server/scenarios { CommandResult, run_command, start_command, write_file }
 import ./main
 import ./scenes { license, output_of, perform, publish }
 
@@ -11,10 +13,11 @@ fn make_store(folder: Str, text: Str) {
   _ = output_of("append {folder} - --at 2026-01-01", lines.join("\n"))
 }
 
-// The files below a folder, by their names in it.
-fn files_in(folder: Str) -> Map<Text, List<u8>> {
+type Files = Map<Text, List<u8>>  // by their paths from some folder
+
+fn files_in(folder: Str) -> Files {
   scenarios.main_host().edit_disk(disk => {
-    var files = Map<Text, List<u8>>()
+    var files: Files = Map()
     for path, contents in disk.files {
       if path.strip_prefix("{folder}/") is some(name) { files[name] = contents }
     }
@@ -23,15 +26,20 @@ fn files_in(folder: Str) -> Map<Text, List<u8>> {
   })
 }
 
+fn put_files(folder: Path, files: Files) {
+  io.make_folders(folder)
+  for name, contents in files { write_file("{folder}/{name}", contents) }
+}
+
 // Appends "b" to the store in "s", and calls `meddle` while the batch is still coming.
-fn append_slowly(meddle: fn()) -> scenarios.CommandResult {
+fn append_slowly(meddle: fn()) -> CommandResult {
   appending = start_command("append s -")
   appending.type_text("{publish("b", "high", "two")}\n")
   scenarios.wait(1s)
   meddle()
   appending.close_input()
   exit_code = appending.wait_for_exit(1m) else panic("it ends when its input does")
-  scenarios.CommandResult { exit_code, stdout: appending.stdout(), stderr: appending.stderr() }
+  CommandResult { exit_code, stdout: appending.stdout(), stderr: appending.stderr() }
 }
 
 test "an append finishes in its own store when a backup is moved into its place" with scenarios {
@@ -47,5 +55,93 @@ test "an append finishes in its own store when a backup is moved into its place"
     expect outcome.stdout == `{"appended":1,"unchanged":0}` + "\n"
     expect run_command("verify s.old").stdout == `{"entries":3,"texts":2,"packages":0}` + "\n"
     expect files_in("s") == backup
+  })
+}
+
+// Every command that writes, with the folders that it begins with and that take their place.
+table Writer | arguments: Str                    | own: Str | other: Str {
+  init       | "init @"                          | "empty"  | "backup"
+  append     | "append @ batch --at 2026-02-01"  | "store"  | "backup"
+  cut        | "cut @ ann --at 2026-02-01"       | "store"  | "backup"
+  confirm    | "confirm @ ann 1 --at 2026-02-01" | "store"  | "backup"
+  erase      | "erase @ a --at 2026-02-01"       | "store"  | "backup"
+  apply      | "apply @ second"                  | "copy"   | "spare"
+}
+
+fn Writer.run_in(self, folder: Str) -> CommandResult {
+  run_command(@arguments.replace("@", folder))
+}
+
+// Each command would also succeed in the other folder, apart from `init`.
+fn make_folders_for_writers() {
+  for folder in ["store", "backup"] {
+    make_store(folder, "{folder}'s NAME")
+    perform("cut {folder} ann --at 2026-01-01")
+    _ = output_of("append {folder} - --at 2026-01-01", publish("a", "high", "redacted"))
+    perform("cut {folder} ann --at 2026-01-01")
+    write_file("{folder}/texts/00000009", "left over")
+  }
+
+  for (store, folder) in [("store", "copy"), ("backup", "spare")] {
+    perform("download {store} ann 1 -o first")
+    perform("apply {folder} first")
+  }
+
+  perform("download store ann 2 -o second")
+  write_file("batch", publish("b", "high", "two"))
+}
+
+type Swap = moved | relinked | deleted
+
+// A command has begun once it has had this many file operations to find its folder.
+const operations_to_begin = 1
+
+test "whenever its folder is replaced, a command finishes in its own or fails, and spares the other"
+    with scenarios {
+  set_time_limit(120s)
+  (writer, swap) = (each(Writer.all), each(Swap.all))
+  scenarios.run(main.main, autostart: false, () => {
+    make_folders_for_writers()
+    (own, other) = (files_in(writer.own), files_in(writer.other))
+    put_files("undisturbed", own)
+    undisturbed = writer.run_in("undisturbed")
+    finished = files_in("undisturbed")
+    expect undisturbed.exit_code == 0 and finished != own
+
+    var operation = operations_to_begin
+    loop {
+      operation += 1
+      put_files(if swap is :relinked { "s.old" } else { "s" }, own)
+      if swap is :relinked { file_details.make_symlink("s.old", "s") }
+      put_files("s.new", other)
+      (outcome, swapped) = sim.pause_at_file_operation(
+        operation,
+        1m,
+        () => writer.run_in("s"),
+        _ => {
+          match swap {
+            :moved => io.rename("s", "s.old")
+            :relinked => io.remove("s")
+            :deleted => io.remove_tree("s")
+          }
+
+          io.rename("s.new", "s")
+        },
+      )
+
+      if swapped is none { break }
+      expect files_in("s") == other
+      if outcome.exit_code == 0 {
+        expect outcome == undisturbed
+        expect swap is :deleted or files_in("s.old") == finished
+      } else {
+        expect (outcome.exit_code, outcome.stdout) == (3, "")
+      }
+
+      io.remove_tree("s")
+      io.remove_tree("s.old")
+    }
+
+    expect operation > 10
   })
 }

@@ -33,6 +33,13 @@ claim before stores.commit(changed) {
 
 claim never uses stores.save_head except [stores.create, stores.commit]
 
+// A path can come to lead to another store or copy at any moment. So nothing is changed or locked
+// by its path, except for the file that `download` is asked to write.
+claim never uses files except [
+  files.read, io.save_or_print, io.Folder.open_to_edit, io.Folder.open_or_create, io.Folder.lock,
+  io.Folder.make_folders, io.Folder.save_with, io.Folder.remove, io.Folder.sync,
+]
+
 // Ending a license never makes a customer. This isn't part of being sound, since an older store may
 // have such an entry.
 claim before stores.Store.append(store, entry) {
