@@ -18,6 +18,7 @@ None.
 12. Every customer who may still hold an erased text is shown to me.
 13. A confirmation goes back only when I give `--back`.
 14. After it has, the next package applies to a copy at the package that I named, and leaves exactly the licensed documents.
+15. A command never changes a store or a copy other than the one that it began with.
 
 ## Other rules
 - Ids and the names of courts, subjects, customers and stores are compared exactly, and can't be empty.

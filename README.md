@@ -63,6 +63,8 @@ A store's name goes in the header of each of its packages, under the seal, and i
 
 **A store can't tell that it was restored from a backup,** and gives the numbers of the packages cut since then to new ones. So each customer who has had a package since the backup has to apply a new full copy to a new folder: `cut --full`, `apply` and `confirm`. First append again whatever the backup lacks, or that copy will follow the old documents and licenses.
 
+**Restore a store or a copy by moving a whole folder into place,** as in `mv store store.old; mv backup store`, or by switching a link. A command that's running then finishes in the folder that it began with, here store.old, or fails with exit code 3 and no report. Either way it leaves the new one alone. A command begins when it opens the folder, which is the first thing that it does.
+
 ## When a copy is behind your record
 
 **Use `--back` if you confirmed a later package than the customer applied, or if they've restored their copy from a backup.** Their copy then refuses each new update, since it starts from a package that they don't have. Say that you confirmed 5, and they're at 4:

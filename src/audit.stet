@@ -13,14 +13,14 @@ pub fn verify(store: Store) -> Checked {
 
   erasures = store.ledger().erasures
   var checked = Checked { entries: store.ledger().size }
-  var versions = Map<Name, Version?>(), texts = TextReader(store.folder)
+  var versions = Map<Name, Version?>(), texts = TextReader(store.home)
   store.read_history((position, entry) => match entry.event {
     :revised(revision) => {
       // The proof that a comparison is exact rests on this.
       if revision.before
           != replace(edit versions.get_or_insert(revision.id, none), revision.after) {
         fail Damaged {
-          file: "{store.folder}",
+          file: store.home.name_of(),
           reason: "entry {position} doesn't follow its document's last one",
         }
       }

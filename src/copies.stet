@@ -5,6 +5,7 @@ part merging
 import io
 import json { Json }
 import ./documents { Name }
+import ./homes { Home, Layout }
 import ./instants { Instant }
 import ./packages { Header, Label, Reader, Record, Seal }
 import ./problems { Refused }
@@ -74,16 +75,19 @@ unique type OpenCopy { reader: Reader, receipt: Receipt, ahead: Document? = none
 
 type Document = (Label, List<u8>)
 
-fn documents_path(folder: Path) -> Path { "{folder}/documents" }
+const layout = Layout { key_file: "documents" }
 
-fn OpenCopy.find(folder: Path) -> OpenCopy? {
-  var reader = Reader.open(documents_path(folder)) catch io.Error { reason: :missing, .. } {
-    return none
+fn OpenCopy.find(home: Home) -> OpenCopy? {
+  file = home.open(layout.key_file) catch e {
+    if e.reason is :missing and not home.had_key_file { return none }
+    fail e
   }
+
+  var reader = Reader.open(file)
 
   // The run that wrote this copy may have died before it was durable. A power cut mustn't undo a
   // receipt that we go on to report, since the publisher will cut updates from it.
-  io.sync(folder)
+  home.sync()
 
   receipt = reader.read_line<Receipt>()
   var opened = OpenCopy { reader, receipt }
@@ -92,7 +96,9 @@ fn OpenCopy.find(folder: Path) -> OpenCopy? {
 }
 
 fn OpenCopy.new(folder: Path) -> OpenCopy {
-  OpenCopy.find(folder) else fail Refused { reason: "there's no copy in {folder}" }
+  no_copy = Refused { reason: "there's no copy in {folder}" }
+  home = Home.open_to_read(folder, layout) catch io.Error { reason: :missing, .. } { fail no_copy }
+  OpenCopy.find(home) else fail no_copy
 }
 
 fn OpenCopy.next(edit self) -> Document? {
@@ -110,9 +116,16 @@ fn OpenCopy.next(edit self) -> Document? {
 // repeated.
 pub fn apply(folder: Path, package_path: Path) -> Receipt {
   // The copy is replaced in one step, and only by a package that `misfit` has let in.
-  claim before packages.save(_, _) { misfit returned none }
+  claim before packages.save(_, _, _) { misfit returned none }
   claim packages.save.calls.size <= 1
-  claim never uses files except [files.read, io.make_folders, io.lock, io.sync, packages.save]
+  claim never uses files except [
+    files.read,
+    Home.find,
+    Home.find_or_create,
+    Home.lock,
+    Home.sync,
+    packages.save,
+  ]
 
   // A copy is only ever replaced by a package from its own store, and stays with that store.
   claim before rewrite(_, next, _, _) {
@@ -144,14 +157,17 @@ pub fn apply(folder: Path, package_path: Path) -> Receipt {
   // Only `misfit` turns a package away as out of turn.
   claim if fails Refused(_) { misfit returned some(_) and packages.save never called }
 
-  var package = Reader.open(package_path)
+  // Checking a package can take seconds, so the folder is opened first. But it's made only for a
+  // sound one.
+  existing = Home.find(folder, layout)
+  var package = Reader.open(io.open(package_path))
   header = package.read_line<Header>()
   Header { store, customer, number, cutoff, documents, .. } = header
   receipt = Receipt { store, customer, number, cutoff, documents, seal: package.input.seal }
 
-  io.make_folders(folder)
-  _lock = io.lock("{folder}/")
-  var held = OpenCopy.find(folder)
+  home = existing else Home.find_or_create(folder, layout)
+  _lock = home.lock()
+  var held = OpenCopy.find(home)
   if held?.receipt == receipt { return receipt }
 
   if misfit(header, held?.receipt) is some(problem) {
@@ -159,14 +175,14 @@ pub fn apply(folder: Path, package_path: Path) -> Receipt {
   }
 
   if header.base is none { held = none }
-  rewrite(folder, receipt, edit held, edit package)
+  rewrite(home, receipt, edit held, edit package)
   receipt
 }
 
-fn rewrite(folder: Path, receipt: Receipt, edit held: OpenCopy?, edit package: Reader) {
+fn rewrite(home: Home, receipt: Receipt, edit held: OpenCopy?, edit package: Reader) {
   proved require are_unread(held, package)
 
-  _ = packages.save(documents_path(folder), add => {
+  _ = packages.save(home, layout.key_file, add => {
     packages.write_line(receipt, add)
     var writer = CopyWriter {}
     merge(edit held, edit package, edit writer, add) catch Conflict(conflict) {

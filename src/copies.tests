@@ -2,7 +2,7 @@ import format { Flat }
 import system { FakeDisk }
 import ./packages { Base, Removal }
 import ./problems { Damaged }
-import ./samples { day, version }
+import ./samples { day, here, version }
 
 with Fs, Disk, FileInfo, FileControl = FakeDisk.new()
 
@@ -18,7 +18,7 @@ fn forge(
   store: Name? = none,
   customer: Name = "ann",
 ) -> Seal {
-  packages.save("p", add => {
+  packages.save(here(), "p", add => {
     packages.write_line(Header { store, customer, number, cutoff: day(0), documents, base }, add)
     for record in records {
       packages.write_line(record, add)
@@ -98,7 +98,7 @@ test "a well-sealed file that isn't a package is refused" {
     header + "\n\n",
     header + "\n" + `{"op":"rename","id":"b"}` + "\n",
   )
-  _ = packages.save("p", add => add(contents))
+  _ = packages.save(here(), "p", add => add(contents))
   expect apply("copy", "p") fails Damaged { file: "p", .. }
   expect io.read("copy/documents") == before
 }
@@ -106,7 +106,7 @@ test "a well-sealed file that isn't a package is refused" {
 test "a copy that has anything but additions is damaged" {
   _ = forge(1, none, 0, [])
   receipt = apply("copy", "p")
-  _ = packages.save("copy/documents", add => {
+  _ = packages.save(here(), "copy/documents", add => {
     packages.write_line(receipt, add)
     packages.write_line(Record.remove(Removal { id: "a" }), add)
   })

@@ -257,15 +257,15 @@ fn compare(store: Store, span: Span, edit segments_read: Set<Size>) -> List<Chan
   comparison.changes()
 }
 
-fn package_path(store: Store, file: Size) -> Path { "{store.folder}/packages/{file.zero_pad(8)}" }
+fn package_path(file: Size) -> Text { "packages/{file.zero_pad(8)}" }
 
 fn write_package(store: Store, file: Size, plan: Plan, entitlement: Entitlement) -> Seal {
   proved require are_licensed(plan.changes, entitlement)
   claim before TextReader.read(_, version) { entitlement.allows(version) }
 
-  io.make_folders("{store.folder}/packages")
-  var texts = TextReader(store.folder)
-  packages.save(package_path(store, file), add => {
+  store.home.make_folder("packages")
+  var texts = TextReader(store.home)
+  packages.save(store.home, package_path(file), add => {
     packages.write_line(plan.header, add)
     for change in plan.changes {
       packages.write_line(plans.record_of(change), add)
@@ -362,21 +362,23 @@ fn reversal_to(store: Store, delivery: Delivery) -> Reversal {
 pub fn open_package(store: Store, delivery: Delivery) -> SealedFile {
   claim if succeeds { result.seal == delivery.seal }
 
-  file = SealedFile.open(package_path(store, delivery.file))
+  file = SealedFile.open(store.home.open(package_path(delivery.file)))
   if file.seal != delivery.seal { fail file.damage("it isn't the package that was sealed") }
   file
 }
 
 // The caller has to sync the folder afterward.
 pub fn remove_package(store: Store, delivery: Delivery) {
-  io.remove(package_path(store, delivery.file), durable: false)
+  store.home.remove(package_path(delivery.file))
 }
 
 // The history doesn't say which kind a package is. This reads just its header, since checking the
 // seal of every full copy would take minutes. If that's missing or damaged, it could be either.
 pub fn may_be_full_copy(store: Store, delivery: Delivery) -> Bool {
-  path = package_path(store, delivery.file)
-  var input = io.reader(path) catch io.Error { reason: :missing, .. } { return true }
+  path = package_path(delivery.file)
+  var input = store.home.open(path).into_reader() catch io.Error { reason: :missing, .. } {
+    return true
+  }
 
   // A large file that has turned to zeros is all one line, which may not fit in memory.
   max_line_bytes = 2 * max_header_size(store, delivery)
@@ -415,7 +417,7 @@ pub fn download(folder: Path, customer: Name, number: Size, out: Path?) {
   }
 
   file = stores.inspect(folder, store => {
-    if out is some(path) and io.is_within(path, store.folder) {
+    if out is some(path) and io.is_within(path, folder) {
       fail Refused { reason: "{path} is inside the store" }
     }
 

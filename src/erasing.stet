@@ -7,6 +7,7 @@ import ./deliveries
 import ./documents { Digest, Name }
 import ./erasures { Erasure, PackageId, holds_are_true }
 import ./history { Entry }
+import ./homes { Home }
 import ./instants { Instant }
 import ./meaning {
   is_erased, is_holder, is_recalled, is_true_erasure, version_after, version_left_by,
@@ -192,25 +193,23 @@ pub fn destroy(store: Store, id: Name) {
     }
   }
 
-  remove_leftovers("{store.folder}/packages", store.ledger().package_files)
-  remove_leftovers("{store.folder}/texts", store.ledger().text_files)
+  remove_leftovers(store.home, "packages", store.ledger().package_files)
+  remove_leftovers(store.home, "texts", store.ledger().text_files)
 
   erased =
     trail.wordings.filter(wording => erasures.has_text(id, wording.position, wording.text.digest))
-  texts.destroy(store.folder, erased.map(wording => wording.text))
+  texts.destroy(store.home, erased.map(wording => wording.text))
 }
 
 // A killed command can leave a file half saved, or saved and never committed. Either may have any
 // document's text.
-fn remove_leftovers(folder: Path, committed_files: Size) {
-  names = io.list_names(folder) catch io.Error { reason: :missing, .. } { return }
+fn remove_leftovers(home: Home, folder: Str, committed_files: Size) {
+  names = home.list_names(folder) catch io.Error { reason: :missing, .. } { return }
   for name in names {
     is_uncommitted = name.to_int() is some(number) and number >= committed_files
-    if is_uncommitted or file_trees.is_unfinished(name) {
-      io.remove("{folder}/{name}", durable: false)
-    }
+    if is_uncommitted or file_trees.is_unfinished(name) { home.remove("{folder}/{name}") }
   }
 
   // Even if there were none, a file that was removed or replaced earlier mustn't come back.
-  io.sync(folder)
+  home.sync(folder)
 }

@@ -145,3 +145,23 @@ test "whenever its folder is replaced, a command finishes in its own or fails, a
     expect operation > 10
   })
 }
+
+test "a link in a store is followed, unless it leads out" with scenarios {
+  name = each("head", "segments", "texts", "packages")
+  scenarios.run(main.main, autostart: false, () => {
+    make_store("s", "NAME")
+    perform("cut s ann")
+    io.rename("s/{name}", "s/elsewhere")
+    file_details.make_symlink("elsewhere", "s/{name}")
+    _ = output_of("append s -", publish("a", "high", "redacted"))
+    perform("cut s ann")
+    perform("erase s a")
+    expect output_of("verify s") == `{"entries":6,"texts":1,"packages":1}` + "\n"
+    expect scenarios.count_files_containing("NAME") == 0
+    expect file_details.link_target("s/{name}") == "elsewhere".bytes
+
+    io.rename("s/elsewhere", "outside")
+    file_details.make_symlink("../outside", "s/elsewhere")
+    expect run_command("verify s").exit_code == 3
+  })
+}

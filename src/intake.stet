@@ -5,6 +5,7 @@ import json { Json }
 import ./catalog { Catalog }
 import ./documents { Classification, Name, Revision, Version }
 import ./history { Entry, Event, License }
+import ./homes { Home }
 import ./instants { Instant }
 import ./meaning { follows, has_no_text_from }
 import ./problems { Refused }
@@ -47,7 +48,8 @@ pub fn append(edit store: Store, take input: io.Reader, at: Instant) -> Tally {
   store.ledger().check_time(at)
   number = store.ledger().text_files
   var tally = Tally { appended: 0, unchanged: 0 }
-  texts.save_with(copy store.folder, number, add_text => {
+  home: read Home = store.home
+  texts.save_with(home, number, add_text => {
     tally = append_lines(edit store, edit input, at, TextFile { number }, add_text)
   })
 

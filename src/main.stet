@@ -9,6 +9,7 @@ import ./deliveries
 import ./documents { Name }
 import ./erasing
 import ./history { Entry }
+import ./homes { Home }
 import ./instants { Instant }
 import ./intake
 import ./packages { write_line }
@@ -36,8 +37,16 @@ claim never uses stores.save_head except [stores.create, stores.commit]
 // A path can come to lead to another store or copy at any moment. So nothing is changed or locked
 // by its path, except for the file that `download` is asked to write.
 claim never uses files except [
-  files.read, io.save_or_print, io.Folder.open_to_edit, io.Folder.open_or_create, io.Folder.lock,
-  io.Folder.make_folders, io.Folder.save_with, io.Folder.remove, io.Folder.sync,
+  files.read,
+  io.save_or_print,
+  io.sync_parent,
+  io.Folder.open_to_edit,
+  io.Folder.open_or_create,
+  io.Folder.lock,
+  io.Folder.make_folders,
+  io.Folder.save_with,
+  io.Folder.remove,
+  io.Folder.sync,
 ]
 
 // Ending a license never makes a customer. This isn't part of being sound, since an older store may
@@ -51,7 +60,7 @@ claim before stores.Store.append(store, entry) {
 // An erase destroys only what a committed history has erased, and reports only once that's done.
 claim before erasing.destroy(store, _) { store.appended.is_empty() }
 claim before print<erasing.EraseReport>(erased) { erasing.destroy(_, erased.id) returned _ }
-claim never uses io.remove except [erasing.destroy]
+claim never uses Home.remove except [erasing.destroy]
 claim never uses texts.destroy except [erasing.destroy]
 
 // No cutoff is in the future, where it would release documents before their delay is over.
@@ -119,6 +128,10 @@ fn effective_time(requested: Instant?) -> Instant {
 
 fn print<T: Json>(value: T) { io.with_stdout(add => write_line(value, add)) }
 
+fn change<T: Owned, E>(folder: cli.File, work: fn(edit stores.Store) -> T fails E) -> T {
+  stores.change(stores.home_to_edit(folder.path()), work)
+}
+
 fn run(command: Command) {
   // Only `confirm --back` records a reversal.
   claim before history.Ledger.record(_, entry) {
@@ -127,34 +140,37 @@ fn run(command: Command) {
 
   match command {
     :init(folder, options) => stores.create(folder.path(), options.name, options.segment_size)
-    :append(folder, file, options) => print(stores.change(folder.path(), (edit store) => {
+    :append(folder, file, options) => print(change(folder, (edit store) => {
       intake.append(edit store, io.reader_or_stdin(file.path()), effective_time(options.at))
     }))
-    :cut(folder, customer, options) => print(stores.change(folder.path(), (edit store) => {
+    :cut(folder, customer, options) => print(change(folder, (edit store) => {
       deliveries.cut(edit store, customer, effective_time(options.at), options.full)
     }))
     :download(folder, customer, number, options) => {
       deliveries.download(folder.path(), customer, number, options.out?.path())
     }
-    :confirm(folder, customer, number, options) => stores.change(folder.path(), (edit store) => {
+    :confirm(folder, customer, number, options) => change(folder, (edit store) => {
       deliveries.confirm(edit store, customer, number, effective_time(options.at), options.back)
     })
     :erase(folder, id, options) => {
-      erased = stores.change(folder.path(), (edit store) => {
+      home = stores.home_to_edit(folder.path())
+      erased = stores.change(home, (edit store) => {
         erasing.record(edit store, id, effective_time(options.at))
       })
 
-      stores.change(folder.path(), (edit store) => erasing.destroy(store, id))
+      stores.change(home, (edit store) => erasing.destroy(store, id))
       print(erased)
     }
     :status(folder) => {
-      store = stores.open(folder.path())
+      home = stores.home_to_read(folder.path())
+      store = stores.open(home)
       for customer, account in store.ledger().accounts {
         print(reports.standing(customer, account, store.ledger().erasures))
       }
     }
     :log(folder) => {
-      store = stores.open(folder.path())
+      home = stores.home_to_read(folder.path())
+      store = stores.open(home)
       io.with_stdout(add => {
         store.read_history((position, entry) => write_line(reports.logged(position, entry), add))
       })

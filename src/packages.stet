@@ -6,6 +6,7 @@ import io
 import json { Json }
 import sha256 { Sha256 }
 import ./documents { Classification, Name }
+import ./homes { Home }
 import ./instants { Instant }
 import ./problems { Damaged }
 
@@ -61,9 +62,13 @@ fn seal_line(seal: Seal) -> Text { "\{\"seal\":\"{seal}\"}\n" }
 const seal_line_size = seal_line("0".repeat(64)).size
 
 // Saves what `fill` adds, and then its seal. The file appears whole or not at all.
-pub fn save<E>(path: Path, fill: fn(fn([u8]) fails io.Error) fails E | io.Error) -> Seal {
+pub fn save<E>(
+  home: Home,
+  path: Str,
+  fill: fn(fn([u8]) fails io.Error) fails E | io.Error,
+) -> Seal {
   var hash = Sha256.new()
-  io.save_with(path, add => {
+  home.save_with(path, add => {
     fill(piece => {
       hash.add(piece)
       add(piece)
@@ -98,8 +103,7 @@ pub unique type SealedFile {
 }
 
 // Fails if the file's contents don't match its seal.
-pub fn SealedFile.open(path: Path) -> SealedFile {
-  file = io.open(path)
+pub fn SealedFile.open(take file: io.File) -> SealedFile {
   broken = Damaged { file: file.name, reason: "its seal is broken" }
   end = Size.of(file.size() - seal_line_size) else fail broken
   var hash = Sha256.new()
@@ -164,10 +168,10 @@ pub unique type Reader {
 
 pub spec fn Reader.is_finished(self) -> Bool { @input.position == @input.end }
 
-pub fn Reader.open(path: Path) -> Reader {
+pub fn Reader.open(take file: io.File) -> Reader {
   claim if succeeds { result.records.is_empty() and result.last_id.is_empty() }
 
-  Reader { input: SealedFile.open(path) }
+  Reader { input: SealedFile.open(file) }
 }
 
 pub fn Reader.damage(self, reason: Str) -> Damaged { @input.damage(reason) }

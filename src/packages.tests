@@ -1,5 +1,5 @@
 import system { FakeDisk }
-import ./samples { version }
+import ./samples { here, version }
 
 with Fs, Disk, FileInfo, FileControl = FakeDisk.new()
 
@@ -9,6 +9,7 @@ fn label(id: Name, size: Size) -> Label {
 
 fn save_records(records: [(Record, List<u8>)]) -> Seal {
   save(
+    here(),
     "p",
     add => for (record, text) in records {
       write_line(record, add)
@@ -18,7 +19,7 @@ fn save_records(records: [(Record, List<u8>)]) -> Seal {
 }
 
 fn read_records() -> List<(Record, List<u8>)> {
-  var reader = Reader.open("p"), records = List<(Record, List<u8>)>()
+  var reader = Reader.open(io.open("p")), records = List<(Record, List<u8>)>()
   while reader.read_record() is some(record) { records.push(record) }
   records
 }
@@ -29,7 +30,7 @@ test "records read back, and take up the size that was worked out" (suffix: Text
     (:remove(Removal { id: "b\n\"{suffix}" }), []),
     (:replace(label("c", seal_line_size)), copy seal_line("0".repeat(64)).bytes),
   ]
-  expect save_records(records) == SealedFile.open("p").seal
+  expect save_records(records) == SealedFile.open(io.open("p")).seal
   expect read_records() == records
   expect io.read("p").size == records.sum(((record, _)) => record.size()) + seal_line_size
 }
@@ -44,14 +45,14 @@ test "a block can end at any byte of a record, a text or the file" {
   _ = save_records(records)
   expect read_records() == records
 
-  io.save_with("again", add => SealedFile.open("p").copy_to(add))
+  io.save_with("again", add => SealedFile.open(io.open("p")).copy_to(add))
   expect io.read("again") == io.read("p")
 }
 
 test "a file that's changed or cut once it's open gives out only the blocks before that" {
   _ = save_records([(:add(label("a", 2 * block_size)), List.filled(2 * block_size, u8('x')))])
   whole = io.read("p")
-  file = SealedFile.open("p")
+  file = SealedFile.open(io.open("p"))
   start = each(0..3) * block_size
   if each(true, false) { Fs.files["p"][start + 9] ^= 1 } else { Fs.files["p"].truncate(start + 9) }
 

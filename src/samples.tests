@@ -1,8 +1,12 @@
 // Small values for the tests of several modules.
 import time { Date }
 import ./documents { Classification, Name, StoredText, Version }
+import ./homes { Home, Layout }
 import ./instants { Instant }
 import ./licenses { Entitlement, Grant }
+
+// The working folder, for a file that's in no store or copy.
+pub fn here() -> Home { Home.open_to_edit(".", Layout { key_file: "none" }) }
 
 pub fn day(number: Int) -> Instant { Instant { seconds: number * 86_400 } }
 

@@ -31,7 +31,7 @@ pub fn corrupt(path: Str) {
   write_file(path, contents)
 }
 
-pub const max_file_operations = 60
+pub const max_file_operations = 90
 
 // Runs a command, and calls `meddle` with its process just before one of its file operations.
 pub fn run_interrupted(

@@ -13,6 +13,7 @@ import ./comparison { Span }
 import ./documents { Digest, Name }
 import ./erasures { Erasure, erasures_keep_up }
 import ./history { Entry, Ledger }
+import ./homes { Home, Layout }
 import ./meaning { follows, is_well_formed }
 import ./problems { Damaged, Refused }
 import ./summaries { Summary }
@@ -36,9 +37,10 @@ Index is Bytes { is_saved = true }
 Head is Bytes { is_saved = true }
 
 const digest_size = 32
+const layout = Layout { key_file: "head", subfolders: ["segments", "texts", "packages"] }
 
 pub type Store {
-  pub readonly folder: Path,
+  pub readonly home: read Home,
   head: Head,
   pub readonly appended: ProofOnly<List<Entry>> = proof_only([]),  // since it was opened
 }
@@ -98,74 +100,90 @@ pub spec fn reads_agree(history: [Entry]) -> Bool {
 pub fn create(folder: Path, name: Name?, segment_size: SegmentSize) {
   claim before save_head(store) { store.is_opened_on([]) and store.name() == name }
 
-  io.make_folders(folder)
-  _lock = io.lock("{folder}/")
-  if not io.list_names(folder).all(file => file_trees.is_unfinished(file)) {
+  home = Home.find_or_create(folder, layout)
+  _lock = home.lock()
+  if not home.list_names().all(file => file_trees.is_unfinished(file)) {
     fail Refused { reason: "{folder} isn't empty" }
   }
 
-  save_head(Store { folder, head: Head { segment_size, ledger: Ledger(), name } })
+  save_head(Store { home, head: Head { segment_size, ledger: Ledger(), name } })
+}
+
+pub fn home_to_read(folder: Path) -> Home {
+  Home.open_to_read(folder, layout) catch io.Error { reason: :missing, .. } {
+    fail no_store("{folder}")
+  }
+}
+
+pub fn home_to_edit(folder: Path) -> Home {
+  Home.open_to_edit(folder, layout) catch io.Error { reason: :missing, .. } {
+    fail no_store("{folder}")
+  }
 }
 
 // Opens the store as it was at its last commit.
-pub fn open(folder: Path) -> Store {
+pub fn open(home: Home) -> Store {
   claim if succeeds { result.appended.is_empty() }
 
-  path: Path = "{folder}/head"
-  saved = io.read(path) catch io.Error { reason: :missing, .. } { fail no_store(folder) }
+  saved = home.read(layout.key_file) catch e {
+    if e.reason is :missing and not home.had_key_file { fail no_store(home.name_of()) }
+    fail e
+  }
 
   // The run that wrote this head may have died before it was durable. A power cut mustn't undo
   // what we go on to report, or one package's number could come to stand for two.
-  io.sync(folder)
+  home.sync()
 
   digest = saved.first_items(digest_size)
-  Store { folder, head: decode_checked<Head>(path, saved[digest.size..], digest) }
+  Store {
+    home,
+    head: decode_checked<Head>(home.name_of(layout.key_file), saved[digest.size..], digest),
+  }
 }
 
 // Runs `work` on the store without locking it. An erase can destroy a file that the head still
 // referred to when it was read, so a failure counts only if none has been recorded since.
 pub fn inspect<T: Owned, E>(folder: Path, work: fn(Store) -> T fails E) -> T {
+  home = home_to_read(folder)
   loop {
-    store = open(folder)
+    store = open(home)
     return work(store) catch failure {
-      if open(folder).ledger().erasures.count() == store.ledger().erasures.count() { fail failure }
+      if open(home).ledger().erasures.count() == store.ledger().erasures.count() { fail failure }
       continue
     }
   }
 }
 
 // Commits all that `work` does to the store, or none of it if it fails. Other changes wait.
-pub fn change<T: Owned, E>(folder: Path, work: fn(edit Store) -> T fails E) -> T {
-  _lock = io.lock("{folder}/") catch io.Error { reason: :missing, .. } { fail no_store(folder) }
-  var store = open(folder)
+pub fn change<T: Owned, E>(home: Home, work: fn(edit Store) -> T fails E) -> T {
+  _lock = home.lock()
+  var store = open(home)
   size_before = store.ledger().size
   outcome = work(edit store)
   if store.ledger().size > size_before { commit(store) }
   outcome
 }
 
-fn no_store(folder: Path) -> Refused { Refused { reason: "there's no store in {folder}" } }
+fn no_store(folder: Str) -> Refused { Refused { reason: "there's no store in {folder}" } }
 
 // main.stet's rule about every commit is on this function, which leaves out a store's first head.
 fn commit(store: Store) { save_head(store) }
 
 fn save_head(store: Store) {
   encoded = bytes.encode(store.head)
-  io.save("{store.folder}/head", concat([sha256(encoded), encoded]))
+  store.home.save(layout.key_file, concat([sha256(encoded), encoded]))
 }
 
-fn save_encoded<T: Bytes<bytes.Anywhere>>(path: Path, value: T) -> Digest {
+fn save_encoded<T: Bytes<bytes.Anywhere>>(home: Home, path: Str, value: T) -> Digest {
   encoded = bytes.encode(value)
-  io.save(path, encoded)
+  home.save(path, encoded)
   sha256(encoded)
 }
 
-fn decode_checked<T: Bytes<bytes.Anywhere> + Owned>(path: Path, encoded: [u8], digest: [u8]) -> T {
-  if sha256(encoded)[..] != digest {
-    fail Damaged { file: "{path}", reason: "its checksum is wrong" }
-  }
+fn decode_checked<T: Bytes<bytes.Anywhere> + Owned>(file: Str, encoded: [u8], digest: [u8]) -> T {
+  if sha256(encoded)[..] != digest { fail Damaged { file, reason: "its checksum is wrong" } }
 
-  bytes.try_decode<T>(encoded) else fail Damaged { file: "{path}", reason: "its format is unknown" }
+  bytes.try_decode<T>(encoded) else fail Damaged { file, reason: "its format is unknown" }
 }
 
 pub fn Store.name(self) -> Name? { @head.name }
@@ -175,16 +193,20 @@ pub fn Store.ledger(self) -> read Ledger { @head.ledger }
 // The last segment is the open one.
 pub fn Store.segment_count(self) -> Size { @head.closed.size + 1 }
 
-fn Store.segment_path(self, number: Size) -> Path { "{@folder}/segments/{number.zero_pad(8)}" }
+fn segment_path(number: Size) -> Text { "segments/{number.zero_pad(8)}" }
 
-fn Store.index_path(self, number: Size) -> Path { "{@folder}/segments/{number.zero_pad(8)}.index" }
+fn index_path(number: Size) -> Text { "segments/{number.zero_pad(8)}.index" }
 
 pub fn hash_id(id: Name) -> u64 { xxh.xxh64(id) }
 
 // The hashes of the ids of the documents that a closed segment revises.
 pub fn Store.id_hashes(self, number: Size) -> List<u64> {
-  path = @index_path(number)
-  decode_checked<Index>(path, io.read(path), @head.closed[number].index_digest).id_hashes
+  path = index_path(number)
+  decode_checked<Index>(
+    @home.name_of(path),
+    @home.read(path),
+    @head.closed[number].index_digest,
+  ).id_hashes
 }
 
 // Passes on each of a segment's entries, with its position in the history.
@@ -206,8 +228,8 @@ pub fn Store.entries_of(self, number: Size) -> List<Entry> {
 }
 
 fn Store.load(self, number: Size) -> Segment {
-  path = @segment_path(number)
-  decode_checked<Segment>(path, io.read(path), @head.closed[number].digest)
+  path = segment_path(number)
+  decode_checked<Segment>(@home.name_of(path), @home.read(path), @head.closed[number].digest)
 }
 
 pub fn Store.entry_at(self, position: Size) -> Entry {
@@ -316,9 +338,9 @@ pub fn Store.append(edit self, take entry: Entry) {
 
 fn Store.close_segment(edit self) {
   number = @head.closed.size
-  io.make_folders("{@folder}/segments")
-  digest = save_encoded(@segment_path(number), @head.open)
-  index_digest = save_encoded(@index_path(number), index_of(@head.open.entries))
+  @home.make_folder("segments")
+  digest = save_encoded(@home, segment_path(number), @head.open)
+  index_digest = save_encoded(@home, index_path(number), index_of(@head.open.entries))
   @head.closed.push(ClosedSegment { summary: Summary.of(@head.open.entries), digest, index_digest })
   @head.open.entries.clear()
 }

@@ -3,6 +3,7 @@
 import io
 import sha256 { sha256 }
 import ./documents { StoredText, Version }
+import ./homes { Home }
 import ./problems { Damaged }
 
 // Lays out the file that an append is writing.
@@ -24,27 +25,27 @@ pub fn TextFile.store(
   stored
 }
 
-fn path_of(store_folder: Path, number: Size) -> Path { "{store_folder}/texts/{number.zero_pad(8)}" }
+fn path_of(number: Size) -> Text { "texts/{number.zero_pad(8)}" }
 
 pub fn save_with<E>(
-  store_folder: Path,
+  home: Home,
   number: Size,
   fill: fn(fn([u8]) fails io.Error) fails E | io.Error,
 ) {
-  io.make_folders("{store_folder}/texts")
-  io.save_with(path_of(store_folder, number), fill)
+  home.make_folder("texts")
+  home.save_with(path_of(number), fill)
 }
 
 // Puts zeros in place of these texts, so that the others stay where they are. Each file is replaced
 // whole, since a write in place that was torn could damage the texts beside it.
-pub fn destroy(store_folder: Path, doomed: [StoredText]) {
+pub fn destroy(home: Home, doomed: [StoredText]) {
   for number, in_file in doomed.group_by(text => text.file) {
-    path = path_of(store_folder, number)
-    if are_gone(path, in_file) { continue }
+    path = path_of(number)
+    if are_gone(home, path, in_file) { continue }
 
-    io.save_with(path, add => {
+    home.save_with(path, add => {
       var start: Size = 0
-      io.open(path).read_with(chunk => {
+      home.open(path).read_with(chunk => {
         add(blanked(chunk, start, in_file))
         start += chunk.size
       })
@@ -52,8 +53,8 @@ pub fn destroy(store_folder: Path, doomed: [StoredText]) {
   }
 }
 
-fn are_gone(path: Path, doomed: [StoredText]) -> Bool {
-  file = io.open(path) catch io.Error { reason: :missing, .. } { return true }
+fn are_gone(home: Home, path: Str, doomed: [StoredText]) -> Bool {
+  file = home.open(path) catch io.Error { reason: :missing, .. } { return true }
   var are_zeros = true
   for text in doomed {
     file.read_with(at: text.offset, max_bytes: text.size, chunk => {
@@ -82,16 +83,16 @@ fn blanked(take chunk: List<u8>, start: Size, doomed: [StoredText]) -> List<u8> 
 }
 
 // Keeps the last file open, since neighboring documents often came in together.
-pub unique type TextReader { store_folder: Path, last: (Size, io.File)? = none }
+pub unique type TextReader { home: read Home, last: (Size, io.File)? = none }
 
-pub fn TextReader.new(store_folder: Path) -> TextReader { TextReader { store_folder } }
+pub fn TextReader.new(home: Home) -> TextReader { TextReader { home } }
 
 // The digest is checked each time, so a wrong offset can't pass off another document's text.
 pub fn TextReader.read(edit self, version: Version) -> List<u8> {
   stored = version.text
   file = match @last.take() {
     some((number, open)) if number == stored.file => open
-    else => io.open(path_of(@store_folder, stored.file))
+    else => @home.open(path_of(stored.file))
   }
 
   text = file.read_exact(stored.offset, stored.size)

@@ -1,0 +1,85 @@
+// The folder of a store or a copy. A command opens it once and reaches every file from there, so it
+// stays with that folder even if the path comes to lead to another.
+import file_details
+import io
+
+// The names that a store or a copy has at the top of its folder.
+pub data Layout {
+  key_file: Text,  // the one that says what's there, and whose replacement commits a command
+  subfolders: List<Text> = [],
+}
+
+pub unique type Home {
+  folder: io.Folder,
+  links: Map<Text, Text>,  // where those of the layout's names that are links lead, in the folder
+  pub readonly had_key_file: Bool,
+}
+
+pub fn Home.open_to_read(path: Path, layout: Layout) -> Home {
+  Home.of(io.Folder.open_to_read(path), path, layout)
+}
+
+pub fn Home.open_to_edit(path: Path, layout: Layout) -> Home {
+  Home.of(io.Folder.open_to_edit(path), path, layout)
+}
+
+// Opens a folder that may not have a store or a copy yet. Returns none if there's no such folder.
+pub fn Home.find(path: Path, layout: Layout) -> Home? {
+  home = Home.open_to_edit(path, layout) catch io.Error { reason: :missing, .. } { return none }
+  io.sync_parent(path)  // The run that made it may have died before it was durable.
+  home
+}
+
+pub fn Home.find_or_create(path: Path, layout: Layout) -> Home {
+  Home.find(path, layout) else Home.of(io.Folder.open_or_create(path), path, layout)
+}
+
+fn Home.of(take folder: io.Folder, path: Path, layout: Layout) -> Home {
+  // A Folder follows no link, so one that leads outside is left to fail when it's used.
+  var links = Map<Text, Text>()
+  for name in [layout.key_file] + layout.subfolders {
+    if folder.stat(name)?.kind is not some(:link) { continue }
+    links[name] = file_details.resolve_inside_text(path, name, :follow) catch _ { continue }
+  }
+
+  had_key_file = folder.exists(layout.key_file)
+
+  // Those answers count only if the folder was in its place all the while.
+  if not (io.stat(path) is some(there) and folder.stat() is some(own) and there.is_same_file(own)) {
+    fail folder.error("", :changed)
+  }
+
+  Home { folder, links, had_key_file }
+}
+
+fn Home.locate(self, path: Str) -> Text {
+  (top, _) = path.cut('/')
+  target = @links.get(top) else return path
+  target + path[top.size..]
+}
+
+// For a message. An empty path means the folder itself, here and below.
+pub fn Home.name_of(self, path: Str = "") -> Text { @folder.name_of(path) }
+
+// Waits until no other command has the lock, and holds it until the result is dropped.
+pub fn Home.lock(self) -> io.Lock { @folder.lock() }
+
+pub fn Home.list_names(self, path: Str = "") -> List<Text> { @folder.list_names(@locate(path)) }
+
+pub fn Home.open(self, path: Str) -> io.File { @folder.open(@locate(path)) }
+
+pub fn Home.read(self, path: Str) -> List<u8> { @folder.read(@locate(path)) }
+
+pub fn Home.sync(self, path: Str = "") { @folder.sync(@locate(path)) }
+
+pub fn Home.make_folder(self, path: Str) { @folder.make_folders(@locate(path)) }
+
+pub fn Home.save(self, path: Str, contents: [u8]) { @save_with(path, add => add(contents)) }
+
+// The file appears whole or not at all, and is durable when this returns.
+pub fn Home.save_with<E>(self, path: Str, fill: fn(fn([u8]) fails io.Error) fails E | io.Error) {
+  @folder.save_with(@locate(path), fill)
+}
+
+// The caller has to sync the file's folder afterward.
+pub fn Home.remove(self, path: Str) { @folder.remove(@locate(path), durable: false) }
