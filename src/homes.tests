@@ -165,3 +165,33 @@ test "a link in a store is followed, unless it leads out" with scenarios {
     expect run_command("verify s").exit_code == 3
   })
 }
+
+test "an append stops when a backup's files are copied over its store" with scenarios {
+  scenarios.run(main.main, autostart: false, () => {
+    make_store("s", "one")
+    make_store("backup", "an older one")
+    _ = output_of("append backup -", publish("c", "high", "six"))
+    backup = files_in("backup")
+    expect append_slowly(() => put_files("s", backup)) == CommandResult {
+      exit_code: 3,
+      stderr: "deliveries: s/head: another program has changed the file\n",
+    }
+
+    expect files_in("s") == backup
+  })
+}
+
+test "an apply that began with no folder leaves alone a copy that's moved there" with scenarios {
+  scenarios.run(main.main, autostart: false, () => {
+    make_folders_for_writers()
+    spare = files_in("spare")
+    (outcome, _) = sim.pause_at_file_operation(
+      operations_to_begin + 1,
+      1m,
+      () => run_command("apply s second"),
+      _ => io.rename("spare", "s"),
+    )
+    expect files_in("s") == spare
+    expect (outcome.exit_code, outcome.stdout) == (3, "")
+  })
+}
