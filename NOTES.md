@@ -44,6 +44,8 @@ None.
 - Applying a copy's last package again, or repeating the last confirmation with or without `--back`, succeeds and changes nothing. Such a repeat may be dated before the history's latest entry, but not in the future.
 - `apply` needs its package in a file, and not a pipe. `download -o` replaces any file outside its own store.
 - A command prints its report after it has made its change, so the change stands even if the report can't be written. If that was an `append`, only `status` and `log` show the customers that it made.
+- A command that has the lock fails with exit code 3 if anything else changes `head`, or a copy's `documents`, even just its time.
+- An `apply` that began with no folder fails with exit code 3 if it would change a copy that has appeared there since, even one that another `apply` made. Run it again.
 - A store can't tell that it was restored from a backup, so `verify` passes, and it reuses the numbers of the packages cut since. Each customer who has had one of those applies a new full copy to a new folder.
 - Only `erase` deletes from a store. Without one, withdrawn texts and old packages stay.
 - An erase counts a text once, however often the document had it. An empty text counts too.

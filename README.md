@@ -65,6 +65,8 @@ A store's name goes in the header of each of its packages, under the seal, and i
 
 **Restore a store or a copy by moving a whole folder into place,** as in `mv store store.old; mv backup store`, or by switching a link. A command that's running then finishes in the folder that it began with, here store.old, or fails with exit code 3 and no report. Either way it leaves the new one alone. A command begins when it opens the folder, which is the first thing that it does.
 
+**Copying a backup's files into the folder itself isn't safe while a command runs.** A command looks at `head`, or a copy's `documents`, before it saves or deletes each file, and fails with exit code 3 if that has changed. But it can still write over a file that was copied before `head` was, or between that look and the end of the save. And if the copying comes while it's waiting for the lock, or between an erase's two steps, it goes on with what it then finds.
+
 ## When a copy is behind your record
 
 **Use `--back` if you confirmed a later package than the customer applied, or if they've restored their copy from a backup.** Their copy then refuses each new update, since it starts from a package that they don't have. Say that you confirmed 5, and they're at 4:

@@ -79,7 +79,7 @@ const layout = Layout { key_file: "documents" }
 
 fn OpenCopy.find(home: Home) -> OpenCopy? {
   file = home.open(layout.key_file) catch e {
-    if e.reason is :missing and not home.had_key_file { return none }
+    if e.reason is :missing and not home.had_key_file() { return none }
     fail e
   }
 
@@ -165,7 +165,8 @@ pub fn apply(folder: Path, package_path: Path) -> Receipt {
   Header { store, customer, number, cutoff, documents, .. } = header
   receipt = Receipt { store, customer, number, cutoff, documents, seal: package.input.seal }
 
-  home = existing else Home.find_or_create(folder, layout)
+  is_new = existing is none
+  var home = existing else Home.find_or_create(folder, layout)
   _lock = home.lock()
   var held = OpenCopy.find(home)
   if held?.receipt == receipt { return receipt }
@@ -173,6 +174,9 @@ pub fn apply(folder: Path, package_path: Path) -> Receipt {
   if misfit(header, held?.receipt) is some(problem) {
     fail Refused { reason: "can't apply package {number}: {problem.reason}" }
   }
+
+  // This copy has come from somewhere else since the command began.
+  if is_new and held is not none { fail home.changed() }
 
   if header.base is none { held = none }
   rewrite(home, receipt, edit held, edit package)

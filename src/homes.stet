@@ -1,5 +1,6 @@
 // The folder of a store or a copy. A command opens it once and reaches every file from there, so it
-// stays with that folder even if the path comes to lead to another.
+// stays with that folder even if the path comes to lead to another. If another's files are
+// copied into the folder itself, that shows in the key file, and the command stops.
 import file_details
 import io
 
@@ -12,7 +13,8 @@ pub data Layout {
 pub unique type Home {
   folder: io.Folder,
   links: Map<Text, Text>,  // where those of the layout's names that are links lead, in the folder
-  pub readonly had_key_file: Bool,
+  key_file: Text,
+  key_stat: io.Stat?,  // as it was when the folder was last locked, or else when it was opened
 }
 
 pub fn Home.open_to_read(path: Path, layout: Layout) -> Home {
@@ -42,14 +44,15 @@ fn Home.of(take folder: io.Folder, path: Path, layout: Layout) -> Home {
     links[name] = file_details.resolve_inside_text(path, name, :follow) catch _ { continue }
   }
 
-  had_key_file = folder.exists(layout.key_file)
+  key_file = links.get(layout.key_file) else layout.key_file
+  key_stat = folder.stat(key_file)
 
   // Those answers count only if the folder was in its place all the while.
   if not (io.stat(path) is some(there) and folder.stat() is some(own) and there.is_same_file(own)) {
     fail folder.error("", :changed)
   }
 
-  Home { folder, links, had_key_file }
+  Home { folder, links, key_file, key_stat }
 }
 
 fn Home.locate(self, path: Str) -> Text {
@@ -62,7 +65,22 @@ fn Home.locate(self, path: Str) -> Text {
 pub fn Home.name_of(self, path: Str = "") -> Text { @folder.name_of(path) }
 
 // Waits until no other command has the lock, and holds it until the result is dropped.
-pub fn Home.lock(self) -> io.Lock { @folder.lock() }
+pub fn Home.lock(edit self) -> io.Lock {
+  lock = @folder.lock()
+  if @folder.stat(@key_file) is some(stat) { @key_stat = stat }
+  lock
+}
+
+// If it had one that's now missing, its store or copy has been deleted under the command.
+pub fn Home.had_key_file(self) -> Bool { @key_stat is not none }
+
+// Only the command that has the lock replaces the key file, and does that last. So any other change
+// to it means that the folder no longer holds what the command began with.
+pub fn Home.check_unchanged(self) {
+  if @folder.stat(@key_file) != @key_stat { fail @changed() }
+}
+
+pub fn Home.changed(self) -> io.Error { @folder.error(@key_file, :changed) }
 
 pub fn Home.list_names(self, path: Str = "") -> List<Text> { @folder.list_names(@locate(path)) }
 
@@ -72,14 +90,24 @@ pub fn Home.read(self, path: Str) -> List<u8> { @folder.read(@locate(path)) }
 
 pub fn Home.sync(self, path: Str = "") { @folder.sync(@locate(path)) }
 
-pub fn Home.make_folder(self, path: Str) { @folder.make_folders(@locate(path)) }
+pub fn Home.make_folder(self, path: Str) {
+  @check_unchanged()
+  @folder.make_folders(@locate(path))
+}
 
 pub fn Home.save(self, path: Str, contents: [u8]) { @save_with(path, add => add(contents)) }
 
 // The file appears whole or not at all, and is durable when this returns.
 pub fn Home.save_with<E>(self, path: Str, fill: fn(fn([u8]) fails io.Error) fails E | io.Error) {
-  @folder.save_with(@locate(path), fill)
+  @check_unchanged()
+  @folder.save_with(@locate(path), add => {
+    fill(add)
+    @check_unchanged()
+  })
 }
 
 // The caller has to sync the file's folder afterward.
-pub fn Home.remove(self, path: Str) { @folder.remove(@locate(path), durable: false) }
+pub fn Home.remove(self, path: Str) {
+  @check_unchanged()
+  @folder.remove(@locate(path), durable: false)
+}

@@ -2,7 +2,7 @@
 import file_details
 import io
 import sim
-import server/scenarios { CommandResult, run_command, start_command, write_file }
+import server/scenarios { CommandResult, check_concurrent, run_command, start_command, write_file }
 import ./main
 import ./scenes { license, output_of, perform, publish }
 
@@ -174,7 +174,7 @@ test "an append stops when a backup's files are copied over its store" with scen
     backup = files_in("backup")
     expect append_slowly(() => put_files("s", backup)) == CommandResult {
       exit_code: 3,
-      stderr: "deliveries: s/head: another program has changed the file\n",
+      stderr: "deliveries: s/head: it has changed since it was read\n",
     }
 
     expect files_in("s") == backup
@@ -193,5 +193,12 @@ test "an apply that began with no folder leaves alone a copy that's moved there"
     )
     expect files_in("s") == spare
     expect (outcome.exit_code, outcome.stdout) == (3, "")
+  })
+}
+
+test "two runs can apply the same package to a new folder at once" with scenarios {
+  scenarios.run(main.main, autostart: false, () => {
+    make_folders_for_writers()
+    check_concurrent("apply s first", "apply s first", reads: ["receipt s", "show s a"])
   })
 }

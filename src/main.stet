@@ -129,7 +129,8 @@ fn effective_time(requested: Instant?) -> Instant {
 fn print<T: Json>(value: T) { io.with_stdout(add => write_line(value, add)) }
 
 fn change<T: Owned, E>(folder: cli.File, work: fn(edit stores.Store) -> T fails E) -> T {
-  stores.change(stores.home_to_edit(folder.path()), work)
+  var home = stores.home_to_edit(folder.path())
+  stores.change(edit home, work)
 }
 
 fn run(command: Command) {
@@ -153,12 +154,12 @@ fn run(command: Command) {
       deliveries.confirm(edit store, customer, number, effective_time(options.at), options.back)
     })
     :erase(folder, id, options) => {
-      home = stores.home_to_edit(folder.path())
-      erased = stores.change(home, (edit store) => {
+      var home = stores.home_to_edit(folder.path())
+      erased = stores.change(edit home, (edit store) => {
         erasing.record(edit store, id, effective_time(options.at))
       })
 
-      stores.change(home, (edit store) => erasing.destroy(store, id))
+      stores.change(edit home, (edit store) => erasing.destroy(store, id))
       print(erased)
     }
     :status(folder) => {

@@ -762,6 +762,8 @@ test "damage is never printed or saved, whenever in a command it strikes" with s
     if operation == 1 or outcome.exit_code != 0 {
       expect outcome.exit_code == 3
       expect outcome.stderr.starts_with("deliveries: {reading.file} is damaged: ")
+        or (reading is :apply_to_copy
+          and outcome.stderr == "deliveries: copy/documents: it has changed since it was read\n")
     }
 
     expect not outcome.stdout.contains(blot)

@@ -100,7 +100,7 @@ pub spec fn reads_agree(history: [Entry]) -> Bool {
 pub fn create(folder: Path, name: Name?, segment_size: SegmentSize) {
   claim before save_head(store) { store.is_opened_on([]) and store.name() == name }
 
-  home = Home.find_or_create(folder, layout)
+  var home = Home.find_or_create(folder, layout)
   _lock = home.lock()
   if not home.list_names().all(file => file_trees.is_unfinished(file)) {
     fail Refused { reason: "{folder} isn't empty" }
@@ -126,7 +126,7 @@ pub fn open(home: Home) -> Store {
   claim if succeeds { result.appended.is_empty() }
 
   saved = home.read(layout.key_file) catch e {
-    if e.reason is :missing and not home.had_key_file { fail no_store(home.name_of()) }
+    if e.reason is :missing and not home.had_key_file() { fail no_store(home.name_of()) }
     fail e
   }
 
@@ -155,12 +155,12 @@ pub fn inspect<T: Owned, E>(folder: Path, work: fn(Store) -> T fails E) -> T {
 }
 
 // Commits all that `work` does to the store, or none of it if it fails. Other changes wait.
-pub fn change<T: Owned, E>(home: Home, work: fn(edit Store) -> T fails E) -> T {
+pub fn change<T: Owned, E>(edit home: Home, work: fn(edit Store) -> T fails E) -> T {
   _lock = home.lock()
   var store = open(home)
   size_before = store.ledger().size
   outcome = work(edit store)
-  if store.ledger().size > size_before { commit(store) }
+  if store.ledger().size > size_before { commit(store) } else { home.check_unchanged() }
   outcome
 }
 
