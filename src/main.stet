@@ -9,7 +9,6 @@ import ./deliveries
 import ./documents { Name }
 import ./erasing
 import ./history { Entry }
-import ./homes { Home }
 import ./instants { Instant }
 import ./intake
 import ./packages { write_line }
@@ -60,7 +59,7 @@ claim before stores.Store.append(store, entry) {
 // An erase destroys only what a committed history has erased, and reports only once that's done.
 claim before erasing.destroy(store, _) { store.appended.is_empty() }
 claim before print<erasing.EraseReport>(erased) { erasing.destroy(_, erased.id) returned _ }
-claim never uses Home.remove except [erasing.destroy]
+claim never uses io.Folder.remove except [erasing.destroy]
 claim never uses texts.destroy except [erasing.destroy]
 
 // No cutoff is in the future, where it would release documents before their delay is over.
