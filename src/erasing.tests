@@ -7,8 +7,8 @@ import server/scenarios {
 import ./main
 import ./model { World }
 import ./scenes {
-  append, classify, corrupt, cut, damage, deliver, license, output_of, perform, publish, refusal,
-  withdraw,
+  append, classify, corrupt, cut, damage, deliver, license, lifted, output_of, perform, publish,
+  refusal, withdraw,
 }
 
 // The judgment "fam" lies between two others in its file. The long one makes a full copy costly.
@@ -556,5 +556,43 @@ test "verify still finds damage to the texts and packages that remain" with scen
     expect run_command("verify s") == damage(file, reason)
     remove_file(file)
     expect run_command("verify s").stderr == "deliveries: {file}: no such file or folder\n"
+  })
+}
+
+fn order_stands(line: Int, id: Str = "fam") -> scenarios.CommandResult {
+  refusal(
+    "line {line}: this text was erased from {json.quote(id)}. If the order has been lifted, add \"order_lifted\":true"
+  )
+}
+
+test "an old export doesn't undo a court's order" with scenarios {
+  judgment = `{"op":"publish","id":"fam-1","court":"EWFC","subjects":["family"],"decided":"2025-11-20","text":"The child FULL NAME lives with her aunt.\n"}`
+  other = `{"op":"publish","id":"uksc-1","court":"UKSC","subjects":["tax"],"decided":"2025-11-20","text":"Appeal allowed.\n"}`
+  scenarios.run(main.main, autostart: false, () => {
+    perform("init s --name north")
+    append("2026-01-01", [
+      judgment,
+      judgment.replace("FULL NAME", "A"),
+      `{"op":"license","customer":"acme","grants":[{"courts":"all","subjects":"all"}]}`,
+    ])
+    perform("erase s fam-1 --at 2026-01-02")
+    append("2026-01-03", [other])
+
+    export = [
+      other.replace("-1\"", "-2\"").replace("allowed", "dismissed"),
+      withdraw("fam-1"),
+      judgment,
+    ]
+    expect run_command("append s - --at 2026-01-04", export.join("\n")) == order_stands(3, "fam-1")
+    expect count_files_containing("NAME") == 0
+    expect output_of("cut s acme --at 2026-01-05").lines() == [
+      `{"customer":"acme","number":1,"kind":"full","added":2,"replaced":0,"removed":0,"segments_read":1,"segments":1,"seal":"1d7df40d79fb3a18c9701d48dd7016ef95ba66984bceb4e4511657e99003b0be"}`,
+    ]
+
+    expect output_of("append s - --at 2026-01-06", "{lifted(judgment)}\n{judgment}")
+      == `{"appended":1,"unchanged":1}` + "\n"
+    expect output_of("cut s acme --at 2026-01-07").lines() == [
+      `{"customer":"acme","number":2,"kind":"full","added":2,"replaced":0,"removed":0,"segments_read":1,"segments":1,"seal":"e2734e575e3c5d46ecdcdfeded3d026bacfbcb7ea6811e1f6ef2fde62394a852"}`,
+    ]
   })
 }

@@ -63,6 +63,11 @@ pub fn publish(id: Str, court: Str, text: Str) -> Text {
   "\{\"op\":\"publish\",{tax_case(id, court)},\"text\":{json.quote(text)}}"
 }
 
+// Adds the field `order_lifted` to an instruction.
+pub fn lifted(line: Str, value: Str = "true") -> Text {
+  "{line.trim_suffix("}")},\"order_lifted\":{value}}"
+}
+
 pub fn classify(id: Str, court: Str) -> Text { "\{\"op\":\"classify\",{tax_case(id, court)}}" }
 
 pub fn withdraw(id: Str) -> Text { "\{\"op\":\"withdraw\",\"id\":{json.quote(id)}}" }
