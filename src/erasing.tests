@@ -7,8 +7,8 @@ import server/scenarios {
 import ./main
 import ./model { World }
 import ./scenes {
-  append, classify, corrupt, cut, damage, deliver, license, lifted, output_of, perform, publish,
-  refusal, withdraw,
+  append, classify, corrupt, cut, damage, deliver, license, lifted, order_stands, output_of,
+  perform, publish, refusal, withdraw,
 }
 
 // The judgment "fam" lies between two others in its file. The long one makes a full copy costly.
@@ -557,12 +557,6 @@ test "verify still finds damage to the texts and packages that remain" with scen
     remove_file(file)
     expect run_command("verify s").stderr == "deliveries: {file}: no such file or folder\n"
   })
-}
-
-fn order_stands(line: Int, id: Str = "fam") -> scenarios.CommandResult {
-  refusal(
-    "line {line}: this text was erased from {json.quote(id)}. If the order has been lifted, add \"order_lifted\":true"
-  )
 }
 
 test "an old export doesn't undo a court's order" with scenarios {

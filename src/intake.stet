@@ -14,7 +14,13 @@ import ./texts { TextFile }
 
 type Instruction = publish(Publish) | classify(Classify) | withdraw(Withdraw) | license(License)
 
-data Publish { id: Name, classification: Flat<Classification>, text: Text }
+data Publish {
+  id: Name,
+  classification: Flat<Classification>,
+  text: Text,
+  order_lifted: Bool = false,
+}
+
 data Classify { id: Name, classification: Flat<Classification> }
 data Withdraw { id: Name }
 

@@ -11,6 +11,7 @@ import ./erasing
 import ./history { Entry }
 import ./instants { Instant }
 import ./intake
+import ./meaning { brings_back_erased }
 import ./packages { write_line }
 import ./problems { Damaged, Refused }
 import ./reports
@@ -61,6 +62,20 @@ claim before erasing.destroy(store, _) { store.appended.is_empty() }
 claim before print<erasing.EraseReport>(erased) { erasing.destroy(_, erased.id) returned _ }
 claim never uses io.Folder.remove except [erasing.destroy]
 claim never uses texts.destroy except [erasing.destroy]
+
+// An erased text comes back under its id only from a line that says that the order was lifted.
+claim before stores.Store.append(_, entry) {
+  any stores.open(_) returned opened {
+    every saved: List<Entry> {
+      if opened.is_opened_on(saved)
+          and reads_agree(saved)
+          and entry.event is :revised(revision)
+          and brings_back_erased(saved, revision) {
+        last intake.parse(_) returned :publish(line) and line.id == revision.id and line.order_lifted
+      }
+    }
+  }
+}
 
 // No cutoff is in the future, where it would release documents before their delay is over.
 claim before deliveries.cut(_, _, cutoff, _) {

@@ -1,6 +1,6 @@
 // What a history means, in the plainest terms. Nothing here runs. These are the definitions that
 // the claims measure the code against, so they look at the whole history and take no short cuts.
-import ./documents { Digest, Name, Version }
+import ./documents { Digest, Name, Revision, Version }
 import ./erasures { Erasure, PackageId }
 import ./history { Delivery, Entry, Reversal }
 import ./licenses { Entitlement, Grant }
@@ -118,6 +118,23 @@ pub spec fn is_erased(history: [Entry], id: Name, position: Int, digest: Digest)
       and erasure.id == id
       and erasure.kept != digest
   }
+}
+
+// The document has had a text with these bytes, and it was erased, whatever has happened since.
+pub spec fn was_ever_erased(history: [Entry], id: Name, digest: Digest) -> Bool {
+  any position, entry in history {
+    entry.event is :revised(revision)
+      and revision.id == id
+      and revision.after?.text.digest == digest
+      and is_erased(history, id, position, digest)
+  }
+}
+
+// The revision changes its document's text to one that the history has erased from it.
+pub spec fn brings_back_erased(history: [Entry], revision: Revision) -> Bool {
+  revision.after is some(after)
+    and revision.before?.text.digest != after.text.digest
+    and was_ever_erased(history, revision.id, after.text.digest)
 }
 
 pub spec fn is_recalled(history: [Entry], package: PackageId) -> Bool {

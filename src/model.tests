@@ -7,7 +7,7 @@ import sha256 { sha256 }
 import shlex
 import time { Date }
 import server/scenarios { read_file, run_command, write_file }
-import ./scenes { append, deliver, output_of, perform, withdraw }
+import ./scenes { append, deliver, lifted, order_stands, output_of, perform, withdraw }
 
 // Times are in seconds since the world began.
 data Case {
@@ -120,6 +120,10 @@ fn Case.members(self, id: Str) -> Text {
 
 fn Case.record(self, op: Str, id: Str) -> Text {
   "\{\"op\":\"{op}\",{@members(id)},\"size\":{@text.size}}\n{@text}\n"
+}
+
+fn Case.publication(self, id: Str) -> Text {
+  "\{\"op\":\"publish\",{@members(id)},\"text\":{json.quote(@text)}}"
 }
 
 fn Case.looks_like(self, other: Case) -> Bool {
@@ -236,7 +240,14 @@ fn World.publish(edit self, id: Str) -> Text {
   @publish_text(id, text)
 }
 
+fn World.needs_lifting(self, id: Str, text: Str) -> Bool {
+  @collection.get(id)?.text != text
+    and @editions.any(edition => edition.id == id and edition.text == text and edition.is_erased)
+}
+
+// The line lifts an order if it has to, and now and then if it doesn't.
 fn World.publish_text(edit self, id: Str, text: Str) -> Text {
+  lifts_order = @needs_lifting(id, text) or @one_in(8)
   var case = @any_case(text, @collection.get(id)?.released else @now)
   if @one_in(2) and @collection.get(id) is some(before) { case = Case { ..before, text } }
   if @collection.get(id) is some(before) and before.text == text {
@@ -247,7 +258,7 @@ fn World.publish_text(edit self, id: Str, text: Str) -> Text {
   }
 
   @collection[id] = case
-  "\{\"op\":\"publish\",{case.members(id)},\"text\":{json.quote(text)}}"
+  if lifts_order { lifted(case.publication(id)) } else { case.publication(id) }
 }
 
 fn World.revise(edit self) -> Text {
@@ -440,6 +451,27 @@ fn World.erase(edit self, id: Str) {
       + "\"holders\":{json.encode(holders)}}\n"
 }
 
+// Appends some old texts again, as from an old export, with no word of any order. Nothing happens
+// if one of them may not come back.
+fn World.append_old_export(edit self) {
+  (collection, editions) = (copy @collection, copy @editions)
+  ordered = editions.filter(edition => @ids[..2].has(edition.id))
+  var lines = List<Text>()
+  for number in 1..=1 + @rng.below(3) {
+    Edition { id, text, .. } = ordered[@rng.below(ordered.size)]
+    is_refused = @needs_lifting(id, text)
+    _ = @publish_text(id, text)
+    lines.push(@collection[id].publication(id))
+    if is_refused {
+      expect run_command("append s - --at {utc(@now)}", lines.join("\n")) == order_stands(number, id)
+      (@collection, @editions) = (collection, editions)
+      return
+    }
+  }
+
+  append(utc(@now), lines)
+}
+
 // Orders are about just two of the documents, so that they pile up. Some are lifted, and some
 // aren't followed by an erase.
 pub fn World.hear_from_court(edit self) {
@@ -452,6 +484,7 @@ pub fn World.hear_from_court(edit self) {
   }
 
   if @one_in(2) { @erase(id) }
+  if @one_in(2) { @append_old_export() }
 
   for who, line in output_of("status s").lines() {
     held = @ids.filter(other => @is_holder(@clients[who], other))

@@ -20,6 +20,12 @@ pub fn refusal(reason: Str) -> CommandResult {
   CommandResult { exit_code: 1, stderr: "deliveries: {reason}\n" }
 }
 
+pub fn order_stands(line: Int, id: Str) -> CommandResult {
+  refusal(
+    "line {line}: this text was erased from {json.quote(id)}. If the order has been lifted, add \"order_lifted\":true"
+  )
+}
+
 pub fn damage(file: Str, reason: Str) -> CommandResult {
   CommandResult { exit_code: 3, stderr: "deliveries: {file} is damaged: {reason}\n" }
 }
