@@ -19,6 +19,7 @@ None.
 13. A confirmation goes back only when I give `--back`.
 14. After it has, the next package applies to a copy at the package that I named, and leaves exactly the licensed documents.
 15. A command never changes a store or a copy other than the one that it began with.
+16. An erased text comes back under its id only when I say that the order was lifted.
 
 ## Other rules
 - Ids and the names of courts, subjects, customers and stores are compared exactly, and can't be empty.
@@ -52,5 +53,6 @@ None.
 - If only a package's header can tell a full copy from an update that leaves the document alone, an erase recalls the package when its file is missing, or doesn't start with a header for that customer and number. Putting the file back doesn't undo that. Any other failure to read it stops the erase with exit code 3, before anything is recorded.
 - An erase with nothing left to erase may be dated before the history's latest entry, so the same command can finish an interrupted one. It still can't be in the future.
 - An erase that succeeds removes every text file and package that a killed command left uncommitted, whichever documents they have. It leaves alone a file that someone else put in the store's folder.
+- Lifting an order doesn't make the store forget it. Once the text has been replaced or withdrawn, publishing it takes `order_lifted` again.
 - Publishing an erased text again clears no holder. Confirming a package that was cut after the erase does, even if it leaves them with the same bytes.
 - A download that has opened its package before an erase recalls it runs to its end.

@@ -48,7 +48,7 @@ Each line that `append` reads is a JSON object, with one of these for its `op`:
 
 | `op` | Fields | Meaning |
 |-|-|-|
-| `publish` | `id`, `court`, `subjects`, `decided`, `text` | Adds a document, or corrects one |
+| `publish` | `id`, `court`, `subjects`, `decided`, `text`, and optionally `order_lifted` | Adds a document, or corrects one |
 | `classify` | `id`, `court`, `subjects`, `decided` | Changes its classification, and keeps its text |
 | `withdraw` | `id` | Takes it out of the collection |
 | `license` | `customer`, `grants` | Sets a customer's whole license. An empty list ends it, and is refused if there's no such customer |
@@ -111,7 +111,9 @@ END
 
 **If an erase doesn't report, run it again.** It may have been recorded, with its packages refused and `verify` passing, and still have files to destroy. The second run destroys them, and reports no texts or packages, which `log` has. An erase needs room for a copy of each file of texts that it changes, one at a time.
 
-If the order is lifted, publish the text again. It's a new text, and the erase stands.
+**An erased text is kept from coming back,** as it would from an old export. A `publish` of a text that was ever erased from that id refuses its whole batch, unless it's the document's current text as of that line. **Only the same bytes under the same id are caught,** so the text gets in if it has another id, or differs by as much as a space.
+
+If the order is lifted, publish the text again with `"order_lifted":true` on its line. That counts for that line alone. It's a new text, and the erase stands.
 
 **What's out of reach:**
 - Backups and snapshots. Restoring one brings the texts back, so correct the document and erase it again there.

@@ -176,7 +176,7 @@ test "a recalled package is refused for good, but can be confirmed and updated f
 
     // The order is lifted.
     confirm("ann 2")
-    revise([publish("fam", "high", "NAME")])
+    revise([lifted(publish("fam", "high", "NAME"))])
     seal("ann", "update +0 ~1 -0")
     expect recalled() == ["ann 2"]
     expect deliver("ann", 3, "copy").exit_code == 0
@@ -325,13 +325,14 @@ test "lifting an order clears no holder, but a package that's cut afterward can"
     confirm("ann 1")
     redact()
     expect erase("holders") == `["ann"]`
-    revise([publish("fam", "high", "NAME")])
+    revise([lifted(publish("fam", "high", "NAME"))])
     seal("ann", "update +0 ~0 -0")
     expect erase("holders") == `["ann"]`
     confirm("ann 2")
     expect erase("holders") == "[]"
 
-    redact()
+    // Those later erases took the redacted text.
+    revise([lifted(publish("fam", "high", "The child"))])
     expect output_of("erase s fam")
       == `{"id":"fam","texts":1,"recalled":[],"holders":["ann"]}` + "\n"
   })
@@ -488,6 +489,7 @@ test "a command that runs during an erase answers as it would before or after" w
     "download s ann 2",
     "status s",
     "append s batch --at 2026-01-01",
+    "append s export --at 2026-01-01",
     "cut s bo --at 2026-01-01",
     "confirm s bo 1 --at 2026-01-01",
     "erase s a --at 2026-01-01",
@@ -496,7 +498,8 @@ test "a command that runs during an erase answers as it would before or after" w
   (first, second) = each((erasure, other), (other, erasure))
   with_order(() => {
     revise([withdraw("a")])
-    write_file("batch", publish("fam", "high", "NAME"))
+    write_file("batch", lifted(publish("fam", "high", "NAME")))
+    write_file("export", publish("fam", "high", "NAME"))
     check_concurrent(first, second, reads: state)
   })
 }
@@ -542,6 +545,13 @@ test "going back finds a holder that an older build had cleared" with scenarios 
     confirm("ann 3 --back")
     expect holdings() == [`["fam"]`]
     expect output_of("verify s") == `{"entries":12,"texts":2,"packages":2}` + "\n"
+  })
+}
+
+test "an erase that an older build recorded keeps its text out" with scenarios {
+  scenarios.run(main.main, autostart: false, () => {
+    for (name, contents) in old_erased_store { write_file("s/{name}", contents) }
+    expect run_command("append s -", publish("fam", "high", "NAME")) == order_stands(1, "fam")
   })
 }
 

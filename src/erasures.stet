@@ -89,6 +89,11 @@ pub fn Erasures.has_text(self, id: Name, position: Size, digest: Digest) -> Bool
   marks.any(mark => mark.position > position and mark.kept != digest)
 }
 
+// The documents that have had an erase.
+pub fn Erasures.documents(self) -> List<Name> { @marks.keys() }
+
+pub fn Erasures.has_document(self, id: Name) -> Bool { @marks.has(id) }
+
 pub fn Erasures.is_recalled(self, package: PackageId) -> Bool { @recalled.has(package) }
 
 pub fn Erasures.add_holds(edit self, id: Name, packages: [PackageId]) {

@@ -2,12 +2,14 @@
 import format { Flat }
 import io
 import json { Json }
+import sha256 { sha256 }
 import ./catalog { Catalog }
 import ./documents { Classification, Name, Revision, Version }
 import ./history { Entry, Event, License }
 import ./homes { Home }
 import ./instants { Instant }
-import ./meaning { follows, has_no_text_from }
+import ./meaning { brings_back_erased, follows, has_no_text_from, version_after, was_ever_erased }
+import ./orders { Orders }
 import ./problems { Refused }
 import ./store { Store, reads_agree }
 import ./texts { TextFile }
@@ -30,7 +32,7 @@ pub data Tally { appended: Size, unchanged: Size, new_customers: List<Name> = []
 
 pub Tally is Json { omits_defaults = true }
 
-type Batch { at: Instant, catalog: Catalog, text_file: TextFile }
+type Batch { at: Instant, catalog: Catalog, orders: Orders, text_file: TextFile }
 
 pub fn append(edit store: Store, take input: io.Reader, at: Instant) -> Tally {
   // Whatever the instructions are, each revision starts from its document's last version, and a
@@ -77,7 +79,7 @@ fn append_lines(
     store.ledger().accounts.keys() == (old store).ledger().accounts.keys() + result.new_customers
   }
 
-  var batch = Batch { at, catalog: Catalog.open(store), text_file }
+  var batch = Batch { at, catalog: Catalog.open(store), orders: Orders.open(store), text_file }
   var tally = Tally { appended: 0, unchanged: 0 }, line_number = 0
   while input.read_line() is some(line) {
     invariant batch.at == at
@@ -85,7 +87,9 @@ fn append_lines(
       == (old store).ledger().accounts.keys() + tally.new_customers
     invariant every saved: List<Entry> {
       if (old store).is_opened_on(saved) and reads_agree(saved) {
-        store.is_sound(saved) and batch.catalog.knows(store, saved, saved + store.appended)
+        store.is_sound(saved)
+          and batch.catalog.knows(store, saved, saved + store.appended)
+          and batch.orders.knows(store, saved)
       }
     }
 
@@ -144,13 +148,48 @@ fn Batch.event_for(
     }
   }
 
+  // Only a line that says so brings back an erased text.
+  claim every saved: List<Entry> {
+    if succeeds and (old @orders).knows(store, saved) and reads_agree(saved) {
+      @orders.knows(store, saved)
+        and if result is some(:revised(revision)) and brings_back_erased(saved, revision) {
+          instruction is :publish(line) and line.id == revision.id and line.order_lifted
+        }
+    }
+  }
+
+  // A publish is refused for no other reason.
+  claim every saved: List<Entry> {
+    history = saved + store.appended
+    if fails Refused(_)
+        and instruction is :publish(line)
+        and (old @catalog).knows(store, saved, history)
+        and (old @orders).knows(store, saved)
+        and reads_agree(saved) {
+      not line.order_lifted
+        and version_after(history, line.id)?.text.digest != sha256(line.text)
+        and was_ever_erased(saved, line.id, sha256(line.text))
+    }
+  }
+
   match instruction {
     :publish(document) => {
       before = @catalog.current(store, document.id)
+      digest = sha256(document.text)
+
+      // This comes first, so that an erased text never reaches the disk.
+      if not document.order_lifted
+          and before?.text.digest != digest
+          and @orders.has_erased(store, document.id, digest) {
+        fail Refused {
+          reason: "this text was erased from {json.quote(document.id)}. If the order has been lifted, add \"order_lifted\":true",
+        }
+      }
+
       after = Version {
         classification: tidied(document.classification.value),
         released: before?.released else @at,
-        text: @text_file.store(document.text, before?.text, add_text),
+        text: @text_file.store(document.text, digest, before?.text, add_text),
       }
 
       @revise(Revision { id: document.id, before, after })

@@ -71,7 +71,9 @@ claim before stores.Store.append(_, entry) {
           and reads_agree(saved)
           and entry.event is :revised(revision)
           and brings_back_erased(saved, revision) {
-        last intake.parse(_) returned :publish(line) and line.id == revision.id and line.order_lifted
+        last intake.parse(_) returned :publish(line)
+          and line.id == revision.id
+          and line.order_lifted
       }
     }
   }

@@ -463,7 +463,8 @@ fn World.append_old_export(edit self) {
     _ = @publish_text(id, text)
     lines.push(@collection[id].publication(id))
     if is_refused {
-      expect run_command("append s - --at {utc(@now)}", lines.join("\n")) == order_stands(number, id)
+      expect run_command("append s - --at {utc(@now)}", lines.join("\n"))
+        == order_stands(number, id)
       (@collection, @editions) = (collection, editions)
       return
     }

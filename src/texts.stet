@@ -2,7 +2,7 @@
 // own.
 import io
 import sha256 { sha256 }
-import ./documents { StoredText, Version }
+import ./documents { Digest, StoredText, Version }
 import ./homes { Home }
 import ./problems { Damaged }
 
@@ -13,10 +13,13 @@ pub data TextFile { number: Size, size: Size = 0 }
 pub fn TextFile.store(
   edit self,
   text: [u8],
+  digest: Digest,
   existing: StoredText?,
   add: fn([u8]) fails io.Error,
 ) -> StoredText {
-  digest = sha256(text)
+  proved require digest == sha256(text)
+  claim if succeeds { result.digest == digest }
+
   if existing is some(stored) and stored.digest == digest { return stored }
 
   stored = StoredText { file: @number, offset: @size, size: text.size, digest }
