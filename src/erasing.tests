@@ -600,3 +600,17 @@ test "an old export doesn't undo a court's order" with scenarios {
     ]
   })
 }
+
+test "an erase leaves my numbered files and folders alone" with scenarios {
+  batch = publish("b", "high", "two")
+  with_judgment(() => {
+    redact()
+    write_file("s/texts/2026", batch)
+    for path in ["s/texts/20260102/notes", "s/packages/7/notes"] { write_file(path, "mine") }
+    expect output_of("erase s fam --at 2026-01-02")
+      == `{"id":"fam","texts":1,"recalled":[],"holders":[]}` + "\n"
+    expect count_files_containing("NAME") == 0
+    expect count_files_containing("mine") == 2
+    expect output_of("append s s/texts/2026") == `{"appended":1,"unchanged":0}` + "\n"
+  })
+}
