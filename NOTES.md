@@ -20,6 +20,7 @@ None.
 14. After it has, the next package applies to a copy at the package that I named, and leaves exactly the licensed documents.
 15. A command never changes a store or a copy other than the one that it began with.
 16. An erased text comes back under its id only when I say that the order was lifted.
+17. An erase deletes only files that are named as the store's own.
 
 ## Other rules
 - Ids and the names of courts, subjects, customers and stores are compared exactly, and can't be empty.
@@ -50,9 +51,9 @@ None.
 - A store can't tell that it was restored from a backup, so `verify` passes, and it reuses the numbers of the packages cut since. Each customer who has had one of those applies a new full copy to a new folder.
 - Only `erase` deletes from a store. Without one, withdrawn texts and old packages stay.
 - An erase counts a text once, however often the document had it. An empty text counts too.
-- If only a package's header can tell a full copy from an update that leaves the document alone, an erase recalls the package when its file is missing, or doesn't start with a header for that customer and number. Putting the file back doesn't undo that. Any other failure to read it stops the erase with exit code 3, before anything is recorded.
+- If only a package's header can tell a full copy from an update that leaves the document alone, an erase recalls the package when its file is missing, or doesn't start with a header for that customer and number. A folder in the file's place counts as missing. Putting the file back doesn't undo that. Any other failure to read it stops the erase with exit code 3, before anything is recorded.
 - An erase with nothing left to erase may be dated before the history's latest entry, so the same command can finish an interrupted one. It still can't be in the future.
-- An erase that succeeds removes every text file and package that a killed command left uncommitted, whichever documents they have. It leaves alone a file that someone else put in the store's folder.
+- An erase that succeeds removes every text file and package that a killed command left uncommitted, whichever documents they have. It leaves alone a link or a pipe with such a name.
 - Lifting an order doesn't make the store forget it. Once the text has been replaced or withdrawn, publishing it takes `order_lifted` again.
 - Publishing an erased text again clears no holder. Confirming a package that was cut after the erase does, even if it leaves them with the same bytes.
 - A download that has opened its package before an erase recalls it runs to its end.

@@ -111,6 +111,12 @@ END
 
 **If an erase doesn't report, run it again.** It may have been recorded, with its packages refused and `verify` passing, and still have files to destroy. The second run destroys them, and reports no texts or packages, which `log` has. An erase needs room for a copy of each file of texts that it changes, one at a time.
 
+**Don't name a file of your own as the store does.** An erase takes these in `texts/` and `packages/` for leftovers, and may delete them:
+- A number of exactly eight digits, such as `00000007` or `20260102`, or a longer one that doesn't start with 0.
+- An unfinished save of such a file, such as `.00000007.5bedc133e5925f92.saving~`. That's a dot, the number, a dot, 16 hex digits in lower case, perhaps `-` and a count, and `.saving~`.
+
+It leaves every other file alone. It never removes a folder, and no folder in `texts/` or `packages/` stops it, whatever its name. But no command, an erase included, can close a segment while a folder has that segment's name in `segments/`.
+
 **An erased text is kept from coming back,** as it would from an old export. A `publish` of a text that was ever erased from that id refuses its whole batch, unless it's the document's current text as of that line. **Only the same bytes under the same id are caught,** so the text gets in if it has another id, or differs by as much as a space.
 
 If the order is lifted, publish the text again with `"order_lifted":true` on its line. That counts for that line alone. It's a new text, and the erase stands.

@@ -367,16 +367,20 @@ pub fn open_package(store: Store, delivery: Delivery) -> SealedFile {
   file
 }
 
-// The caller has to sync the folder afterward.
+// The caller has to sync packages/ afterward. A folder in the file's place is someone else's.
 pub fn remove_package(store: Store, delivery: Delivery) {
-  store.home.remove(package_path(delivery.file))
+  path = package_path(delivery.file)
+  if store.home.kind_of(path) is not some(:folder) { store.home.remove(path) }
 }
 
 // The history doesn't say which kind a package is. This reads just its header, since checking the
 // seal of every full copy would take minutes. If that's missing or damaged, it could be either.
 pub fn may_be_full_copy(store: Store, delivery: Delivery) -> Bool {
   path = package_path(delivery.file)
-  var input = store.home.open(path).into_reader() catch io.Error { reason: :missing, .. } {
+  var input = store.home.open(path).into_reader() catch io.Error {
+    reason: :missing | :is_folder,
+    ..,
+  } {
     return true
   }
 

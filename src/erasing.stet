@@ -206,10 +206,28 @@ pub fn destroy(store: Store, id: Name) {
 fn remove_leftovers(home: Home, folder: Str, committed_files: Size) {
   names = home.list_names(folder) catch io.Error { reason: :missing, .. } { return }
   for name in names {
-    is_uncommitted = name.to_int() is some(number) and number >= committed_files
-    if is_uncommitted or file_trees.is_unfinished(name) { home.remove("{folder}/{name}") }
+    path = "{folder}/{name}"
+    if is_leftover(name, committed_files) and home.kind_of(path) is some(:file) {
+      home.remove(path)
+    }
   }
 
   // Even if there were none, a file that was removed or replaced earlier mustn't come back.
   home.sync(folder)
+}
+
+fn is_leftover(name: Str, committed_files: Size) -> Bool {
+  if file_number(name) is some(number) { return number >= committed_files }
+
+  // Until it's renamed, a file is called something like .00000007.5bedc133e5925f92.saving~.
+  ["", saved_name, tag, "saving~"] = name.split('.').list() else return false
+  file_number(saved_name) is not none
+    and tag == tag.lower_ascii()
+    and file_trees.is_unfinished(name)
+}
+
+// Returns none unless the name is spelled just as the store would spell it.
+fn file_number(name: Str) -> Size? {
+  number = try Size.of(try name.to_int())
+  if name == number.zero_pad(8) { number } else { none }
 }

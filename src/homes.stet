@@ -3,6 +3,7 @@
 // copied into the folder itself, that shows in the key file, and the command stops.
 import file_details
 import io
+import system { FileKind }
 
 // The names that a store or a copy has at the top of its folder.
 pub data Layout {
@@ -83,6 +84,9 @@ pub fn Home.check_unchanged(self) {
 pub fn Home.changed(self) -> io.Error { @folder.error(@key_file, :changed) }
 
 pub fn Home.list_names(self, path: Str = "") -> List<Text> { @folder.list_names(@locate(path)) }
+
+// Returns none if there's nothing there.
+pub fn Home.kind_of(self, path: Str) -> FileKind? { @folder.stat(@locate(path))?.kind }
 
 pub fn Home.open(self, path: Str) -> io.File { @folder.open(@locate(path)) }
 

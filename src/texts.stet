@@ -56,8 +56,9 @@ pub fn destroy(home: Home, doomed: [StoredText]) {
   }
 }
 
+// A folder in the file's place is someone else's, and means that the file is missing.
 fn are_gone(home: Home, path: Str, doomed: [StoredText]) -> Bool {
-  file = home.open(path) catch io.Error { reason: :missing, .. } { return true }
+  file = home.open(path) catch io.Error { reason: :missing | :is_folder, .. } { return true }
   var are_zeros = true
   for text in doomed {
     file.read_with(at: text.offset, max_bytes: text.size, chunk => {

@@ -46,7 +46,7 @@ mv aside store/segments
 # A package that can't be read stops an erase, but one that's lost doesn't, even with its folder.
 publish case-7 'The child is to stay.' | "$PROGRAM" append store -
 rm store/packages/00000001
-mkdir store/packages/00000001
+mkfifo store/packages/00000001
 code=0
 "$PROGRAM" erase store case-7 || code=$?
 [ "$code" -eq 3 ]
