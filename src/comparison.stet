@@ -7,10 +7,29 @@ import ./documents { Name, Revision, Version }
 import ./history { Entry }
 import ./licenses { Entitlement }
 import ./meaning { entitled_version, is_well_formed }
+import ./sieves { Sieve }
 
 // The two ends of the comparison. Entries of the history before the position `since` had been
 // written at the earlier end, and the rest are new.
 pub data Span { then: Entitlement, since: Size, now: Entitlement }
+
+// A span's two entitlements, indexed once for all the segments.
+pub type Ends { pub readonly span: Span, pub readonly then: Sieve, pub readonly now: Sieve }
+  claim @then.entitlement == @span.then, @now.entitlement == @span.now
+
+pub fn Ends.new(span: Span) -> Ends {
+  claim result.span == span
+
+  Ends { span, then: Sieve(span.then), now: Sieve(span.now) }
+}
+
+// Whether the earlier end allows it, and whether the later one does.
+fn Ends.allow(self, version: Version?) -> (Bool, Bool) {
+  claim result == (@span.then.view(version) is not none, @span.now.view(version) is not none)
+
+  present = version else return (false, false)
+  (@then.allows(present), @now.allows(present))
+}
 
 pub type Action = add(Version) | replace(held: Version, due: Version) | remove(Version)
 pub data Change { id: Name, action: Action }
@@ -39,60 +58,58 @@ pub fn Difference.action(self) -> Action? {
   }
 }
 
-// A version in a new entry matters if either end allows it. One in an old entry matters only if
-// the ends disagree about it, since otherwise the last delivery has already dealt with it.
-pub fn Span.concerns(self, version: Version?, is_new: Bool) -> Bool {
-  present = version else return false
-  was_allowed = @then.allows(present)
-  is_allowed = @now.allows(present)
-  if is_new { was_allowed or is_allowed } else { was_allowed != is_allowed }
-}
-
-pub fn Span.needs(self, position: Int, revision: Revision) -> Bool {
-  @concerns(revision.before, position >= @since) or @concerns(revision.after, position >= @since)
-}
-
-// Returns a document's difference after one more revision that the span needs. None means that the
-// customer needs nothing for it.
-fn Span.advance(self, known: Difference?, position: Int, revision: Revision) -> Difference? {
-  due = @now.view(revision.after)
-  if position >= @since {
-    held = if known is some(difference) { difference.held } else { @then.view(revision.before) }
-    Difference { held, due }
-  } else if @concerns(revision.after, is_new: false) {
-    Difference { held: @then.view(revision.after), due }
-  } else {
-    none
-  }
-}
-
 pub type Comparison {
-  pub readonly span: Span,
+  pub readonly ends: Ends,
   pub readonly differences: Map<Name, Difference> = Map(),
 }
   // Whatever it has been given to read, nothing is due that the license doesn't allow now.
   claim every _, difference in @differences {
-    if difference.due is some(due) { @span.now.allows(due) }
+    if difference.due is some(due) { @ends.span.now.allows(due) }
   }
 
-pub fn Comparison.new(take span: Span) -> Comparison { Comparison { span } }
+pub fn Comparison.new(span: Span) -> Comparison { Comparison { ends: Ends(span) } }
 
 // Takes in the history's revisions, oldest first.
 pub fn Comparison.take_in(edit self, position: Int, revision: Revision) {
   // So it makes no difference whether a revision that isn't needed is read or skipped.
-  claim if not (old @span).needs(position, revision) { identical(self, old self) }
+  claim if not (old @ends).span.needs(position, revision) { identical(self, old self) }
+  claim identical(@ends, old @ends)
+  claim every id: Name {
+    known = (old @differences).get(id)
+    @differences.get(id)
+      == if id == revision.id and @ends.span.needs(position, revision) {
+        @ends.span.advance(known, position, revision)
+      } else {
+        known
+      }
+  }
 
-  if not @span.needs(position, revision) { return }
-  if @span.advance(@differences.get(revision.id), position, revision) is some(difference) {
-    @differences[revision.id] = difference
-  } else {
+  (before_then, before_now) = @ends.allow(revision.before)
+  (after_then, after_now) = @ends.allow(revision.after)
+  due = if after_now { revision.after } else { none }
+  if position >= @ends.span.since {
+    if not (before_then or before_now or after_then or after_now) { return }
+    if edit @differences.get(revision.id) is some(known) {
+      known.due = due
+    } else {
+      @differences[revision.id] = Difference {
+        held: if before_then { revision.before } else { none },
+        due,
+      }
+    }
+  } else if after_then != after_now {
+    @differences[revision.id] = Difference {
+      held: if after_then { revision.after } else { none },
+      due,
+    }
+  } else if before_then != before_now {
     _ = @differences.swap_remove(revision.id)
   }
 }
 
 // Takes in a run of entries, the first of which is at the position `start`.
 pub fn Comparison.take_in_all(edit self, start: Size, entries: [Entry]) {
-  claim identical(@span, old @span)
+  claim identical(@ends, old @ends)
   claim every history: List<Entry> {
     if (old self).has_taken_in(history, start)
         and start + entries.size <= history.size
@@ -102,7 +119,7 @@ pub fn Comparison.take_in_all(edit self, start: Size, entries: [Entry]) {
   }
 
   for offset, entry in entries {
-    invariant identical(@span, old @span)
+    invariant identical(@ends, old @ends)
     invariant every history: List<Entry> {
       if (old self).has_taken_in(history, start)
           and start + entries.size <= history.size
@@ -131,7 +148,7 @@ pub spec fn are_licensed(changes: [Change], entitlement: Entitlement) -> Bool {
 
 // Returns the changes, in order of id.
 pub fn Comparison.changes(self) -> List<Change> {
-  claim are_licensed(result, @span.now), are_in_order(result)
+  claim are_licensed(result, @ends.span.now), are_in_order(result)
   claim every change in result {
     @differences.get(change.id) is some(difference) and difference.action() == change.action
   }
@@ -142,14 +159,14 @@ pub fn Comparison.changes(self) -> List<Change> {
 
   claim every history: List<Entry> {
     if is_well_formed(history) and @has_taken_in(history, history.size) {
-      are_exact(result, @span, history)
+      are_exact(result, @ends.span, history)
     }
   }
 
   prove every history: List<Entry>, id: Name {
-    if is_well_formed(history) { is_tracked_rightly(@span, history, history.size, id) }
+    if is_well_formed(history) { is_tracked_rightly(@ends.span, history, history.size, id) }
   } by {
-    tracking_is_right(@span, history, history.size, id)
+    tracking_is_right(@ends.span, history, history.size, id)
   }
 
   var changes = List<Change>()

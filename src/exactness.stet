@@ -23,6 +23,33 @@ pub spec fn are_exact(changes: [Change], span: Span, history: [Entry]) -> Bool {
   }
 }
 
+// A version in a new entry matters if either end allows it. One in an old entry matters only if
+// the ends disagree about it, since otherwise the last delivery has already dealt with it.
+spec fn Span.concerns(self, version: Version?, is_new: Bool) -> Bool {
+  present = version else return false
+  was_allowed = @then.allows(present)
+  is_allowed = @now.allows(present)
+  if is_new { was_allowed or is_allowed } else { was_allowed != is_allowed }
+}
+
+pub spec fn Span.needs(self, position: Int, revision: Revision) -> Bool {
+  @concerns(revision.before, position >= @since) or @concerns(revision.after, position >= @since)
+}
+
+// Returns a document's difference after one more revision that the span needs. None means that the
+// customer needs nothing for it.
+spec fn Span.advance(self, known: Difference?, position: Int, revision: Revision) -> Difference? {
+  due = @now.view(revision.after)
+  if position >= @since {
+    held = if known is some(difference) { difference.held } else { @then.view(revision.before) }
+    Difference { held, due }
+  } else if @concerns(revision.after, is_new: false) {
+    Difference { held: @then.view(revision.after), due }
+  } else {
+    none
+  }
+}
+
 // What a Comparison holds for the document once it has taken in the first `count` entries.
 spec fn tracked(span: Span, history: [Entry], count: Int, id: Name) -> Difference? {
   decreases count
@@ -39,7 +66,9 @@ spec fn tracked(span: Span, history: [Entry], count: Int, id: Name) -> Differenc
 }
 
 pub spec fn Comparison.has_taken_in(self, history: [Entry], count: Int) -> Bool {
-  every id: Name { @differences.get(id) == tracked(@span, history, count, id) }
+  every id: Name {
+    @differences.get(id) == tracked(@ends.span, history, count, id)
+  }
 }
 
 // A document that isn't tracked is one that the customer already has right, under either license.
@@ -73,7 +102,7 @@ pub proof fn skipping_changes_nothing(
   start: Size,
   end: Size,
 ) {
-  require start <= end, comparison.span.can_skip(history, start, end)
+  require start <= end, comparison.ends.span.can_skip(history, start, end)
   require comparison.has_taken_in(history, start)
   claim comparison.has_taken_in(history, end)
   decreases end

@@ -90,6 +90,9 @@ pub fn Home.kind_of(self, path: Str) -> FileKind? { @folder.stat(@locate(path))?
 
 pub fn Home.open(self, path: Str) -> io.File { @folder.open(@locate(path)) }
 
+// For opening many of its files, which is quicker from there.
+pub fn Home.subfolder(self, path: Str) -> io.Folder { @folder.subfolder(@locate(path)) }
+
 pub fn Home.read(self, path: Str) -> List<u8> { @folder.read(@locate(path)) }
 
 pub fn Home.sync(self, path: Str = "") { @folder.sync(@locate(path)) }

@@ -58,7 +58,11 @@ pub fn Grant.allows(self, version: Version, cutoff: Instant) -> Bool {
 
   @courts.has(version.classification.court)
     and @subjects.has_any(version.classification.subjects)
-    and is_in_order(@from, version.classification.decided)
+    and @allows_dates(version, cutoff)
+}
+
+pub fn Grant.allows_dates(self, version: Version, cutoff: Instant) -> Bool {
+  is_in_order(@from, version.classification.decided)
     and is_in_order(version.classification.decided, @to)
     and version.released.seconds <= @horizon(cutoff)
 }

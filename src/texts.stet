@@ -28,7 +28,9 @@ pub fn TextFile.store(
   stored
 }
 
-fn path_of(number: Size) -> Text { "texts/{number.zero_pad(8)}" }
+fn name_of(number: Size) -> Text { number.zero_pad(8) }
+
+fn path_of(number: Size) -> Text { "texts/{name_of(number)}" }
 
 pub fn save_with<E>(
   home: Home,
@@ -87,16 +89,27 @@ fn blanked(take chunk: List<u8>, start: Size, doomed: [StoredText]) -> List<u8> 
 }
 
 // Keeps the last file open, since neighboring documents often came in together.
-pub unique type TextReader { home: read Home, last: (Size, io.File)? = none }
+pub unique type TextReader {
+  home: read Home,
+  folder: io.Folder? = none,
+  last: (Size, io.File)? = none,
+}
 
 pub fn TextReader.new(home: Home) -> TextReader { TextReader { home } }
+
+fn TextReader.open(edit self, number: Size) -> io.File {
+  folder = @folder.take() else @home.subfolder("texts")
+  file = folder.open(name_of(number))
+  @folder = folder
+  file
+}
 
 // The digest is checked each time, so a wrong offset can't pass off another document's text.
 pub fn TextReader.read(edit self, version: Version) -> List<u8> {
   stored = version.text
   file = match @last.take() {
     some((number, open)) if number == stored.file => open
-    else => @home.open(path_of(stored.file))
+    else => @open(stored.file)
   }
 
   text = file.read_exact(stored.offset, stored.size)
