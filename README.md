@@ -133,11 +133,12 @@ The history also keeps the document's id, classifications, sizes and checksums, 
 
 - **The store.** `head` has the customers, the open segment and a summary of each closed one, and replacing it commits a command. The files in `segments/` never change once they're committed, and only an erase changes those in `texts/` and `packages/`.
 - **A cut** skips a segment written since the last confirmed delivery if its summary of courts, subjects and dates is outside both the old license and the new. It skips an older one if the summary shows that the two agree about all of it, delays included. So more is skipped when related documents are appended together.
+- **A license** is indexed once for each cut, so a document meets only the grants that list its court or its subjects, or list neither. A grant that hasn't changed since the last confirmed delivery is passed over in old segments, once its delay for them is over.
 - **A package** is a line of JSON for its header, one for each change in order of id, and one for its seal, which is the SHA-256 of all that comes before. After an addition or a replacement come `size` bytes of text and a newline.
 - **An erase** commits its entry first. Then it deletes the recalled packages and whatever killed commands left behind, and replaces each file of texts with one that has zeros where the erased ones were. A `download` or `verify` that it overtakes starts again.
 - **A copy** is one file, which `apply` rewrites and `show` reads through, so both take time in proportion to the copy.
 
-With a million documents and 2 GB of text, the import took 7 s and a full copy 8 s and 900 MB of memory. An update of 1,000 documents was cut in 0.01 s, and applying any package to that copy took 6 to 8 s. With 300,000 documents, 600 MB of text and 6,000 packages, an erase took 1 s.
+With a million documents and 2 GB of text, the import took 7 s and a full copy 8 s and 900 MB of memory. An update of 1,000 documents was cut in 0.01 s, and applying any package to that copy took 6 to 8 s. With 300,000 documents, 600 MB of text and 6,000 packages, an erase took 1 s. Among a million short documents, a license of 80 grants in 400 courts, or of 19,000 subjects, took 2 to 3 s for a full copy and under 0.5 s for an empty update.
 
 ## What's proved
 

@@ -14,13 +14,38 @@ import ./sieves { Sieve }
 pub data Span { then: Entitlement, since: Size, now: Entitlement }
 
 // A span's two entitlements, indexed once for all the segments.
-pub type Ends { pub readonly span: Span, pub readonly then: Sieve, pub readonly now: Sieve }
+pub type Ends {
+  pub readonly span: Span,
+  pub readonly then: Sieve,
+  pub readonly now: Sieve,
+  pub readonly is_kept: List<Bool>,  // for each grant then, whether the license has it now
+  pub readonly is_old: List<Bool>,   // for each grant now, whether the license had it then
+}
   claim @then.entitlement == @span.then, @now.entitlement == @span.now
+  claim marks_shared(@is_kept, @span.then, @span.now), marks_shared(@is_old, @span.now, @span.then)
+
+pub spec fn marks_shared(marks: [Bool], one: Entitlement, other: Entitlement) -> Bool {
+  marks.size == one.grants.size
+    and every position, grant in one.grants { marks[position] == other.grants.has(grant) }
+}
+
+fn mark_shared(one: Entitlement, other: Entitlement) -> List<Bool> {
+  claim marks_shared(result, one, other)
+
+  others = Set.of(other.grants)
+  one.grants.map(grant => others.has(grant))
+}
 
 pub fn Ends.new(span: Span) -> Ends {
   claim result.span == span
 
-  Ends { span, then: Sieve(span.then), now: Sieve(span.now) }
+  Ends {
+    span,
+    then: Sieve(span.then),
+    now: Sieve(span.now),
+    is_kept: mark_shared(span.then, span.now),
+    is_old: mark_shared(span.now, span.then),
+  }
 }
 
 // Whether the earlier end allows it, and whether the later one does.

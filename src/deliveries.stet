@@ -235,7 +235,7 @@ fn compare(store: Store, span: Span, edit segments_read: Set<Size>) -> List<Chan
       }
     }
 
-    if store.is_relevant(number, span) {
+    if store.is_relevant(number, comparison.ends) {
       segments_read.add(number)
       comparison.take_in_all(store.start_of(number), store.entries_of(number))
     } else {

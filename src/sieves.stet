@@ -1,5 +1,5 @@
-// An entitlement that has been indexed for a cut, which asks about a million documents. An answer
-// takes about as long however many grants there are, and however many names they list.
+// An entitlement that has been indexed for a cut, which may ask about a million documents. It looks
+// up a document's court and subjects, and tries only the grants that it finds there.
 import ./documents { Name, Version }
 import ./instants { Instant }
 import ./licenses { Entitlement, Grant, Scope }
@@ -13,10 +13,42 @@ fn IndexedScope.new(scope: Scope) -> IndexedScope {
   IndexedScope { scope, names: if scope is :only(listed) { Set.of(listed) } else { Set() } }
 }
 
-pub fn IndexedScope.has(self, name: Name) -> Bool {
+fn IndexedScope.has(self, name: Name) -> Bool {
   claim result == @scope.has(name)
 
   @scope is :unlimited(_) or @names.has(name)
+}
+
+// Returns one of the names that it has, if there is one. It goes through the shorter of the two.
+pub fn IndexedScope.find_among(self, present: Set<Name>) -> Name? {
+  claim if result is some(name) { present.has(name) and @scope.has(name) }
+  claim if result is none {
+    every name in present { not @scope.has(name) }
+  }
+
+  if @scope is :only(listed) and listed.size < present.size {
+    return listed.first_where(name => present.has(name))
+  }
+
+  for name in present {
+    if @has(name) { return name }
+  }
+
+  none
+}
+
+// Returns true if the wide scope has each of the names that this one has.
+pub fn IndexedScope.is_within(self, wide: IndexedScope, present: Set<Name>) -> Bool {
+  claim result == every name in present {
+    if @scope.has(name) { wide.scope.has(name) }
+  }
+
+  if wide.scope is :unlimited(_) { return true }
+  if @scope is :only(listed) and listed.size < present.size {
+    return listed.all(name => wide.has(name) or not present.has(name))
+  }
+
+  present.all(name => wide.has(name) or not @has(name))
 }
 
 pub type IndexedGrant {
@@ -42,13 +74,24 @@ fn IndexedGrant.allows(self, version: Version, cutoff: Instant) -> Bool {
 // For each name, the positions of some of the grants that list it.
 type Shelves = Map<Name, List<Size>>
 
-spec fn is_shelved(shelves: Shelves, scope: Scope, position: Int) -> Bool {
+spec fn is_shelved(shelves: Shelves, scope: Scope, position: Size) -> Bool {
   scope is :only(names)
     and every name in names { shelves.get(name) is some(shelf) and shelf.has(position) }
 }
 
 fn shelve(edit shelves: Shelves, scope: IndexedScope, position: Size) {
-  for name in scope.names { shelves.get_or_insert(name, []).push(position) }
+  claim if scope.scope is :only(_) { is_shelved(shelves, scope.scope, position) }
+  claim every other: Scope, earlier: Size {
+    if is_shelved(old shelves, other, earlier) { is_shelved(shelves, other, earlier) }
+  }
+
+  for name in scope.names {
+    invariant every done in scope.names {
+      _rest.has(done) or (shelves.get(done) is some(shelf) and shelf.has(position))
+    }
+
+    shelves.get_or_insert(name, []).push(position)
+  }
 }
 
 // The size of the fullest shelf that a grant would go on. None means that it can't be shelved.
@@ -80,6 +123,12 @@ pub fn Sieve.new(entitlement: Entitlement) -> Sieve {
   grants = entitlement.grants.map(grant => IndexedGrant(grant))
   var by_court: Shelves = Map(), by_subject: Shelves = Map(), unshelved = List<Size>()
   for position, indexed in grants {
+    invariant every earlier in 0..position {
+      unshelved.has(earlier)
+        or is_shelved(by_court, grants[earlier].grant.courts, earlier)
+        or is_shelved(by_subject, grants[earlier].grant.subjects, earlier)
+    }
+
     match (crowding(by_court, indexed.grant.courts), crowding(by_subject, indexed.grant.subjects)) {
       (none, none) => unshelved.push(position)
       (some(courts), some(subjects)) if subjects < courts =>

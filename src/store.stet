@@ -9,7 +9,7 @@ import file_trees
 import io
 import sha256 { sha256 }
 import xxh
-import ./comparison { Span }
+import ./comparison { Ends }
 import ./documents { Digest, Name }
 import ./erasures { Erasure, erasures_keep_up }
 import ./history { Entry, Ledger }
@@ -291,16 +291,16 @@ fn Store.erasures_in(self, number: Size) -> List<Erasure> {
 }
 
 // The open segment has no summary, and has been read with the head anyway.
-pub fn Store.is_relevant(self, number: Size, span: Span) -> Bool {
+pub fn Store.is_relevant(self, number: Size, ends: Ends) -> Bool {
   // A segment is never skipped if it has a revision that the comparison needs.
   claim every history: List<Entry> {
     if not result and @holds(history) {
-      span.can_skip(history, @start_of(number), @start_of(number + 1))
+      ends.span.can_skip(history, @start_of(number), @start_of(number + 1))
     }
   }
 
   if number == @head.closed.size { return true }
-  @head.closed[number].summary.is_relevant(span, @start_of(number + 1))
+  @head.closed[number].summary.is_relevant(ends, @start_of(number + 1))
 }
 
 pub fn Store.read_history<E>(self, visit: fn(Size, Entry) fails E) {

@@ -2,11 +2,12 @@
 part skipping
 
 import time { Date }
-import ./comparison { Span }
+import ./comparison { Ends, Span, marks_shared }
 import ./documents { Name, Revision, Version }
 import ./history { Entry }
 import ./instants { Instant, Seconds }
-import ./licenses { Entitlement, Grant, Scope, is_in_order }
+import ./licenses { Grant, is_in_order }
+import ./sieves { IndexedGrant, Sieve }
 
 // Bounds on a set of versions.
 pub data Bounds {
@@ -93,96 +94,127 @@ pub fn Summary.add(edit self, revision: Revision) {
   if revision.after is some(version) { @widen(version) }
 }
 
-// Returns false only if the grant allows nothing within the bounds.
-fn Bounds.may_meet(self, grant: Grant, cutoff: Instant) -> Bool {
+// A court and the subjects of a document that a grant might allow, within some bounds. It has one
+// subject, or none if the grant is for all of them.
+data Sample { court: Name, subjects: List<Name> }
+
+// Returns none only if the grant allows nothing within the bounds.
+fn Bounds.sample(self, indexed: IndexedGrant, cutoff: Instant) -> Sample? {
   claim every version: Version {
-    if @hold(version) and grant.allows(version, cutoff) { result }
+    if @hold(version) and indexed.grant.allows(version, cutoff) { result is not none }
   }
 
-  overlaps(grant.courts, @courts)
-    and overlaps(grant.subjects, @subjects)
-    and is_in_order(grant.from, @last_decided)
+  grant = indexed.grant
+  is_in_time = is_in_order(grant.from, @last_decided)
     and is_in_order(@first_decided, grant.to)
     and @first_released <= grant.horizon(cutoff)
+  if not is_in_time { return none }
+
+  court = try indexed.courts.find_among(@courts)
+  if grant.subjects is :unlimited(_) { return Sample { court, subjects: [] } }
+  Sample { court, subjects: [try indexed.subjects.find_among(@subjects)] }
 }
 
-fn overlaps(scope: Scope, present: Set<Name>) -> Bool {
-  if scope is :only(names) { names.any(name => present.has(name)) } else { true }
-}
-
-// Returns true only if, within the bounds, the wide grant allows all that the narrow one does.
-fn Bounds.is_subsumed(
+// Returns true only if the wide grant's dates and delay let in all within the bounds that the
+// narrow one's do.
+fn Bounds.are_dates_subsumed(
   self,
   narrow: Grant,
   narrow_cutoff: Instant,
   wide: Grant,
   wide_cutoff: Instant,
 ) -> Bool {
-  claim every version: Version {
-    if result and @hold(version) and narrow.allows(version, narrow_cutoff) {
-      wide.allows(version, wide_cutoff)
-    }
-  }
-
   starts_within = is_in_order(wide.from, @first_decided)
     or (narrow.from is some(first) and is_in_order(wide.from, first))
   ends_within =
     is_in_order(@last_decided, wide.to) or (narrow.to is some(last) and is_in_order(last, wide.to))
 
-  // A document may have no subjects, and then only a grant of all subjects allows it.
-  covers_unclassified = narrow.subjects is :only(_) or wide.subjects is :unlimited(_)
-
-  is_within(narrow.courts, wide.courts, @courts)
-    and is_within(narrow.subjects, wide.subjects, @subjects)
-    and covers_unclassified
-    and starts_within
+  starts_within
     and ends_within
     and min(@last_released, narrow.horizon(narrow_cutoff)) <= wide.horizon(wide_cutoff)
 }
 
-fn is_within(narrow: Scope, wide: Scope, present: Set<Name>) -> Bool {
-  match narrow {
-    :only(names) => names.all(name => not present.has(name) or wide.has(name))
-    :unlimited(_) => present.all(name => wide.has(name))
+// Returns true only if, within the bounds, the wide grant allows all that the narrow one does.
+fn Bounds.is_subsumed(
+  self,
+  narrow: IndexedGrant,
+  narrow_cutoff: Instant,
+  wide: IndexedGrant,
+  wide_cutoff: Instant,
+) -> Bool {
+  claim every version: Version {
+    if result and @hold(version) and narrow.grant.allows(version, narrow_cutoff) {
+      wide.grant.allows(version, wide_cutoff)
+    }
   }
+
+  // A document may have no subjects, and then only a grant of all subjects allows it.
+  covers_unclassified = narrow.grant.subjects is :only(_) or wide.grant.subjects is :unlimited(_)
+
+  covers_unclassified
+    and @are_dates_subsumed(narrow.grant, narrow_cutoff, wide.grant, wide_cutoff)
+    and narrow.courts.is_within(wide.courts, @courts)
+    and narrow.subjects.is_within(wide.subjects, @subjects)
 }
 
-fn Bounds.may_be_allowed(self, entitlement: Entitlement) -> Bool {
+fn Bounds.may_be_allowed(self, sieve: Sieve) -> Bool {
   claim every version: Version {
-    if @hold(version) and entitlement.allows(version) { result }
+    if @hold(version) and sieve.entitlement.allows(version) { result }
   }
 
-  entitlement.grants.any(grant => @may_meet(grant, entitlement.cutoff))
+  sieve.grants.any(grant => @sample(grant, sieve.entitlement.cutoff) is not none)
 }
 
 // Returns false only if, within the bounds, `one` allows nothing that `other` doesn't.
-fn Bounds.may_exceed(self, one: Entitlement, other: Entitlement) -> Bool {
+fn Bounds.may_exceed(self, one: Sieve, other: Sieve, is_in_other: [Bool]) -> Bool {
+  proved require marks_shared(is_in_other, one.entitlement, other.entitlement)
+
   claim every version: Version {
-    if @hold(version) and one.allows(version) and not other.allows(version) { result }
+    if @hold(version)
+        and one.entitlement.allows(version)
+        and not other.entitlement.allows(version) {
+      result
+    }
   }
 
-  one.grants.any(grant => {
-    @may_meet(grant, one.cutoff)
-      and not other.grants.any(wide => @is_subsumed(grant, one.cutoff, wide, other.cutoff))
-  })
+  (one_cutoff, other_cutoff) = (one.entitlement.cutoff, other.entitlement.cutoff)
+  for position, narrow in one.grants {
+    // Most licenses haven't changed, and then none of their names has to be looked at.
+    if is_in_other[position]
+        and @are_dates_subsumed(narrow.grant, one_cutoff, narrow.grant, other_cutoff) {
+      continue
+    }
+
+    // A grant that subsumes this one has to cover its sample.
+    sample = @sample(narrow, one_cutoff) else continue
+    is_subsumed = other.any_candidate(
+      sample.court,
+      sample.subjects,
+      wide => @is_subsumed(narrow, one_cutoff, wide, other_cutoff),
+    )
+    if not is_subsumed { return true }
+  }
+
+  false
 }
 
 // Returns true if a cut has to read this segment, whose entries come before the position `end`.
-pub fn Summary.is_relevant(self, span: Span, end: Int) -> Bool {
+pub fn Summary.is_relevant(self, ends: Ends, end: Int) -> Bool {
   // A segment is never skipped if it has a revision that the comparison needs.
   claim every position: Int, revision: Revision {
-    if position < end and @covers(revision) and span.needs(position, revision) { result }
+    if position < end and @covers(revision) and ends.span.needs(position, revision) { result }
   }
 
   // It's always skipped if its courts, subjects, dates or delays show that it has none.
   claim every entries: List<Entry> {
-    if @is_exact_for(entries) and are_beside_the_point(entries, end, span) { not result }
+    if @is_exact_for(entries) and are_beside_the_point(entries, end, ends.span) { not result }
   }
 
   bounds = @bounds else return false
-  if end > span.since {
-    bounds.may_be_allowed(span.then) or bounds.may_be_allowed(span.now)
+  if end > ends.span.since {
+    bounds.may_be_allowed(ends.then) or bounds.may_be_allowed(ends.now)
   } else {
-    bounds.may_exceed(span.then, span.now) or bounds.may_exceed(span.now, span.then)
+    bounds.may_exceed(ends.then, ends.now, ends.is_kept)
+      or bounds.may_exceed(ends.now, ends.then, ends.is_old)
   }
 }

@@ -1,4 +1,5 @@
 // The claims say that no segment is wrongly skipped. These tests show that segments are skipped.
+import ./licenses { Entitlement }
 import ./samples { courts, everything, new_year, on_day, version }
 
 // A segment of ten entries, with tax cases of the high court that were released on days 10 and 20.
@@ -6,7 +7,7 @@ fn is_read(then: Entitlement, since: Size, now: Entitlement) -> Bool {
   var summary = Summary {}
   summary.add(Revision { id: "a", before: none, after: version("high", year: 1990, released: 10) })
   summary.add(Revision { id: "b", before: version("high", year: 1995, released: 20), after: none })
-  summary.is_relevant(Span { then, since, now }, 10)
+  summary.is_relevant(Ends(Span { then, since, now }), 10)
 }
 
 fn is_read_again(then: Grant, now: Grant) -> Bool {
@@ -45,5 +46,28 @@ test "an old segment is read only while its delays are running out" {
 
 test "a segment with no documents is never read" {
   span = Span { then: on_day(0, []), since: 0, now: on_day(1, [everything()]) }
-  expect not Summary {}.is_relevant(span, 10)
+  expect not Summary {}.is_relevant(Ends(span), 10)
+}
+
+fn covering(court: Name?, subject: Name?) -> Grant {
+  Grant {
+    courts: if court is some(name) { :only(["appeal", name]) } else { :unlimited(:all) },
+    subjects: if subject is some(name) { :only(["land", name]) } else { :unlimited(:all) },
+  }
+}
+
+test "a rewritten grant is found among many others, however it's shelved" {
+  court: Name? = each(none, "high")
+  subject: Name? = each(none, "tax")
+  grant = covering(court, subject)
+  others = List.filled_by(12, number => match number % 3 {
+    0 => covering("high", "subject {number}")
+    1 => covering("court {number}", "tax")
+    else => covering("court {number}", none)
+  })
+
+  var rewritten = copy others
+  rewritten.insert(each(0..=others.size), Grant { ..grant, to: new_year(2030) })
+  expect not is_read(on_day(50, others + [grant]), 10, on_day(60, rewritten))
+  expect is_read(on_day(50, others), 10, on_day(60, rewritten))
 }
