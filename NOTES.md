@@ -1,7 +1,7 @@
 # Notes
 
 ## Open questions
-None.
+- Should `download -o` refuse a file in another store or in a copy? It replaces one, which goes against rule 15. But the ticket that gave that rule also said to leave REVIEWS.md's gap 21 as built, so it's left.
 
 ## Rules that must always hold
 1. After I apply a package, I hold exactly the documents that my license allows at its cutoff, in their latest form, including those that became mine without being edited.

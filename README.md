@@ -63,9 +63,9 @@ A store's name goes in the header of each of its packages, under the seal, and i
 
 **A store can't tell that it was restored from a backup,** and gives the numbers of the packages cut since then to new ones. So each customer who has had a package since the backup has to apply a new full copy to a new folder: `cut --full`, `apply` and `confirm`. First append again whatever the backup lacks, or that copy will follow the old documents and licenses.
 
-**Restore a store or a copy by moving a whole folder into place,** as in `mv store store.old; mv backup store`, or by switching a link. A command that's running then finishes in the folder that it began with, here store.old, or fails with exit code 3 and no report. Either way it leaves the new one alone. A command begins when it opens the folder, which is the first thing that it does.
+**Restore a store or a copy by moving a whole folder into place,** as in `mv store store.old; mv backup store`, or by switching a link. A command that's running then finishes in the folder that it began with, here store.old, or fails with exit code 3 and no report. Either way it leaves the new one alone. A command begins when it opens the folder, which is the first thing that it does. The file that you give `download -o` is the exception: it's replaced wherever its path leads, even in another store or a copy.
 
-**Copying a backup's files into the folder itself isn't safe while a command runs.** A command looks at `head`, or a copy's `documents`, before it saves or deletes each file, and fails with exit code 3 if that has changed. But it can still write over a file that was copied before `head` was, or between that look and the end of the save. And if the copying comes while it's waiting for the lock, or between an erase's two steps, it goes on with what it then finds.
+**Copying a backup's files into the folder itself isn't safe while a command runs.** A command looks at `head`, or a copy's `documents`, before it saves or deletes each file, and fails with exit code 3 if that has changed. But it can still write over a file that was copied before `head` was, or between that look and the end of the save. And if the copying comes before it has taken the lock, or between an erase's two steps, it goes on with what it then finds.
 
 ## When a copy is behind your record
 
@@ -117,7 +117,7 @@ END
 
 It leaves every other file alone. It never removes a folder, and no folder in `texts/` or `packages/` stops it, whatever its name. But no command, an erase included, can close a segment while a folder has that segment's name in `segments/`.
 
-**An erased text is kept from coming back,** as it would from an old export. A `publish` of a text that was ever erased from that id refuses its whole batch, unless it's the document's current text as of that line. **Only the same bytes under the same id are caught,** so the text gets in if it has another id, or differs by as much as a space.
+**An erased text is kept from coming back,** as it would from an old export. A `publish` of a text that was ever erased from that id refuses its whole batch, unless it's the document's current text as of that line. **Only the same bytes under the same id are caught,** so the text gets in if it has another id, or differs by as much as a space. A backup from before the erase doesn't know of it either.
 
 If the order is lifted, publish the text again with `"order_lifted":true` on its line. That counts for that line alone. It's a new text, and the erase stands.
 
@@ -175,6 +175,10 @@ The claims are measured against src/meaning.stet, which says what a history mean
 - Its `holders`, and the `holds_erased` that's worked out for `status`, follow the rule for `holders` under "When a court orders a text erased" exactly, whatever has been confirmed, taken back or published since.
 - It prints its report only after the step that destroys has succeeded.
 
+**Publishing an erased text**
+- No command changes a document's text to one that was ever erased from it, unless the line that it has just read is a `publish` of that id with `order_lifted`. Texts count as the same if their SHA-256s are.
+- A well-formed `publish` is refused on this ground only if its text was erased from that id, isn't the current one, and the line doesn't lift the order. Reading the field, the message, and that the refusal takes the whole batch with it, are only tested.
+
 **Applying a package**
 - The check that `apply` makes lets in exactly these: a full copy for an empty folder, and a later package with the same store's name and customer that's a full copy or starts from the copy's last one. The copy is written only after that check, by one save.
 - A copy never takes a package from a store with another name. The check gives that reason before any other, and nothing is saved.
@@ -182,19 +186,20 @@ The claims are measured against src/meaning.stet, which says what a history mean
 
 ## Where the proofs stop
 
-- **At the store's files.** The claims about the history, a cut's plan, a download and an erase suppose that the head, a segment and an index read back as what the last commit stood for. Saving them and finding them again is only tested.
+- **At the store's files.** The claims about the history, a cut's plan, a download, an erase and publishing an erased text suppose that the head, a segment and an index read back as what the last commit stood for. Saving them and finding them again is only tested.
+- **At which folder is changed.** The compiler checks that no file is changed or locked by its path, apart from `download`'s output, but only by way of an open folder. That a command opens its folder just once, and notices when `head` or `documents` is written over, is only tested.
 - **At what the history knows.** The claims go by the packages and confirmations that the store has recorded. So a wrong confirmation can hide a holder. So can restoring the store from a backup, which also lets a package's number be used twice.
 - **At a package's bytes.** A cut is proved as far as its plan, and `apply` from the records that it has parsed to the documents that it writes out. Writing and parsing those, the texts and the seal are only tested. So are checking a seal, that a download sends the bytes that were checked, that a record takes up the size that was worked out, and that a copy's receipt has the customer, number and seal of its last package. So it's a test, and no single proof, that follows a document from `append` to a customer's copy.
 - **At what a command is asked for.** It's only tested that a command acts on the arguments that you gave it, that an instruction records the change that it describes, and that a valid command succeeds.
 - **At what an erase does to the files.** Zeroing one piece of a file is proved to change just the bytes that it's told to. It's only tested that no file has the erased texts afterward, and that every other text and every package that wasn't recalled survives. Nothing is proved about which other files it deletes as leftovers.
 - **At what an erase records.** It's only tested that it records an entry whenever there's a text to erase, counts the texts, and lists the packages that it has decided to recall. So are telling an update from a full copy by its header, finding that header lost or damaged, and printing `status`.
-- **At relevance.** A segment that mixes courts and subjects may be read and turn out to have nothing for the customer. Nothing is proved about how long a cut takes, even one that skips every segment.
+- **At relevance.** A segment that mixes courts and subjects may be read and turn out to have nothing for the customer. Nothing is proved about how long a cut takes, even one that skips every segment. Nor is it proved that a segment is skipped when a rewritten grant allows just what it did there.
 
 ## What's only tested, or checked as it runs
 
-- **Tested against a plain model,** byte for byte, on random histories: each package, repeated downloads, and that an applied package leaves exactly the licensed documents. The histories have ids and names with quotes, control characters and letters outside ASCII, texts that look like a package's own lines, and cutoffs at the end of a delay or a second before it. With erases among them, the model also gives each report, each holder, every later package and what's left in the files. Some histories also have wrong confirmations, `--back` and copies that are restored from a backup.
-- **Tested by simulation:** kills, power cuts and failing disks during each command that writes, and pairs of them at once. Also a power cut after each command that only reads, a file that's written over while it's being read, a `download` or `verify` during an erase, and an erase after a command that was interrupted.
-- **Tested by example:** damaged and forged files, a store and a copy from before there were names, stores from before there were erases and before `--back`, the way out after a restored backup, two ids with the same hash, a collection of 100,000 documents, and an erase among 300,000.
+- **Tested against a plain model,** byte for byte, on random histories: each package, repeated downloads, and that an applied package leaves exactly the licensed documents. The histories have ids and names with quotes, control characters and letters outside ASCII, texts that look like a package's own lines, and cutoffs at the end of a delay or a second before it. With erases among them, the model also gives each report, each holder, every later package and what's left in the files. They also have old texts that are published again, with and without `order_lifted`. Some histories also have wrong confirmations, `--back` and copies that are restored from a backup.
+- **Tested by simulation:** kills, power cuts and failing disks during each command that writes, and pairs of them at once. Also a power cut after each command that only reads, a file that's written over while it's being read, a `download` or `verify` during an erase, an erase after a command that was interrupted, and a store or a copy that's moved, relinked or deleted at each step of a command that writes.
+- **Tested by example:** damaged and forged files, a store and a copy from before there were names, stores from before there were erases and before `--back`, the way out after a restored backup, two ids with the same hash, a collection of 100,000 documents, an erase among 300,000, an erase among folders and names that are nearly the store's own, and the time that a cut takes for twelve long licenses.
 - **Checked on every read:** the SHA-256 of the head, a segment, an index, a text, a package or a copy. A package or a copy is checked whole, and then again as each block is used, so a command stops if the file changes under it. `apply` also checks that records are in order, and the number of documents that it leaves. The exception is `erase`, which reads only a package's header, and copies the texts that stay without checking them.
 
 NOTES.md has the finer rules.
