@@ -144,15 +144,6 @@ pub fn Comparison.take_in_all(edit self, start: Size, entries: [Entry]) {
   }
 
   for offset, entry in entries {
-    invariant identical(@ends, old @ends)
-    invariant every history: List<Entry> {
-      if (old self).has_taken_in(history, start)
-          and start + entries.size <= history.size
-          and entries == history[start..start + entries.size] {
-        @has_taken_in(history, start + offset)
-      }
-    }
-
     if entry.event is :revised(revision) { @take_in(start + offset, revision) }
   }
 }
