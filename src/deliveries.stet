@@ -4,6 +4,7 @@ import json { Json }
 import ./comparison { Change, Comparison, Span, are_exact, are_licensed, skipping_changes_nothing }
 import ./documents { Name }
 import ./erasures { holds_from }
+import ./file_names { Subfolder, path_of }
 import ./history { Delivery, Entry, Event, Holdings, Reversal }
 import ./instants { Instant }
 import ./licenses { Entitlement }
@@ -257,15 +258,13 @@ fn compare(store: Store, span: Span, edit segments_read: Set<Size>) -> List<Chan
   comparison.changes()
 }
 
-fn package_path(file: Size) -> Text { "packages/{file.zero_pad(8)}" }
-
 fn write_package(store: Store, file: Size, plan: Plan, entitlement: Entitlement) -> Seal {
   proved require are_licensed(plan.changes, entitlement)
   claim before TextReader.read(_, version) { entitlement.allows(version) }
 
-  store.home.make_folder("packages")
+  store.home.make_folder(Subfolder.packages.name)
   var texts = TextReader(store.home)
-  packages.save(store.home, package_path(file), add => {
+  packages.save(store.home, path_of(:packages, file), add => {
     packages.write_line(plan.header, add)
     for change in plan.changes {
       packages.write_line(plans.record_of(change), add)
@@ -362,21 +361,21 @@ fn reversal_to(store: Store, delivery: Delivery) -> Reversal {
 pub fn open_package(store: Store, delivery: Delivery) -> SealedFile {
   claim if succeeds { result.seal == delivery.seal }
 
-  file = SealedFile.open(store.home.open(package_path(delivery.file)))
+  file = SealedFile.open(store.home.open(path_of(:packages, delivery.file)))
   if file.seal != delivery.seal { fail file.damage("it isn't the package that was sealed") }
   file
 }
 
 // The caller has to sync packages/ afterward. A folder in the file's place is someone else's.
 pub fn remove_package(store: Store, delivery: Delivery) {
-  path = package_path(delivery.file)
+  path = path_of(:packages, delivery.file)
   if store.home.kind_of(path) is not some(:folder) { store.home.remove(path) }
 }
 
 // The history doesn't say which kind a package is. This reads just its header, since checking the
 // seal of every full copy would take minutes. If that's missing or damaged, it could be either.
 pub fn may_be_full_copy(store: Store, delivery: Delivery) -> Bool {
-  path = package_path(delivery.file)
+  path = path_of(:packages, delivery.file)
   var input = store.home.open(path).into_reader() catch io.Error {
     reason: :missing | :is_folder,
     ..,

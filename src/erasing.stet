@@ -1,11 +1,11 @@
 // Erases a document's old texts, in two steps. The first records the erasure, after which no
 // command needs what it erased. The second destroys that, and can be repeated until it's done.
-import file_trees
 import io
 import json { Json }
 import ./deliveries
 import ./documents { Digest, Name }
 import ./erasures { Erasure, PackageId, holds_are_true }
+import ./file_names { Subfolder, is_leftover }
 import ./history { Entry }
 import ./homes { Home }
 import ./instants { Instant }
@@ -193,8 +193,8 @@ pub fn destroy(store: Store, id: Name) {
     }
   }
 
-  remove_leftovers(store.home, "packages", store.ledger().package_files)
-  remove_leftovers(store.home, "texts", store.ledger().text_files)
+  remove_leftovers(store.home, :packages, store.ledger().package_files)
+  remove_leftovers(store.home, :texts, store.ledger().text_files)
 
   erased =
     trail.wordings.filter(wording => erasures.has_text(id, wording.position, wording.text.digest))
@@ -203,31 +203,15 @@ pub fn destroy(store: Store, id: Name) {
 
 // A killed command can leave a file half saved, or saved and never committed. Either may have any
 // document's text.
-fn remove_leftovers(home: Home, folder: Str, committed_files: Size) {
-  names = home.list_names(folder) catch io.Error { reason: :missing, .. } { return }
+fn remove_leftovers(home: Home, subfolder: Subfolder, committed_files: Size) {
+  names = home.list_names(subfolder.name) catch io.Error { reason: :missing, .. } { return }
   for name in names {
-    path = "{folder}/{name}"
+    path = "{subfolder.name}/{name}"
     if is_leftover(name, committed_files) and home.kind_of(path) is some(:file) {
       home.remove(path)
     }
   }
 
   // Even if there were none, a file that was removed or replaced earlier mustn't come back.
-  home.sync(folder)
-}
-
-fn is_leftover(name: Str, committed_files: Size) -> Bool {
-  if file_number(name) is some(number) { return number >= committed_files }
-
-  // Until it's renamed, a file is called something like .00000007.5bedc133e5925f92.saving~.
-  ["", saved_name, tag, "saving~"] = name.split('.').list() else return false
-  file_number(saved_name) is not none
-    and tag == tag.lower_ascii()
-    and file_trees.is_unfinished(name)
-}
-
-// Returns none unless the name is spelled just as the store would spell it.
-fn file_number(name: Str) -> Size? {
-  number = try Size.of(try name.to_int())
-  if name == number.zero_pad(8) { number } else { none }
+  home.sync(subfolder.name)
 }

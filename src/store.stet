@@ -12,8 +12,9 @@ import xxh
 import ./comparison { Ends }
 import ./documents { Digest, Name }
 import ./erasures { Erasure, erasures_keep_up }
+import ./file_names { Subfolder, index_path, path_of, store_layout }
 import ./history { Entry, Ledger }
-import ./homes { Home, Layout }
+import ./homes { Home }
 import ./meaning { follows, is_well_formed }
 import ./problems { Damaged, Refused }
 import ./summaries { Summary }
@@ -37,7 +38,6 @@ Index is Bytes { is_saved = true }
 Head is Bytes { is_saved = true }
 
 const digest_size = 32
-const layout = Layout { key_file: "head", subfolders: ["segments", "texts", "packages"] }
 
 pub type Store {
   pub readonly home: read Home,
@@ -100,7 +100,7 @@ pub spec fn reads_agree(history: [Entry]) -> Bool {
 pub fn create(folder: Path, name: Name?, segment_size: SegmentSize) {
   claim before save_head(store) { store.is_opened_on([]) and store.name() == name }
 
-  var home = Home.find_or_create(folder, layout)
+  var home = Home.find_or_create(folder, store_layout)
   _lock = home.lock()
   if not home.list_names().all(file => file_trees.is_unfinished(file)) {
     fail Refused { reason: "{folder} isn't empty" }
@@ -110,13 +110,13 @@ pub fn create(folder: Path, name: Name?, segment_size: SegmentSize) {
 }
 
 pub fn home_to_read(folder: Path) -> Home {
-  Home.open_to_read(folder, layout) catch io.Error { reason: :missing, .. } {
+  Home.open_to_read(folder, store_layout) catch io.Error { reason: :missing, .. } {
     fail no_store("{folder}")
   }
 }
 
 pub fn home_to_edit(folder: Path) -> Home {
-  Home.open_to_edit(folder, layout) catch io.Error { reason: :missing, .. } {
+  Home.open_to_edit(folder, store_layout) catch io.Error { reason: :missing, .. } {
     fail no_store("{folder}")
   }
 }
@@ -125,7 +125,7 @@ pub fn home_to_edit(folder: Path) -> Home {
 pub fn open(home: Home) -> Store {
   claim if succeeds { result.appended.is_empty() }
 
-  saved = home.read(layout.key_file) catch e {
+  saved = home.read(store_layout.key_file) catch e {
     if e.reason is :missing and not home.had_key_file() { fail no_store(home.name_of()) }
     fail e
   }
@@ -137,7 +137,7 @@ pub fn open(home: Home) -> Store {
   digest = saved.first_items(digest_size)
   Store {
     home,
-    head: decode_checked<Head>(home.name_of(layout.key_file), saved[digest.size..], digest),
+    head: decode_checked<Head>(home.name_of(store_layout.key_file), saved[digest.size..], digest),
   }
 }
 
@@ -171,7 +171,7 @@ fn commit(store: Store) { save_head(store) }
 
 fn save_head(store: Store) {
   encoded = bytes.encode(store.head)
-  store.home.save(layout.key_file, concat([sha256(encoded), encoded]))
+  store.home.save(store_layout.key_file, concat([sha256(encoded), encoded]))
 }
 
 fn save_encoded<T: Bytes<bytes.Anywhere>>(home: Home, path: Str, value: T) -> Digest {
@@ -192,10 +192,6 @@ pub fn Store.ledger(self) -> read Ledger { @head.ledger }
 
 // The last segment is the open one.
 pub fn Store.segment_count(self) -> Size { @head.closed.size + 1 }
-
-fn segment_path(number: Size) -> Text { "segments/{number.zero_pad(8)}" }
-
-fn index_path(number: Size) -> Text { "segments/{number.zero_pad(8)}.index" }
 
 pub fn hash_id(id: Name) -> u64 { xxh.xxh64(id) }
 
@@ -228,7 +224,7 @@ pub fn Store.entries_of(self, number: Size) -> List<Entry> {
 }
 
 fn Store.load(self, number: Size) -> Segment {
-  path = segment_path(number)
+  path = path_of(:segments, number)
   decode_checked<Segment>(@home.name_of(path), @home.read(path), @head.closed[number].digest)
 }
 
@@ -338,8 +334,8 @@ pub fn Store.append(edit self, take entry: Entry) {
 
 fn Store.close_segment(edit self) {
   number = @head.closed.size
-  @home.make_folder("segments")
-  digest = save_encoded(@home, segment_path(number), @head.open)
+  @home.make_folder(Subfolder.segments.name)
+  digest = save_encoded(@home, path_of(:segments, number), @head.open)
   index_digest = save_encoded(@home, index_path(number), index_of(@head.open.entries))
   @head.closed.push(ClosedSegment { summary: Summary.of(@head.open.entries), digest, index_digest })
   @head.open.entries.clear()

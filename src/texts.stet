@@ -3,6 +3,7 @@
 import io
 import sha256 { sha256 }
 import ./documents { Digest, StoredText, Version }
+import ./file_names { Subfolder, file_name, path_of }
 import ./homes { Home }
 import ./problems { Damaged }
 
@@ -28,24 +29,20 @@ pub fn TextFile.store(
   stored
 }
 
-fn name_of(number: Size) -> Text { number.zero_pad(8) }
-
-fn path_of(number: Size) -> Text { "texts/{name_of(number)}" }
-
 pub fn save_with<E>(
   home: Home,
   number: Size,
   fill: fn(fn([u8]) fails io.Error) fails E | io.Error,
 ) {
-  home.make_folder("texts")
-  home.save_with(path_of(number), fill)
+  home.make_folder(Subfolder.texts.name)
+  home.save_with(path_of(:texts, number), fill)
 }
 
 // Puts zeros in place of these texts, so that the others stay where they are. Each file is replaced
 // whole, since a write in place that was torn could damage the texts beside it.
 pub fn destroy(home: Home, doomed: [StoredText]) {
   for number, in_file in doomed.group_by(text => text.file) {
-    path = path_of(number)
+    path = path_of(:texts, number)
     if are_gone(home, path, in_file) { continue }
 
     home.save_with(path, add => {
@@ -98,8 +95,8 @@ pub unique type TextReader {
 pub fn TextReader.new(home: Home) -> TextReader { TextReader { home } }
 
 fn TextReader.open(edit self, number: Size) -> io.File {
-  folder = @folder.take() else @home.subfolder("texts")
-  file = folder.open(name_of(number))
+  folder = @folder.take() else @home.subfolder(Subfolder.texts.name)
+  file = folder.open(file_name(number))
   @folder = folder
   file
 }
