@@ -366,43 +366,6 @@ pub fn open_package(store: Store, delivery: Delivery) -> SealedFile {
   file
 }
 
-// The caller has to sync packages/ afterward. A folder in the file's place is someone else's.
-pub fn remove_package(store: Store, delivery: Delivery) {
-  path = path_of(:packages, delivery.file)
-  if store.home.kind_of(path) is not some(:folder) { store.home.remove(path) }
-}
-
-// The history doesn't say which kind a package is. This reads just its header, since checking the
-// seal of every full copy would take minutes. If that's missing or damaged, it could be either.
-pub fn may_be_full_copy(store: Store, delivery: Delivery) -> Bool {
-  path = path_of(:packages, delivery.file)
-  var input = store.home.open(path).into_reader() catch io.Error {
-    reason: :missing | :is_folder,
-    ..,
-  } {
-    return true
-  }
-
-  // A large file that has turned to zeros is all one line, which may not fit in memory.
-  max_line_bytes = 2 * max_header_size(store, delivery)
-  line = (input.read_line(max_line_bytes) catch io.Error { reason: :too_large, .. } { none })
-    else return true
-  header = json.decode_strict<Header>(line) catch _ { return true }
-  header.customer != delivery.customer or header.number != delivery.number or header.base is none
-}
-
-// An update's header is the longer kind, and its base has a lower number than its own.
-fn max_header_size(store: Store, delivery: Delivery) -> Int {
-  packages.line_size(Header {
-    store: store.name(),
-    customer: delivery.customer,
-    number: delivery.number,
-    cutoff: delivery.entitlement.cutoff,
-    documents: delivery.holdings.documents,
-    base: Base { number: delivery.number, seal: delivery.seal },
-  })
-}
-
 // Writes to standard output if `out` is none.
 pub fn download(folder: Path, customer: Name, number: Size, out: Path?) {
   // Nothing goes out until a file has been found to have the seal that the history has for it.

@@ -2,16 +2,16 @@
 // command needs what it erased. The second destroys that, and can be repeated until it's done.
 import io
 import json { Json }
-import ./deliveries
 import ./documents { Digest, Name }
 import ./erasures { Erasure, PackageId, holds_are_true }
-import ./file_names { Subfolder, is_leftover }
-import ./history { Entry }
+import ./file_names { Subfolder, is_leftover, path_of }
+import ./history { Delivery, Entry }
 import ./homes { Home }
 import ./instants { Instant }
 import ./meaning {
   is_erased, is_holder, is_recalled, is_true_erasure, version_after, version_left_by,
 }
+import ./packages { Base, Header }
 import ./problems { Refused }
 import ./store { Store, reads_agree }
 import ./texts
@@ -99,8 +99,8 @@ fn must_recall(store: Store, trail: Trail, position: Size) -> Bool {
         and store.is_opened_on(history)
         and trail.has_taken_in(history, history.size)
         and history.get(position)?.event is some(:sealed(delivery)) {
-      is_spared = not is_change(history, position, trail.id)
-        and deliveries.may_be_full_copy(_, delivery) returned false
+      is_spared =
+        not is_change(history, position, trail.id) and may_be_full_copy(_, delivery) returned false
       result == (is_suspect(history, position, trail.id) and not is_spared)
     }
   }
@@ -108,7 +108,38 @@ fn must_recall(store: Store, trail: Trail, position: Size) -> Bool {
   shipment = trail.shipments[position]
   is_left_to_erase(store, trail, position, shipment.version.text.digest)
     and not store.ledger().erasures.is_recalled(shipment.delivery.package())
-    and (shipment.is_change or deliveries.may_be_full_copy(store, shipment.delivery))
+    and (shipment.is_change or may_be_full_copy(store, shipment.delivery))
+}
+
+// The history doesn't say which kind a package is. This reads just its header, since checking the
+// seal of every full copy would take minutes. If that's missing or damaged, it could be either.
+fn may_be_full_copy(store: Store, delivery: Delivery) -> Bool {
+  path = path_of(:packages, delivery.file)
+  var input = store.home.open(path).into_reader() catch io.Error {
+    reason: :missing | :is_folder,
+    ..,
+  } {
+    return true
+  }
+
+  // A large file that has turned to zeros is all one line, which may not fit in memory.
+  max_line_bytes = 2 * max_header_size(store, delivery)
+  line = (input.read_line(max_line_bytes) catch io.Error { reason: :too_large, .. } { none })
+    else return true
+  header = json.decode_strict<Header>(line) catch _ { return true }
+  header.customer != delivery.customer or header.number != delivery.number or header.base is none
+}
+
+// An update's header is the longer kind, and its base has a lower number than its own.
+fn max_header_size(store: Store, delivery: Delivery) -> Int {
+  packages.line_size(Header {
+    store: store.name(),
+    customer: delivery.customer,
+    number: delivery.number,
+    cutoff: delivery.entitlement.cutoff,
+    documents: delivery.holdings.documents,
+    base: Base { number: delivery.number, seal: delivery.seal },
+  })
 }
 
 // Each customer's last package that leaves their copy with a text other than the current one.
@@ -157,7 +188,7 @@ spec fn is_erased_wording(history: [Entry], id: Name, wording: Wording) -> Bool 
 // Destroys whatever is left of the document's erased texts. Call it with the store locked.
 pub fn destroy(store: Store, id: Name) {
   // The only sealed packages that it removes are those that have been recalled.
-  claim before deliveries.remove_package(_, delivery) {
+  claim before remove_package(_, delivery) {
     every saved: List<Entry> {
       if store.holds(saved) and reads_agree(saved) {
         is_recalled(saved, delivery.package())
@@ -189,7 +220,7 @@ pub fn destroy(store: Store, id: Name) {
   // These may have been recalled for another document, by an erase that didn't finish.
   for _, shipment in trail.shipments {
     if erasures.is_recalled(shipment.delivery.package()) {
-      deliveries.remove_package(store, shipment.delivery)
+      remove_package(store, shipment.delivery)
     }
   }
 
@@ -199,6 +230,12 @@ pub fn destroy(store: Store, id: Name) {
   erased =
     trail.wordings.filter(wording => erasures.has_text(id, wording.position, wording.text.digest))
   texts.destroy(store.home, erased.map(wording => wording.text))
+}
+
+// The caller has to sync packages/ afterward. A folder in the file's place is someone else's.
+fn remove_package(store: Store, delivery: Delivery) {
+  path = path_of(:packages, delivery.file)
+  if store.home.kind_of(path) is not some(:folder) { store.home.remove(path) }
 }
 
 // A killed command can leave a file half saved, or saved and never committed. Either may have any
