@@ -4,9 +4,11 @@ import io
 import json { Json }
 import system
 import ./audit
+import ./confirming
 import ./copies
-import ./deliveries
+import ./cutting
 import ./documents { Name }
+import ./downloading
 import ./erasing
 import ./history { Entry }
 import ./instants { Instant }
@@ -80,7 +82,7 @@ claim before stores.Store.append(_, entry) {
 }
 
 // No cutoff is in the future, where it would release documents before their delay is over.
-claim before deliveries.cut(_, _, cutoff, _) {
+claim before cutting.cut(_, _, cutoff, _) {
   any Clock.now() returned now { cutoff.seconds <= now.seconds() }
 }
 
@@ -161,13 +163,13 @@ fn run(command: Command) {
       intake.append(edit store, io.reader_or_stdin(file.path()), effective_time(options.at))
     }))
     :cut(folder, customer, options) => print(change(folder, (edit store) => {
-      deliveries.cut(edit store, customer, effective_time(options.at), options.full)
+      cutting.cut(edit store, customer, effective_time(options.at), options.full)
     }))
     :download(folder, customer, number, options) => {
-      deliveries.download(folder.path(), customer, number, options.out?.path())
+      downloading.download(folder.path(), customer, number, options.out?.path())
     }
     :confirm(folder, customer, number, options) => change(folder, (edit store) => {
-      deliveries.confirm(edit store, customer, number, effective_time(options.at), options.back)
+      confirming.confirm(edit store, customer, number, effective_time(options.at), options.back)
     })
     :erase(folder, id, options) => {
       var home = stores.home_to_edit(folder.path())

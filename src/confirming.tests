@@ -1,4 +1,5 @@
 // These tests take confirmations back, with the real main on a simulated machine.
+import json
 import server/scenarios { check_all_or_nothing, check_concurrent, run_command }
 import ./main
 import ./model { World }
