@@ -10,13 +10,9 @@ with Fs, Disk, FileInfo, FileControl = FakeDisk.new()
 test "a revision that doesn't start from its document's last version is found" {
   stores.create("s", none, 2)
   revision = Revision { id: "a", before: version("high"), after: none }
-  var home = stores.home_to_edit("s")
-  stores.change(edit home, (edit store) => store.append(Entry {
-    at: day(0),
-    event: :revised(revision),
-  }))
+  stores.change("s", (edit store) => store.append(Entry { at: day(0), event: :revised(revision) }))
 
-  expect verify(stores.open(home)) fails Damaged {
+  expect stores.view("s", verify) fails Damaged {
     reason: "entry 0 doesn't follow its document's last one",
     ..,
   }

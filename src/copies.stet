@@ -78,12 +78,7 @@ type Document = (Label, List<u8>)
 const layout = Layout { key_file: "documents" }
 
 fn OpenCopy.find(home: Home) -> OpenCopy? {
-  file = home.open(layout.key_file) catch e {
-    if e.reason is :missing and not home.had_key_file() { return none }
-    fail e
-  }
-
-  var reader = Reader.open(file)
+  var reader = Reader.open(try home.open_key_file())
 
   // The run that wrote this copy may have died before it was durable. A power cut mustn't undo a
   // receipt that we go on to report, since the publisher will cut updates from it.
@@ -97,7 +92,7 @@ fn OpenCopy.find(home: Home) -> OpenCopy? {
 
 fn OpenCopy.new(folder: Path) -> OpenCopy {
   no_copy = Refused { reason: "there's no copy in {folder}" }
-  home = Home.open_to_read(folder, layout) catch io.Error { reason: :missing, .. } { fail no_copy }
+  home = Home.find(folder, layout, :reading) else fail no_copy
   OpenCopy.find(home) else fail no_copy
 }
 
@@ -121,7 +116,7 @@ pub fn apply(folder: Path, package_path: Path) -> Receipt {
   claim never uses files except [
     files.read,
     Home.find,
-    Home.find_or_create,
+    Home.create,
     Home.lock,
     Home.sync,
     packages.save,
@@ -159,14 +154,13 @@ pub fn apply(folder: Path, package_path: Path) -> Receipt {
 
   // Checking a package can take seconds, so the folder is opened first. But it's made only for a
   // sound one.
-  existing = Home.find(folder, layout)
+  existing = Home.find(folder, layout, :filling)
   var package = Reader.open(io.open(package_path))
   header = package.read_line<Header>()
   Header { store, customer, number, cutoff, documents, .. } = header
   receipt = Receipt { store, customer, number, cutoff, documents, seal: package.input.seal }
 
-  is_new = existing is none
-  var home = existing else Home.find_or_create(folder, layout)
+  var home = existing else Home.create(folder, layout)
   _lock = home.lock()
   var held = OpenCopy.find(home)
   if held?.receipt == receipt { return receipt }
@@ -175,8 +169,8 @@ pub fn apply(folder: Path, package_path: Path) -> Receipt {
     fail Refused { reason: "can't apply package {number}: {problem.reason}" }
   }
 
-  // This copy has come from somewhere else since the command began.
-  if is_new and held is not none { fail home.changed() }
+  // There was no folder when the command began, so this copy has come from somewhere else.
+  if home.is_new and held is not none { fail home.changed() }
 
   if header.base is none { held = none }
   rewrite(home, receipt, edit held, edit package)

@@ -45,7 +45,7 @@ pub fn find(store: Store, customer: Name, number: Size) -> Delivery {
 pub fn open_package(store: Store, delivery: Delivery) -> SealedFile {
   claim if succeeds { result.seal == delivery.seal }
 
-  file = SealedFile.open(store.home.open(path_of(:packages, delivery.file)))
+  file = SealedFile.open(store.home.open_file(path_of(:packages, delivery.file)))
   if file.seal != delivery.seal { fail file.damage("it isn't the package that was sealed") }
   file
 }

@@ -115,7 +115,7 @@ fn must_recall(store: Store, trail: Trail, position: Size) -> Bool {
 // seal of every full copy would take minutes. If that's missing or damaged, it could be either.
 fn may_be_full_copy(store: Store, delivery: Delivery) -> Bool {
   path = path_of(:packages, delivery.file)
-  var input = store.home.open(path).into_reader() catch io.Error {
+  var input = store.home.open_file(path).into_reader() catch io.Error {
     reason: :missing | :is_folder,
     ..,
   } {

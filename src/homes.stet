@@ -11,30 +11,44 @@ pub data Layout {
   subfolders: List<Text> = [],
 }
 
+// What a command opens a folder for.
+pub type Purpose =
+  | reading
+  | changing  // a store that `init` has made
+  | filling   // a folder that may not have a store or a copy yet
+
 pub unique type Home {
   folder: io.Folder,
   links: Map<Text, Text>,  // where those of the layout's names that are links lead, in the folder
   key_file: Text,
   key_stat: io.Stat?,  // as it was when the folder was last locked, or else when it was opened
+  pub readonly is_new: Bool = false,  // the command expects no store or copy to be there
 }
 
-pub fn Home.open_to_read(path: Path, layout: Layout) -> Home {
-  Home.of(io.Folder.open_to_read(path), path, layout)
-}
+// Returns none if there's no such folder.
+pub fn Home.find(path: Path, layout: Layout, purpose: Purpose) -> Home? {
+  home = {
+    folder = match purpose {
+      :reading => io.Folder.open_to_read(path)
+      :changing | :filling => io.Folder.open_to_edit(path)
+    }
 
-pub fn Home.open_to_edit(path: Path, layout: Layout) -> Home {
-  Home.of(io.Folder.open_to_edit(path), path, layout)
-}
+    Home.of(folder, path, layout)
+  } catch io.Error { reason: :missing, .. } {
+    return none
+  }
 
-// Opens a folder that may not have a store or a copy yet. Returns none if there's no such folder.
-pub fn Home.find(path: Path, layout: Layout) -> Home? {
-  home = Home.open_to_edit(path, layout) catch io.Error { reason: :missing, .. } { return none }
-  io.sync_parent(path)  // The run that made it may have died before it was durable.
+  // The run that made the folder may have died before it was durable.
+  if purpose is :filling { io.sync_parent(path) }
   home
 }
 
-pub fn Home.find_or_create(path: Path, layout: Layout) -> Home {
-  Home.find(path, layout) else Home.of(io.Folder.open_or_create(path), path, layout)
+// Opens the folder for a new store or copy, and makes it if it's missing.
+pub fn Home.create(path: Path, layout: Layout) -> Home {
+  var home =
+    Home.find(path, layout, :filling) else Home.of(io.Folder.open_or_create(path), path, layout)
+  home.is_new = true
+  home
 }
 
 fn Home.of(take folder: io.Folder, path: Path, layout: Layout) -> Home {
@@ -72,8 +86,14 @@ pub fn Home.lock(edit self) -> io.Lock {
   lock
 }
 
-// If it had one that's now missing, its store or copy has been deleted under the command.
-pub fn Home.had_key_file(self) -> Bool { @key_stat is not none }
+// Returns none if the folder has no store or copy. If it had one when the command began, that has
+// been deleted under the command, which is a failure.
+pub fn Home.open_key_file(self) -> io.File? {
+  @folder.open(@key_file) catch e {
+    if e.reason is :missing and @key_stat is none { return none }
+    fail e
+  }
+}
 
 // Only the command that has the lock replaces the key file, and does that last. So any other change
 // to it means that the folder no longer holds what the command began with.
@@ -88,7 +108,7 @@ pub fn Home.list_names(self, path: Str = "") -> List<Text> { @folder.list_names(
 // Returns none if there's nothing there.
 pub fn Home.kind_of(self, path: Str) -> FileKind? { @folder.stat(@locate(path))?.kind }
 
-pub fn Home.open(self, path: Str) -> io.File { @folder.open(@locate(path)) }
+pub fn Home.open_file(self, path: Str) -> io.File { @folder.open(@locate(path)) }
 
 // For opening many of its files, which is quicker from there.
 pub fn Home.subfolder(self, path: Str) -> io.Folder { @folder.subfolder(@locate(path)) }

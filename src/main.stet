@@ -146,11 +146,6 @@ fn effective_time(requested: Instant?) -> Instant {
 
 fn print<T: Json>(value: T) { io.with_stdout(add => write_line(value, add)) }
 
-fn change<T: Owned, E>(folder: cli.File, work: fn(edit stores.Store) -> T fails E) -> T {
-  var home = stores.home_to_edit(folder.path())
-  stores.change(edit home, work)
-}
-
 fn run(command: Command) {
   // Only `confirm --back` records a reversal.
   claim before history.Ledger.record(_, entry) {
@@ -159,41 +154,33 @@ fn run(command: Command) {
 
   match command {
     :init(folder, options) => stores.create(folder.path(), options.name, options.segment_size)
-    :append(folder, file, options) => print(change(folder, (edit store) => {
+    :append(folder, file, options) => print(stores.change(folder.path(), (edit store) => {
       intake.append(edit store, io.reader_or_stdin(file.path()), effective_time(options.at))
     }))
-    :cut(folder, customer, options) => print(change(folder, (edit store) => {
+    :cut(folder, customer, options) => print(stores.change(folder.path(), (edit store) => {
       cutting.cut(edit store, customer, effective_time(options.at), options.full)
     }))
     :download(folder, customer, number, options) => {
       downloading.download(folder.path(), customer, number, options.out?.path())
     }
-    :confirm(folder, customer, number, options) => change(folder, (edit store) => {
+    :confirm(folder, customer, number, options) => stores.change(folder.path(), (edit store) => {
       confirming.confirm(edit store, customer, number, effective_time(options.at), options.back)
     })
-    :erase(folder, id, options) => {
-      var home = stores.home_to_edit(folder.path())
-      erased = stores.change(edit home, (edit store) => {
-        erasing.record(edit store, id, effective_time(options.at))
-      })
-
-      stores.change(edit home, (edit store) => erasing.destroy(store, id))
-      print(erased)
-    }
-    :status(folder) => {
-      home = stores.home_to_read(folder.path())
-      store = stores.open(home)
+    :erase(folder, id, options) => print(
+      stores.change_then(
+        folder.path(),
+        (edit store) => erasing.record(edit store, id, effective_time(options.at)),
+        store => erasing.destroy(store, id),
+      )
+    )
+    :status(folder) => stores.view(folder.path(), store => {
       for customer, account in store.ledger().accounts {
         print(reports.standing(customer, account, store.ledger().erasures))
       }
-    }
-    :log(folder) => {
-      home = stores.home_to_read(folder.path())
-      store = stores.open(home)
-      io.with_stdout(add => {
-        store.read_history((position, entry) => write_line(reports.logged(position, entry), add))
-      })
-    }
+    })
+    :log(folder) => stores.view(folder.path(), store => io.with_stdout(add => {
+      store.read_history((position, entry) => write_line(reports.logged(position, entry), add))
+    }))
     :verify(folder) => print(stores.inspect(folder.path(), audit.verify))
     :apply(folder, package) => print(copies.apply(folder.path(), package.path()))
     :receipt(folder) => print(copies.receipt_of(folder.path()))

@@ -6,7 +6,7 @@ import ./instants { Instant }
 import ./licenses { Entitlement, Grant }
 
 // The working folder, for a file that's in no store or copy.
-pub fn here() -> Home { Home.open_to_edit(".", Layout { key_file: "none" }) }
+pub fn here() -> Home { Home.create(".", Layout { key_file: "none" }) }
 
 pub fn day(number: Int) -> Instant { Instant { seconds: number * 86_400 } }
 

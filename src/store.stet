@@ -6,7 +6,6 @@
 // number.
 import bytes { Bytes }
 import file_trees
-import io
 import sha256 { sha256 }
 import xxh
 import ./comparison { Ends }
@@ -14,7 +13,7 @@ import ./documents { Digest, Name }
 import ./erasures { Erasure, erasures_keep_up }
 import ./file_names { Subfolder, index_path, path_of, store_layout }
 import ./history { Entry, Ledger }
-import ./homes { Home }
+import ./homes { Home, Purpose }
 import ./meaning { follows, is_well_formed }
 import ./problems { Damaged, Refused }
 import ./summaries { Summary }
@@ -100,7 +99,7 @@ pub spec fn reads_agree(history: [Entry]) -> Bool {
 pub fn create(folder: Path, name: Name?, segment_size: SegmentSize) {
   claim before save_head(store) { store.is_opened_on([]) and store.name() == name }
 
-  var home = Home.find_or_create(folder, store_layout)
+  var home = Home.create(folder, store_layout)
   _lock = home.lock()
   if not home.list_names().all(file => file_trees.is_unfinished(file)) {
     fail Refused { reason: "{folder} isn't empty" }
@@ -109,42 +108,17 @@ pub fn create(folder: Path, name: Name?, segment_size: SegmentSize) {
   save_head(Store { home, head: Head { segment_size, ledger: Ledger(), name } })
 }
 
-pub fn home_to_read(folder: Path) -> Home {
-  Home.open_to_read(folder, store_layout) catch io.Error { reason: :missing, .. } {
-    fail no_store("{folder}")
-  }
+// Runs `work` on the store as it was at its last commit, without locking it.
+pub fn view<T: Owned, E>(folder: Path, work: fn(Store) -> T fails E) -> T {
+  home = find_home(folder, :reading)
+  work(open(home))
 }
 
-pub fn home_to_edit(folder: Path) -> Home {
-  Home.open_to_edit(folder, store_layout) catch io.Error { reason: :missing, .. } {
-    fail no_store("{folder}")
-  }
-}
-
-// Opens the store as it was at its last commit.
-pub fn open(home: Home) -> Store {
-  claim if succeeds { result.appended.is_empty() }
-
-  saved = home.read(store_layout.key_file) catch e {
-    if e.reason is :missing and not home.had_key_file() { fail no_store(home.name_of()) }
-    fail e
-  }
-
-  // The run that wrote this head may have died before it was durable. A power cut mustn't undo
-  // what we go on to report, or one package's number could come to stand for two.
-  home.sync()
-
-  digest = saved.first_items(digest_size)
-  Store {
-    home,
-    head: decode_checked<Head>(home.name_of(store_layout.key_file), saved[digest.size..], digest),
-  }
-}
-
-// Runs `work` on the store without locking it. An erase can destroy a file that the head still
-// referred to when it was read, so a failure counts only if none has been recorded since.
+// Like `view`, for work that reads texts or packages and is safe to repeat. An erase can destroy a
+// file that the head referred to when it was read, so a failure counts only if none has been
+// recorded since.
 pub fn inspect<T: Owned, E>(folder: Path, work: fn(Store) -> T fails E) -> T {
-  home = home_to_read(folder)
+  home = find_home(folder, :reading)
   loop {
     store = open(home)
     return work(store) catch failure {
@@ -155,13 +129,53 @@ pub fn inspect<T: Owned, E>(folder: Path, work: fn(Store) -> T fails E) -> T {
 }
 
 // Commits all that `work` does to the store, or none of it if it fails. Other changes wait.
-pub fn change<T: Owned, E>(edit home: Home, work: fn(edit Store) -> T fails E) -> T {
+pub fn change<T: Owned, E>(folder: Path, work: fn(edit Store) -> T fails E) -> T {
+  var home = find_home(folder, :changing)
+  change_in(edit home, work)
+}
+
+// Like `change`, but then takes the lock again and runs `follow_up` on what has been committed. The
+// folder is opened only once, so both steps are in the same store even if its path is replaced.
+pub fn change_then<T: Owned, E>(
+  folder: Path,
+  work: fn(edit Store) -> T fails E,
+  follow_up: fn(Store) fails E,
+) -> T {
+  var home = find_home(folder, :changing)
+  outcome = change_in(edit home, work)
+  change_in(edit home, (edit store) => follow_up(store))
+  outcome
+}
+
+fn change_in<T: Owned, E>(edit home: Home, work: fn(edit Store) -> T fails E) -> T {
   _lock = home.lock()
   var store = open(home)
   size_before = store.ledger().size
   outcome = work(edit store)
   if store.ledger().size > size_before { commit(store) } else { home.check_unchanged() }
   outcome
+}
+
+fn find_home(folder: Path, purpose: Purpose) -> Home {
+  Home.find(folder, store_layout, purpose) else fail no_store("{folder}")
+}
+
+// Opens the store as it was at its last commit.
+fn open(home: Home) -> Store {
+  claim if succeeds { result.appended.is_empty() }
+
+  head_file = home.open_key_file() else fail no_store(home.name_of())
+  saved = head_file.read_all()
+
+  // The run that wrote this head may have died before it was durable. A power cut mustn't undo
+  // what we go on to report, or one package's number could come to stand for two.
+  home.sync()
+
+  digest = saved.first_items(digest_size)
+  Store {
+    home,
+    head: decode_checked<Head>(home.name_of(store_layout.key_file), saved[digest.size..], digest),
+  }
 }
 
 fn no_store(folder: Str) -> Refused { Refused { reason: "there's no store in {folder}" } }

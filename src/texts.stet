@@ -47,7 +47,7 @@ pub fn destroy(home: Home, doomed: [StoredText]) {
 
     home.save_with(path, add => {
       var start: Size = 0
-      home.open(path).read_with(chunk => {
+      home.open_file(path).read_with(chunk => {
         add(blanked(chunk, start, in_file))
         start += chunk.size
       })
@@ -57,7 +57,7 @@ pub fn destroy(home: Home, doomed: [StoredText]) {
 
 // A folder in the file's place is someone else's, and means that the file is missing.
 fn are_gone(home: Home, path: Str, doomed: [StoredText]) -> Bool {
-  file = home.open(path) catch io.Error { reason: :missing | :is_folder, .. } { return true }
+  file = home.open_file(path) catch io.Error { reason: :missing | :is_folder, .. } { return true }
   var are_zeros = true
   for text in doomed {
     file.read_with(at: text.offset, max_bytes: text.size, chunk => {
