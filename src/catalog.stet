@@ -21,7 +21,7 @@ spec fn Catalog.version_of(self, saved: [Entry], id: Name) -> Version? {
   if @recent.get(id) is some(version) { version } else { version_after(saved, id) }
 }
 
-spec fn are_versions_in(versions: Versions, entries: [Entry]) -> Bool {
+spec fn are_last_versions_in(versions: Versions, entries: [Entry]) -> Bool {
   every id: Name {
     if versions.get(id) is some(version) {
       revises(entries, id) and version == version_after(entries, id)
@@ -41,7 +41,7 @@ spec fn Catalog.is_faithful(self, store: Store, saved: [Entry]) -> Bool {
   })
     and (every _, newest in @newest_segments { newest + 1 < store.segment_count() })
     and every number, versions in @loaded {
-      are_versions_in(versions, store.segment_in(saved, number))
+      are_last_versions_in(versions, store.segment_in(saved, number))
     }
 }
 
@@ -82,7 +82,7 @@ pub fn Catalog.open(store: Store) -> Catalog {
     later_entries_decide(saved, open_segment * store.segment_size(), saved.size, id)
   }
 
-  Catalog { newest_segments, recent: versions_in(store.entries_of(open_segment)) }
+  Catalog { newest_segments, recent: last_versions_in(store.entries_of(open_segment)) }
 }
 
 fn mark(edit newest_segments: Map<u64, Size>, id_hashes: [u64], number: Size) {
@@ -94,8 +94,8 @@ fn mark(edit newest_segments: Map<u64, Size>, id_hashes: [u64], number: Size) {
   for hash in id_hashes { newest_segments[hash] = number }
 }
 
-fn versions_in(entries: [Entry]) -> Versions {
-  claim are_versions_in(result, entries)
+fn last_versions_in(entries: [Entry]) -> Versions {
+  claim are_last_versions_in(result, entries)
 
   var versions: Versions = Map()
   for entry in entries {
@@ -156,7 +156,7 @@ pub fn Catalog.current(edit self, store: Store, id: Name) -> Version? {
       )
     }
 
-    if not @loaded.has(number) { @loaded[number] = versions_in(store.entries_of(number)) }
+    if not @loaded.has(number) { @loaded[number] = last_versions_in(store.entries_of(number)) }
     if @loaded[number].get(id) is some(version) { return version }
   }
 

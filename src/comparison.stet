@@ -164,7 +164,7 @@ pub spec fn are_licensed(changes: [Change], entitlement: Entitlement) -> Bool {
 
 // Returns the changes, in order of id.
 pub fn Comparison.changes(self) -> List<Change> {
-  claim are_licensed(result, @ends.span.now), are_in_order(result)
+  claim are_licensed(result, @ends.span.now), are_sorted_by_id(result)
   claim every change in result {
     @differences.get(change.id) is some(difference) and difference.action() == change.action
   }

@@ -283,7 +283,7 @@ test "an erase does nothing if a header that it needs is there but can't be read
 }
 
 // What `status` says that each customer may hold, with Bo first.
-fn holdings() -> List<Text> {
+fn holds_erased() -> List<Text> {
   output_of("status s")
     .lines()
     .map(line => Text(line.cut_text(`,"holds_erased":`).1?.trim_suffix("}") else ""))
@@ -300,9 +300,9 @@ test "a customer is a holder until they confirm a package that leaves no erased 
     seal("ann", "update +0 ~1 -0")
     expect erase("holders") == `["bo","ann"]`
     confirm("ann 2")
-    expect holdings() == [`["fam"]`, `["fam"]`]
+    expect holds_erased() == [`["fam"]`, `["fam"]`]
     confirm("ann 3")
-    expect holdings() == [`["fam"]`, ""]
+    expect holds_erased() == [`["fam"]`, ""]
     expect erase("holders") == `["bo"]`
   })
 }
@@ -316,7 +316,7 @@ test "status has each of a holder's documents once, in order of id" with scenari
     revise([withdraw("a"), withdraw("fam")])
     expect erase("holders") == `["bo"]`
     perform("erase s a")
-    expect holdings() == [`["a","fam"]`, ""]
+    expect holds_erased() == [`["a","fam"]`, ""]
   })
 }
 
@@ -348,12 +348,12 @@ test "going back makes a holder again, even of one that the erase never listed" 
     expect erase("holders") == if is_listed { `["ann"]` } else { "[]" }
     confirm("ann 4")
     confirm("ann 3 --back")
-    expect holdings() == ["", ""]
+    expect holds_erased() == ["", ""]
     confirm("ann 2 --back")
-    expect holdings() == ["", `["fam"]`]
+    expect holds_erased() == ["", `["fam"]`]
     expect erase("holders") == `["ann"]`
     confirm("ann 3")
-    expect holdings() == ["", ""]
+    expect holds_erased() == ["", ""]
   })
 }
 
@@ -529,7 +529,7 @@ test "a store and its packages from before there were erases can be erased from"
     expect output_of("verify s") == `{"entries":7,"texts":2,"packages":3}` + "\n"
     redact()
     expect recalled() == ["ann 1", "ann 3"]
-    expect holdings() == [`["fam"]`]
+    expect holds_erased() == [`["fam"]`]
     expect count_files_containing("NAME") == 0
     expect output_of("verify s") == `{"entries":9,"texts":2,"packages":1}` + "\n"
   })
@@ -542,9 +542,9 @@ const old_erased_store = embed "old_erased_store/"
 test "going back finds a holder that an older build had cleared" with scenarios {
   scenarios.run(main.main, autostart: false, () => {
     for (name, contents) in old_erased_store { write_file("s/{name}", contents) }
-    expect holdings() == [""]
+    expect holds_erased() == [""]
     confirm("ann 3 --back")
-    expect holdings() == [`["fam"]`]
+    expect holds_erased() == [`["fam"]`]
     expect output_of("verify s") == `{"entries":12,"texts":2,"packages":2}` + "\n"
   })
 }

@@ -1,5 +1,5 @@
 // What the history records of an erase, and what its erasures add up to.
-part accounting
+part erasures_proof
 
 import bytes { Bytes }
 import ./documents { Digest, Name }

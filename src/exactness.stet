@@ -10,7 +10,7 @@ pub spec fn true_difference(span: Span, history: [Entry], id: Name) -> Differenc
 }
 
 // They're in order of id, and no id comes twice.
-pub spec fn are_in_order(changes: [Change]) -> Bool {
+pub spec fn are_sorted_by_id(changes: [Change]) -> Bool {
   every later in 0..changes.size {
     every earlier in 0..later { changes[earlier].id < changes[later].id }
   }
@@ -18,7 +18,7 @@ pub spec fn are_in_order(changes: [Change]) -> Bool {
 
 // The list has each change that the customer needs, once, and no other.
 pub spec fn are_exact(changes: [Change], span: Span, history: [Entry]) -> Bool {
-  are_in_order(changes) and every change: Change {
+  are_sorted_by_id(changes) and every change: Change {
     changes.has(change) == (true_difference(span, history, change.id).action() == change.action)
   }
 }

@@ -5,11 +5,11 @@ import json { Json }
 import sha256 { sha256 }
 import ./catalog { Catalog }
 import ./documents { Classification, Name, Revision, Version }
+import ./erased_texts { ErasedTexts }
 import ./history { Entry, Event, License }
 import ./homes { Home }
 import ./instants { Instant }
 import ./meaning { brings_back_erased, follows, has_no_text_from, version_after, was_ever_erased }
-import ./orders { Orders }
 import ./problems { Refused }
 import ./store { Store, reads_agree }
 import ./texts { TextFile }
@@ -32,7 +32,7 @@ pub data Tally { appended: Size, unchanged: Size, new_customers: List<Name> = []
 
 pub Tally is Json { omits_defaults = true }
 
-type Batch { at: Instant, catalog: Catalog, orders: Orders, text_file: TextFile }
+type Batch { at: Instant, catalog: Catalog, erased_texts: ErasedTexts, text_file: TextFile }
 
 pub fn append(edit store: Store, take input: io.Reader, at: Instant) -> Tally {
   // Whatever the instructions are, each revision starts from its document's last version, and a
@@ -79,7 +79,13 @@ fn append_lines(
     store.ledger().accounts.keys() == (old store).ledger().accounts.keys() + result.new_customers
   }
 
-  var batch = Batch { at, catalog: Catalog.open(store), orders: Orders.open(store), text_file }
+  var batch = Batch {
+    at,
+    catalog: Catalog.open(store),
+    erased_texts: ErasedTexts.open(store),
+    text_file,
+  }
+
   var tally = Tally { appended: 0, unchanged: 0 }, line_number = 0
   while input.read_line() is some(line) {
     invariant batch.at == at
@@ -89,7 +95,7 @@ fn append_lines(
       if (old store).is_opened_on(saved) and reads_agree(saved) {
         store.is_sound(saved)
           and batch.catalog.knows(store, saved, saved + store.appended)
-          and batch.orders.knows(store, saved)
+          and batch.erased_texts.knows(store, saved)
       }
     }
 
@@ -150,8 +156,8 @@ fn Batch.event_for(
 
   // Only a line that says so brings back an erased text.
   claim every saved: List<Entry> {
-    if succeeds and (old @orders).knows(store, saved) and reads_agree(saved) {
-      @orders.knows(store, saved)
+    if succeeds and (old @erased_texts).knows(store, saved) and reads_agree(saved) {
+      @erased_texts.knows(store, saved)
         and if result is some(:revised(revision)) and brings_back_erased(saved, revision) {
           instruction is :publish(line) and line.id == revision.id and line.order_lifted
         }
@@ -164,7 +170,7 @@ fn Batch.event_for(
     if fails Refused(_)
         and instruction is :publish(line)
         and (old @catalog).knows(store, saved, history)
-        and (old @orders).knows(store, saved)
+        and (old @erased_texts).knows(store, saved)
         and reads_agree(saved) {
       not line.order_lifted
         and version_after(history, line.id)?.text.digest != sha256(line.text)
@@ -180,7 +186,7 @@ fn Batch.event_for(
       // This comes first, so that an erased text never reaches the disk.
       if not document.order_lifted
           and before?.text.digest != digest
-          and @orders.has_erased(store, document.id, digest) {
+          and @erased_texts.has(store, document.id, digest) {
         fail Refused {
           reason: "this text was erased from {json.quote(document.id)}. If the order has been lifted, add \"order_lifted\":true",
         }

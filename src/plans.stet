@@ -2,7 +2,7 @@
 part totals
 
 import format { Flat }
-import ./comparison { Change, Span, are_exact, are_in_order, true_difference }
+import ./comparison { Change, Span, are_exact, true_difference }
 import ./documents { Name, Version }
 import ./history { Delivery, Entry, Holdings }
 import ./licenses { Entitlement }

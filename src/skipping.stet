@@ -3,9 +3,9 @@
 part of summaries
 
 // The versions on either side of the entries' revisions.
-spec fn versions_in(entries: [Entry]) -> [Version] {
+spec fn versions_touched_by(entries: [Entry]) -> [Version] {
   last = entries.last() else return []
-  earlier = versions_in(entries[..entries.size - 1])
+  earlier = versions_touched_by(entries[..entries.size - 1])
   :revised(revision) = last.event else return earlier
   earlier + listed(revision.before) + listed(revision.after)
 }
@@ -57,7 +57,7 @@ spec fn is_unchanged(grant: Grant, span: Span, versions: [Version]) -> Bool {
 // Each grant of either license misses these entries, which come before the position `end`. If the
 // last delivery has dealt with them, a grant may be unchanged instead.
 pub spec fn are_beside_the_point(entries: [Entry], end: Int, span: Span) -> Bool {
-  versions = versions_in(entries)
+  versions = versions_touched_by(entries)
   every entitlement in [span.then, span.now] {
     every grant in entitlement.grants {
       misses(grant, entitlement.cutoff, versions)

@@ -40,7 +40,7 @@ pub spec fn Summary.covers(self, revision: Revision) -> Bool {
 
 // It covers the entries' revisions, and is no wider than they make it.
 pub spec fn Summary.is_exact_for(self, entries: [Entry]) -> Bool {
-  @is_tight_around(versions_in(entries)) and every entry in entries {
+  @is_tight_around(versions_touched_by(entries)) and every entry in entries {
     if entry.event is :revised(revision) { @covers(revision) }
   }
 }
