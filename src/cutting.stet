@@ -3,7 +3,7 @@ import json { Json }
 import ./comparison { Change, Comparison, Span, are_exact, are_licensed, skipping_changes_nothing }
 import ./documents { Name }
 import ./file_names { Subfolder, path_of }
-import ./history { Delivery, Entry, Holdings }
+import ./history { Delivery, Entry, Totals }
 import ./instants { Instant }
 import ./licenses { Entitlement }
 import ./meaning {
@@ -125,15 +125,7 @@ pub fn cut(edit store: Store, customer: Name, cutoff: Instant, wants_full: Bool)
 
   seal = write_package(store, file, plan, entitlement)
   position = store.ledger().size
-  delivery = Delivery {
-    customer,
-    number,
-    position,
-    entitlement,
-    holdings: plan.holdings,
-    file,
-    seal,
-  }
+  delivery = Delivery { customer, number, position, entitlement, totals: plan.totals, file, seal }
 
   store.append(Entry { at: cutoff, event: :sealed(delivery) })
 
@@ -171,8 +163,8 @@ fn plan_smaller(
     if succeeds and store.is_opened_on(history) and reads_agree(history) {
       result.is_exact(history, base, now)
         and if base is none or (base is some(last) and is_true_to(history, last)) {
-          are_totals(result.holdings, history, now)
-            and result.header.documents == result.holdings.documents
+          are_totals(result.totals, history, now)
+            and result.header.documents == result.totals.documents
             and (result.header.base is none
               or result.size() <= full_copy_size(result.header, history, now))
         }
@@ -182,7 +174,7 @@ fn plan_smaller(
   if base is some(last) {
     span = Span { then: last.entitlement, since: last.position, now }
     update_header = Header { ..header, base: Base { number: last.number, seal: last.seal } }
-    update = Plan(update_header, last.holdings, compare(store, span, edit segments_read))
+    update = Plan(update_header, last.totals, compare(store, span, edit segments_read))
     if not update.is_larger_than_full_copy() { return update }
   }
 
@@ -199,7 +191,7 @@ fn plan_full_copy(
   claim if succeeds { are_licensed(result.changes, now) }
 
   span = Span { then: Entitlement { ..now, grants: [] }, since: 0, now }
-  Plan(header, Holdings {}, compare(store, span, edit segments_read))
+  Plan(header, Totals {}, compare(store, span, edit segments_read))
 }
 
 fn compare(store: Store, span: Span, edit segments_read: Set<Size>) -> List<Change> {

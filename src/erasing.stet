@@ -137,7 +137,7 @@ fn max_header_size(store: Store, delivery: Delivery) -> Int {
     customer: delivery.customer,
     number: delivery.number,
     cutoff: delivery.entitlement.cutoff,
-    documents: delivery.holdings.documents,
+    documents: delivery.totals.documents,
     base: Base { number: delivery.number, seal: delivery.seal },
   })
 }

@@ -14,7 +14,7 @@ pub data License { customer: Name, grants: List<Grant> }
 
 // Totals over a customer's documents. `bytes` is what they'd take up in a full copy, which lets a
 // cut weigh one against an update without reading the whole collection.
-pub data Holdings { documents: Size = 0, bytes: Size = 0 }
+pub data Totals { documents: Size = 0, bytes: Size = 0 }
 
 // A sealed package, with all that a later cut needs in order to start from it.
 pub data Delivery {
@@ -22,10 +22,13 @@ pub data Delivery {
   number: Size,    // counts the customer's packages from 1
   position: Size,  // the package reflects the entries before this one
   entitlement: Entitlement,
-  holdings: Holdings,
+  totals: Totals,
   file: Size,
   seal: Seal,
 }
+
+// Stores have this field under its first name.
+pub Delivery is Bytes { totals as "holdings" }
 
 pub fn Delivery.package(self) -> PackageId { PackageId { customer: @customer, number: @number } }
 

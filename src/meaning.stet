@@ -90,7 +90,7 @@ pub spec fn sealings(history: [Entry], customer: Name) -> [Size] {
 pub spec fn is_true_to(history: [Entry], delivery: Delivery) -> Bool {
   delivery.position <= history.size
     and delivery.entitlement.grants == license_in(history[..delivery.position], delivery.customer)
-    and are_totals(delivery.holdings, history[..delivery.position], delivery.entitlement)
+    and are_totals(delivery.totals, history[..delivery.position], delivery.entitlement)
 }
 
 // What a copy holds of the document once it has applied the package that's sealed at this position.

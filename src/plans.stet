@@ -4,7 +4,7 @@ part totals
 import format { Flat }
 import ./comparison { Change, Span, are_exact, true_difference }
 import ./documents { Name, Version }
-import ./history { Delivery, Entry, Holdings }
+import ./history { Delivery, Entry, Totals }
 import ./licenses { Entitlement }
 import ./meaning { are_distinct, entitled_version, ids_in }
 import ./packages { Base, Header, Label, Record, Removal, line_size }
@@ -12,7 +12,7 @@ import ./packages { Base, Header, Label, Record, Removal, line_size }
 pub data Plan {
   header: Header,
   changes: List<Change>,
-  holdings: Holdings,  // what the customer has once it's applied
+  totals: Totals,  // what the customer has once it's applied
 }
 
 // The plan has exactly the changes that lead to `now`: from the base if it's an update, and from
@@ -29,16 +29,16 @@ pub spec fn Plan.is_exact(self, history: [Entry], base: Delivery?, now: Entitlem
 }
 
 // `held` is what the customer has before the changes. The header's count is filled in here.
-pub fn Plan.new(header: Header, held: Holdings, take changes: List<Change>) -> Plan {
+pub fn Plan.new(header: Header, held: Totals, take changes: List<Change>) -> Plan {
   claim result.changes == old changes
-  claim result.header == Header { ..header, documents: result.holdings.documents }
+  claim result.header == Header { ..header, documents: result.totals.documents }
 
   // If the totals were right at one end of a span, they're right at the other.
   claim every span: Span, history: List<Entry> {
     if span.since <= history.size
         and are_totals(held, history[..span.since], span.then)
         and are_exact(result.changes, span, history) {
-      are_totals(result.holdings, history, span.now)
+      are_totals(result.totals, history, span.now)
     }
   }
 
@@ -68,19 +68,19 @@ pub fn Plan.new(header: Header, held: Holdings, take changes: List<Change>) -> P
     }
   }
 
-  Plan { header: Header { ..header, documents }, changes, holdings: Holdings { documents, bytes } }
+  Plan { header: Header { ..header, documents }, changes, totals: Totals { documents, bytes } }
 }
 
 // Compares the exact sizes of the two packages, whose seals are equally long.
 pub fn Plan.is_larger_than_full_copy(self) -> Bool {
   claim every history: List<Entry>, now: Entitlement {
-    if are_totals(@holdings, history, now) {
+    if are_totals(@totals, history, now) {
       result == (@size() > full_copy_size(@header, history, now))
     }
   }
 
   own_size = line_size(@header) + @changes.sum(change => record_of(change).size())
-  own_size > line_size(Header { ..@header, base: none }) + @holdings.bytes
+  own_size > line_size(Header { ..@header, base: none }) + @totals.bytes
 }
 
 fn label_of(id: Name, version: Version) -> Label {

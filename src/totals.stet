@@ -1,4 +1,4 @@
-// The proof that Holdings, which each delivery works out from the one before, stay equal to what
+// The proof that Totals, which each delivery works out from the one before, stay equal to what
 // you'd get by going through the whole collection.
 part of plans
 
@@ -33,9 +33,9 @@ pub spec fn total(measure: Measure, history: [Entry], entitlement: Entitlement) 
   total_over(ids_in(history), measure, history, entitlement)
 }
 
-pub spec fn are_totals(holdings: Holdings, history: [Entry], entitlement: Entitlement) -> Bool {
-  holdings.documents == total(:documents, history, entitlement)
-    and holdings.bytes == total(:bytes, history, entitlement)
+pub spec fn are_totals(totals: Totals, history: [Entry], entitlement: Entitlement) -> Bool {
+  totals.documents == total(:documents, history, entitlement)
+    and totals.bytes == total(:bytes, history, entitlement)
 }
 
 // These two sizes leave out the seal, which is always as long.
