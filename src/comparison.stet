@@ -18,19 +18,20 @@ pub type Ends {
   pub readonly span: Span,
   pub readonly then: Sieve,
   pub readonly now: Sieve,
-  pub readonly is_kept: List<Bool>,  // for each grant then, whether the license has it now
-  pub readonly is_old: List<Bool>,   // for each grant now, whether the license had it then
+  pub readonly kept_flags: List<Bool>,  // for each grant then, whether the license has it now
+  pub readonly old_flags: List<Bool>,   // for each grant now, whether the license had it then
 }
   claim @then.entitlement == @span.then, @now.entitlement == @span.now
-  claim marks_shared(@is_kept, @span.then, @span.now), marks_shared(@is_old, @span.now, @span.then)
+  claim are_shared_flags(@kept_flags, @span.then, @span.now)
+  claim are_shared_flags(@old_flags, @span.now, @span.then)
 
-pub spec fn marks_shared(marks: [Bool], one: Entitlement, other: Entitlement) -> Bool {
-  marks.size == one.grants.size
-    and every position, grant in one.grants { marks[position] == other.grants.has(grant) }
+pub spec fn are_shared_flags(flags: [Bool], one: Entitlement, other: Entitlement) -> Bool {
+  flags.size == one.grants.size
+    and every position, grant in one.grants { flags[position] == other.grants.has(grant) }
 }
 
-fn mark_shared(one: Entitlement, other: Entitlement) -> List<Bool> {
-  claim marks_shared(result, one, other)
+fn shared_flags(one: Entitlement, other: Entitlement) -> List<Bool> {
+  claim are_shared_flags(result, one, other)
 
   others = Set.of(other.grants)
   one.grants.map(grant => others.has(grant))
@@ -43,17 +44,24 @@ pub fn Ends.new(span: Span) -> Ends {
     span,
     then: Sieve(span.then),
     now: Sieve(span.now),
-    is_kept: mark_shared(span.then, span.now),
-    is_old: mark_shared(span.now, span.then),
+    kept_flags: shared_flags(span.then, span.now),
+    old_flags: shared_flags(span.now, span.then),
   }
 }
 
-// Whether the earlier end allows it, and whether the later one does.
-fn Ends.allow(self, version: Version?) -> (Bool, Bool) {
-  claim result == (@span.then.view(version) is not none, @span.now.view(version) is not none)
+// Whether each end's license allows a version. Neither allows a document that isn't there.
+data Allowed { then: Bool, now: Bool }
 
-  present = version else return (false, false)
-  (@then.allows(present), @now.allows(present))
+fn Allowed.is_ever(self) -> Bool { @then or @now }
+
+fn Allowed.has_changed(self) -> Bool { @then != @now }
+
+fn Ends.allow(self, version: Version?) -> Allowed {
+  claim result.then == (@span.then.view(version) is not none)
+  claim result.now == (@span.now.view(version) is not none)
+
+  present = version else return Allowed { then: false, now: false }
+  Allowed { then: @then.allows(present), now: @now.allows(present) }
 }
 
 pub type Action = add(Version) | replace(held: Version, due: Version) | remove(Version)
@@ -109,25 +117,37 @@ pub fn Comparison.take_in(edit self, position: Int, revision: Revision) {
       }
   }
 
-  (before_then, before_now) = @ends.allow(revision.before)
-  (after_then, after_now) = @ends.allow(revision.after)
-  due = if after_now { revision.after } else { none }
-  if position >= @ends.span.since {
-    if not (before_then or before_now or after_then or after_now) { return }
-    if edit @differences.get(revision.id) is some(known) {
-      known.due = due
-    } else {
-      @differences[revision.id] = Difference {
-        held: if before_then { revision.before } else { none },
-        due,
-      }
-    }
-  } else if after_then != after_now {
+  if position >= @ends.span.since { @take_in_new(revision) } else { @take_in_old(revision) }
+}
+
+// The revision came after the last delivery, so it can change only what's due.
+fn Comparison.take_in_new(edit self, revision: Revision) {
+  (before, after) = (@ends.allow(revision.before), @ends.allow(revision.after))
+  if not (before.is_ever() or after.is_ever()) { return }
+
+  due = if after.now { revision.after } else { none }
+  if edit @differences.get(revision.id) is some(known) {
+    known.due = due
+  } else {
+    // Nothing has mattered for this document yet, so the last delivery went by the version that
+    // this revision ends.
+    held = if before.then { revision.before } else { none }
+    @differences[revision.id] = Difference { held, due }
+  }
+}
+
+// The last delivery has dealt with the revision, so it matters only where the two ends disagree, as
+// they can after a new license or once a delay has run out.
+fn Comparison.take_in_old(edit self, revision: Revision) {
+  (before, after) = (@ends.allow(revision.before), @ends.allow(revision.after))
+  if after.has_changed() {
+    // The customer gains or loses this version, unless a later revision ends it.
     @differences[revision.id] = Difference {
-      held: if after_then { revision.after } else { none },
-      due,
+      held: if after.then { revision.after } else { none },
+      due: if after.now { revision.after } else { none },
     }
-  } else if before_then != before_now {
+  } else if before.has_changed() {
+    // It ends a version that they would have gained or lost, and the two ends agree about the next.
     _ = @differences.swap_remove(revision.id)
   }
 }

@@ -100,6 +100,11 @@ fn crowding(shelves: Shelves, scope: Scope) -> Size? {
   names.map(name => shelves.get(name)?.size else 0).max() else 0
 }
 
+// The most grants and names, counted together, that a license can have and still be short. Both
+// ways give the same answers, so this only tunes speed. By a count of a cut's instructions, going
+// through the lists is a little cheaper at a length of 8, and the shelves are cheaper at 12.
+const max_short_length = 8
+
 // Each grant is shelved under all of its courts or under all of its subjects, if it lists either.
 pub type Sieve {
   pub readonly entitlement: Entitlement,
@@ -129,6 +134,10 @@ pub fn Sieve.new(entitlement: Entitlement) -> Sieve {
         or is_shelved(by_subject, grants[earlier].grant.subjects, earlier)
     }
 
+    // A document has to match both the courts and the subjects, so either shelf would find the
+    // grant. But it tries every grant on its shelves, so the emptier ones are chosen. Then 80
+    // grants for the same courts, with a subject each, don't all meet each document of those
+    // courts.
     match (crowding(by_court, indexed.grant.courts), crowding(by_subject, indexed.grant.subjects)) {
       (none, none) => unshelved.push(position)
       (some(courts), some(subjects)) if subjects < courts =>
@@ -139,7 +148,14 @@ pub fn Sieve.new(entitlement: Entitlement) -> Sieve {
   }
 
   length = grants.sum(indexed => 1 + indexed.courts.names.size + indexed.subjects.names.size)
-  Sieve { entitlement, grants, by_court, by_subject, unshelved, is_short: length <= 8 }
+  Sieve {
+    entitlement,
+    grants,
+    by_court,
+    by_subject,
+    unshelved,
+    is_short: length <= max_short_length,
+  }
 }
 
 // Tries each grant that covers this court and one of these subjects, and seldom many others.

@@ -2,7 +2,7 @@
 part skipping
 
 import time { Date }
-import ./comparison { Ends, Span, marks_shared }
+import ./comparison { Ends, Span, are_shared_flags }
 import ./documents { Name, Revision, Version }
 import ./history { Entry }
 import ./instants { Instant, Seconds }
@@ -115,6 +115,11 @@ fn Bounds.sample(self, indexed: IndexedGrant, cutoff: Instant) -> Sample? {
   Sample { court, subjects: [try indexed.subjects.find_among(@subjects)] }
 }
 
+// Returns false only if nothing within the bounds was released after `start` and by `end`.
+fn Bounds.may_be_released_between(self, start: Int, end: Int) -> Bool {
+  start < min(@last_released, end)
+}
+
 // Returns true only if the wide grant's dates and delay let in all within the bounds that the
 // narrow one's do.
 fn Bounds.are_dates_subsumed(
@@ -131,7 +136,7 @@ fn Bounds.are_dates_subsumed(
 
   starts_within
     and ends_within
-    and min(@last_released, narrow.horizon(narrow_cutoff)) <= wide.horizon(wide_cutoff)
+    and not @may_be_released_between(wide.horizon(wide_cutoff), narrow.horizon(narrow_cutoff))
 }
 
 // Returns true only if, within the bounds, the wide grant allows all that the narrow one does.
@@ -166,8 +171,8 @@ fn Bounds.may_be_allowed(self, sieve: Sieve) -> Bool {
 }
 
 // Returns false only if, within the bounds, `one` allows nothing that `other` doesn't.
-fn Bounds.may_exceed(self, one: Sieve, other: Sieve, is_in_other: [Bool]) -> Bool {
-  proved require marks_shared(is_in_other, one.entitlement, other.entitlement)
+fn Bounds.may_exceed(self, one: Sieve, other: Sieve, shared_flags: [Bool]) -> Bool {
+  proved require are_shared_flags(shared_flags, one.entitlement, other.entitlement)
 
   claim every version: Version {
     if @hold(version)
@@ -179,11 +184,11 @@ fn Bounds.may_exceed(self, one: Sieve, other: Sieve, is_in_other: [Bool]) -> Boo
 
   (one_cutoff, other_cutoff) = (one.entitlement.cutoff, other.entitlement.cutoff)
   for position, narrow in one.grants {
-    // Most licenses haven't changed, and then none of their names has to be looked at.
-    if is_in_other[position]
-        and @are_dates_subsumed(narrow.grant, one_cutoff, narrow.grant, other_cutoff) {
-      continue
-    }
+    // A grant that's in both licenses can differ only in which documents have served its delay.
+    // That's the usual case, and then none of its names has to be looked at.
+    (horizon, other_horizon) =
+      (narrow.grant.horizon(one_cutoff), narrow.grant.horizon(other_cutoff))
+    if shared_flags[position] and not @may_be_released_between(other_horizon, horizon) { continue }
 
     // A grant that subsumes this one has to cover its sample.
     sample = @sample(narrow, one_cutoff) else continue
@@ -214,7 +219,7 @@ pub fn Summary.is_relevant(self, ends: Ends, end: Int) -> Bool {
   if end > ends.span.since {
     bounds.may_be_allowed(ends.then) or bounds.may_be_allowed(ends.now)
   } else {
-    bounds.may_exceed(ends.then, ends.now, ends.is_kept)
-      or bounds.may_exceed(ends.now, ends.then, ends.is_old)
+    bounds.may_exceed(ends.then, ends.now, ends.kept_flags)
+      or bounds.may_exceed(ends.now, ends.then, ends.old_flags)
   }
 }
