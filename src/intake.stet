@@ -4,7 +4,7 @@ import io
 import json { Json }
 import sha256 { sha256 }
 import ./catalog { Catalog }
-import ./documents { Classification, Name, Revision, Version }
+import ./documents { Classification, Digest, Name, Revision, Version }
 import ./erased_texts { ErasedTexts }
 import ./history { Entry, Event, License }
 import ./homes { Home }
@@ -134,7 +134,8 @@ fn parse(line: [u8]) -> Instruction {
   }
 }
 
-// Returns none if the instruction would change nothing.
+// Returns none if the instruction would change nothing. The claims here are what main.stet's rules
+// need to know about every kind of instruction.
 fn Batch.event_for(
   edit self,
   store: Store,
@@ -154,6 +155,11 @@ fn Batch.event_for(
     }
   }
 
+  // Only a customer's license is ended.
+  claim if succeeds and result is some(:licensed(license)) and license.grants.is_empty() {
+    store.ledger().accounts.has(license.customer)
+  }
+
   // Only a line that says so brings back an erased text.
   claim every saved: List<Entry> {
     if succeeds and (old @erased_texts).knows(store, saved) and reads_agree(saved) {
@@ -164,11 +170,24 @@ fn Batch.event_for(
     }
   }
 
-  // A publish is refused for no other reason.
+  match instruction {
+    :publish(line) => @publish(store, line, add_text)
+    :classify(line) => @classify(store, line)
+    :withdraw(line) => @withdraw(store, line)
+    :license(license) => license_event(store, license)
+  }
+}
+
+fn Batch.publish(
+  edit self,
+  store: Store,
+  line: Publish,
+  add_text: fn([u8]) fails io.Error,
+) -> Event? {
+  // It's refused only for bringing back an erased text without lifting the order.
   claim every saved: List<Entry> {
     history = saved + store.appended
     if fails Refused(_)
-        and instruction is :publish(line)
         and (old @catalog).knows(store, saved, history)
         and (old @erased_texts).knows(store, saved)
         and reads_agree(saved) {
@@ -178,44 +197,47 @@ fn Batch.event_for(
     }
   }
 
-  match instruction {
-    :publish(document) => {
-      before = @catalog.current(store, document.id)
-      digest = sha256(document.text)
+  before = @catalog.current(store, line.id)
+  digest = sha256(line.text)
 
-      // This comes first, so that an erased text never reaches the disk.
-      if not document.order_lifted
-          and before?.text.digest != digest
-          and @erased_texts.has(store, document.id, digest) {
-        fail Refused {
-          reason: "this text was erased from {json.quote(document.id)}. If the order has been lifted, add \"order_lifted\":true",
-        }
-      }
+  // This comes first, so that an erased text never reaches the disk.
+  if before?.text.digest != digest and not line.order_lifted {
+    @refuse_if_erased(store, line.id, digest)
+  }
 
-      after = Version {
-        classification: tidied(document.classification.value),
-        released: before?.released else @at,
-        text: @text_file.store(document.text, digest, before?.text, add_text),
-      }
+  after = Version {
+    classification: tidied(line.classification.value),
+    released: before?.released else @at,
+    text: @text_file.store(line.text, digest, before?.text, add_text),
+  }
 
-      @revise(Revision { id: document.id, before, after })
-    }
-    :classify(document) => {
-      before = @existing(store, document.id)
-      after = Version { ..before, classification: tidied(document.classification.value) }
-      @revise(Revision { id: document.id, before, after })
-    }
-    :withdraw(document) => {
-      before = @existing(store, document.id)
-      @revise(Revision { id: document.id, before, after: none })
-    }
-    :license(license) => {
-      // Only a customer's license can end. Any other name is a slip, and would end nothing.
-      if license.grants.is_empty() { _ = store.ledger().account(license.customer) }
-      if store.ledger().accounts.get(license.customer)?.grants == license.grants { return none }
-      :licensed(license)
+  @revise(Revision { id: line.id, before, after })
+}
+
+fn Batch.refuse_if_erased(edit self, store: Store, id: Name, digest: Digest) {
+  if @erased_texts.has(store, id, digest) {
+    fail Refused {
+      reason: "this text was erased from {json.quote(id)}. If the order has been lifted, add \"order_lifted\":true",
     }
   }
+}
+
+fn Batch.classify(edit self, store: Store, line: Classify) -> Event? {
+  before = @existing(store, line.id)
+  after = Version { ..before, classification: tidied(line.classification.value) }
+  @revise(Revision { id: line.id, before, after })
+}
+
+fn Batch.withdraw(edit self, store: Store, line: Withdraw) -> Event? {
+  before = @existing(store, line.id)
+  @revise(Revision { id: line.id, before, after: none })
+}
+
+fn license_event(store: Store, license: License) -> Event? {
+  // Ending the license of a name that isn't a customer's is a slip, and would end nothing.
+  if license.grants.is_empty() { _ = store.ledger().account(license.customer) }
+  if store.ledger().accounts.get(license.customer)?.grants == license.grants { return none }
+  :licensed(license)
 }
 
 fn Batch.existing(edit self, store: Store, id: Name) -> Version {
