@@ -1,37 +1,40 @@
 // These tests take confirmations back, with the real main on a simulated machine.
 import json
 import server/scenarios { check_all_or_nothing, check_concurrent, run_command }
-import ./main
 import ./model { World }
-import ./scenes { append, deliver, license, output_of, perform, publish, refusal, withdraw }
+import ./scenes {
+  Setup, append, deliver, license, on_machine, output_of, perform, publish, refusal, with_store,
+  withdraw,
+}
 
-// Ann's packages 2 and 3 are both updates from 1. She applied 2, but 3 was confirmed, and so 4 is
-// an update from that. The long document makes a full copy costly. Bo has confirmed nothing.
-fn with_slip(scene: fn()) {
-  scenarios.run(main.main, autostart: false, () => {
-    perform("init s --segment-size 2")
-    append("2026-01-01", [
-      license("ann", "high"),
-      license("bo", "high"),
-      publish("a", "high", "one"),
-      publish("long", "high", "word ".repeat(100)),
-    ])
-    perform("cut s bo --at 2026-01-01")
-    perform("cut s ann --at 2026-01-01")
-    perform("confirm s ann 1 --at 2026-01-01")
-    append("2026-01-02", [publish("b", "high", "two")])
-    expect scenes.cut("ann --at 2026-01-02") == "update +1 ~0 -0"
-    append("2026-01-03", [withdraw("a"), publish("b", "high", "new"), publish("c", "high", "six")])
-    expect scenes.cut("ann --at 2026-01-03") == "update +2 ~0 -1"
-    for number in 1..=2 { expect deliver("ann", number, "copy").exit_code == 0 }
-    perform("confirm s ann 3 --at 2026-01-03")
-    expect scenes.cut("ann --at 2026-01-03") == "update +0 ~0 -0"
-    scene()
-  })
+// The long document makes a full copy costly.
+const one_court = Setup {
+  batch: [
+    license("ann", "high"),
+    license("bo", "high"),
+    publish("a", "high", "one"),
+    publish("long", "high", "word ".repeat(100)),
+  ],
+}
+
+// Ann's packages 2 and 3 are both updates from 1. She applies 2, but 3 is confirmed, and so 4 is an
+// update from that. Bo confirms nothing.
+fn confirm_wrong_package() {
+  perform("cut s bo --at 2026-01-01")
+  perform("cut s ann --at 2026-01-01")
+  perform("confirm s ann 1 --at 2026-01-01")
+  append("2026-01-02", [publish("b", "high", "two")])
+  expect scenes.cut("ann --at 2026-01-02") == "update +1 ~0 -0"
+  append("2026-01-03", [withdraw("a"), publish("b", "high", "new"), publish("c", "high", "six")])
+  expect scenes.cut("ann --at 2026-01-03") == "update +2 ~0 -1"
+  for number in 1..=2 { expect deliver("ann", number, "copy").exit_code == 0 }
+  perform("confirm s ann 3 --at 2026-01-03")
+  expect scenes.cut("ann --at 2026-01-03") == "update +0 ~0 -0"
 }
 
 test "after going back, the next update fits the copy that was stuck" with scenarios {
-  with_slip(() => {
+  with_store(one_court, () => {
+    confirm_wrong_package()
     for number in 3..=4 { expect deliver("ann", number, "copy").exit_code == 1 }
     expect output_of("confirm s ann 2 --back") == ""
     expect output_of("status s").starts_with(`{"customer":"ann","packages":4,"confirmed":2,`)
@@ -44,7 +47,8 @@ test "after going back, the next update fits the copy that was stuck" with scena
 }
 
 test "going back is logged as one confirmation, however often it's repeated" with scenarios {
-  with_slip(() => {
+  with_store(one_court, () => {
+    confirm_wrong_package()
     before = output_of("log s")
     seal = json.parse(output_of("receipt copy")).at("seal").text()
     for date in ["2026-01-04", "2026-01-05", "2026-01-01"] {
@@ -58,7 +62,8 @@ test "going back is logged as one confirmation, however often it's repeated" wit
 }
 
 test "packages stay as they were, and any later one can be confirmed again" with scenarios {
-  with_slip(() => {
+  with_store(one_court, () => {
+    confirm_wrong_package()
     before = [1, 2, 3, 4].map(number => output_of("download s ann {number}"))
     perform("confirm s ann 2 --back")
     perform("confirm s ann 1 --back")
@@ -73,7 +78,8 @@ test "packages stay as they were, and any later one can be confirmed again" with
 }
 
 test "ways of going back that are refused" with scenarios {
-  with_slip(() => {
+  with_store(one_court, () => {
+    confirm_wrong_package()
     before = output_of("log s")
     for (arguments, reason) in [
       ("ann 4", "can't go back from package 3 to package 4"),
@@ -96,7 +102,7 @@ test "ways of going back that are refused" with scenarios {
 }
 
 test "going back sends again a document whose delay has ended since" with scenarios {
-  scenarios.run(main.main, autostart: false, () => {
+  on_machine(() => {
     perform("init s --name north")
     batch = [
       `{"op":"publish","id":"uksc-1","court":"UKSC","subjects":["tax"],"decided":"2025-11-20","text":"Appeal allowed. The assessment is set aside, with costs here and below.\n"}`,
@@ -125,7 +131,7 @@ test "going back sends again a document whose delay has ended since" with scenar
 test "wrong confirmations and restored copies match a plain model, among erases" (seed: u64)
     with scenarios {
   set_time_limit(120s)
-  scenarios.run(main.main, autostart: false, () => {
+  on_machine(() => {
     var world = World(seed)
     for _ in 0..20 {
       world.step()
@@ -143,7 +149,8 @@ const state: List<Text> = ["log s", "status s", "verify s", "download s ann 5"]
 
 test "an interrupted confirmation has gone back and made its holder, or done neither"
     with scenarios {
-  with_slip(() => {
+  with_store(one_court, () => {
+    confirm_wrong_package()
     perform("erase s b --at 2026-01-04")
     check_all_or_nothing(going_back, reads: state)
   })
@@ -153,5 +160,8 @@ test "a command that runs while a confirmation goes back acts as it would before
     with scenarios {
   set_time_limit(120s)
   other = each("cut s ann", "confirm s ann 4", "confirm s ann 1 --back", "erase s b")
-  with_slip(() => check_concurrent(going_back, "{other} --at 2026-01-04", reads: state))
+  with_store(one_court, () => {
+    confirm_wrong_package()
+    check_concurrent(going_back, "{other} --at 2026-01-04", reads: state)
+  })
 }

@@ -1,21 +1,16 @@
 // These tests publish erased texts again, with the real main on a simulated machine.
 import server/scenarios { count_files_containing, remove_file, run_command }
-import ./main
 import ./scenes {
-  append, classify, lifted, order_stands, output_of, perform, publish, refusal, withdraw,
+  Setup, append, classify, lifted, order_stands, output_of, perform, publish, refusal, with_store,
+  withdraw,
 }
 
 const unredacted = publish("fam", "high", "NAME")
 const redacted = publish("fam", "high", "The child")
 
-// The erased text is in the first segment, which may still be open.
-fn with_erase(segment_size: Int, scene: fn()) {
-  scenarios.run(main.main, autostart: false, () => {
-    perform("init s --segment-size {segment_size}")
-    append("2026-01-01", [unredacted, publish("a", "high", "one"), redacted])
-    perform("erase s fam --at 2026-01-01")
-    scene()
-  })
+// The text to erase is in the first segment, which may still be open.
+fn corrected(segment_size: Int) -> Setup {
+  Setup { segment_size, batch: [unredacted, publish("a", "high", "one"), redacted] }
 }
 
 test "an erased text refuses its whole batch, whatever comes before it there" with scenarios {
@@ -28,7 +23,8 @@ test "an erased text refuses its whole batch, whatever comes before it there" wi
     [lifted(unredacted), withdraw("fam")],
   )
   line = each(unredacted, lifted(unredacted, "false"), unredacted.replace("high", "low"))
-  with_erase(each(1, 5, 100), () => {
+  with_store(corrected(each(1, 5, 100)), () => {
+    perform("erase s fam --at 2026-01-01")
     before = output_of("log s")
     expect run_command("append s -", (earlier + [line]).join("\n"))
       == order_stands(earlier.size + 1, "fam")
@@ -39,7 +35,8 @@ test "an erased text refuses its whole batch, whatever comes before it there" wi
 
 test "a text whose order was lifted needs the field again only once it isn't current"
     with scenarios {
-  with_erase(each(1, 100), () => {
+  with_store(corrected(each(1, 100)), () => {
+    perform("erase s fam --at 2026-01-01")
     append("2026-01-02", [lifted(unredacted)])
     expect output_of("append s -", "{unredacted}\n{unredacted.replace("high", "low")}")
       == `{"appended":1,"unchanged":1}` + "\n"
@@ -53,14 +50,16 @@ test "a text whose order was lifted needs the field again only once it isn't cur
 }
 
 test "other bytes, another id and an old text that wasn't erased are let in" with scenarios {
-  with_erase(each(1, 100), () => {
+  with_store(corrected(each(1, 100)), () => {
+    perform("erase s fam --at 2026-01-01")
     lines = [publish("fam", "high", "NAME "), publish("a", "high", "NAME"), redacted]
     expect output_of("append s -", lines.join("\n")) == `{"appended":3,"unchanged":0}` + "\n"
   })
 }
 
 test "order_lifted is true or false, and belongs only to publish" with scenarios {
-  with_erase(100, () => {
+  with_store(corrected(100), () => {
+    perform("erase s fam --at 2026-01-01")
     expect run_command("append s -", lifted(redacted, "null"))
       == refusal(`line 1: "order_lifted": is null`)
     for value in ["1", `"true"`] {
@@ -76,7 +75,8 @@ test "order_lifted is true or false, and belongs only to publish" with scenarios
 }
 
 test "an append looks for erased texts only where it has to" with scenarios {
-  with_erase(1, () => {
+  with_store(corrected(1), () => {
+    perform("erase s fam --at 2026-01-01")
     remove_file("s/segments/00000001")
     expect run_command("append s -", unredacted) == order_stands(1, "fam")
     remove_file("s/segments/00000000")

@@ -5,26 +5,22 @@ import server/scenarios {
   check_all_or_nothing, check_concurrent, count_files_containing, read_file, remove_file,
   run_command, write_file,
 }
-import ./main
 import ./model { World }
 import ./scenes {
-  append, classify, corrupt, cut, damage, deliver, license, lifted, order_stands, output_of,
-  perform, publish, refusal, withdraw,
+  Setup, append, classify, corrupt, cut, damage, deliver, license, lifted, on_machine, order_stands,
+  output_of, perform, publish, refusal, with_store, withdraw,
 }
 
 // The judgment "fam" lies between two others in its file. The long one makes a full copy costly.
-fn with_judgment(scene: fn()) {
-  scenarios.run(main.main, autostart: false, () => {
-    perform("init s --segment-size 3")
-    append("2026-01-01", [
-      license("bo", "high"),
-      license("ann", "high"),
-      publish("a", "high", "one"),
-      publish("fam", "high", "NAME"),
-      publish("long", "high", "word ".repeat(100)),
-    ])
-    scene()
-  })
+const judgment_store = Setup {
+  segment_size: 3,
+  batch: [
+    license("bo", "high"),
+    license("ann", "high"),
+    publish("a", "high", "one"),
+    publish("fam", "high", "NAME"),
+    publish("long", "high", "word ".repeat(100)),
+  ],
 }
 
 fn revise(lines: [Text]) { append("2026-01-01", lines) }
@@ -47,7 +43,7 @@ fn seal(arguments: Str, expected: Str) { expect cut("{arguments} --at 2026-01-01
 fn confirm(package: Str) { perform("confirm s {package} --at 2026-01-01") }
 
 test "an erase destroys a document's old texts, and is one entry of the history" with scenarios {
-  with_judgment(() => {
+  with_store(judgment_store, () => {
     revise([classify("fam", "low"), publish("fam", "low", "NAME, aged 9")])
     revise([publish("fam", "high", "NAME")])
     redact()
@@ -63,7 +59,7 @@ test "an erase destroys a document's old texts, and is one entry of the history"
 }
 
 test "the current text's bytes stay, until the document is withdrawn" with scenarios {
-  with_judgment(() => {
+  with_store(judgment_store, () => {
     revise([publish("fam", "high", ""), publish("fam", "high", "NAME")])
     expect erase("texts") == "1"
     expect output_of("verify s").contains(`"texts":4`)
@@ -76,7 +72,7 @@ test "the current text's bytes stay, until the document is withdrawn" with scena
 }
 
 test "another document keeps the same text" with scenarios {
-  with_judgment(() => {
+  with_store(judgment_store, () => {
     revise([publish("twin", "high", "NAME"), withdraw("fam")])
     expect erase("texts") == "1"
     perform("cut s ann")
@@ -87,7 +83,7 @@ test "another document keeps the same text" with scenarios {
 
 test "a long text is destroyed from its first byte to its last, and no further" with scenarios {
   (before, doomed, after) = ("x".repeat(70_001), "NAME".repeat(100_000), "y".repeat(70_001))
-  with_judgment(() => {
+  with_store(judgment_store, () => {
     revise([
       publish("a", "high", before),
       publish("fam", "high", doomed),
@@ -99,7 +95,7 @@ test "a long text is destroyed from its first byte to its last, and no further" 
 }
 
 test "with nothing left to erase, nothing is recorded" with scenarios {
-  with_judgment(() => {
+  with_store(judgment_store, () => {
     expect erase("texts") == "0"
     redact()
     perform("erase s fam")
@@ -117,7 +113,7 @@ test "erases that are refused" with scenarios {
       "2025-12-31T00:00:00Z is before the history's latest entry, at 2026-01-01T00:00:00Z",
     ),
   )
-  with_judgment(() => {
+  with_store(judgment_store, () => {
     redact()
     before = output_of("verify s")
     expect run_command("erase s {arguments}") == refusal(reason)
@@ -127,7 +123,7 @@ test "erases that are refused" with scenarios {
 
 test "an erase neither hides the damage to a file of texts nor is stopped by it" with scenarios {
   file = "s/texts/00000000"
-  with_judgment(() => {
+  with_store(judgment_store, () => {
     redact()
     write_file(file, "oneNA")
     expect erase("texts") == "1"
@@ -142,7 +138,7 @@ test "an erase neither hides the damage to a file of texts nor is stopped by it"
 
 test "just the packages that carry an erased text are recalled, in the order they were cut"
     with scenarios {
-  with_judgment(() => {
+  with_store(judgment_store, () => {
     seal("ann", "full +3 ~0 -0")
     seal("bo", "full +3 ~0 -0")
     confirm("ann 1")
@@ -165,7 +161,7 @@ test "just the packages that carry an erased text are recalled, in the order the
 
 test "a recalled package is refused for good, but can be confirmed and updated from"
     with scenarios {
-  with_judgment(() => {
+  with_store(judgment_store, () => {
     seal("ann", "full +3 ~0 -0")
     expect deliver("ann", 1, "copy").exit_code == 0
     redact()
@@ -190,7 +186,7 @@ test "a recalled package is refused for good, but can be confirmed and updated f
 
 test "a package that was recalled for one document isn't recalled again for another"
     with scenarios {
-  with_judgment(() => {
+  with_store(judgment_store, () => {
     seal("ann", "full +3 ~0 -0")
     package = output_of("download s ann 1")
     revise([withdraw("a"), withdraw("fam")])
@@ -204,14 +200,11 @@ test "a package that was recalled for one document isn't recalled again for anot
 const update_file = "s/packages/00000001"
 
 // Only its header shows that Ann's second package doesn't have the judgment's old text.
-fn with_empty_update(scene: fn()) {
-  with_judgment(() => {
-    seal("ann", "full +3 ~0 -0")
-    confirm("ann 1")
-    seal("ann", "update +0 ~0 -0")
-    redact()
-    scene()
-  })
+fn redact_after_empty_update() {
+  seal("ann", "full +3 ~0 -0")
+  confirm("ann 1")
+  seal("ann", "update +0 ~0 -0")
+  redact()
 }
 
 type Loss =
@@ -226,7 +219,8 @@ type Loss =
   | misaddressed
 
 test "an erase recalls a package if it can't tell what that carries" with scenarios {
-  with_empty_update(() => {
+  with_store(judgment_store, () => {
+    redact_after_empty_update()
     update = output_of("download s ann 2")
     match each(Loss.all) {
       :removed => remove_file(update_file)
@@ -252,7 +246,8 @@ test "an erase recalls a package if it can't tell what that carries" with scenar
 
 test "a lost package isn't recalled if the history shows that it has no erased text"
     with scenarios {
-  with_empty_update(() => {
+  with_store(judgment_store, () => {
+    redact_after_empty_update()
     seal("ann", "update +0 ~1 -0")
     for number in 0..3 { remove_file("s/packages/{number.zero_pad(8)}") }
     expect recalled() == ["ann 1", "ann 2"]
@@ -261,14 +256,16 @@ test "a lost package isn't recalled if the history shows that it has no erased t
 }
 
 test "an update isn't recalled for damage that comes after its header" with scenarios {
-  with_empty_update(() => {
+  with_store(judgment_store, () => {
+    redact_after_empty_update()
     write_file(update_file, "{output_of("download s ann 2").lines()[0]}\n###")
     expect recalled() == ["ann 1"]
   })
 }
 
 test "an erase does nothing if a header that it needs is there but can't be read" with scenarios {
-  with_empty_update(() => {
+  with_store(judgment_store, () => {
+    redact_after_empty_update()
     before = output_of("verify s")
     scenarios.main_host().edit_disk(disk => { disk.denied = [update_file] })
     expect run_command("erase s fam") == scenarios.CommandResult {
@@ -291,7 +288,7 @@ fn holds_erased() -> List<Text> {
 
 test "a customer is a holder until they confirm a package that leaves no erased text"
     with scenarios {
-  with_judgment(() => {
+  with_store(judgment_store, () => {
     seal("ann", "full +3 ~0 -0")
     confirm("ann 1")
     seal("ann", "update +0 ~0 -0")
@@ -308,7 +305,7 @@ test "a customer is a holder until they confirm a package that leaves no erased 
 }
 
 test "status has each of a holder's documents once, in order of id" with scenarios {
-  with_judgment(() => {
+  with_store(judgment_store, () => {
     seal("bo", "full +3 ~0 -0")
     redact()
     expect erase("holders") == `["bo"]`
@@ -321,7 +318,7 @@ test "status has each of a holder's documents once, in order of id" with scenari
 }
 
 test "lifting an order clears no holder, but a package that's cut afterward can" with scenarios {
-  with_judgment(() => {
+  with_store(judgment_store, () => {
     seal("ann", "full +3 ~0 -0")
     confirm("ann 1")
     redact()
@@ -341,7 +338,8 @@ test "lifting an order clears no holder, but a package that's cut afterward can"
 
 test "going back makes a holder again, even of one that the erase never listed" with scenarios {
   is_listed = each(true, false)
-  with_empty_update(() => {
+  with_store(judgment_store, () => {
+    redact_after_empty_update()
     seal("ann", "update +0 ~1 -0")
     seal("ann", "update +0 ~1 -0")
     if not is_listed { confirm("ann 4") }
@@ -358,7 +356,8 @@ test "going back makes a holder again, even of one that the erase never listed" 
 }
 
 test "a copy that's restored to a recalled package is updated from it" with scenarios {
-  with_empty_update(() => {
+  with_store(judgment_store, () => {
+    redact_after_empty_update()
     expect deliver("ann", 1, "backup").exit_code == 0
     seal("ann", "update +0 ~1 -0")
     confirm("ann 3")
@@ -373,7 +372,8 @@ test "a copy that's restored to a recalled package is updated from it" with scen
 }
 
 test "an update that carries a text only because of going back is recalled too" with scenarios {
-  with_empty_update(() => {
+  with_store(judgment_store, () => {
+    redact_after_empty_update()
     revise([publish("fam", "high", "NAME, aged 9")])
     seal("ann", "update +0 ~1 -0")
     confirm("ann 3")
@@ -388,7 +388,7 @@ test "an update that carries a text only because of going back is recalled too" 
 
 test "a court orders a child's name out of a judgment" with scenarios {
   judgment = `{"op":"publish","id":"fam-1","court":"EWFC","subjects":["family"],"decided":"2025-11-20","text":"The child FULL NAME lives with her aunt.\n"}`
-  scenarios.run(main.main, autostart: false, () => {
+  on_machine(() => {
     perform("init s --name north")
     append("2026-01-01", [
       judgment.replace("aunt", "ant"),
@@ -417,16 +417,13 @@ test "a court orders a child's name out of a judgment" with scenarios {
 }
 
 // The judgment has old texts in two files and two packages. Ann's second package has neither.
-fn with_order(scene: fn()) {
-  with_judgment(() => {
-    seal("ann", "full +3 ~0 -0")
-    confirm("ann 1")
-    seal("ann", "update +0 ~0 -0")
-    revise([publish("fam", "high", "NAME, aged 9")])
-    seal("bo", "full +3 ~0 -0")
-    redact()
-    scene()
-  })
+fn redact_after_two_editions() {
+  seal("ann", "full +3 ~0 -0")
+  confirm("ann 1")
+  seal("ann", "update +0 ~0 -0")
+  revise([publish("fam", "high", "NAME, aged 9")])
+  seal("bo", "full +3 ~0 -0")
+  redact()
 }
 
 const state: List<Text> = [
@@ -435,13 +432,17 @@ const state: List<Text> = [
 
 test "an interrupted erase has done nothing, or has recalled all of its packages" with scenarios {
   set_time_limit(120s)
-  with_order(() => check_all_or_nothing("erase s fam --at 2026-01-01", reads: state))
+  with_store(judgment_store, () => {
+    redact_after_two_editions()
+    check_all_or_nothing("erase s fam --at 2026-01-01", reads: state)
+  })
 }
 
 test "an erase that has reported survives a power cut, however an earlier one ended"
     with scenarios {
   set_time_limit(120s)
-  with_order(() => {
+  with_store(judgment_store, () => {
+    redact_after_two_editions()
     outcome = simulate(() => run_command("erase s fam"))
     if outcome.stdout.is_empty() { perform("erase s fam") }
     expect count_files_containing("NAME") == 0
@@ -454,7 +455,7 @@ test "an erase that has reported survives a power cut, however an earlier one en
 test "an erase destroys what an interrupted command left behind" with scenarios {
   set_time_limit(120s)
   command = each("cut s ann --at 2026-01-01", "erase s a --at 2026-01-01")
-  with_judgment(() => {
+  with_store(judgment_store, () => {
     revise([withdraw("a")])
     simulate(() => { _ = run_command(command) })
     redact()
@@ -466,7 +467,8 @@ test "an erase destroys what an interrupted command left behind" with scenarios 
 
 test "with nothing left to erase, it still removes uncommitted files, and no others"
     with scenarios {
-  with_order(() => {
+  with_store(judgment_store, () => {
+    redact_after_two_editions()
     expect erase("texts") == "2"
     for name in ["00000003", ".00000000.5bedc233e5926145.saving~"] {
       write_file("s/texts/{name}", "NAME")
@@ -497,7 +499,8 @@ test "a command that runs during an erase answers as it would before or after" w
     erasure,
   )
   (first, second) = each((erasure, other), (other, erasure))
-  with_order(() => {
+  with_store(judgment_store, () => {
+    redact_after_two_editions()
     revise([withdraw("a")])
     write_file("batch", lifted(publish("fam", "high", "NAME")))
     write_file("export", publish("fam", "high", "NAME"))
@@ -507,7 +510,7 @@ test "a command that runs during an erase answers as it would before or after" w
 
 test "every erase matches a plain model, and changes no later package" (seed: u64) with scenarios {
   set_time_limit(120s)
-  scenarios.run(main.main, autostart: false, () => {
+  on_machine(() => {
     var world = World(seed)
     for _ in 0..16 {
       world.step()
@@ -524,7 +527,7 @@ test "every erase matches a plain model, and changes no later package" (seed: u6
 const old_store = embed "old_store/"
 
 test "a store and its packages from before there were erases can be erased from" with scenarios {
-  scenarios.run(main.main, autostart: false, () => {
+  on_machine(() => {
     for (name, contents) in old_store { write_file("s/{name}", contents) }
     expect output_of("verify s") == `{"entries":7,"texts":2,"packages":3}` + "\n"
     redact()
@@ -540,7 +543,7 @@ test "a store and its packages from before there were erases can be erased from"
 const old_erased_store = embed "old_erased_store/"
 
 test "going back finds a holder that an older build had cleared" with scenarios {
-  scenarios.run(main.main, autostart: false, () => {
+  on_machine(() => {
     for (name, contents) in old_erased_store { write_file("s/{name}", contents) }
     expect holds_erased() == [""]
     confirm("ann 3 --back")
@@ -550,7 +553,7 @@ test "going back finds a holder that an older build had cleared" with scenarios 
 }
 
 test "an erase that an older build recorded keeps its text out" with scenarios {
-  scenarios.run(main.main, autostart: false, () => {
+  on_machine(() => {
     for (name, contents) in old_erased_store { write_file("s/{name}", contents) }
     expect run_command("append s -", publish("fam", "high", "NAME")) == order_stands(1, "fam")
   })
@@ -561,7 +564,8 @@ test "verify still finds damage to the texts and packages that remain" with scen
     ("s/texts/00000000", "a text's checksum is wrong"),
     ("s/packages/00000001", "its seal is broken"),
   )
-  with_order(() => {
+  with_store(judgment_store, () => {
+    redact_after_two_editions()
     perform("erase s fam")
     corrupt(file)
     expect run_command("verify s") == damage(file, reason)
@@ -573,7 +577,7 @@ test "verify still finds damage to the texts and packages that remain" with scen
 test "an old export doesn't undo a court's order" with scenarios {
   judgment = `{"op":"publish","id":"fam-1","court":"EWFC","subjects":["family"],"decided":"2025-11-20","text":"The child FULL NAME lives with her aunt.\n"}`
   other = `{"op":"publish","id":"uksc-1","court":"UKSC","subjects":["tax"],"decided":"2025-11-20","text":"Appeal allowed.\n"}`
-  scenarios.run(main.main, autostart: false, () => {
+  on_machine(() => {
     perform("init s --name north")
     append("2026-01-01", [
       judgment,
@@ -604,7 +608,7 @@ test "an old export doesn't undo a court's order" with scenarios {
 
 test "an erase leaves my numbered files and folders alone" with scenarios {
   batch = publish("b", "high", "two")
-  with_judgment(() => {
+  with_store(judgment_store, () => {
     redact()
     write_file("s/texts/2026", batch)
     for path in ["s/texts/20260102/notes", "s/packages/7/notes"] { write_file(path, "mine") }
@@ -659,7 +663,8 @@ fn near_misses() -> List<Text> {
 test "an erase deletes the leftovers that are spelled as the store's own, and no near miss"
     with scenarios {
   folder = each("s/texts", "s/packages")
-  with_order(() => {
+  with_store(judgment_store, () => {
+    redact_after_two_editions()
     mine = near_misses()
     for name in mine { write_file("{folder}/{name}", "mine") }
     for name in own_names { write_file("{folder}/{name}", "NAME") }
@@ -675,7 +680,8 @@ test "a folder, whatever its name, is never removed and never stops an erase" wi
   name = (names + own_names)[each(0..names.size + own_names.size)]
   path: Path = if each(true, false) { "s/texts/{name}" } else { "s/packages/{name}" }
   is_empty = each(true, false)
-  with_order(() => {
+  with_store(judgment_store, () => {
+    redact_after_two_editions()
     io.remove(path)
     io.make_folders(path)
     if not is_empty { write_file("{path}/notes", "mine") }

@@ -3,14 +3,11 @@ import file_details
 import io
 import sim
 import server/scenarios { CommandResult, check_concurrent, run_command, start_command, write_file }
-import ./main
-import ./scenes { license, output_of, perform, publish }
+import ./scenes { Setup, license, on_machine, output_of, perform, publish, with_store }
 
 // Ann is its customer, and "a" its one document.
-fn make_store(folder: Str, text: Str) {
-  perform("init {folder} --segment-size 2")
-  lines = [license("ann", "high"), publish("a", "high", text)]
-  _ = output_of("append {folder} - --at 2026-01-01", lines.join("\n"))
+fn one_document(folder: Str, text: Str) -> Setup {
+  Setup { folder, batch: [license("ann", "high"), publish("a", "high", text)] }
 }
 
 type Files = Map<Text, List<u8>>  // by their paths from some folder
@@ -43,9 +40,8 @@ fn append_slowly(meddle: fn()) -> CommandResult {
 }
 
 test "an append finishes in its own store when a backup is moved into its place" with scenarios {
-  scenarios.run(main.main, autostart: false, () => {
-    make_store("s", "one")
-    make_store("backup", "an older one")
+  with_store(one_document("s", "one"), () => {
+    one_document("backup", "an older one").make()
     backup = files_in("backup")
     outcome = append_slowly(() => {
       io.rename("s", "s.old")
@@ -75,7 +71,7 @@ fn Writer.run_in(self, folder: Str) -> CommandResult {
 // Each command would also succeed in the other folder, apart from `init`.
 fn make_folders_for_writers() {
   for folder in ["store", "backup"] {
-    make_store(folder, "{folder}'s NAME")
+    one_document(folder, "{folder}'s NAME").make()
     perform("cut {folder} ann --at 2026-01-01")
     _ = output_of("append {folder} - --at 2026-01-01", publish("a", "high", "redacted"))
     perform("cut {folder} ann --at 2026-01-01")
@@ -100,7 +96,7 @@ test "whenever its folder is replaced, a command finishes in its own or fails, a
     with scenarios {
   set_time_limit(120s)
   (writer, swap) = (each(Writer.all), each(Swap.all))
-  scenarios.run(main.main, autostart: false, () => {
+  on_machine(() => {
     make_folders_for_writers()
     (own, other) = (files_in(writer.own), files_in(writer.other))
     put_files("undisturbed", own)
@@ -148,8 +144,7 @@ test "whenever its folder is replaced, a command finishes in its own or fails, a
 
 test "a link in a store is followed, unless it leads out" with scenarios {
   name = each("head", "segments", "texts", "packages")
-  scenarios.run(main.main, autostart: false, () => {
-    make_store("s", "NAME")
+  with_store(one_document("s", "NAME"), () => {
     perform("cut s ann")
     io.rename("s/{name}", "s/elsewhere")
     file_details.make_symlink("elsewhere", "s/{name}")
@@ -167,9 +162,8 @@ test "a link in a store is followed, unless it leads out" with scenarios {
 }
 
 test "an append stops when a backup's files are copied over its store" with scenarios {
-  scenarios.run(main.main, autostart: false, () => {
-    make_store("s", "one")
-    make_store("backup", "an older one")
+  with_store(one_document("s", "one"), () => {
+    one_document("backup", "an older one").make()
     _ = output_of("append backup -", publish("c", "high", "six"))
     backup = files_in("backup")
     expect append_slowly(() => put_files("s", backup)) == CommandResult {
@@ -182,7 +176,7 @@ test "an append stops when a backup's files are copied over its store" with scen
 }
 
 test "an apply that began with no folder leaves alone a copy that's moved there" with scenarios {
-  scenarios.run(main.main, autostart: false, () => {
+  on_machine(() => {
     make_folders_for_writers()
     spare = files_in("spare")
     (outcome, _) = sim.pause_at_file_operation(
@@ -197,7 +191,7 @@ test "an apply that began with no folder leaves alone a copy that's moved there"
 }
 
 test "two runs can apply the same package to a new folder at once" with scenarios {
-  scenarios.run(main.main, autostart: false, () => {
+  on_machine(() => {
     make_folders_for_writers()
     check_concurrent("apply s first", "apply s first", reads: ["receipt s", "show s a"])
   })

@@ -1,4 +1,4 @@
-// These tests run the real main on a simulated machine, whose clock starts on 2027-03-01.
+// These tests run the real main on a simulated machine.
 import codec
 import server/scenarios {
   check_all_or_nothing, check_concurrent, read_file, read_file_bytes, remove_file, run_command,
@@ -6,20 +6,12 @@ import server/scenarios {
 }
 import ./model { World }
 import ./scenes {
-  append, classify, corrupt, cut, damage, deliver, end_license, license, max_file_operations,
-  output_of, perform, publish, refusal, run_interrupted, withdraw,
-}
-
-// The segments are tiny, so that a few entries fill several.
-fn with_store(scene: fn()) {
-  scenarios.run(main, autostart: false, () => {
-    perform("init s --segment-size 2")
-    scene()
-  })
+  Setup, append, classify, corrupt, cut, damage, deliver, end_license, license, max_file_operations,
+  on_machine, output_of, perform, publish, refusal, run_interrupted, with_store, withdraw,
 }
 
 test "the history reads back in order, across segments" with scenarios {
-  with_store(() => {
+  with_store(Setup {}, () => {
     append("2026-01-01", [license("ann", "high"), "", license("bo", "low", 30)])
     ended = `{"op":"license","customer":"ann","grants":[]}`
     expect output_of("append s -", "{ended}\n{ended}\n") == `{"appended":1,"unchanged":1}` + "\n"
@@ -32,7 +24,7 @@ test "the history reads back in order, across segments" with scenarios {
 }
 
 test "one bad line refuses the whole batch" with scenarios {
-  with_store(() => {
+  with_store(Setup {}, () => {
     misspelled = license("cy", "low", 30).replace("delay_days", "delay")
     outcome = run_command(
       "append s -",
@@ -46,7 +38,7 @@ test "one bad line refuses the whole batch" with scenarios {
 }
 
 test "a court that isn't in a list is refused, with both of the right forms" with scenarios {
-  with_store(() => {
+  with_store(Setup {}, () => {
     unlisted = license("acme", "UKSC").replace(`["UKSC"]`, `"UKSC"`)
     expect run_command("append s -", unlisted)
       == refusal(`line 1: "grants[0].courts": must be a list of names or "all"`)
@@ -55,7 +47,7 @@ test "a court that isn't in a list is refused, with both of the right forms" wit
 
 test "courts or subjects of any wrong form are refused with both of the right ones" with scenarios {
   (field, other) = each(("courts", "subjects"), ("subjects", "courts"))
-  with_store(() => {
+  with_store(Setup {}, () => {
     for value in [`"tax"`, `"ALL"`, `""`, `"a,b"`, "7", "true", "null", `{}`, `{"all":true}`] {
       wrong = "[\{\"courts\":[],\"subjects\":[]},\{\"{other}\":\"all\",\"{field}\":{value}}]"
       batch = [license("bo", "low"), end_license("bo").replace("[]", wrong)]
@@ -73,13 +65,13 @@ test "a mistake inside a list, or in a document's subjects, isn't told to be all
     (license("ann", "high").replace(`"subjects":"all",`, ""), `"grants[0].subjects": is needed`),
     (publish("a", "high", "").replace(`["tax"]`, `"tax"`), `"subjects": must be a list`),
   )
-  with_store(() => {
+  with_store(Setup {}, () => {
     expect run_command("append s -", line) == refusal("line 1: {reason}")
   })
 }
 
 test "ending the license of a misspelled customer refuses the whole batch" with scenarios {
-  with_store(() => {
+  with_store(Setup {}, () => {
     append("2026-01-01", [license("acme", "high")])
     before = output_of("log s")
     batch = [publish("a", "high", "one"), end_license("Acme")]
@@ -90,7 +82,7 @@ test "ending the license of a misspelled customer refuses the whole batch" with 
 }
 
 test "a batch names the customers that it makes, once each and in order" with scenarios {
-  with_store(() => {
+  with_store(Setup {}, () => {
     first = [
       publish("a", "high", "one"),
       license("zenith", "high"),
@@ -115,7 +107,7 @@ type Licensings = List<Licensing> where it.size <= 5
 test "the customers are just those that a batch has named, and ending a license makes none" (
   batches: [Licensings; 4],
 ) with scenarios {
-  with_store(() => {
+  with_store(Setup {}, () => {
     var customers = List<Text>()
     for batch in batches {
       var lines = List<Text>(), made = List<Text>(), objection: Text? = none
@@ -147,7 +139,7 @@ test "the customers are just those that a batch has named, and ending a license 
 }
 
 test "time can't run backward or ahead of the clock" with scenarios {
-  with_store(() => {
+  with_store(Setup {}, () => {
     append("2026-01-02", [license("ann", "high")])
     expect run_command("append s - --at 2026-01-01") == refusal(
       "2026-01-01T00:00:00Z is before the history's latest entry, at 2026-01-02T00:00:00Z"
@@ -158,14 +150,14 @@ test "time can't run backward or ahead of the clock" with scenarios {
 }
 
 test "a store is never made over another, or by accident" with scenarios {
-  with_store(() => {
+  with_store(Setup {}, () => {
     expect run_command("init s") == refusal("s isn't empty")
     expect run_command(each("log typo", "append typo -")) == refusal("there's no store in typo")
   })
 }
 
 test "an empty name is a wrong command line, and makes no store" with scenarios {
-  scenarios.run(main, autostart: false, () => {
+  on_machine(() => {
     expect run_command("init s --name ''").exit_code == 2
     expect run_command("log s") == refusal("there's no store in s")
   })
@@ -173,7 +165,7 @@ test "an empty name is a wrong command line, and makes no store" with scenarios 
 
 test "a store's name is for good, and is in its packages and their receipts" with scenarios {
   seal = "c47c8dd1c02d00434c45dc7bc4765f083627801d15668a5bcb6ad09b0e0ca9a6"
-  scenarios.run(main, autostart: false, () => {
+  on_machine(() => {
     perform("init s --name north")
     expect run_command("init s --name south") == refusal("s isn't empty")
     append("2026-01-01", [
@@ -204,7 +196,7 @@ const old_head = """
   """
 
 test "a store and a copy from before there were names go on working, with none" with scenarios {
-  scenarios.run(main, autostart: false, () => {
+  on_machine(() => {
     write_file("s/head", codec.from_base64(old_head.replace("\n", "")) else panic("it's base64"))
     write_file(
       "copy/documents",
@@ -225,7 +217,7 @@ test "a store and a copy from before there were names go on working, with none" 
 
 test "a damaged head or segment is reported" with scenarios {
   file = each("s/head", "s/segments/00000000")
-  with_store(() => {
+  with_store(Setup {}, () => {
     append("2026-01-01", [license("ann", "high"), license("bo", "low")])
     corrupt(file)
     expect run_command("log s") == damage(file, "its checksum is wrong")
@@ -242,7 +234,7 @@ test "a document is published, corrected, classified, withdrawn and published ag
     publish("a", "high", ""),
   ]
   batch_size = each(1, 5)
-  with_store(() => {
+  with_store(Setup {}, () => {
     for batch in lines.chunks(batch_size) { append("2026-01-01", batch) }
     log = output_of("log s")
       .replace(`"at":"2026-01-01T00:00:00Z",`, "")
@@ -258,7 +250,7 @@ test "a document is published, corrected, classified, withdrawn and published ag
 }
 
 test "an instruction that changes nothing isn't recorded" with scenarios {
-  with_store(() => {
+  with_store(Setup {}, () => {
     append("2026-01-01", [
       publish("a", "high", "one").replace(`"tax"`, `"tax","land"`),
       publish("b", "low", "two"),
@@ -273,7 +265,7 @@ test "an instruction that changes nothing isn't recorded" with scenarios {
 
 test "only a document in the collection can be classified or withdrawn" with scenarios {
   id = each("gone", "unknown")
-  with_store(() => {
+  with_store(Setup {}, () => {
     append("2026-01-01", [publish("gone", "high", "one"), withdraw("gone")])
     for line in [classify(id, "low"), withdraw(id)] {
       expect run_command("append s -", line) == refusal("line 1: there's no document \"{id}\"")
@@ -287,7 +279,7 @@ test "two ids with the same hash are kept apart" with scenarios {
   (first, twin) = ("ewca-2020-000001", "00072127xFGwljPD")
   expect stores.hash_id(first) == stores.hash_id(twin)
 
-  with_store(() => {
+  with_store(Setup {}, () => {
     append("2026-01-01", [license("ann", "high", 30), publish(first, "high", "draft")])
     append("2026-01-01", [publish(first, "high", "one"), publish("b", "low", "")])
     expect run_command("append s -", withdraw(twin))
@@ -314,7 +306,7 @@ test "two ids with the same hash are kept apart" with scenarios {
 
 test "a malformed document is refused" with scenarios {
   good = publish("a", "high", "one")
-  with_store(() => {
+  with_store(Setup {}, () => {
     for (right, wrong) in [
       (`"a"`, `""`),
       ("05-01", "02-30"),
@@ -330,20 +322,18 @@ test "a malformed document is refused" with scenarios {
 
 // Ann's license is for the high court, which has a and b, and Bo's is for the low court, which has
 // c.
-fn with_collection(scene: fn()) {
-  with_store(() => {
-    append("2026-01-01", [license("ann", "high"), license("bo", "low")])
-    append("2026-01-01", [
-      publish("b", "high", "two"),
-      publish("a", "high", "one"),
-      publish("c", "low", "six"),
-    ])
-    scene()
-  })
+const two_courts = Setup {
+  batch: [
+    license("ann", "high"),
+    license("bo", "low"),
+    publish("b", "high", "two"),
+    publish("a", "high", "one"),
+    publish("c", "low", "six"),
+  ],
 }
 
 test "a first package is a full copy of what's licensed, and nothing else" with scenarios {
-  with_collection(() => {
+  with_store(two_courts, () => {
     expect cut("ann --at 2026-01-02") == "full +2 ~0 -0"
     expect output_of("download s ann 1").lines() == [
       `{"format":1,"customer":"ann","number":1,"cutoff":"2026-01-02T00:00:00Z","documents":2}`,
@@ -357,7 +347,7 @@ test "a first package is a full copy of what's licensed, and nothing else" with 
 }
 
 test "a download is the same whatever has happened since" with scenarios {
-  with_collection(() => {
+  with_store(two_courts, () => {
     perform("cut s ann --at 2026-01-02")
     perform("download s ann 1 -o first")
     append("2026-01-02", [withdraw("a"), publish("b", "high", "new"), license("ann", "low")])
@@ -367,7 +357,7 @@ test "a download is the same whatever has happened since" with scenarios {
 }
 
 test "a package that's damaged or swapped isn't handed out" with scenarios {
-  with_collection(() => {
+  with_store(two_courts, () => {
     perform("cut s ann")
     perform("cut s bo")
     file = "s/packages/00000000"
@@ -379,7 +369,7 @@ test "a package that's damaged or swapped isn't handed out" with scenarios {
 }
 
 test "damaged text isn't sealed" with scenarios {
-  with_collection(() => {
+  with_store(two_courts, () => {
     file = "s/texts/00000000"
     write_file(file, "twosixone")
     expect run_command("cut s ann") == damage(file, "a text's checksum is wrong")
@@ -390,7 +380,7 @@ test "damaged text isn't sealed" with scenarios {
 }
 
 test "cuts and downloads that are refused" with scenarios {
-  with_collection(() => {
+  with_store(two_courts, () => {
     perform("cut s ann --at 2026-01-03")
     expect run_command("cut s cy") == refusal(`there's no customer "cy"`)
     expect run_command("cut s ann --at 2030-01-01")
@@ -404,18 +394,16 @@ test "cuts and downloads that are refused" with scenarios {
   })
 }
 
-// Ann has confirmed her first package. It also has a long document, which makes a full copy costly.
-fn with_first_delivery(scene: fn()) {
-  with_collection(() => {
-    append("2026-01-01", [publish("long", "high", "word ".repeat(100))])
-    perform("cut s ann --at 2026-01-02")
-    perform("confirm s ann 1 --at 2026-01-02")
-    scene()
-  })
+// Ann confirms her first package. It also has a long document, which makes a full copy costly.
+fn confirm_first_package() {
+  append("2026-01-01", [publish("long", "high", "word ".repeat(100))])
+  perform("cut s ann --at 2026-01-02")
+  perform("confirm s ann 1 --at 2026-01-02")
 }
 
 test "an update has only the additions, replacements and removals" with scenarios {
-  with_first_delivery(() => {
+  with_store(two_courts, () => {
+    confirm_first_package()
     append("2026-01-02", [
       publish("a", "low", "secret"),
       publish("b", "high", "new"),
@@ -435,7 +423,8 @@ test "an update has only the additions, replacements and removals" with scenario
 }
 
 test "an update starts from the last confirmed package, and not the last one cut" with scenarios {
-  with_first_delivery(() => {
+  with_store(two_courts, () => {
+    confirm_first_package()
     append("2026-01-03", [withdraw("a")])
     expect cut("ann --at 2026-01-03") == "update +0 ~0 -1"
     append("2026-01-04", [publish("d", "high", "ten")])
@@ -446,7 +435,8 @@ test "an update starts from the last confirmed package, and not the last one cut
 }
 
 test "a full copy is cut when it's smaller, or asked for" with scenarios {
-  with_first_delivery(() => {
+  with_store(two_courts, () => {
+    confirm_first_package()
     expect cut("ann --at 2026-01-02") == "update +0 ~0 -0"
     expect cut("ann --at 2026-01-02 --full") == "full +3 ~0 -0"
     append("2026-01-03", [license("ann", "low")])
@@ -455,7 +445,8 @@ test "a full copy is cut when it's smaller, or asked for" with scenarios {
 }
 
 test "a delay runs from publication, through a correction" with scenarios {
-  with_first_delivery(() => {
+  with_store(two_courts, () => {
+    confirm_first_package()
     append("2026-03-01", [license("ann", "high", 30), publish("d", "high", "ten")])
     append("2026-03-20", [publish("d", "high", "eleven")])
     expect cut("ann --at 2026-03-30T23:59:59Z") == "update +0 ~0 -0"
@@ -465,7 +456,8 @@ test "a delay runs from publication, through a correction" with scenarios {
 }
 
 test "a judgment is delayed if its placeholder is withdrawn first" with scenarios {
-  with_first_delivery(() => {
+  with_store(two_courts, () => {
+    confirm_first_package()
     append("2026-03-01", [license("ann", "high", 30), withdraw("a"), publish("a", "high", "ten")])
     expect cut("ann --at 2026-03-30") == "update +0 ~0 -1"
     expect cut("ann --at 2026-03-31") == "update +0 ~1 -0"
@@ -473,7 +465,8 @@ test "a judgment is delayed if its placeholder is withdrawn first" with scenario
 }
 
 test "a cut works without the segments that don't bear on it" with scenarios {
-  with_first_delivery(() => {
+  with_store(two_courts, () => {
+    confirm_first_package()
     append("2026-01-03", [publish("d", "low", "ten"), withdraw("c"), withdraw("a"), withdraw("b")])
     for number in 0..5 { remove_file("s/segments/{number.zero_pad(8)}") }
     report = output_of("cut s ann")
@@ -482,7 +475,8 @@ test "a cut works without the segments that don't bear on it" with scenarios {
 }
 
 test "a confirmation can be repeated, but can't go back without --back" with scenarios {
-  with_first_delivery(() => {
+  with_store(two_courts, () => {
+    confirm_first_package()
     perform("cut s ann")
     perform("confirm s ann 2")
     perform("confirm s ann 2")
@@ -498,7 +492,8 @@ test "a confirmation can be repeated, but can't go back without --back" with sce
 }
 
 test "a copy follows its updates, and a full copy replaces all of it" with scenarios {
-  with_first_delivery(() => {
+  with_store(two_courts, () => {
+    confirm_first_package()
     expect deliver("ann", 1, "copy").exit_code == 0
     append("2026-01-03", [withdraw("a"), publish("b", "high", "§ 1\r\n"), classify("c", "high")])
     expect cut("ann --at 2026-01-03") == "update +1 ~1 -1"
@@ -520,7 +515,8 @@ test "a copy follows its updates, and a full copy replaces all of it" with scena
 }
 
 test "a package that's damaged, out of turn or someone else's is refused" with scenarios {
-  with_first_delivery(() => {
+  with_store(two_courts, () => {
+    confirm_first_package()
     for customer in ["ann", "ann", "bo"] { perform("cut s {customer}") }
     expect deliver("ann", 2, "copy") == refusal(
       "can't apply package 2: it's an update, and a new copy has to start from a full one"
@@ -548,7 +544,7 @@ test "a package that's damaged, out of turn or someone else's is refused" with s
 
 test "a test store's later full copy doesn't replace the real one" with scenarios {
   (real, other) = each(("--name north", "--name test"), ("--name north", ""), ("", "--name test"))
-  scenarios.run(main, autostart: false, () => {
+  on_machine(() => {
     perform("init s {real}")
     append("2026-01-01", [license("acme", "high"), publish("a", "high", "Appeal allowed.")])
     for _ in 1..=5 { perform("cut s acme") }
@@ -567,7 +563,8 @@ test "a test store's later full copy doesn't replace the real one" with scenario
 }
 
 test "a copy that's behind the last confirmation is told what will work" with scenarios {
-  with_first_delivery(() => {
+  with_store(two_courts, () => {
+    confirm_first_package()
     expect deliver("ann", 1, "copy").exit_code == 0
     for command in ["cut s ann", "confirm s ann 2", "cut s ann", "cut s ann --full"] {
       perform(command)
@@ -585,7 +582,8 @@ test "a copy that's behind the last confirmation is told what will work" with sc
 
 test "after a store is restored, a new full copy in a new folder gets a customer going"
     with scenarios {
-  with_first_delivery(() => {
+  with_store(two_courts, () => {
+    confirm_first_package()
     backup = read_file_bytes("s/head") else panic("a store has a head")
     append("2026-01-03", [withdraw("a")])
     expect cut("ann --full") == "full +2 ~0 -0"
@@ -605,7 +603,7 @@ test "after a store is restored, a new full copy in a new folder gets a customer
 
 test "every package and every copy matches a plain model" (seed: u64) with scenarios {
   set_time_limit(120s)
-  scenarios.run(main, autostart: false, () => {
+  on_machine(() => {
     var world = World(seed)
     for _ in 0..16 { world.step() }
     world.download_everything_again()
@@ -622,7 +620,7 @@ test "a full copy wins by one byte, and an update wins a tie" with scenarios {
       + 2
   tie = base_size + removal_size - label_size
   (text_size, expected) = each((tie - 1, "full +1 ~0 -0"), (tie, "update +0 ~0 -1"))
-  with_collection(() => {
+  with_store(two_courts, () => {
     append("2026-01-01", [publish("b", "high", "x".repeat(text_size))])
     perform("cut s ann --at 2026-01-01")
     perform("confirm s ann 1 --at 2026-01-01")
@@ -646,36 +644,40 @@ const state: List<Text> = [
   "log s", "status s", "verify s", "download s ann 4", "receipt copy", "list copy",
 ]
 
-fn with_delivery_under_way(scene: fn()) {
-  with_first_delivery(() => {
-    expect deliver("ann", 1, "copy").exit_code == 0
-    append("2026-01-03", [withdraw("a")])
-    perform("cut s ann --at 2026-01-03")
-    perform("cut s ann --at 2026-01-03 --full")
-    perform("download s ann 2 -o second")
-    perform("download s ann 3 -o third")
-    write_file(
-      "batch",
-      [publish("d", "high", "ten"), classify("c", "high"), license("bo", "high")].join("\n"),
-    )
-    scene()
-  })
+fn start_second_delivery() {
+  confirm_first_package()
+  expect deliver("ann", 1, "copy").exit_code == 0
+  append("2026-01-03", [withdraw("a")])
+  perform("cut s ann --at 2026-01-03")
+  perform("cut s ann --at 2026-01-03 --full")
+  perform("download s ann 2 -o second")
+  perform("download s ann 3 -o third")
+  write_file(
+    "batch",
+    [publish("d", "high", "ten"), classify("c", "high"), license("bo", "high")].join("\n"),
+  )
 }
 
 test "a kill, a power cut or a failing disk leaves a command done or not done" with scenarios {
   set_time_limit(120s)
   writer = each(Writer.all)
-  with_delivery_under_way(() => check_all_or_nothing(writer.arguments, reads: state))
+  with_store(two_courts, () => {
+    start_second_delivery()
+    check_all_or_nothing(writer.arguments, reads: state)
+  })
 }
 
 test "a store is made whole or not at all" with scenarios {
-  scenarios.run(main, autostart: false, () => check_all_or_nothing("init s", reads: ["log s"]))
+  on_machine(() => check_all_or_nothing("init s", reads: ["log s"]))
 }
 
 test "two commands at once act as if one ran after the other" with scenarios {
   set_time_limit(120s)
   (first, second) = (each(Writer.all), each(Writer.all))
-  with_delivery_under_way(() => check_concurrent(first.arguments, second.arguments, reads: state))
+  with_store(two_courts, () => {
+    start_second_delivery()
+    check_concurrent(first.arguments, second.arguments, reads: state)
+  })
 }
 
 test "a power cut undoes nothing that has been printed, however the last command ended"
@@ -690,7 +692,8 @@ test "a power cut undoes nothing that has been printed, however the last command
     (Writer.apply_update, "list copy"),
     (Writer.apply_full, "show copy a"),
   )
-  with_delivery_under_way(() => {
+  with_store(two_courts, () => {
+    start_second_delivery()
     simulate(() => { _ = run_command(writer.arguments) })
     printed = run_command(reader)
     scenarios.power_loss()
@@ -705,7 +708,8 @@ test "verify finds any kind of file that's damaged or missing" with scenarios {
     "s/texts/00000001",
     "s/packages/00000000",
   )
-  with_first_delivery(() => {
+  with_store(two_courts, () => {
+    confirm_first_package()
     expect output_of("verify s") == `{"entries":8,"texts":4,"packages":1}` + "\n"
     corrupt(file)
     outcome = run_command("verify s")
@@ -721,7 +725,7 @@ test "verify finds any kind of file that's damaged or missing" with scenarios {
 // As when it's fetched or copied again to the same name.
 test "a package that's overwritten while it's applied never leaves the wrong text" with scenarios {
   operation = each(1..=max_file_operations)
-  with_collection(() => {
+  with_store(two_courts, () => {
     append("2026-01-01", [publish("a", "high", "word ".repeat(20_000))])
     perform("cut s ann --at 2026-01-01")
     append("2026-01-02", [publish("b", "high", "***")])
@@ -753,7 +757,8 @@ test "damage is never printed or saved, whenever in a command it strikes" with s
   set_time_limit(120s)
   (reading, operation) = (each(Reading.all), each(1..=max_file_operations))
   blot = "###"
-  with_delivery_under_way(() => {
+  with_store(two_courts, () => {
+    start_second_delivery()
     outcome = run_interrupted(reading.arguments, operation, _ => {
       contents = read_file_bytes(reading.file) else panic("the table names a file that exists")
       write_file(reading.file, contents.replace(reading.word, blot))
@@ -776,7 +781,7 @@ test "damage is never printed or saved, whenever in a command it strikes" with s
 
 test "one update carries a correction, a withdrawal, a new classification and a new license"
     with scenarios {
-  scenarios.run(main, autostart: false, () => {
+  on_machine(() => {
     expect output_of("init s --segment-size 2") == ""
 
     first_batch = [

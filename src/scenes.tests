@@ -2,6 +2,30 @@
 import json
 import sim
 import server/scenarios { CommandResult, read_file_bytes, run_command, write_file }
+import ./main
+
+// The machine's disk starts empty, and its clock on 2027-03-01.
+pub fn on_machine(scene: fn()) { scenarios.run(main.main, autostart: false, scene) }
+
+// A store for a test to start from.
+pub data Setup {
+  folder: Text = "s",
+  segment_size: Int = 2,   // tiny, so that a few entries fill several
+  batch: List<Text> = [],  // appended on 2026-01-01
+}
+
+pub fn Setup.make(self) {
+  perform("init {@folder} --segment-size {@segment_size}")
+  if @batch.is_empty() { return }
+  _ = output_of("append {@folder} - --at 2026-01-01", @batch.join("\n"))
+}
+
+pub fn with_store(setup: Setup, scene: fn()) {
+  on_machine(() => {
+    setup.make()
+    scene()
+  })
+}
 
 // Runs a command that has to succeed, and returns what it prints.
 pub fn output_of(arguments: Str, input: Str = "") -> Text {
