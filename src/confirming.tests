@@ -1,7 +1,6 @@
 // These tests take confirmations back, with the real main on a simulated machine.
 import json
 import server/scenarios { check_all_or_nothing, check_concurrent, run_command }
-import ./model { World }
 import ./scenes {
   Setup, append, deliver, license, on_machine, output_of, perform, publish, refusal, with_store,
   withdraw,
@@ -125,22 +124,6 @@ test "going back sends again a document whose delay has ended since" with scenar
     expect output_of("cut s acme --at 2026-02-08").lines() == [
       `{"customer":"acme","number":3,"kind":"update","added":1,"replaced":0,"removed":0,"segments_read":1,"segments":1,"seal":"ce6c4c2d50caf2981af0fa273fc2aa020c96dde93eef155d9b39ad1407ce8224"}`,
     ]
-  })
-}
-
-test "wrong confirmations and restored copies match a plain model, among erases" (seed: u64)
-    with scenarios {
-  set_time_limit(120s)
-  on_machine(() => {
-    var world = World(seed)
-    for _ in 0..20 {
-      world.step()
-      world.have_mishap()
-      world.hear_from_court()
-    }
-
-    world.download_everything_again()
-    world.check_what_remains()
   })
 }
 

@@ -5,7 +5,6 @@ import server/scenarios {
   check_all_or_nothing, check_concurrent, count_files_containing, read_file, remove_file,
   run_command, write_file,
 }
-import ./model { World }
 import ./scenes {
   Setup, append, classify, corrupt, cut, damage, deliver, license, lifted, on_machine, order_stands,
   output_of, perform, publish, refusal, with_store, withdraw,
@@ -505,20 +504,6 @@ test "a command that runs during an erase answers as it would before or after" w
     write_file("batch", lifted(publish("fam", "high", "NAME")))
     write_file("export", publish("fam", "high", "NAME"))
     check_concurrent(first, second, reads: state)
-  })
-}
-
-test "every erase matches a plain model, and changes no later package" (seed: u64) with scenarios {
-  set_time_limit(120s)
-  on_machine(() => {
-    var world = World(seed)
-    for _ in 0..16 {
-      world.step()
-      world.hear_from_court()
-    }
-
-    world.download_everything_again()
-    world.check_what_remains()
   })
 }
 

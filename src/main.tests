@@ -4,7 +4,6 @@ import server/scenarios {
   check_all_or_nothing, check_concurrent, read_file, read_file_bytes, remove_file, run_command,
   write_file,
 }
-import ./model { World }
 import ./scenes {
   Setup, append, classify, corrupt, cut, damage, deliver, end_license, license, max_file_operations,
   on_machine, output_of, perform, publish, refusal, run_interrupted, with_store, withdraw,
@@ -598,16 +597,6 @@ test "after a store is restored, a new full copy in a new folder gets a customer
     expect cut("ann") == "update +0 ~0 -0"
     expect deliver("ann", 3, "new").exit_code == 0
     expect output_of("show new a") == "one"
-  })
-}
-
-test "every package and every copy matches a plain model" (seed: u64) with scenarios {
-  set_time_limit(120s)
-  on_machine(() => {
-    var world = World(seed)
-    for _ in 0..16 { world.step() }
-    world.download_everything_again()
-    perform("verify s")
   })
 }
 

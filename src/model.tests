@@ -7,7 +7,7 @@ import sha256 { sha256 }
 import shlex
 import time { Date }
 import server/scenarios { read_file, run_command, write_file }
-import ./scenes { append, deliver, lifted, order_stands, output_of, perform, withdraw }
+import ./scenes { append, deliver, lifted, on_machine, order_stands, output_of, perform, withdraw }
 
 // Times are in seconds since the world began.
 data Case {
@@ -166,7 +166,7 @@ fn Client.next_package(self, store: Text?, all: Collection, now: Int, wants_full
 fn Client.argument(self) -> Text { shlex.join([@name]) }
 
 // Takes each step both in the model and with the program, and compares them.
-pub type World {
+type World {
   rng: random.Rng,
   store: Text?,
   ids: List<Text>,
@@ -185,7 +185,7 @@ fn pick_names(edit rng: random.Rng, count: Size) -> List<Text> {
   shuffled[..count].sorted()
 }
 
-pub fn World.new(seed: u64) -> World {
+fn World.new(seed: u64) -> World {
   var rng = random.new(seed)
   ids = pick_names(edit rng, 8)
   courts = pick_names(edit rng, 3)
@@ -348,7 +348,7 @@ fn Client.apply(edit self, number: Int) {
 }
 
 // Some packages are never applied, some are applied late, and some confirmations are lost.
-pub fn World.step(edit self) {
+fn World.step(edit self) {
   who = @rng.below(@clients.size)
   @let_time_pass(who)
   var lines = List<Text>()
@@ -379,7 +379,7 @@ fn World.confirm(edit self, who: Int, number: Int, goes_back: Bool) {
 }
 
 // A confirmation names any number at all, or a copy is backed up or restored.
-pub fn World.have_mishap(edit self) {
+fn World.have_mishap(edit self) {
   who = @rng.below(@clients.size)
   if not @one_in(3) {
     number = @rng.below(@clients[who].sent.size + 2)
@@ -397,7 +397,7 @@ pub fn World.have_mishap(edit self) {
   }
 }
 
-pub fn World.download_everything_again(self) {
+fn World.download_everything_again(self) {
   for client in @clients {
     for index, sent in client.sent {
       download = "download s {client.argument()} {index + 1}"
@@ -475,7 +475,7 @@ fn World.append_old_export(edit self) {
 
 // Orders are about just two of the documents, so that they pile up. Some are lifted, and some
 // aren't followed by an erase.
-pub fn World.hear_from_court(edit self) {
+fn World.hear_from_court(edit self) {
   id = copy @ids[@rng.below(2)]
   had = @editions.filter(edition => edition.id == id)
   if @one_in(2) {
@@ -495,7 +495,7 @@ pub fn World.hear_from_court(edit self) {
 }
 
 // The store's files have the texts and packages that remain, and nothing else but zeros.
-pub fn World.check_what_remains(self) {
+fn World.check_what_remains(self) {
   texts = @editions.filter(edition => not edition.is_erased).map(edition => edition.text)
   packages = @cuts
     .map(((who, number)) => @clients[who].sent[number - 1])
@@ -509,4 +509,34 @@ pub fn World.check_what_remains(self) {
 
 fn contents_of(folder: Str, max_files: Size) -> Text {
   List.filled_by(max_files, number => read_file("{folder}/{number.zero_pad(8)}") else "").join("")
+}
+
+fn check_random_history(seed: u64, steps: Int, has_orders: Bool, has_mishaps: Bool) {
+  on_machine(() => {
+    var world = World(seed)
+    for _ in 0..steps {
+      world.step()
+      if has_mishaps { world.have_mishap() }
+      if has_orders { world.hear_from_court() }
+    }
+
+    world.download_everything_again()
+    world.check_what_remains()
+  })
+}
+
+test "every package and every copy matches a plain model" (seed: u64) with scenarios {
+  set_time_limit(120s)
+  check_random_history(seed, steps: 16, has_orders: false, has_mishaps: false)
+}
+
+test "every erase matches a plain model, and changes no later package" (seed: u64) with scenarios {
+  set_time_limit(120s)
+  check_random_history(seed, steps: 16, has_orders: true, has_mishaps: false)
+}
+
+test "wrong confirmations and restored copies match a plain model, among erases" (seed: u64)
+    with scenarios {
+  set_time_limit(120s)
+  check_random_history(seed, steps: 20, has_orders: true, has_mishaps: true)
 }
