@@ -1,22 +1,7 @@
 import system { FakeDisk }
-import ./samples { here, version }
+import ./samples { forge, label }
 
 with Fs, Disk, FileInfo, FileControl = FakeDisk.new()
-
-fn label(id: Name, size: Size) -> Label {
-  Label { id, classification: Flat(version("high").classification), size }
-}
-
-fn save_records(records: [(Record, List<u8>)]) -> Seal {
-  save(
-    here(),
-    "p",
-    add => for (record, text) in records {
-      write_line(record, add)
-      if record is not :remove(_) { write_text(text, add) }
-    },
-  )
-}
 
 fn read_records() -> List<(Record, List<u8>)> {
   var reader = Reader.open(io.open("p")), records = List<(Record, List<u8>)>()
@@ -30,7 +15,7 @@ test "records read back, and take up the size that was worked out" (suffix: Text
     (:remove(Removal { id: "b\n\"{suffix}" }), []),
     (:replace(label("c", seal_line_size)), copy seal_line("0".repeat(64)).bytes),
   ]
-  expect save_records(records) == SealedFile.open(io.open("p")).seal
+  expect forge(records) == SealedFile.open(io.open("p")).seal
   expect read_records() == records
   expect io.read("p").size == records.sum(((record, _)) => record.size()) + seal_line_size
 }
@@ -42,7 +27,7 @@ test "a block can end at any byte of a record, a text or the file" {
     (:add(label("b", 3)), copy "\n\r\n".bytes),
     (:remove(Removal { id: "c" }), []),
   ]
-  _ = save_records(records)
+  _ = forge(records)
   expect read_records() == records
 
   io.save_with("again", add => SealedFile.open(io.open("p")).copy_to(add))
@@ -50,7 +35,7 @@ test "a block can end at any byte of a record, a text or the file" {
 }
 
 test "a file that's changed or cut once it's open gives out only the blocks before that" {
-  _ = save_records([(:add(label("a", 2 * block_size)), List.filled(2 * block_size, u8('x')))])
+  _ = forge([(:add(label("a", 2 * block_size)), List.filled(2 * block_size, u8('x')))])
   whole = io.read("p")
   file = SealedFile.open(io.open("p"))
   start = each(0..3) * block_size
@@ -66,7 +51,7 @@ test "a file that's changed or cut once it's open gives out only the blocks befo
 }
 
 test "any changed byte, cut or addition breaks the seal" {
-  _ = save_records([(:add(label("a", 2)), copy "hi".bytes)])
+  _ = forge([(:add(label("a", 2)), copy "hi".bytes)])
   whole = io.read("p")
   for at in 0..whole.size {
     var changed = copy whole
@@ -79,9 +64,9 @@ test "any changed byte, cut or addition breaks the seal" {
 }
 
 test "a file with a good seal is still checked" {
-  _ = save_records([(:add(label("b", 0)), []), (:add(label(each("a", "b"), 0)), [])])
+  _ = forge([(:add(label("b", 0)), []), (:add(label(each("a", "b"), 0)), [])])
   expect read_records() fails Damaged { reason: "its documents are out of order", .. }
 
-  _ = save_records([(:add(label("a", each(1, 3, 1 << 56))), copy "hi".bytes)])
+  _ = forge([(:add(label("a", each(1, 3, 1 << 56))), copy "hi".bytes)])
   expect read_records() fails Damaged { reason: "a text has the wrong size", .. }
 }

@@ -1,9 +1,11 @@
 // Small values for the tests of several modules.
+import format { Flat }
 import time { Date }
 import ./documents { Classification, Name, StoredText, Version }
 import ./homes { Home, Layout }
 import ./instants { Instant }
 import ./licenses { Entitlement, Grant }
+import ./packages { Header, Label, Record, Seal }
 
 // The working folder, for a file that's in no store or copy.
 pub fn here() -> Home { Home.create(".", Layout { key_file: "none" }) }
@@ -34,4 +36,19 @@ pub fn courts(names: List<Name>) -> Grant { Grant { ..everything(), courts: :onl
 
 pub fn on_day(number: Int, grants: List<Grant>) -> Entitlement {
   Entitlement { grants, cutoff: day(number) }
+}
+
+pub fn label(id: Name, size: Size = 0) -> Label {
+  Label { id, classification: Flat(version("high").classification), size }
+}
+
+// Seals any records and texts at all in the file "p", after a header if there is one.
+pub fn forge(records: [(Record, List<u8>)], header: Header? = none) -> Seal {
+  packages.save(here(), "p", add => {
+    if header is some(line) { packages.write_line(line, add) }
+    for (record, text) in records {
+      packages.write_line(record, add)
+      if record is not :remove(_) { packages.write_text(text, add) }
+    }
+  })
 }
