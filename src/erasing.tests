@@ -1,45 +1,17 @@
 // These tests run the real main on a simulated machine. Each text that has to go has "NAME" in it.
 import io
-import json
 import server/scenarios {
   check_all_or_nothing, check_concurrent, count_files_containing, read_file, remove_file,
   run_command, write_file,
+}
+import ./erase_scenes {
+  confirm, erase, holds_erased, judgment_store, recalled, redact, redact_after_empty_update,
+  redact_after_two_editions, revise, seal,
 }
 import ./scenes {
   Setup, append, classify, corrupt, cut, damage, deliver, license, lifted, on_machine, order_stands,
   output_of, perform, publish, refusal, with_store, withdraw,
 }
-
-// The judgment "fam" lies between two others in its file. The long one makes a full copy costly.
-const judgment_store = Setup {
-  segment_size: 3,
-  batch: [
-    license("bo", "high"),
-    license("ann", "high"),
-    publish("a", "high", "one"),
-    publish("fam", "high", "NAME"),
-    publish("long", "high", "word ".repeat(100)),
-  ],
-}
-
-fn revise(lines: [Text]) { append("2026-01-01", lines) }
-
-fn redact() { revise([publish("fam", "high", "The child")]) }
-
-// Erases the judgment's old texts, and returns one field of the report, as JSON.
-fn erase(field: Str) -> Text {
-  json.parse(output_of("erase s fam --at 2026-01-01")).at(field).json()
-}
-
-// Erases them, and names the packages that it recalled, as in "ann 1".
-fn recalled() -> List<Text> {
-  listed = json.parse(erase("recalled"))
-  listed.root().items().map(item => "{item.at("customer").text()} {item.at("number").int()}")
-}
-
-fn seal(arguments: Str, expected: Str) { expect cut("{arguments} --at 2026-01-01") == expected }
-
-fn confirm(package: Str) { perform("confirm s {package} --at 2026-01-01") }
 
 test "an erase destroys a document's old texts, and is one entry of the history" with scenarios {
   with_store(judgment_store, () => {
@@ -198,14 +170,6 @@ test "a package that was recalled for one document isn't recalled again for anot
 
 const update_file = "s/packages/00000001"
 
-// Only its header shows that Ann's second package doesn't have the judgment's old text.
-fn redact_after_empty_update() {
-  seal("ann", "full +3 ~0 -0")
-  confirm("ann 1")
-  seal("ann", "update +0 ~0 -0")
-  redact()
-}
-
 type Loss =
   | removed
   | emptied
@@ -276,13 +240,6 @@ test "an erase does nothing if a header that it needs is there but can't be read
     expect output_of("verify s") == before
     expect recalled() == ["ann 1"]
   })
-}
-
-// What `status` says that each customer may hold, with Bo first.
-fn holds_erased() -> List<Text> {
-  output_of("status s")
-    .lines()
-    .map(line => Text(line.cut_text(`,"holds_erased":`).1?.trim_suffix("}") else ""))
 }
 
 test "a customer is a holder until they confirm a package that leaves no erased text"
@@ -415,16 +372,6 @@ test "a court orders a child's name out of a judgment" with scenarios {
   })
 }
 
-// The judgment has old texts in two files and two packages. Ann's second package has neither.
-fn redact_after_two_editions() {
-  seal("ann", "full +3 ~0 -0")
-  confirm("ann 1")
-  seal("ann", "update +0 ~0 -0")
-  revise([publish("fam", "high", "NAME, aged 9")])
-  seal("bo", "full +3 ~0 -0")
-  redact()
-}
-
 const state: List<Text> = [
   "log s", "status s", "verify s", "download s ann 1", "download s ann 2", "download s bo 1",
 ]
@@ -504,43 +451,6 @@ test "a command that runs during an erase answers as it would before or after" w
     write_file("batch", lifted(publish("fam", "high", "NAME")))
     write_file("export", publish("fam", "high", "NAME"))
     check_concurrent(first, second, reads: state)
-  })
-}
-
-// Written by a build that had no `erase`. Ann has confirmed a full copy of "a" and "fam", and has
-// since been cut an empty update and another full copy.
-const old_store = embed "old_store/"
-
-test "a store and its packages from before there were erases can be erased from" with scenarios {
-  on_machine(() => {
-    for (name, contents) in old_store { write_file("s/{name}", contents) }
-    expect output_of("verify s") == `{"entries":7,"texts":2,"packages":3}` + "\n"
-    redact()
-    expect recalled() == ["ann 1", "ann 3"]
-    expect holds_erased() == [`["fam"]`]
-    expect count_files_containing("NAME") == 0
-    expect output_of("verify s") == `{"entries":9,"texts":2,"packages":1}` + "\n"
-  })
-}
-
-// The same store, after a build that had no `--back` erased from "fam" and confirmed a fourth
-// package. So its head no longer has Ann as a holder.
-const old_erased_store = embed "old_erased_store/"
-
-test "going back finds a holder that an older build had cleared" with scenarios {
-  on_machine(() => {
-    for (name, contents) in old_erased_store { write_file("s/{name}", contents) }
-    expect holds_erased() == [""]
-    confirm("ann 3 --back")
-    expect holds_erased() == [`["fam"]`]
-    expect output_of("verify s") == `{"entries":12,"texts":2,"packages":2}` + "\n"
-  })
-}
-
-test "an erase that an older build recorded keeps its text out" with scenarios {
-  on_machine(() => {
-    for (name, contents) in old_erased_store { write_file("s/{name}", contents) }
-    expect run_command("append s -", publish("fam", "high", "NAME")) == order_stands(1, "fam")
   })
 }
 

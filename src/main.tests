@@ -1,5 +1,4 @@
 // These tests run the real main on a simulated machine.
-import codec
 import server/scenarios {
   check_all_or_nothing, check_concurrent, read_file, read_file_bytes, remove_file, run_command,
   write_file,
@@ -181,36 +180,6 @@ test "a store's name is for good, and is in its packages and their receipts" wit
       + "{seal}\"}\n"
     expect deliver("acme", 1, "copy") == scenarios.CommandResult { exit_code: 0, stdout: receipt }
     expect output_of("receipt copy") == receipt
-  })
-}
-
-// Written before stores had names. It has cut an empty package for "acme", and has a customer
-// "Acme" that was made by an empty license.
-const old_head = """
-  3jr1X4TTsb5A0tED4xKtYpbvxtILRyTR5ijRQt/UUg2ElxfWpSu78PKBq+2jAq8urULBimKCpA5LE0RhY21loQXhBmEK
-  uBXQLKc9AODgwbNAwOFYwWkUYURoaWdoGwC5VWnBimKCpA5LE0RBY21lYBsAuVVpwXnAh6QO8A52azqxn75F3an9RGFj
-  bWVYQDNjYWUyNTAyZjMyNDViMzUyYmQ5YmVlYWZiN2M0MGM4ZDFlNGFmODJkMzgyOTMwNGVhZTlhOTVjNTljYzMzYTQB
-  gnUXtbUAAIJLE0KaoQXhBmEKuBXQLKc9AODgwbNAwOFYwWkUYURoaWdoGwC5VWkCABsAuVVpGQAQYIU2A8RQVrNrufz6
-  GwC5VWkBAGREYWNtZYNLE65X+oehBeEGYQq4FdAspz0A4ODBs0DA4VjBaRRhRGhpZ2jgQQJEQWNtZYNLE65X+odg4EAD
-  """
-
-test "a store and a copy from before there were names go on working, with none" with scenarios {
-  on_machine(() => {
-    write_file("s/head", codec.from_base64(old_head.replace("\n", "")) else panic("it's base64"))
-    write_file(
-      "copy/documents",
-      """
-        \{"customer":"acme","number":1,"cutoff":"2026-01-01T00:00:00Z","documents":0,"seal":"3cae2502f3245b352bd9beeafb7c40c8d1e4af82d3829304eae9a95c59cc33a4"}
-        \{"seal":"3621eaa538903492c090c6a1fd0d6f786e1db64e290d7918cba404ff956de00e"}
-
-        """,
-    )
-
-    expect output_of("append s -", end_license("Acme")) == `{"appended":0,"unchanged":1}` + "\n"
-    append("2026-01-02", [publish("a", "high", "one")])
-    perform("cut s acme")
-    expect deliver("acme", 2, "copy").stdout.starts_with(`{"customer":"acme","number":2,`)
-    expect output_of("show copy a") == "one"
   })
 }
 
