@@ -9,8 +9,8 @@ import ./erase_scenes {
   redact_after_two_editions, revise, seal,
 }
 import ./scenes {
-  Setup, append, classify, corrupt, cut, damage, deliver, license, lifted, on_machine, order_stands,
-  output_of, perform, publish, refusal, with_store, withdraw,
+  append, classify, corrupt, damage, deliver, lifted, on_machine, order_stands, output_of, perform,
+  publish, refusal, with_store, withdraw,
 }
 
 test "an erase destroys a document's old texts, and is one entry of the history" with scenarios {
