@@ -1,9 +1,27 @@
-// These tests take confirmations back, with the real main on a simulated machine.
+// The tests of `confirm`, with and without `--back`.
 import json
 import server/scenarios { check_all_or_nothing, check_concurrent, run_command }
+import ./delivery_scenes { confirm_first_package, two_courts }
 import ./scenes {
-  Setup, append, deliver, license, on_machine, output_of, perform, publish, refusal, with_store,
-  withdraw,
+  Setup, append, cut, deliver, license, on_machine, output_of, perform, publish, refusal,
+  with_store, withdraw,
+}
+
+test "a confirmation can be repeated, but can't go back without --back" with scenarios {
+  with_store(two_courts, () => {
+    confirm_first_package()
+    perform("cut s ann")
+    perform("confirm s ann 2")
+    perform("confirm s ann 2")
+    expect output_of("log s").count(`"event":"confirmed"`) == 2
+    expect run_command("confirm s ann 1")
+      == refusal("package 2 has already been confirmed. To go back to an earlier one, give --back")
+    expect run_command("confirm s ann 3") == refusal(`"ann" has no package 3`)
+    expect output_of("status s").lines() == [
+      `{"customer":"ann","packages":2,"confirmed":2,"grants":[{"courts":["high"],"subjects":"all","delay_days":0}]}`,
+      `{"customer":"bo","packages":0,"confirmed":null,"grants":[{"courts":["low"],"subjects":"all","delay_days":0}]}`,
+    ]
+  })
 }
 
 // The long document makes a full copy costly.
@@ -23,12 +41,12 @@ fn confirm_wrong_package() {
   perform("cut s ann --at 2026-01-01")
   perform("confirm s ann 1 --at 2026-01-01")
   append("2026-01-02", [publish("b", "high", "two")])
-  expect scenes.cut("ann --at 2026-01-02") == "update +1 ~0 -0"
+  expect cut("ann --at 2026-01-02") == "update +1 ~0 -0"
   append("2026-01-03", [withdraw("a"), publish("b", "high", "new"), publish("c", "high", "six")])
-  expect scenes.cut("ann --at 2026-01-03") == "update +2 ~0 -1"
+  expect cut("ann --at 2026-01-03") == "update +2 ~0 -1"
   for number in 1..=2 { expect deliver("ann", number, "copy").exit_code == 0 }
   perform("confirm s ann 3 --at 2026-01-03")
-  expect scenes.cut("ann --at 2026-01-03") == "update +0 ~0 -0"
+  expect cut("ann --at 2026-01-03") == "update +0 ~0 -0"
 }
 
 test "after going back, the next update fits the copy that was stuck" with scenarios {
@@ -37,7 +55,7 @@ test "after going back, the next update fits the copy that was stuck" with scena
     for number in 3..=4 { expect deliver("ann", number, "copy").exit_code == 1 }
     expect output_of("confirm s ann 2 --back") == ""
     expect output_of("status s").starts_with(`{"customer":"ann","packages":4,"confirmed":2,`)
-    expect scenes.cut("ann") == "update +1 ~1 -1"
+    expect cut("ann") == "update +1 ~1 -1"
     expect deliver("ann", 5, "copy").exit_code == 0
     expect output_of("list copy").lines().map(line => json.parse(line).at("id").text())
       == ["b", "c", "long"]

@@ -3,6 +3,7 @@ import server/scenarios {
   check_all_or_nothing, check_concurrent, read_file, read_file_bytes, remove_file, run_command,
   write_file,
 }
+import ./delivery_scenes { confirm_first_package, two_courts }
 import ./scenes {
   Setup, append, classify, corrupt, cut, damage, deliver, license, max_file_operations, on_machine,
   output_of, perform, publish, refusal, run_interrupted, with_store, withdraw,
@@ -74,177 +75,6 @@ test "a damaged head or segment is reported" with scenarios {
     append("2026-01-01", [license("ann", "high"), license("bo", "low")])
     corrupt(file)
     expect run_command("log s") == damage(file, "its checksum is wrong")
-  })
-}
-
-// Ann's license is for the high court, which has a and b, and Bo's is for the low court, which has
-// c.
-const two_courts = Setup {
-  batch: [
-    license("ann", "high"),
-    license("bo", "low"),
-    publish("b", "high", "two"),
-    publish("a", "high", "one"),
-    publish("c", "low", "six"),
-  ],
-}
-
-test "a first package is a full copy of what's licensed, and nothing else" with scenarios {
-  with_store(two_courts, () => {
-    expect cut("ann --at 2026-01-02") == "full +2 ~0 -0"
-    expect output_of("download s ann 1").lines() == [
-      `{"format":1,"customer":"ann","number":1,"cutoff":"2026-01-02T00:00:00Z","documents":2}`,
-      `{"op":"add","id":"a","court":"high","subjects":["tax"],"decided":"2020-05-01","size":3}`,
-      `one`,
-      `{"op":"add","id":"b","court":"high","subjects":["tax"],"decided":"2020-05-01","size":3}`,
-      `two`,
-      `{"seal":"bb52bb18738b5940b6816130a264ee105049ba62dc9db49c38c8db36e5ec2d8c"}`,
-    ]
-  })
-}
-
-test "a download is the same whatever has happened since" with scenarios {
-  with_store(two_courts, () => {
-    perform("cut s ann --at 2026-01-02")
-    perform("download s ann 1 -o first")
-    append("2026-01-02", [withdraw("a"), publish("b", "high", "new"), license("ann", "low")])
-    perform("cut s ann")
-    expect read_file("first") == output_of("download s ann 1")
-  })
-}
-
-test "a package that's damaged or swapped isn't handed out" with scenarios {
-  with_store(two_courts, () => {
-    perform("cut s ann")
-    perform("cut s bo")
-    file = "s/packages/00000000"
-    corrupt(file)
-    expect run_command("download s ann 1") == damage(file, "its seal is broken")
-    write_file(file, output_of("download s bo 1"))
-    expect run_command("download s ann 1") == damage(file, "it isn't the package that was sealed")
-  })
-}
-
-test "damaged text isn't sealed" with scenarios {
-  with_store(two_courts, () => {
-    file = "s/texts/00000000"
-    write_file(file, "twosixone")
-    expect run_command("cut s ann") == damage(file, "a text's checksum is wrong")
-    write_file(file, "two")
-    expect run_command("cut s ann") == damage(file, "it ends too soon")
-    expect run_command("download s ann 1") == refusal(`"ann" has no package 1`)
-  })
-}
-
-test "cuts and downloads that are refused" with scenarios {
-  with_store(two_courts, () => {
-    perform("cut s ann --at 2026-01-03")
-    expect run_command("cut s cy") == refusal(`there's no customer "cy"`)
-    expect run_command("cut s ann --at 2030-01-01")
-      == refusal("2030-01-01T00:00:00Z is in the future")
-    expect run_command("cut s bo --at 2026-01-02") == refusal(
-      "2026-01-02T00:00:00Z is before the history's latest entry, at 2026-01-03T00:00:00Z"
-    )
-    expect run_command("download s ann 0") == refusal(`"ann" has no package 0`)
-    expect run_command("download s bo 1") == refusal(`"bo" has no package 1`)
-    expect run_command("download s ann 1 -o s/head") == refusal("s/head is inside the store")
-  })
-}
-
-// Ann confirms her first package. It also has a long document, which makes a full copy costly.
-fn confirm_first_package() {
-  append("2026-01-01", [publish("long", "high", "word ".repeat(100))])
-  perform("cut s ann --at 2026-01-02")
-  perform("confirm s ann 1 --at 2026-01-02")
-}
-
-test "an update has only the additions, replacements and removals" with scenarios {
-  with_store(two_courts, () => {
-    confirm_first_package()
-    append("2026-01-02", [
-      publish("a", "low", "secret"),
-      publish("b", "high", "new"),
-      classify("c", "high"),
-    ])
-    expect cut("ann") == "update +1 ~1 -1"
-    lines = output_of("download s ann 2").lines().map(line => Text(line))
-    expect lines[0].contains(`"documents":3,"base":{"number":1,"seal":"`)
-    expect lines[1..lines.size - 1] == [
-      `{"op":"remove","id":"a"}`,
-      `{"op":"replace","id":"b","court":"high","subjects":["tax"],"decided":"2020-05-01","size":3}`,
-      `new`,
-      `{"op":"add","id":"c","court":"high","subjects":["tax"],"decided":"2020-05-01","size":3}`,
-      `six`,
-    ]
-  })
-}
-
-test "an update starts from the last confirmed package, and not the last one cut" with scenarios {
-  with_store(two_courts, () => {
-    confirm_first_package()
-    append("2026-01-03", [withdraw("a")])
-    expect cut("ann --at 2026-01-03") == "update +0 ~0 -1"
-    append("2026-01-04", [publish("d", "high", "ten")])
-    expect cut("ann") == "update +1 ~0 -1"
-    perform("confirm s ann 2")
-    expect cut("ann") == "update +1 ~0 -0"
-  })
-}
-
-test "a full copy is cut when it's smaller, or asked for" with scenarios {
-  with_store(two_courts, () => {
-    confirm_first_package()
-    expect cut("ann --at 2026-01-02") == "update +0 ~0 -0"
-    expect cut("ann --at 2026-01-02 --full") == "full +3 ~0 -0"
-    append("2026-01-03", [license("ann", "low")])
-    expect cut("ann") == "full +1 ~0 -0"
-  })
-}
-
-test "a delay runs from publication, through a correction" with scenarios {
-  with_store(two_courts, () => {
-    confirm_first_package()
-    append("2026-03-01", [license("ann", "high", 30), publish("d", "high", "ten")])
-    append("2026-03-20", [publish("d", "high", "eleven")])
-    expect cut("ann --at 2026-03-30T23:59:59Z") == "update +0 ~0 -0"
-    perform("confirm s ann 2 --at 2026-03-31")
-    expect cut("ann --at 2026-03-31") == "update +1 ~0 -0"
-  })
-}
-
-test "a judgment is delayed if its placeholder is withdrawn first" with scenarios {
-  with_store(two_courts, () => {
-    confirm_first_package()
-    append("2026-03-01", [license("ann", "high", 30), withdraw("a"), publish("a", "high", "ten")])
-    expect cut("ann --at 2026-03-30") == "update +0 ~0 -1"
-    expect cut("ann --at 2026-03-31") == "update +0 ~1 -0"
-  })
-}
-
-test "a cut works without the segments that don't bear on it" with scenarios {
-  with_store(two_courts, () => {
-    confirm_first_package()
-    append("2026-01-03", [publish("d", "low", "ten"), withdraw("c"), withdraw("a"), withdraw("b")])
-    for number in 0..5 { remove_file("s/segments/{number.zero_pad(8)}") }
-    report = output_of("cut s ann")
-    expect report.contains(`"added":0,"replaced":0,"removed":2,"segments_read":2,"segments":7`)
-  })
-}
-
-test "a confirmation can be repeated, but can't go back without --back" with scenarios {
-  with_store(two_courts, () => {
-    confirm_first_package()
-    perform("cut s ann")
-    perform("confirm s ann 2")
-    perform("confirm s ann 2")
-    expect output_of("log s").count(`"event":"confirmed"`) == 2
-    expect run_command("confirm s ann 1")
-      == refusal("package 2 has already been confirmed. To go back to an earlier one, give --back")
-    expect run_command("confirm s ann 3") == refusal(`"ann" has no package 3`)
-    expect output_of("status s").lines() == [
-      `{"customer":"ann","packages":2,"confirmed":2,"grants":[{"courts":["high"],"subjects":"all","delay_days":0}]}`,
-      `{"customer":"bo","packages":0,"confirmed":null,"grants":[{"courts":["low"],"subjects":"all","delay_days":0}]}`,
-    ]
   })
 }
 
@@ -355,24 +185,6 @@ test "after a store is restored, a new full copy in a new folder gets a customer
     expect cut("ann") == "update +0 ~0 -0"
     expect deliver("ann", 3, "new").exit_code == 0
     expect output_of("show new a") == "one"
-  })
-}
-
-// Only one document stays, so each byte of its text counts toward a full copy and not an update.
-test "a full copy wins by one byte, and an update wins a tie" with scenarios {
-  base_size = `,"base":{"number":1,"seal":""}`.size + 64
-  removal_size = `{"op":"remove","id":"a"}`.size + 1
-  label_size =
-    `{"op":"add","id":"b","court":"high","subjects":["tax"],"decided":"2020-05-01","size":00}`.size
-      + 2
-  tie = base_size + removal_size - label_size
-  (text_size, expected) = each((tie - 1, "full +1 ~0 -0"), (tie, "update +0 ~0 -1"))
-  with_store(two_courts, () => {
-    append("2026-01-01", [publish("b", "high", "x".repeat(text_size))])
-    perform("cut s ann --at 2026-01-01")
-    perform("confirm s ann 1 --at 2026-01-01")
-    append("2026-01-01", [withdraw("a")])
-    expect cut("ann") == expected
   })
 }
 
