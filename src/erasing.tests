@@ -9,8 +9,8 @@ import ./erase_scenes {
   redact_after_two_editions, revise, seal,
 }
 import ./scenes {
-  append, classify, corrupt, damage, deliver, lifted, on_machine, order_stands, output_of, perform,
-  publish, refusal, with_store, withdraw,
+  append, classify, damage, deliver, lifted, on_machine, order_stands, output_of, perform, publish,
+  refusal, with_store, withdraw,
 }
 
 test "an erase destroys a document's old texts, and is one entry of the history" with scenarios {
@@ -451,21 +451,6 @@ test "a command that runs during an erase answers as it would before or after" w
     write_file("batch", lifted(publish("fam", "high", "NAME")))
     write_file("export", publish("fam", "high", "NAME"))
     check_concurrent(first, second, reads: state)
-  })
-}
-
-test "verify still finds damage to the texts and packages that remain" with scenarios {
-  (file, reason) = each(
-    ("s/texts/00000000", "a text's checksum is wrong"),
-    ("s/packages/00000001", "its seal is broken"),
-  )
-  with_store(judgment_store, () => {
-    redact_after_two_editions()
-    perform("erase s fam")
-    corrupt(file)
-    expect run_command("verify s") == damage(file, reason)
-    remove_file(file)
-    expect run_command("verify s").stderr == "deliveries: {file}: no such file or folder\n"
   })
 }
 

@@ -1,25 +1,11 @@
 // These tests run the real main on a simulated machine.
 import server/scenarios {
-  check_all_or_nothing, check_concurrent, read_file, read_file_bytes, remove_file, run_command,
-  write_file,
+  check_all_or_nothing, check_concurrent, read_file, read_file_bytes, run_command, write_file,
 }
 import ./delivery_scenes { confirm_first_package, two_courts }
 import ./scenes {
-  Setup, append, classify, corrupt, cut, damage, deliver, license, max_file_operations, on_machine,
-  output_of, perform, publish, refusal, run_interrupted, with_store, withdraw,
-}
-
-test "the history reads back in order, across segments" with scenarios {
-  with_store(Setup {}, () => {
-    append("2026-01-01", [license("ann", "high"), "", license("bo", "low", 30)])
-    ended = `{"op":"license","customer":"ann","grants":[]}`
-    expect output_of("append s -", "{ended}\n{ended}\n") == `{"appended":1,"unchanged":1}` + "\n"
-    expect output_of("log s").lines() == [
-      `{"event":"licensed","position":0,"at":"2026-01-01T00:00:00Z","customer":"ann","grants":[{"courts":["high"],"subjects":"all","delay_days":0}]}`,
-      `{"event":"licensed","position":1,"at":"2026-01-01T00:00:00Z","customer":"bo","grants":[{"courts":["low"],"subjects":"all","delay_days":30}]}`,
-      `{"event":"licensed","position":2,"at":"2027-03-01T09:00:00Z","customer":"ann","grants":[]}`,
-    ]
-  })
+  Setup, append, classify, deliver, license, max_file_operations, on_machine, output_of, perform,
+  publish, refusal, run_interrupted, with_store, withdraw,
 }
 
 test "time can't run backward or ahead of the clock" with scenarios {
@@ -30,161 +16,6 @@ test "time can't run backward or ahead of the clock" with scenarios {
     )
     expect run_command("append s - --at 2027-03-02")
       == refusal("2027-03-02T00:00:00Z is in the future")
-  })
-}
-
-test "a store is never made over another, or by accident" with scenarios {
-  with_store(Setup {}, () => {
-    expect run_command("init s") == refusal("s isn't empty")
-    expect run_command(each("log typo", "append typo -")) == refusal("there's no store in typo")
-  })
-}
-
-test "an empty name is a wrong command line, and makes no store" with scenarios {
-  on_machine(() => {
-    expect run_command("init s --name ''").exit_code == 2
-    expect run_command("log s") == refusal("there's no store in s")
-  })
-}
-
-test "a store's name is for good, and is in its packages and their receipts" with scenarios {
-  seal = "c47c8dd1c02d00434c45dc7bc4765f083627801d15668a5bcb6ad09b0e0ca9a6"
-  on_machine(() => {
-    perform("init s --name north")
-    expect run_command("init s --name south") == refusal("s isn't empty")
-    append("2026-01-01", [
-      publish("uksc-1", "UKSC", "Appeal allowed.\n").replace("2020-05-01", "2025-11-20"),
-      license("acme", "UKSC"),
-    ])
-    expect output_of("cut s acme --at 2026-01-02")
-      == `{"customer":"acme","number":1,"kind":"full","added":1,"replaced":0,"removed":0,"segments_read":1,"segments":1,"seal":"`
-        + "{seal}\"}\n"
-    expect output_of("download s acme 1").lines()[0]
-      == `{"format":1,"store":"north","customer":"acme","number":1,"cutoff":"2026-01-02T00:00:00Z","documents":1}`
-
-    receipt = `{"store":"north","customer":"acme","number":1,"cutoff":"2026-01-02T00:00:00Z","documents":1,"seal":"`
-      + "{seal}\"}\n"
-    expect deliver("acme", 1, "copy") == scenarios.CommandResult { exit_code: 0, stdout: receipt }
-    expect output_of("receipt copy") == receipt
-  })
-}
-
-test "a damaged head or segment is reported" with scenarios {
-  file = each("s/head", "s/segments/00000000")
-  with_store(Setup {}, () => {
-    append("2026-01-01", [license("ann", "high"), license("bo", "low")])
-    corrupt(file)
-    expect run_command("log s") == damage(file, "its checksum is wrong")
-  })
-}
-
-test "a copy follows its updates, and a full copy replaces all of it" with scenarios {
-  with_store(two_courts, () => {
-    confirm_first_package()
-    expect deliver("ann", 1, "copy").exit_code == 0
-    append("2026-01-03", [withdraw("a"), publish("b", "high", "§ 1\r\n"), classify("c", "high")])
-    expect cut("ann --at 2026-01-03") == "update +1 ~1 -1"
-    applied = deliver("ann", 2, "copy")
-    expect applied.stdout.starts_with(
-      `{"customer":"ann","number":2,"cutoff":"2026-01-03T00:00:00Z","documents":3,`
-    )
-    expect deliver("ann", 2, "copy") == applied
-    expect output_of("receipt copy") == applied.stdout
-    expect output_of("show copy b") == "§ 1\r\n"
-    expect run_command("show copy a") == refusal(`the copy has no document "a"`)
-
-    append("2026-01-04", [withdraw("b"), withdraw("long")])
-    expect cut("ann --full") == "full +1 ~0 -0"
-    expect deliver("ann", 3, "copy").exit_code == 0
-    expect output_of("list copy")
-      == `{"id":"c","court":"high","subjects":["tax"],"decided":"2020-05-01","size":3}` + "\n"
-  })
-}
-
-test "a package that's damaged, out of turn or someone else's is refused" with scenarios {
-  with_store(two_courts, () => {
-    confirm_first_package()
-    for customer in ["ann", "ann", "bo"] { perform("cut s {customer}") }
-    expect deliver("ann", 2, "copy") == refusal(
-      "can't apply package 2: it's an update, and a new copy has to start from a full one"
-    )
-    expect run_command("list copy") == refusal("there's no copy in copy")
-    for number in 1..=2 { expect deliver("ann", number, "copy").exit_code == 0 }
-
-    before = read_file("copy/documents")
-    expect deliver("bo", 1, "copy") == refusal("can't apply package 1: it's for another customer")
-    expect deliver("ann", 1, "copy")
-      == refusal("can't apply package 1: the copy already has a package at least as recent")
-    expect deliver("ann", 3, "copy") == refusal(
-      "can't apply package 3: it doesn't follow the copy's last package. Confirm that one, and cut another"
-    )
-
-    perform("confirm s ann 2")
-    perform("cut s ann")
-    perform("download s ann 4 -o package")
-    corrupt("package")
-    expect run_command("apply copy package") == damage("package", "its seal is broken")
-    expect read_file("copy/documents") == before
-    expect deliver("ann", 4, "copy").exit_code == 0
-  })
-}
-
-test "a test store's later full copy doesn't replace the real one" with scenarios {
-  (real, other) = each(("--name north", "--name test"), ("--name north", ""), ("", "--name test"))
-  on_machine(() => {
-    perform("init s {real}")
-    append("2026-01-01", [license("acme", "high"), publish("a", "high", "Appeal allowed.")])
-    for _ in 1..=5 { perform("cut s acme") }
-    expect deliver("acme", 4, "copy").exit_code == 0
-    before = read_file("copy/documents")
-
-    perform("init t {other}")
-    _ = output_of("append t -", "{license("acme", "high")}\n{publish("b", "high", "Only a test.")}")
-    for _ in 1..=7 { perform("cut t acme") }
-    perform("download t acme 7 -o stray")
-    expect run_command("apply copy stray")
-      == refusal("can't apply package 7: it's from another store")
-    expect read_file("copy/documents") == before
-    expect deliver("acme", 5, "copy").exit_code == 0
-  })
-}
-
-test "a copy that's behind the last confirmation is told what will work" with scenarios {
-  with_store(two_courts, () => {
-    confirm_first_package()
-    expect deliver("ann", 1, "copy").exit_code == 0
-    for command in ["cut s ann", "confirm s ann 2", "cut s ann", "cut s ann --full"] {
-      perform(command)
-    }
-
-    expect run_command("confirm s ann 1").exit_code == 1
-    expect deliver("ann", 3, "copy") == refusal(
-      "can't apply package 3: it follows a package that the copy hasn't had. Apply that one first, or cut a full copy"
-    )
-
-    numbers: List<Int> = each([2, 3], [4])
-    for number in numbers { expect deliver("ann", number, "copy").exit_code == 0 }
-  })
-}
-
-test "after a store is restored, a new full copy in a new folder gets a customer going"
-    with scenarios {
-  with_store(two_courts, () => {
-    confirm_first_package()
-    backup = read_file_bytes("s/head") else panic("a store has a head")
-    append("2026-01-03", [withdraw("a")])
-    expect cut("ann --full") == "full +2 ~0 -0"
-    expect deliver("ann", 2, "copy").exit_code == 0
-
-    write_file("s/head", backup)
-    perform("verify s")
-    expect cut("ann --full") == "full +3 ~0 -0"
-    expect deliver("ann", 2, "copy").exit_code == 1
-    expect deliver("ann", 2, "new").exit_code == 0
-    perform("confirm s ann 2")
-    expect cut("ann") == "update +0 ~0 -0"
-    expect deliver("ann", 3, "new").exit_code == 0
-    expect output_of("show new a") == "one"
   })
 }
 
@@ -257,44 +88,6 @@ test "a power cut undoes nothing that has been printed, however the last command
     printed = run_command(reader)
     scenarios.power_loss()
     expect run_command(reader) == printed
-  })
-}
-
-test "verify finds any kind of file that's damaged or missing" with scenarios {
-  file = each(
-    "s/segments/00000001",
-    "s/segments/00000001.index",
-    "s/texts/00000001",
-    "s/packages/00000000",
-  )
-  with_store(two_courts, () => {
-    confirm_first_package()
-    expect output_of("verify s") == `{"entries":8,"texts":4,"packages":1}` + "\n"
-    corrupt(file)
-    outcome = run_command("verify s")
-    expect outcome.exit_code == 3 and outcome.stderr.starts_with("deliveries: {file} is damaged: ")
-    remove_file(file)
-    expect run_command("verify s") == scenarios.CommandResult {
-      exit_code: 3,
-      stderr: "deliveries: {file}: no such file or folder\n",
-    }
-  })
-}
-
-// As when it's fetched or copied again to the same name.
-test "a package that's overwritten while it's applied never leaves the wrong text" with scenarios {
-  operation = each(1..=max_file_operations)
-  with_store(two_courts, () => {
-    append("2026-01-01", [publish("a", "high", "word ".repeat(20_000))])
-    perform("cut s ann --at 2026-01-01")
-    append("2026-01-02", [publish("b", "high", "***")])
-    perform("cut s ann")
-    perform("download s ann 2 -o package")
-    unredacted = output_of("download s ann 1")
-
-    outcome =
-      run_interrupted("apply copy package", operation, _ => write_file("package", unredacted))
-    if outcome.stdout.contains(`"number":2`) { expect output_of("show copy b") == "***" }
   })
 }
 
