@@ -1,16 +1,16 @@
-// These tests run the real main on a simulated machine. Each text that has to go has "NAME" in it.
-import io
+// The tests of which texts an erase destroys and which packages it recalls. Holders are in
+// erasures.tests, and leftovers in leftovers.tests.
 import server/scenarios {
   check_all_or_nothing, check_concurrent, count_files_containing, read_file, remove_file,
   run_command, write_file,
 }
 import ./erase_scenes {
-  confirm, erase, holds_erased, judgment_store, recalled, redact, redact_after_empty_update,
+  confirm, erase, judgment_store, recalled, redact, redact_after_empty_update,
   redact_after_two_editions, revise, seal,
 }
 import ./scenes {
-  append, classify, damage, deliver, lifted, on_machine, order_stands, output_of, perform, publish,
-  refusal, with_store, withdraw,
+  append, classify, damage, deliver, lifted, on_machine, output_of, perform, publish, refusal,
+  with_store, withdraw,
 }
 
 test "an erase destroys a document's old texts, and is one entry of the history" with scenarios {
@@ -242,75 +242,6 @@ test "an erase does nothing if a header that it needs is there but can't be read
   })
 }
 
-test "a customer is a holder until they confirm a package that leaves no erased text"
-    with scenarios {
-  with_store(judgment_store, () => {
-    seal("ann", "full +3 ~0 -0")
-    confirm("ann 1")
-    seal("ann", "update +0 ~0 -0")
-    seal("bo", "full +3 ~0 -0")
-    redact()
-    seal("ann", "update +0 ~1 -0")
-    expect erase("holders") == `["bo","ann"]`
-    confirm("ann 2")
-    expect holds_erased() == [`["fam"]`, `["fam"]`]
-    confirm("ann 3")
-    expect holds_erased() == [`["fam"]`, ""]
-    expect erase("holders") == `["bo"]`
-  })
-}
-
-test "status has each of a holder's documents once, in order of id" with scenarios {
-  with_store(judgment_store, () => {
-    seal("bo", "full +3 ~0 -0")
-    redact()
-    expect erase("holders") == `["bo"]`
-    seal("bo", "full +3 ~0 -0")
-    revise([withdraw("a"), withdraw("fam")])
-    expect erase("holders") == `["bo"]`
-    perform("erase s a")
-    expect holds_erased() == [`["a","fam"]`, ""]
-  })
-}
-
-test "lifting an order clears no holder, but a package that's cut afterward can" with scenarios {
-  with_store(judgment_store, () => {
-    seal("ann", "full +3 ~0 -0")
-    confirm("ann 1")
-    redact()
-    expect erase("holders") == `["ann"]`
-    revise([lifted(publish("fam", "high", "NAME"))])
-    seal("ann", "update +0 ~0 -0")
-    expect erase("holders") == `["ann"]`
-    confirm("ann 2")
-    expect erase("holders") == "[]"
-
-    // Those later erases took the redacted text.
-    revise([lifted(publish("fam", "high", "The child"))])
-    expect output_of("erase s fam")
-      == `{"id":"fam","texts":1,"recalled":[],"holders":["ann"]}` + "\n"
-  })
-}
-
-test "going back makes a holder again, even of one that the erase never listed" with scenarios {
-  is_listed = each(true, false)
-  with_store(judgment_store, () => {
-    redact_after_empty_update()
-    seal("ann", "update +0 ~1 -0")
-    seal("ann", "update +0 ~1 -0")
-    if not is_listed { confirm("ann 4") }
-    expect erase("holders") == if is_listed { `["ann"]` } else { "[]" }
-    confirm("ann 4")
-    confirm("ann 3 --back")
-    expect holds_erased() == ["", ""]
-    confirm("ann 2 --back")
-    expect holds_erased() == ["", `["fam"]`]
-    expect erase("holders") == `["ann"]`
-    confirm("ann 3")
-    expect holds_erased() == ["", ""]
-  })
-}
-
 test "a copy that's restored to a recalled package is updated from it" with scenarios {
   with_store(judgment_store, () => {
     redact_after_empty_update()
@@ -398,37 +329,6 @@ test "an erase that has reported survives a power cut, however an earlier one en
   })
 }
 
-test "an erase destroys what an interrupted command left behind" with scenarios {
-  set_time_limit(120s)
-  command = each("cut s ann --at 2026-01-01", "erase s a --at 2026-01-01")
-  with_store(judgment_store, () => {
-    revise([withdraw("a")])
-    simulate(() => { _ = run_command(command) })
-    redact()
-    expect erase("texts") == "1"
-    expect count_files_containing("NAME") == 0
-    perform("verify s")
-  })
-}
-
-test "with nothing left to erase, it still removes uncommitted files, and no others"
-    with scenarios {
-  with_store(judgment_store, () => {
-    redact_after_two_editions()
-    expect erase("texts") == "2"
-    for name in ["00000003", ".00000000.5bedc233e5926145.saving~"] {
-      write_file("s/texts/{name}", "NAME")
-      write_file("s/packages/{name}", "NAME")
-    }
-
-    write_file("s/texts/notes", "mine")
-    expect erase("texts") == "0"
-    expect count_files_containing("NAME") == 0
-    expect read_file("s/texts/notes") == "mine"
-    perform("verify s")
-  })
-}
-
 test "a command that runs during an erase answers as it would before or after" with scenarios {
   set_time_limit(120s)
   erasure = "erase s fam --at 2026-01-01"
@@ -451,122 +351,5 @@ test "a command that runs during an erase answers as it would before or after" w
     write_file("batch", lifted(publish("fam", "high", "NAME")))
     write_file("export", publish("fam", "high", "NAME"))
     check_concurrent(first, second, reads: state)
-  })
-}
-
-test "an old export doesn't undo a court's order" with scenarios {
-  judgment = `{"op":"publish","id":"fam-1","court":"EWFC","subjects":["family"],"decided":"2025-11-20","text":"The child FULL NAME lives with her aunt.\n"}`
-  other = `{"op":"publish","id":"uksc-1","court":"UKSC","subjects":["tax"],"decided":"2025-11-20","text":"Appeal allowed.\n"}`
-  on_machine(() => {
-    perform("init s --name north")
-    append("2026-01-01", [
-      judgment,
-      judgment.replace("FULL NAME", "A"),
-      `{"op":"license","customer":"acme","grants":[{"courts":"all","subjects":"all"}]}`,
-    ])
-    perform("erase s fam-1 --at 2026-01-02")
-    append("2026-01-03", [other])
-
-    export = [
-      other.replace("-1\"", "-2\"").replace("allowed", "dismissed"),
-      withdraw("fam-1"),
-      judgment,
-    ]
-    expect run_command("append s - --at 2026-01-04", export.join("\n")) == order_stands(3, "fam-1")
-    expect count_files_containing("NAME") == 0
-    expect output_of("cut s acme --at 2026-01-05").lines() == [
-      `{"customer":"acme","number":1,"kind":"full","added":2,"replaced":0,"removed":0,"segments_read":1,"segments":1,"seal":"1d7df40d79fb3a18c9701d48dd7016ef95ba66984bceb4e4511657e99003b0be"}`,
-    ]
-
-    expect output_of("append s - --at 2026-01-06", "{lifted(judgment)}\n{judgment}")
-      == `{"appended":1,"unchanged":1}` + "\n"
-    expect output_of("cut s acme --at 2026-01-07").lines() == [
-      `{"customer":"acme","number":2,"kind":"full","added":2,"replaced":0,"removed":0,"segments_read":1,"segments":1,"seal":"e2734e575e3c5d46ecdcdfeded3d026bacfbcb7ea6811e1f6ef2fde62394a852"}`,
-    ]
-  })
-}
-
-test "an erase leaves my numbered files and folders alone" with scenarios {
-  batch = publish("b", "high", "two")
-  with_store(judgment_store, () => {
-    redact()
-    write_file("s/texts/2026", batch)
-    for path in ["s/texts/20260102/notes", "s/packages/7/notes"] { write_file(path, "mine") }
-    expect output_of("erase s fam --at 2026-01-02")
-      == `{"id":"fam","texts":1,"recalled":[],"holders":[]}` + "\n"
-    expect count_files_containing("NAME") == 0
-    expect count_files_containing("mine") == 2
-    expect output_of("append s s/texts/2026") == `{"appended":1,"unchanged":0}` + "\n"
-  })
-}
-
-// The names that the store gives a file in texts/ or packages/, and what saving one can leave.
-const own_names: List<Text> = [
-  "00000003", "20270108", "100000000", ".00000000.5bedc233e5926145.saving~",
-  ".00000003.5bedc133e5925f92-2.saving~",
-]
-
-fn are_digits(text: Str, digits: Str) -> Bool { text.bytes.all(byte => digits.has(byte)) }
-
-// As README.md gives it.
-fn is_spelled_as_own(name: Str) -> Bool {
-  parts = name.split('.').list()
-  if parts is ["", number, tag, "saving~"] {
-    (hex, count) = tag.cut('-')
-    return is_spelled_as_own(number)
-      and hex.size == 16
-      and are_digits(hex, "0123456789abcdef")
-      and are_digits(count else "", "0123456789")
-  }
-
-  are_digits(name, "0123456789") and (name.size == 8 or (name.size > 8 and name[0] != '0'))
-}
-
-// Every name that's one character away from one of the store's, and some that other programs use.
-fn near_misses() -> List<Text> {
-  var names = Set<Text>()
-  names.extend([
-    "7", "+5", "2026", "notes", ".partial-tree-of-site", ".head.0a8f12cc5f9a0c03.saving~",
-  ])
-  for own in own_names {
-    for at in 0..=own.size {
-      rest = own[min(at + 1, own.size)..]
-      for character in ["", "0", "+", "-", " ", ".", "A"] {
-        names.extend([own[..at] + character + rest, own[..at] + character + own[at..]])
-      }
-    }
-  }
-
-  names.keys().filter(name => not is_spelled_as_own(name))
-}
-
-test "an erase deletes the leftovers that are spelled as the store's own, and no near miss"
-    with scenarios {
-  folder = each("s/texts", "s/packages")
-  with_store(judgment_store, () => {
-    redact_after_two_editions()
-    mine = near_misses()
-    for name in mine { write_file("{folder}/{name}", "mine") }
-    for name in own_names { write_file("{folder}/{name}", "NAME") }
-    expect erase("texts") == "2"
-    expect count_files_containing("NAME") == 0
-    expect mine.filter(name => read_file("{folder}/{name}") != "mine") == []
-  })
-}
-
-test "a folder, whatever its name, is never removed and never stops an erase" with scenarios {
-  // The first three are in the place of files that the erase would read, rewrite or delete.
-  names: List<Text> = ["00000000", "00000001", "00000002", "2026", ".partial-tree-of-site"]
-  name = (names + own_names)[each(0..names.size + own_names.size)]
-  path: Path = if each(true, false) { "s/texts/{name}" } else { "s/packages/{name}" }
-  is_empty = each(true, false)
-  with_store(judgment_store, () => {
-    redact_after_two_editions()
-    io.remove(path)
-    io.make_folders(path)
-    if not is_empty { write_file("{path}/notes", "mine") }
-    expect erase("texts") == "2"
-    expect count_files_containing("NAME") == 0
-    expect io.list_names(path).size == if is_empty { 0 } else { 1 }
   })
 }
