@@ -1,5 +1,6 @@
 // A store and its first deliveries, for the tests of several commands.
-import ./scenes { Setup, append, license, perform, publish }
+import server/scenarios { write_file }
+import ./scenes { Setup, append, classify, deliver, license, perform, publish, withdraw }
 
 // Ann's license is for the high court, which has a and b, and Bo's is for the low court, which has
 // c.
@@ -18,4 +19,30 @@ pub fn confirm_first_package() {
   append("2026-01-01", [publish("long", "high", "word ".repeat(100))])
   perform("cut s ann --at 2026-01-02")
   perform("confirm s ann 1 --at 2026-01-02")
+}
+
+// Ann's copy has her first package. Her next two, an update and a full copy, are in the files
+// "second" and "third", and "batch" is ready to be appended.
+pub fn start_second_delivery() {
+  confirm_first_package()
+  expect deliver("ann", 1, "copy").exit_code == 0
+  append("2026-01-03", [withdraw("a")])
+  perform("cut s ann --at 2026-01-03")
+  perform("cut s ann --at 2026-01-03 --full")
+  perform("download s ann 2 -o second")
+  perform("download s ann 3 -o third")
+  write_file(
+    "batch",
+    [publish("d", "high", "ten"), classify("c", "high"), license("bo", "high")].join("\n"),
+  )
+}
+
+// Every command that writes, on a store and a copy that are both in the middle of a delivery.
+pub table Writer | arguments: Str {
+  append         | "append s batch --at 2026-02-01"
+  cut            | "cut s ann --at 2026-02-01"
+  confirm        | "confirm s ann 2 --at 2026-02-01"
+  download       | "download s ann 2 -o again"
+  apply_update   | "apply copy second"
+  apply_full     | "apply copy third"
 }
