@@ -37,12 +37,19 @@ pub fn start_second_delivery() {
   )
 }
 
-// Every command that writes, on a store and a copy that are both in the middle of a delivery.
-pub table Writer | arguments: Str {
-  append         | "append s batch --at 2026-02-01"
-  cut            | "cut s ann --at 2026-02-01"
-  confirm        | "confirm s ann 2 --at 2026-02-01"
-  download       | "download s ann 2 -o again"
-  apply_update   | "apply copy second"
-  apply_full     | "apply copy third"
+// Every command that writes, with the folder that it works in after `start_second_delivery`. That
+// goes in place of the "@".
+pub table Writer | template: Str                     | folder: Str {
+  init           | "init @"                          | "new"
+  append         | "append @ batch --at 2026-02-01"  | "s"
+  cut            | "cut @ ann --at 2026-02-01"       | "s"
+  download       | "download @ ann 2 -o again"       | "s"
+  confirm        | "confirm @ ann 2 --at 2026-02-01" | "s"
+  erase          | "erase @ a --at 2026-02-01"       | "s"
+  apply_update   | "apply @ second"                  | "copy"
+  apply_full     | "apply @ third"                   | "copy"
 }
+
+pub fn Writer.arguments(self) -> Text { @arguments_in(@folder) }
+
+pub fn Writer.arguments_in(self, folder: Str) -> Text { @template.replace("@", folder) }

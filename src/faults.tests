@@ -4,10 +4,10 @@ import server/scenarios {
   check_all_or_nothing, check_concurrent, read_file, read_file_bytes, run_command, write_file,
 }
 import ./delivery_scenes { Writer, start_second_delivery, two_courts }
-import ./scenes { max_file_operations, on_machine, run_interrupted, with_store }
+import ./scenes { max_file_operations, run_interrupted, with_store }
 
 const state: List<Text> = [
-  "log s", "status s", "verify s", "download s ann 4", "receipt copy", "list copy",
+  "log s", "status s", "verify s", "download s ann 4", "receipt copy", "list copy", "log new",
 ]
 
 test "a kill, a power cut or a failing disk leaves a command done or not done" with scenarios {
@@ -15,12 +15,8 @@ test "a kill, a power cut or a failing disk leaves a command done or not done" w
   writer = each(Writer.all)
   with_store(two_courts, () => {
     start_second_delivery()
-    check_all_or_nothing(writer.arguments, reads: state)
+    check_all_or_nothing(writer.arguments(), reads: state)
   })
-}
-
-test "a store is made whole or not at all" with scenarios {
-  on_machine(() => check_all_or_nothing("init s", reads: ["log s"]))
 }
 
 test "two commands at once act as if one ran after the other" with scenarios {
@@ -28,7 +24,7 @@ test "two commands at once act as if one ran after the other" with scenarios {
   (first, second) = (each(Writer.all), each(Writer.all))
   with_store(two_courts, () => {
     start_second_delivery()
-    check_concurrent(first.arguments, second.arguments, reads: state)
+    check_concurrent(first.arguments(), second.arguments(), reads: state)
   })
 }
 
@@ -46,7 +42,7 @@ test "a power cut undoes nothing that has been printed, however the last command
   )
   with_store(two_courts, () => {
     start_second_delivery()
-    simulate(() => { _ = run_command(writer.arguments) })
+    simulate(() => { _ = run_command(writer.arguments()) })
     printed = run_command(reader)
     scenarios.power_loss()
     expect run_command(reader) == printed

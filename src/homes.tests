@@ -3,6 +3,7 @@ import file_details
 import io
 import sim
 import server/scenarios { CommandResult, check_concurrent, run_command, start_command, write_file }
+import ./delivery_scenes { Writer, start_second_delivery, two_courts }
 import ./scenes { Setup, license, on_machine, output_of, perform, publish, with_store }
 
 // Ann is its customer, and "a" its one document.
@@ -54,37 +55,17 @@ test "an append finishes in its own store when a backup is moved into its place"
   })
 }
 
-// Every command that writes, with the folders that it begins with and that take their place.
-table Writer | arguments: Str                    | own: Str | other: Str {
-  init       | "init @"                          | "empty"  | "backup"
-  append     | "append @ batch --at 2026-02-01"  | "store"  | "backup"
-  cut        | "cut @ ann --at 2026-02-01"       | "store"  | "backup"
-  confirm    | "confirm @ ann 1 --at 2026-02-01" | "store"  | "backup"
-  erase      | "erase @ a --at 2026-02-01"       | "store"  | "backup"
-  apply      | "apply @ second"                  | "copy"   | "spare"
-}
-
-fn Writer.run_in(self, folder: Str) -> CommandResult {
-  run_command(@arguments.replace("@", folder))
-}
-
-// Each command would also succeed in the other folder, apart from `init`.
+// Starts a second delivery in another store, and puts that store and its copy in "backup" and
+// "spare". Then it does so in "s" and "copy". Each has a leftover for an erase to delete.
 fn make_folders_for_writers() {
-  for folder in ["store", "backup"] {
-    one_document(folder, "{folder}'s NAME").make()
-    perform("cut {folder} ann --at 2026-01-01")
-    _ = output_of("append {folder} - --at 2026-01-01", publish("a", "high", "redacted"))
-    perform("cut {folder} ann --at 2026-01-01")
-    write_file("{folder}/texts/00000009", "left over")
-  }
+  Setup { batch: two_courts.batch + [publish("e", "high", "only in the backup")] }.make()
+  start_second_delivery()
+  io.rename("s", "backup")
+  io.rename("copy", "spare")
 
-  for (store, folder) in [("store", "copy"), ("backup", "spare")] {
-    perform("download {store} ann 1 -o first")
-    perform("apply {folder} first")
-  }
-
-  perform("download store ann 2 -o second")
-  write_file("batch", publish("b", "high", "two"))
+  two_courts.make()
+  start_second_delivery()
+  for store in ["s", "backup"] { write_file("{store}/texts/00000009", "left over") }
 }
 
 type Swap = moved | relinked | deleted
@@ -95,47 +76,51 @@ const operations_to_begin = 1
 test "whenever its folder is replaced, a command finishes in its own or fails, and spares the other"
     with scenarios {
   set_time_limit(120s)
-  (writer, swap) = (each(Writer.all), each(Swap.all))
+
+  // A download changes neither a store nor a copy.
+  writers = Writer.all.filter(writer => writer is not :download)
+  (writer, swap) = (writers[each(0..writers.size)], each(Swap.all))
   on_machine(() => {
     make_folders_for_writers()
-    (own, other) = (files_in(writer.own), files_in(writer.other))
+    own = files_in(writer.folder)
+    other = files_in(if writer.folder == "copy" { "spare" } else { "backup" })
     put_files("undisturbed", own)
-    undisturbed = writer.run_in("undisturbed")
+    undisturbed = run_command(writer.arguments_in("undisturbed"))
     finished = files_in("undisturbed")
     expect undisturbed.exit_code == 0 and finished != own
 
     var operation = operations_to_begin
     loop {
       operation += 1
-      put_files(if swap is :relinked { "s.old" } else { "s" }, own)
-      if swap is :relinked { file_details.make_symlink("s.old", "s") }
-      put_files("s.new", other)
+      put_files(if swap is :relinked { "live.old" } else { "live" }, own)
+      if swap is :relinked { file_details.make_symlink("live.old", "live") }
+      put_files("live.new", other)
       (outcome, swapped) = sim.pause_at_file_operation(
         operation,
         1m,
-        () => writer.run_in("s"),
+        () => run_command(writer.arguments_in("live")),
         _ => {
           match swap {
-            :moved => io.rename("s", "s.old")
-            :relinked => io.remove("s")
-            :deleted => io.remove_tree("s")
+            :moved => io.rename("live", "live.old")
+            :relinked => io.remove("live")
+            :deleted => io.remove_tree("live")
           }
 
-          io.rename("s.new", "s")
+          io.rename("live.new", "live")
         },
       )
 
       if swapped is none { break }
-      expect files_in("s") == other
+      expect files_in("live") == other
       if outcome.exit_code == 0 {
         expect outcome == undisturbed
-        expect swap is :deleted or files_in("s.old") == finished
+        expect swap is :deleted or files_in("live.old") == finished
       } else {
         expect (outcome.exit_code, outcome.stdout) == (3, "")
       }
 
-      io.remove_tree("s")
-      io.remove_tree("s.old")
+      io.remove_tree("live")
+      io.remove_tree("live.old")
     }
 
     expect operation > 10
@@ -182,10 +167,10 @@ test "an apply that began with no folder leaves alone a copy that's moved there"
     (outcome, _) = sim.pause_at_file_operation(
       operations_to_begin + 1,
       1m,
-      () => run_command("apply s second"),
-      _ => io.rename("spare", "s"),
+      () => run_command("apply new third"),
+      _ => io.rename("spare", "new"),
     )
-    expect files_in("s") == spare
+    expect files_in("new") == spare
     expect (outcome.exit_code, outcome.stdout) == (3, "")
   })
 }
@@ -193,6 +178,6 @@ test "an apply that began with no folder leaves alone a copy that's moved there"
 test "two runs can apply the same package to a new folder at once" with scenarios {
   on_machine(() => {
     make_folders_for_writers()
-    check_concurrent("apply s first", "apply s first", reads: ["receipt s", "show s a"])
+    check_concurrent("apply new third", "apply new third", reads: ["receipt new", "show new b"])
   })
 }
