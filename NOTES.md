@@ -34,22 +34,35 @@
 ### Packages and copies
 - Every cut seals a new package, even if nothing has changed. An update wins a tie in size.
 - A new classification is sent as a replacement. A removal has only the id.
-- A seal is no signature, and a package isn't encrypted, so it has to travel by a channel that the customer trusts.
+- A store's name is in each package's header, under the seal, and in the receipt. A copy belongs to the store of its first package, and having no name counts as a name. A sound package from another store is refused for that reason, whatever else is wrong with it.
 - Only `erase` deletes from a store. So an old package can still be downloaded after a withdrawal or a smaller license, and is judged by the license at its own cutoff.
-- `download -o` refuses a file inside its own store.
-- Packages can be left unconfirmed or skipped. A confirmation is taken on trust, and can go back to a recalled package, which stays recalled.
-- If a confirmation was lost, confirm the package that `receipt` names, and cut again. To replace a lost or damaged copy, `cut --full` and apply it to a new folder.
-- Applying a copy's last package again, or repeating the last confirmation, succeeds and changes nothing.
+- To replace a lost or damaged copy, `cut --full` and apply it to a new folder.
+- Applying a copy's last package again succeeds and changes nothing.
 - `apply` needs its package in a file, and not a pipe.
 
+### Confirmations
+- Packages can be left unconfirmed or skipped, and a confirmation is taken on trust. If one was lost, confirm the package that `receipt` names, and cut again.
+- Repeating the last confirmation, with or without `--back`, succeeds and records nothing.
+- `--back` can name any earlier package, even one that was never confirmed. It's refused for a later number, a package that doesn't exist, or a customer who has confirmed none.
+- `log` and `status` show going back as any other confirmation. Any later package can then be confirmed as usual.
+- Once a confirmation has gone back, a build from before `--back` can't open the store. Customers need no new build.
+- A recalled package can still be confirmed, and stays recalled.
+
 ### Erases
-- An erase counts a text once, however often the document had it. An empty text counts too.
-- A header counts as lost or damaged if its file is missing, is a folder, or doesn't start with a header for that customer and number.
-- An erase that succeeds removes every text file and package that a killed command left uncommitted, whichever documents they have. It leaves alone a link or a pipe with such a name.
+- An erase counts a text once, however often the document had it. An empty text counts too. An earlier text with the current one's bytes stays.
+- An erase that finishes an interrupted one reports no texts or packages. `log` has them.
+- An erase reads a package's header only if nothing else can show that it has no erased text. The header counts as lost or damaged if the file is missing, is a folder, or doesn't start with a header for that customer and number. Any other failure to read it stops the erase with exit code 3, before anything is recorded.
+- An erase that succeeds removes every text file and package that a killed command left uncommitted, whichever documents they have. It takes regular files with these names, in `texts/` and `packages/`, for the store's own:
+  - A number of exactly eight digits, such as `00000007`, or a longer one that doesn't start with 0.
+  - An unfinished save of such a file, such as `.00000007.5bedc133e5925f92.saving~`. That's a dot, the number, a dot, 16 hex digits in lower case, perhaps `-` and a count, and `.saving~`.
+- An erase never removes a folder, and none in `texts/` or `packages/` stops it. But no command can close a segment while a folder has that segment's name in `segments/`.
+- `order_lifted` counts for its own line alone, and the erase stands. The text can be published again without it only while it's the document's current one.
 - Publishing an erased text again clears no holder. Confirming a package that was cut after the erase does, even if it leaves them with the same bytes.
 - A download that has opened its package before an erase recalls it runs to its end.
 
 ### Commands that are disturbed
+- A command begins when it opens its folder, which is the first thing that it does.
+- A `download` or `verify` that an erase overtakes starts again.
 - A command prints its report after it has made its change, so the change stands even if the report can't be written.
-- A command that has the lock fails with exit code 3 if anything else changes `head`, or a copy's `documents`, even just its time.
+- A command that has the lock fails with exit code 3 if anything else changes `head`, or a copy's `documents`, even just its time. It looks before it saves or deletes each file. So a backup that's copied in place can still be written over, if a file comes before `head` does or during a save. If the copying comes before the lock is taken, or between an erase's two steps, the command goes on with what it finds.
 - An `apply` that began with no folder fails with exit code 3 if it would change a copy that has appeared there since, even one that another `apply` made. Run it again.

@@ -57,7 +57,7 @@ const own_names: List<Text> = [
 
 fn are_digits(text: Str, digits: Str) -> Bool { text.bytes.all(byte => digits.has(byte)) }
 
-// As README.md gives it. It checks file_names.stet, so it mustn't call that.
+// As NOTES.md gives it. It checks file_names.stet, so it mustn't call that.
 fn is_spelled_as_own(name: Str) -> Bool {
   parts = name.split('.').list()
   if parts is ["", number, tag, "saving~"] {
