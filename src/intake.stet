@@ -143,6 +143,7 @@ fn Batch.event_for(
   add_text: fn([u8]) fails io.Error,
 ) -> Event? {
   claim @at == old @at
+  claim if succeeds and result is some(event) { event is :revised(_) | :licensed(_) }
   claim every saved: List<Entry> {
     history = saved + store.appended
     if succeeds and (old @catalog).knows(store, saved, history) and reads_agree(saved) {
